@@ -1,0 +1,60 @@
+const header = "title,key,tempo,duration,energy,singer,tags\n"
+
+test "reads every field of a song" {
+  expect parse(header + "\"Hey, Jude\", Bb ,74,7:11,Medium,Ann,\"ballad; sing along,60s;\"\n") == [
+    Song {
+      title: "Hey, Jude",
+      key: Tonality { tonic: 10, is_minor: false },
+      written_key: "Bb",
+      tempo: 74,
+      duration: 431,
+      energy: :medium,
+      singer: "Ann",
+      tags: ["ballad", "sing along", "60s"],
+    },
+  ]
+}
+
+test "reads a spreadsheet's export, with other columns, no tags and an instrumental" {
+  songs = parse(
+    "\u{feff}Singer;Title ;Notes;KEY;Tempo;Duration;Energy\r\n;;;;;;\r\n;Apache;capo 2;Am;136;2:56;low\r\n"
+  )
+  expect songs.map(song => (song.title, song.singer, song.tags.size)) == [("Apache", "", 0)]
+}
+
+test "names the columns that are missing" {
+  expect parse("title,key,bpm,duration,energy\n") fails Mistake {
+    line: none,
+    message: "the header row lacks tempo, singer",
+  }
+
+  expect parse("") fails Mistake { line: none, .. }
+}
+
+test "names the line and column of a bad cell" {
+  (row, column) = each(
+    (" ,A,120,3:00,low,Ann,", "title"),
+    ("B,H,120,3:00,low,Ann,", "key"),
+    ("B,A,fast,3:00,low,Ann,", "tempo"),
+    ("B,A,0,3:00,low,Ann,", "tempo"),
+    ("B,A,120,180,low,Ann,", "duration"),
+    ("B,A,120,0:00,low,Ann,", "duration"),
+    ("B,A,120,3:00,11,Ann,", "energy"),
+  )
+  _ = parse("{header}A,A,120,3:00,low,Ann,\n{row}\n") catch e {
+    expect e.line == 3 and e.message.starts_with("{column} must be ")
+    return
+  }
+
+  panic("the row was accepted")
+}
+
+test "refuses a row with too few cells" {
+  expect parse(header + "A,A,120\n") fails Mistake { line: some(2), .. }
+}
+
+test "refuses a song that's listed twice, even in another key and case" {
+  expect parse(
+    header + "Déjà Vu,A,120,3:00,low,Ann,\nDÉJÀ VU ,C,120,3:10,low,Bo,\n"
+  ) fails Mistake { line: some(3), message: "\"DÉJÀ VU\" is already on line 2" }
+}
