@@ -1,0 +1,77 @@
+const three_songs = """
+  title,key,tempo,duration,energy,singer,tags
+  Fast Car,C#,140,4:00,high,Zoë,Singalong;80s
+  Slow Love,Am,70,3:59,low,Bo,ballad
+  Lovely,A,139,5:00,medium,,
+  """
+
+// The first word of each title that the condition accepts.
+fn accepted(text: Str) -> Text {
+  condition = parse(text)
+  songs = catalog.parse(three_songs).filter(song => condition.accepts(song))
+  songs.map(song => Text(song.title.cut(' ').0)).join(" ")
+}
+
+fn complaint(text: Str) -> Text {
+  _ = parse(text) catch e { return e.message }
+  "accepted"
+}
+
+expect accepted("any") == "Fast Slow Lovely"
+
+test "numbers, times and energies compare by size" {
+  expect accepted("tempo >= 140") == "Fast"
+  expect accepted("Tempo > 138.5") == "Fast Lovely"
+  expect accepted(`duration < "4:00"`) == "Slow"
+  expect accepted(`duration <= "4:00"`) == "Fast Slow"
+  expect accepted(`energy >= "Medium"`) == "Fast Lovely"
+  expect accepted(`energy in ("low", "high")`) == "Fast Slow"
+}
+
+test "keys compare by their sound" {
+  expect accepted(`key = "Db"`) == "Fast"
+  expect accepted(`key not in ("A minor", "G")`) == "Fast Lovely"
+}
+
+test "words compare whatever their case" {
+  expect accepted("singer = 'ZOE\u{308}'") == "Fast"
+  expect accepted(`singer = ""`) == "Lovely"
+  expect accepted(`title contains "love"`) == "Slow Lovely"
+  expect accepted(`title contains " love"`) == "Slow"
+  expect accepted(`title starts_with "love" or title like "f%r"`) == "Fast Lovely"
+}
+
+test "a tag is tested against all of a song's tags" {
+  expect accepted(`tag = "singalong" and tag = "80s"`) == "Fast"
+  expect accepted(`tag = "sing"`) == ""
+  expect accepted(`tag != "80s"`) == "Slow Lovely"
+  expect accepted(`tag in ("80s", "ballad")`) == "Fast Slow"
+  expect accepted(`not (tag = "ballad" or tempo = 140)`) == "Lovely"
+}
+
+test "a value that its field can't have is refused, even where it wouldn't be reached" {
+  expect complaint(`true or tempo = "fast"`) == "tempo must be compared with a number"
+  expect complaint("duration < 4").starts_with("duration must be compared with a time in quotes")
+  expect complaint(each("energy = high", `energy = "hgih"`)).starts_with("energy must be")
+  expect complaint(each(`key in ("A", "H")`, "key = null", "key")).starts_with("key must be")
+}
+
+test "other mistakes are explained" {
+  expect complaint("not ballad").starts_with(`there's no field "ballad". The fields are title, key`)
+  expect complaint(`tag.name = "x"`).starts_with("there's no field")
+  expect complaint(`key < "C"`) == "key can't be compared by <"
+  expect complaint(`tempo contains 1`) == "tempo can't be compared by contains"
+  expect complaint("140 <= tempo") == "put the field first, as in tempo >= 140"
+  expect complaint("tempo >=") == "expected a name or a value at byte 8"
+}
+
+test "however deep a condition is, it's refused or it's tested rightly" {
+  for depth in 0..300 {
+    text = "(false or true and ".repeat(depth) + `tag != "80s"` + ")".repeat(depth)
+    if complaint(text) == "accepted" {
+      expect accepted(text) == "Slow Lovely"
+    } else {
+      expect depth > 10 and complaint(text).contains("deep")
+    }
+  }
+}
