@@ -1,0 +1,85 @@
+// The band leader's plan for one gig. Each line is a name, a colon and a value:
+//
+//   window: 40:00 to 45:00
+//   gap: 0:20
+//   opener: tempo >= 140
+import unicode
+import ./condition { Condition }
+import ./input { Mistake }
+import ./times { Seconds }
+
+pub data Slot { name: Text, condition: Condition }
+
+// Both ends are allowed.
+pub data Window { shortest: Seconds, longest: Seconds } where shortest <= longest
+
+pub data Plan { slots: List<Slot>, window: Window, gap: Seconds } where slots.size > 0
+
+// The time that's spent between songs. There's no gap before the first or after the last.
+pub fn Plan.total_gaps(self) -> Int { @gap * (@slots.size - 1) }
+
+pub fn parse(text: Str) -> Plan {
+  var slots = List<Slot>()
+  var window: Window? = none
+  var gap: Seconds? = none
+  for index, whole_line in text.trim_prefix("\u{feff}").lines() {
+    content = unicode.trim(whole_line)
+
+    // Only a whole line can be a comment, since # is also a sharp.
+    if content.is_empty() or content.starts_with("#") { continue }
+
+    line = index + 1
+    (name, value) = split_line(content)
+      else fail Mistake { line, message: "expected a name and a colon, as in opener: tempo >= 140" }
+    match name.lower_ascii() {
+      "window" if window is none => window = parse_window(value, line)
+      "gap" if gap is none => gap = parse_gap(value, line)
+      "window" | "gap" => fail Mistake { line, message: "the {name} is given twice" }
+      else => slots.push(Slot { name, condition: parse_condition(value, line) })
+    }
+  }
+
+  if slots.is_empty() {
+    fail Mistake { line: none, message: "the plan has no slots" }
+  }
+
+  booked = window
+    else fail Mistake { line: none, message: "the plan needs a line like window: 40:00 to 45:00" }
+  Plan { slots, window: booked, gap: gap else 0 }
+}
+
+fn split_line(content: Str) -> (Str, Str)? {
+  (name, value) = content.cut(':')
+  if name.is_empty() { return none }
+  (unicode.trim(name), unicode.trim(try value))
+}
+
+fn parse_window(text: Str, line: Int) -> Window {
+  (first, second) = text.cut_text(" to ")
+  (some(shortest), some(longest)) = (
+    times.parse(first.trim()),
+    times.parse((second else "").trim()),
+  )
+    else fail Mistake {
+      line,
+      message: "the window must be like 40:00 to 45:00, where each end is {times.expected_form}",
+    }
+
+  if shortest > longest {
+    fail Mistake { line, message: "the window ends before it starts" }
+  }
+
+  Window { shortest, longest }
+}
+
+fn parse_gap(text: Str, line: Int) -> Seconds {
+  times.parse(text) else fail Mistake { line, message: "the gap must be {times.expected_form}" }
+}
+
+fn parse_condition(text: Str, line: Int) -> Condition {
+  if text.is_empty() {
+    fail Mistake { line, message: "the slot has no condition. To allow every song, write any" }
+  }
+
+  condition.parse(text) catch e { fail Mistake { line, message: "in `{text}`: {e.message}" } }
+}

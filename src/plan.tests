@@ -1,0 +1,42 @@
+const booking = "window: 5:00 to 9:00\n"
+
+// The line and the message, where line 0 stands for the whole file.
+fn complaint(text: Str) -> Text {
+  _ = parse(text) catch e { return "{e.line else 0}: {e.message}" }
+  "accepted"
+}
+
+test "reads the slots in order, with the settings anywhere among them" {
+  plan = parse(
+    "\u{feff}# Friday\r\nopener : key = 'F#'\r\n\r\n Gap: 0:20\r\nslow one: duration > '4:00'\r\n"
+      + "window: 40:00  to 1:00:00\r\nopener: any"
+  )
+  expect plan.slots.map(slot => "{slot.name}/{slot.condition.text}")
+    == ["opener/key = 'F#'", "slow one/duration > '4:00'", "opener/any"]
+  expect plan.window == Window { shortest: 2400, longest: 3600 }
+  expect plan.gap == 20 and plan.total_gaps() == 40
+}
+
+test "there's no gap unless the plan gives one" { expect parse(booking + "a: any").gap == 0 }
+
+test "a plan needs a window and a slot" {
+  expect complaint("a: any") == "0: the plan needs a line like window: 40:00 to 45:00"
+  expect complaint(booking) == "0: the plan has no slots"
+}
+
+test "a bad setting is refused with its line" {
+  expect complaint("window: " + each("45:00", "40 to 45", "40:00 to", "40:00-45:00"))
+    .starts_with("1: the window must be like")
+  expect complaint("window: 9:00 to 8:59") == "1: the window ends before it starts"
+  expect complaint(booking + booking) == "2: the window is given twice"
+  expect complaint("gap: 0:10\ngap: 0:10") == "2: the gap is given twice"
+  expect complaint("\ngap: 20").starts_with("2: the gap must be a time")
+}
+
+test "a bad slot is refused with its line" {
+  expect complaint(booking + each("tempo > 1", ": any"))
+    .starts_with("2: expected a name and a colon")
+  expect complaint(booking + "a:").starts_with("2: the slot has no condition")
+  expect complaint(booking + "a: tempo = 'x'")
+    == "2: in `tempo = 'x'`: tempo must be compared with a number"
+}
