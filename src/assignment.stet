@@ -1,0 +1,73 @@
+// Gives each slot a song of its own at the least cost, by the Hungarian method. Slots and songs are
+// numbers here. graph.min_cost_assignment can't forbid a pair, or say which slots are crowded.
+
+// These slots, in order, have one song too few between them.
+pub data Crowded { slots: List<Int> }
+
+const unreached = Int.max_value()
+
+type Matching {
+  picks: List<Int>,     // the song of each slot so far
+  holders: List<Int?>,  // the slot of each song
+  // Added to each song's cost, these make every slot's pick its cheapest. A free song has none.
+  tolls: List<Int>,
+}
+
+// `candidates` lists the songs that each slot may have. Returns the song for each slot.
+pub fn cheapest(candidates: [List<Int>], song_count: Int, cost: fn(Int, Int) -> Int) -> List<Int> {
+  var matching = Matching {
+    picks: [],
+    holders: List.filled(song_count, none),
+    tolls: List.filled(song_count, 0),
+  }
+
+  for _ in candidates { matching.fill_next_slot(candidates, cost) }
+  matching.picks
+}
+
+// Finds the cheapest chain of slots that each take the next one's song and that ends at a free
+// song, as in Dijkstra's algorithm.
+fn Matching.fill_next_slot(edit self, candidates: [List<Int>], cost: fn(Int, Int) -> Int) {
+  new_slot = @picks.size
+  var distances = List.filled(@holders.size, unreached)
+  var takers = List.filled(@holders.size, new_slot)
+  var frontier = List<Int>(), settled = List<Int>()
+  var slot = new_slot, offset = 0
+  loop {
+    for song in candidates[slot] {
+      distance = offset + cost(slot, song) + @tolls[song]
+      if distance >= distances[song] { continue }
+      if distances[song] == unreached { frontier.push(song) }
+      distances[song] = distance
+      takers[song] = slot
+    }
+
+    nearest = frontier.find_min_by(song => distances[song]) else fail Crowded {
+      slots: (settled.filter_map(song => @holders[song]) + [new_slot]).sorted(),
+    }
+
+    song = frontier.swap_remove(nearest)
+    holder = @holders[song] else {
+      for held in settled { @tolls[held] += distances[song] - distances[held] }
+      @pass_along(song, takers)
+      return
+    }
+
+    settled.push(song)
+    slot = holder
+    offset = distances[song] - cost(holder, song) - @tolls[song]
+  }
+}
+
+// Gives the free song to its taker, that slot's old song to its own taker, and so on.
+fn Matching.pass_along(edit self, free_song: Int, takers: [Int]) {
+  var song = free_song
+  loop {
+    slot = takers[song]
+    @holders[song] = slot
+    if slot == @picks.size { break }
+    song = replace(edit @picks[slot], song)
+  }
+
+  @picks.push(song)
+}
