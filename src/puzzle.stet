@@ -1,0 +1,55 @@
+// A plan and a catalog, reduced to the numbers that the search needs. A song is its position in the
+// catalog, and "picks" are a song for each slot.
+import ./catalog { Song }
+import ./plan { Plan }
+
+pub data Puzzle {
+  keys: List<Int>,              // by song
+  durations: List<Int>,         // by song
+  candidates: List<List<Int>>,  // by slot, the songs that it may have
+  follows: List<Bool>,          // by slot, whether its key must differ from the slot before it
+  required: List<Int> = [],     // songs that have to be played
+  // The window for the music alone, without the gaps. Either end may be negative.
+  least: Int,
+  most: Int,
+}
+
+pub fn Puzzle.of(plan: Plan, songs: [Song]) -> Puzzle {
+  Puzzle {
+    keys: songs.map(song => song.key.index()),
+    durations: songs.map(song => song.duration),
+    candidates: plan.slots.map(slot => positions(songs, song => slot.condition.accepts(song))),
+    follows: List.filled_by(plan.slots.size, slot => slot > 0),
+    least: plan.window.shortest - plan.total_gaps(),
+    most: plan.window.longest - plan.total_gaps(),
+  }
+}
+
+// The positions of the items that pass a test.
+pub fn positions<T>(items: [T], passes: fn(T) -> Bool) -> List<Int> {
+  var found = List<Int>()
+  for i, item in items {
+    if passes(item) { found.push(i) }
+  }
+
+  found
+}
+
+pub fn Puzzle.total(self, picks: [Int]) -> Int { picks.sum(song => @durations[song]) }
+
+// How many seconds a total is outside the window.
+pub fn Puzzle.miss(self, total: Int) -> Int { max(max(@least - total, total - @most), 0) }
+
+// Whether a slot's song is in the same key as the one that it follows.
+pub fn Puzzle.clashes_at(self, picks: [Int], slot: Int) -> Bool {
+  @follows[slot] and @keys[picks[slot - 1]] == @keys[picks[slot]]
+}
+
+pub fn Puzzle.clashes(self, picks: [Int]) -> List<Int> {
+  var slots = List<Int>()
+  for slot in 0..picks.size {
+    if @clashes_at(picks, slot) { slots.push(slot) }
+  }
+
+  slots
+}
