@@ -53,3 +53,18 @@ pub fn Puzzle.clashes(self, picks: [Int]) -> List<Int> {
 
   slots
 }
+
+pub fn Puzzle.without_keys(self) -> Puzzle { Puzzle { ..self, follows: @follows.map(_ => false) } }
+
+pub fn Puzzle.without_window(self) -> Puzzle {
+  Puzzle { ..self, durations: @durations.map(_ => 0), least: 0, most: 0 }
+}
+
+// Keeps these slots, which are in order. Two that weren't neighbors don't become neighbors.
+pub fn Puzzle.with_only(self, slots: [Int]) -> Puzzle {
+  Puzzle {
+    ..self,
+    candidates: slots.map(slot => @candidates[slot]),
+    follows: slots.map(slot => @follows[slot] and slots.has(slot - 1)),
+  }
+}
