@@ -1,5 +1,6 @@
 // Builds a setlist, or finds what's in the way. The rules are tried a few at a time, so that a
 // refusal names no more of them than it has to.
+import random { Rng }
 import ./assignment
 import ./bound { Extreme }
 import ./catalog { Song }
@@ -18,18 +19,20 @@ pub type Refusal =
   | no_such_total                // there are shorter sets and longer ones, but none in the window
   | keys_or_window               // each can be kept, but not both
 
-pub fn build(plan: Plan, songs: [Song]) -> Setlist fails Refusal {
+// The seed chooses among the setlists that are possible.
+pub fn build(plan: Plan, songs: [Song], seed: Int) -> Setlist fails Refusal {
   claim if succeeds {
     identical(result.plan, plan) and every song in result.songs { songs.has(song) }
   }
 
+  var rng = random.new(seed)
   puzzle = Puzzle.of(plan, songs)
   check_slots(puzzle)
   check_lengths(puzzle, plan.total_gaps())
-  check_keys(puzzle)
-  if search.solve(puzzle.without_keys()) is none { fail Refusal.no_such_total }
+  check_keys(puzzle, edit rng)
+  if search.solve(puzzle.without_keys(), edit rng) is none { fail Refusal.no_such_total }
 
-  picks = search.solve(puzzle) else fail Refusal.keys_or_window
+  picks = search.solve(puzzle, edit rng) else fail Refusal.keys_or_window
   Setlist.checked(plan, picks.map(pick => songs[pick])) else panic("the search broke a rule")
 }
 
@@ -63,14 +66,14 @@ fn extreme_total(puzzle: Puzzle, extreme: Extreme) -> Int {
 }
 
 // Blames a set of slots that clash by themselves, and wouldn't without any one of them.
-fn check_keys(puzzle: Puzzle) {
+fn check_keys(puzzle: Puzzle, edit rng: Rng) {
   untimed = puzzle.without_window()
-  if search.solve(untimed) is not none { return }
+  if search.solve(untimed, edit rng) is not none { return }
 
   var blamed: List<Int> = List.filled_by(puzzle.candidates.size, slot => slot)
   for slot in reverse 0..puzzle.candidates.size {
     others = blamed.filter(other => other != slot)
-    if search.solve(untimed.with_only(others)) is none { blamed = others }
+    if search.solve(untimed.with_only(others), edit rng) is none { blamed = others }
   }
 
   fail Refusal.key_clash(blamed)

@@ -30,7 +30,7 @@ fn Gig.build(self) -> Setlist {
   var plan_text = "window: {times.format(@shortest)} to {times.format(@longest)}\n"
   plan_text.add("gap: {times.format(@gap)}\n")
   for (low, high) in @tempos { plan_text.add("slot: tempo >= {low} and tempo <= {high}\n") }
-  build(plan.parse(plan_text), catalog.parse(catalog_text))
+  build(plan.parse(plan_text), catalog.parse(catalog_text), 1)
 }
 
 // Every way to give each of these slots a song of its own that meets its condition.

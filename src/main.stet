@@ -1,4 +1,4 @@
-// setlist CATALOG PLAN
+// setlist CATALOG PLAN [--seed N]
 import cli
 import io
 import system
@@ -13,6 +13,7 @@ import ./report
 data Options {
   catalog: cli.File,  // a CSV file with title, key, tempo, duration, energy, singer and tags
   plan: cli.File,     // lines such as `window: 40:00 to 45:00`, `gap: 0:20`, `opener: tempo >= 140`
+  seed: Int = 1,      // another number shuffles the songs differently
 }
 
 Options is cli.Cli { catalog as "CATALOG", plan as "PLAN" }
@@ -30,7 +31,7 @@ fn read_file<T: Owned>(file: cli.File, parse: fn(Str) -> T fails Mistake) -> T {
 fn run(options: Options) {
   songs = read_file(options.catalog, catalog.parse)
   gig = read_file(options.plan, plan.parse)
-  setlist = builder.build(gig, songs) catch refusal {
+  setlist = builder.build(gig, songs, options.seed) catch refusal {
     fail Failure.no_setlist(report.refusal_text(refusal, gig, songs))
   }
 

@@ -45,6 +45,15 @@ test "prints the setlist with its running times" with scenarios {
   expect run_with(gig) == CommandResult { stdout: expected }
 }
 
+test "a seed always gives the same setlist, and other seeds give the others" with scenarios {
+  files = [("songs.csv", songs_csv.bytes), ("gig", "window: 0:00 to 9:00\na: any".bytes)]
+  scenarios.run(main, autostart: false, files: files, () => {
+    expect run_command("songs.csv gig") == run_command("songs.csv gig --seed 1")
+    outputs = List.filled_by(30, seed => run_command("songs.csv gig --seed {seed}").stdout)
+    expect Set.of(outputs).size == 4
+  })
+}
+
 test "names a slot that no song fits" with scenarios {
   expect run_with(any_length + "a: any\nb: tempo > 200")
     == refused(["no song meets this slot's condition.", "  slot 2 (b): tempo > 200"])

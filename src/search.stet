@@ -1,14 +1,38 @@
 // Finds picks that keep every rule, or shows that there are none, by branch and bound. A puzzle
 // that can't be settled at once is split in two, in a way that loses none of its setlists.
-import ./bound
+import random { Rng }
+import ./assignment
+import ./bound { Extreme }
 import ./puzzle { Puzzle }
+import ./repair
+
+const moves_per_slot = 1000
 
 type Outcome = solved(List<Int>) | impossible | split(Puzzle, Puzzle)
 
-pub fn solve(puzzle: Puzzle) -> List<Int>? {
+// The random numbers decide which solution is found, and never whether one is.
+pub fn solve(puzzle: Puzzle, edit rng: Rng) -> List<Int>? {
+  // Most plans are easy. Starting at random keeps their sets from being all the shortest songs.
+  luck = puzzle.candidates.map(_ => puzzle.keys.map(_ => rng.below(1_000_000)))
+  start = assignment.cheapest(
+    puzzle.candidates,
+    puzzle.keys.size,
+    (slot, song) => luck[slot][song],
+  ) catch _crowded {
+    return none
+  }
+
+  moves = moves_per_slot * start.size
+  picks = repair.improve(puzzle, start, moves, edit rng)
+  if repair.flaws(puzzle, picks) == (0, 0) { return picks }
+
+  branch_and_bound(puzzle, moves, edit rng)
+}
+
+fn branch_and_bound(puzzle: Puzzle, moves: Int, edit rng: Rng) -> List<Int>? {
   var open: List<Puzzle> = [puzzle]
   while open.pop() is some(next) {
-    match examine(next) {
+    match examine(next, moves, edit rng) {
       :solved(picks) => return picks
       :impossible => {}
       :split(first, second) => open.append([second, first])
@@ -18,10 +42,14 @@ pub fn solve(puzzle: Puzzle) -> List<Int>? {
   none
 }
 
-fn examine(puzzle: Puzzle) -> Outcome {
-  picks = bound.extreme_picks(puzzle, :shortest) else return :impossible
-  if bound.extreme_picks(puzzle, :longest) is none { return :impossible }
+fn examine(puzzle: Puzzle, moves: Int, edit rng: Rng) -> Outcome {
+  var starts = List<List<Int>>()
+  for extreme in Extreme.all {
+    starts.push(bound.extreme_picks(puzzle, extreme) else return :impossible)
+  }
 
+  attempts = starts.map(start => repair.improve(puzzle, start, moves, edit rng))
+  picks = attempts.min_by(attempt => repair.flaws(puzzle, attempt)) else panic("there are two")
   if puzzle.miss(puzzle.total(picks)) > 0 {
     // If they're all required, no other total is possible.
     song = picks.first_where(song => not puzzle.required.has(song)) else return :impossible

@@ -1,0 +1,31 @@
+import ./assignment
+import ./small_puzzles
+
+test "moves keep the slots filled, the required songs and the running figures" (seed: u32) {
+  var puzzle = small_puzzles.draw(seed), rng = random.new(seed)
+  start = assignment.cheapest(puzzle.candidates, puzzle.keys.size, (_, _) => 0) catch _ { return }
+  puzzle.required.push(start[0])
+  allowed = puzzle.candidates.map(songs => BitSet.of(songs.map(song => Size(song))))
+  var draft = Draft.new(puzzle, start)
+  for _ in 0..100 {
+    draft.try_move(puzzle, allowed, 40.0, edit rng)
+    expect draft == Draft.new(puzzle, draft.picks)
+    expect Set.of(draft.picks).size == start.size and draft.picks.has(start[0])
+    for slot, song in draft.picks { expect puzzle.candidates[slot].has(song) }
+  }
+}
+
+test "mends forty slots to an exact total" {
+  var rng = random.new(0)
+  songs: List<Int> = List.filled_by(300, song => song)
+  puzzle = Puzzle {
+    keys: songs.map(song => song / 60),
+    durations: songs.map(_ => rng.between(150, 330)),
+    candidates: List.filled(40, songs),
+    follows: List.filled_by(40, slot => slot > 0),
+    least: 9001,
+    most: 9001,
+  }
+
+  expect flaws(puzzle, improve(puzzle, songs[..40], 20_000, edit rng)) == (0, 0)
+}
