@@ -70,7 +70,7 @@ fn check_keys(puzzle: Puzzle, edit rng: Rng) {
   untimed = puzzle.without_window()
   if search.solve(untimed, edit rng) is not none { return }
 
-  var blamed: List<Int> = List.filled_by(puzzle.candidates.size, slot => slot)
+  var blamed = puzzle.slots()
   for slot in reverse 0..puzzle.candidates.size {
     others = blamed.filter(other => other != slot)
     if search.solve(untimed.with_only(others), edit rng) is none { blamed = others }

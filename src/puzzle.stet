@@ -26,7 +26,7 @@ pub fn Puzzle.of(plan: Plan, songs: [Song]) -> Puzzle {
 }
 
 // The positions of the items that pass a test.
-pub fn positions<T>(items: [T], passes: fn(T) -> Bool) -> List<Int> {
+fn positions<T>(items: [T], passes: fn(T) -> Bool) -> List<Int> {
   var found = List<Int>()
   for i, item in items {
     if passes(item) { found.push(i) }
@@ -34,6 +34,8 @@ pub fn positions<T>(items: [T], passes: fn(T) -> Bool) -> List<Int> {
 
   found
 }
+
+pub fn Puzzle.slots(self) -> List<Int> { List.filled_by(@candidates.size, slot => slot) }
 
 pub fn Puzzle.total(self, picks: [Int]) -> Int { picks.sum(song => @durations[song]) }
 
@@ -46,12 +48,7 @@ pub fn Puzzle.clashes_at(self, picks: [Int], slot: Int) -> Bool {
 }
 
 pub fn Puzzle.clashes(self, picks: [Int]) -> List<Int> {
-  var slots = List<Int>()
-  for slot in 0..picks.size {
-    if @clashes_at(picks, slot) { slots.push(slot) }
-  }
-
-  slots
+  @slots().filter(slot => @clashes_at(picks, slot))
 }
 
 pub fn Puzzle.without_keys(self) -> Puzzle { Puzzle { ..self, follows: @follows.map(_ => false) } }

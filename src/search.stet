@@ -5,6 +5,7 @@ import ./assignment
 import ./bound { Extreme }
 import ./puzzle { Puzzle }
 import ./repair
+import ./totals
 
 const moves_per_slot = 1000
 
@@ -51,9 +52,13 @@ fn examine(puzzle: Puzzle, moves: Int, edit rng: Rng) -> Outcome {
   attempts = starts.map(start => repair.improve(puzzle, start, moves, edit rng))
   picks = attempts.min_by(attempt => repair.flaws(puzzle, attempt)) else panic("there are two")
   if puzzle.miss(puzzle.total(picks)) > 0 {
-    // If they're all required, no other total is possible.
-    song = picks.first_where(song => not puzzle.required.has(song)) else return :impossible
-    return split_on_song(puzzle, song)
+    if not totals.may_reach_window(puzzle) { return :impossible }
+
+    // `totals` is blind to the slots' conditions, so settle the strictest slots first. If every
+    // song is required already, no other total is possible.
+    undecided = puzzle.slots().filter(slot => not puzzle.required.has(picks[slot]))
+    slot = undecided.min_by(slot => puzzle.candidates[slot].size) else return :impossible
+    return split_on_song(puzzle, picks[slot])
   }
 
   slot = puzzle.clashes(picks).first() else return :solved(picks)

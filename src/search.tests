@@ -18,3 +18,23 @@ test "finds a solution exactly when trying everything does" {
 
   expect 500 < solved < 1500  // Both answers are well tried.
 }
+
+fn thirty_free_slots(
+  take keys: List<Int>,
+  take durations: List<Int>,
+  least: Int,
+  most: Int,
+) -> Puzzle {
+  songs: List<Int> = List.filled_by(keys.size, song => song)
+  follows = List.filled_by(30, slot => slot > 0)
+  Puzzle { keys, durations, candidates: List.filled(30, songs), follows, least, most }
+}
+
+test "rounded lengths can't make an odd total, and that's seen without trying them all" {
+  var rng = random.new(0)
+  keys = List.filled_by(300, song => song % 24)
+  durations = List.filled_by(300, song => if song == 0 { 203 } else { 10 * rng.between(15, 30) })
+  expect solve(thirty_free_slots(keys, durations, 7005, 7005), edit rng) is none
+  expect solve(thirty_free_slots(keys, durations, 7003, 7003), edit rng) is some(picks)
+    and picks.has(0)
+}
