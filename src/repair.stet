@@ -13,6 +13,9 @@ const first_temperature = 8.0
 // Every slot has one of its candidates and no song is repeated, but other rules may be broken.
 type Draft { picks: List<Int>, holders: List<Int?>, total: Int, clashes: Int }
 
+type Change { slot: Int, song: Int }
+type Leeway { penalty: F64, may_leave_window: Bool }
+
 // How far picks are from a setlist: the seconds outside the window, and then the clashes of keys.
 pub fn flaws(puzzle: Puzzle, picks: [Int]) -> (Int, Int) {
   (puzzle.miss(puzzle.total(picks)), puzzle.clashes(picks).size)
@@ -26,8 +29,15 @@ pub fn improve(puzzle: Puzzle, start: [Int], moves: Int, edit rng: Rng) -> List<
   for move in 0..moves {
     if best_flaws == (0, 0) { break }
 
+    changes = draft.propose(puzzle, allowed, edit rng) else continue
     temperature = first_temperature * F64(moves - move) / F64(moves)
-    draft.try_move(puzzle, allowed, -temperature * (1.0 - rng.float()).ln(), edit rng)
+    leeway = Leeway {
+      penalty: -temperature * (1.0 - rng.float()).ln(),
+      // A window near the shortest or longest total is hard to get back into, so that comes last.
+      may_leave_window: move >= moves / 2,
+    }
+
+    draft.try_changes(puzzle, changes, leeway)
     if draft.flaws(puzzle) < best_flaws { (best, best_flaws) = (draft.picks, draft.flaws(puzzle)) }
   }
 
@@ -44,35 +54,50 @@ fn Draft.flaws(self, puzzle: Puzzle) -> (Int, Int) { (puzzle.miss(@total), @clas
 
 fn Draft.penalty(self, puzzle: Puzzle) -> Int { puzzle.miss(@total) + clash_penalty * @clashes }
 
-// Gives a random slot another song, and keeps that unless the penalty grows by more than `leeway`.
-fn Draft.try_move(edit self, puzzle: Puzzle, allowed: [BitSet], leeway: F64, edit rng: Rng) {
-  slot = rng.below(@picks.size)
+// Draws another song for a slot. Returns none if the draw is of no use.
+fn Draft.propose(self, puzzle: Puzzle, allowed: [BitSet], edit rng: Rng) -> List<Change>? {
+  slot = @choose_slot(puzzle, edit rng)
   old_song = @picks[slot]
-  song = rng.choice(puzzle.candidates[slot]) else panic("the slot has a song, so it has candidates")
-  if song == old_song { return }
+
+  // In a large catalog, a draw from the candidates would seldom just reorder the set.
+  song = try rng.choice(if rng.chance(0.5) { @picks } else { puzzle.candidates[slot] })
+  if song == old_song or not allowed[slot].has(song) { return none }
 
   // A slot that loses its song takes the old one in exchange if it can, or else a free one.
-  var changes: List<(Int, Int)> = [(slot, song)]
-  var drops_old_song = true
-  if @holders[song] is some(loser) {
-    drops_old_song = not allowed[loser].has(old_song)
-    spare = if drops_old_song { rng.choice(puzzle.candidates[loser]) else return } else { old_song }
-    if drops_old_song and @holders[spare] is not none { return }
-    changes.push((loser, spare))
+  change = Change { slot, song }
+  if @holders[song] is some(loser) and allowed[loser].has(old_song) {
+    return [change, Change { slot: loser, song: old_song }]
   }
 
-  if drops_old_song and puzzle.required.has(old_song) { return }
-
-  before = @penalty(puzzle)
-  undo = changes.map(((changed, _)) => (changed, @picks[changed]))
-  @apply(puzzle, changes)
-  if F64(@penalty(puzzle) - before) > leeway { @apply(puzzle, undo) }
+  if puzzle.required.has(old_song) { return none }
+  loser = @holders[song] else return [change]
+  spare = try rng.choice(puzzle.candidates[loser])
+  if @holders[spare] is none { [change, Change { slot: loser, song: spare }] } else { none }
 }
 
-// Each change is a slot and its new song.
-fn Draft.apply(edit self, puzzle: Puzzle, changes: [(Int, Int)]) {
-  for (slot, _) in changes { @holders[@picks[slot]] = none }
-  for (slot, song) in changes {
+// Makes the changes, and takes them back if they make things worse by more than the leeway.
+fn Draft.try_changes(edit self, puzzle: Puzzle, changes: [Change], leeway: Leeway) {
+  must_stay_inside = puzzle.miss(@total) == 0 and not leeway.may_leave_window
+  before = @penalty(puzzle)
+  undo = changes.map(change => Change { slot: change.slot, song: @picks[change.slot] })
+  @apply(puzzle, changes)
+  is_too_costly = F64(@penalty(puzzle) - before) > leeway.penalty
+  if is_too_costly or (must_stay_inside and puzzle.miss(@total) > 0) { @apply(puzzle, undo) }
+}
+
+// Favors the slots whose keys clash.
+fn Draft.choose_slot(self, puzzle: Puzzle, edit rng: Rng) -> Int {
+  var slot = rng.below(@picks.size)
+  if @clashes > 0 and rng.chance(0.5) {
+    while clashes_around(puzzle, @picks, slot) == 0 { slot = (slot + 1) % @picks.size }
+  }
+
+  slot
+}
+
+fn Draft.apply(edit self, puzzle: Puzzle, changes: [Change]) {
+  for change in changes { @holders[@picks[change.slot]] = none }
+  for Change { slot, song } in changes {
     @total += puzzle.durations[song] - puzzle.durations[@picks[slot]]
     @clashes -= clashes_around(puzzle, @picks, slot)
     @picks[slot] = song

@@ -8,7 +8,8 @@ test "moves keep the slots filled, the required songs and the running figures" (
   allowed = puzzle.candidates.map(songs => BitSet.of(songs.map(song => Size(song))))
   var draft = Draft.new(puzzle, start)
   for _ in 0..100 {
-    draft.try_move(puzzle, allowed, 40.0, edit rng)
+    changes = draft.propose(puzzle, allowed, edit rng) else continue
+    draft.try_changes(puzzle, changes, Leeway { penalty: 40.0, may_leave_window: true })
     expect draft == Draft.new(puzzle, draft.picks)
     expect Set.of(draft.picks).size == start.size and draft.picks.has(start[0])
     for slot, song in draft.picks { expect puzzle.candidates[slot].has(song) }

@@ -8,6 +8,7 @@ import ./repair
 import ./totals
 
 const moves_per_slot = 1000
+const pricing_rounds = 300
 
 type Outcome = solved(List<Int>) | impossible | split(Puzzle, Puzzle)
 
@@ -44,13 +45,7 @@ fn branch_and_bound(puzzle: Puzzle, moves: Int, edit rng: Rng) -> List<Int>? {
 }
 
 fn examine(puzzle: Puzzle, moves: Int, edit rng: Rng) -> Outcome {
-  var starts = List<List<Int>>()
-  for extreme in Extreme.all {
-    starts.push(bound.extreme_picks(puzzle, extreme) else return :impossible)
-  }
-
-  attempts = starts.map(start => repair.improve(puzzle, start, moves, edit rng))
-  picks = attempts.min_by(attempt => repair.flaws(puzzle, attempt)) else panic("there are two")
+  picks = best_attempt(puzzle, moves, edit rng) else return :impossible
   if puzzle.miss(puzzle.total(picks)) > 0 {
     if not totals.may_reach_window(puzzle) { return :impossible }
 
@@ -63,6 +58,22 @@ fn examine(puzzle: Puzzle, moves: Int, edit rng: Rng) -> Outcome {
 
   slot = puzzle.clashes(picks).first() else return :solved(picks)
   split_on_key(puzzle, slot, puzzle.keys[picks[slot]])
+}
+
+// Repairs the shortest and longest fillings, first without pricing the keys, which is slow. Returns
+// the picks with the least flaws, or none if a bound rules the puzzle out.
+fn best_attempt(puzzle: Puzzle, moves: Int, edit rng: Rng) -> List<Int>? {
+  var attempts = List<List<Int>>()
+  for rounds in [0, pricing_rounds] {
+    for extreme in Extreme.all {
+      if attempts.any(attempt => bound.is_met_by(puzzle, extreme, attempt)) { continue }
+
+      start = try bound.extreme_picks(puzzle, extreme, rounds)
+      attempts.push(repair.improve(puzzle, start, moves, edit rng))
+    }
+  }
+
+  attempts.min_by(attempt => repair.flaws(puzzle, attempt)) else panic("the first is always tried")
 }
 
 // The song is either left out or played. Its slot is left open, since the total doesn't depend on

@@ -38,3 +38,20 @@ test "rounded lengths can't make an odd total, and that's seen without trying th
   expect solve(thirty_free_slots(keys, durations, 7003, 7003), edit rng) is some(picks)
     and picks.has(0)
 }
+
+test "a catalog that's nearly all in one key needs another key for every second slot" {
+  var rng = random.new(0)
+  others = each(14, 15)
+  keys = List.filled_by(300, song => if song < others { 1 + song } else { 0 })
+  picks = solve(thirty_free_slots(keys, List.filled(300, 200), 0, 9000), edit rng)
+  expect (picks is not none) == (others == 15)
+}
+
+test "when the short songs are all in one key, only half of the set can be short" {
+  var rng = random.new(0)
+  most = each(15 * 150 + 15 * 250 - 1, 15 * 150 + 15 * 250)
+  keys = List.filled_by(300, song => if song < 100 { 0 } else { 1 + song % 23 })
+  durations = keys.map(key => if key == 0 { 150 } else { 250 })
+  picks = solve(thirty_free_slots(keys, durations, 0, most), edit rng)
+  expect (picks is not none) == (most == 6000)
+}
