@@ -48,6 +48,24 @@ pub fn Condition.accepts(self, song: Song) -> Bool {
   ) else panic("parse checked every field and value")
 }
 
+// The parts of a condition that are joined by `and`, as they were written. A song meets the whole
+// if it meets every part.
+pub fn Condition.parts(self) -> List<Condition> {
+  if @filter is not :all_of(_) { return [self] }
+
+  // An `and` in quotes or parentheses ends no part, and there the text before it doesn't parse.
+  lowered = @text.lower_ascii()
+  var parts = List<Condition>(), start = 0
+  for at in 0..@text.size {
+    if not lowered.bytes[at..].starts_with(" and ") or at < start { continue }
+    part = parse(@text[start..at].trim()) catch _invalid { continue }
+    parts.push(part)
+    start = at + " and ".size
+  }
+
+  parts + [parse(@text[start..].trim()) catch _invalid { panic("the whole was valid") }]
+}
+
 fn passes_tag(test: Filter, tag: Str) -> Bool {
   test.evaluate(_ => words_value(tag), (_, _) => none) else panic("a tag is compared with a text")
 }

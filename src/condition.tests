@@ -75,3 +75,13 @@ test "however deep a condition is, it's refused or it's tested rightly" {
     }
   }
 }
+
+test "a condition's parts end only at an `and` that joins the whole" {
+  parts: List<Text> = each(
+    ["any"],
+    ["tempo > 1 and tempo < 9 or key = 'A'"],
+    ["(tempo > 1 and tempo < 9)"],
+    ["title = 'Zoë and and Bo'", "not tempo = 1", "(key = 'A' and tempo = 2 or true)"],
+  )
+  expect parse(parts.join(each(" and ", "  AND "))).parts().map(part => part.text) == parts
+}

@@ -54,9 +54,23 @@ test "a seed always gives the same setlist, and other seeds give the others" wit
   })
 }
 
-test "names a slot that no song fits" with scenarios {
-  expect run_with(any_length + "a: any\nb: tempo > 200")
-    == refused(["no song meets this slot's condition.", "  slot 2 (b): tempo > 200"])
+test "names a slot that no song fits, and the part that rules the last songs out" with scenarios {
+  expect run_with(any_length + "a: any\nb: singer = 'Bo' and tempo > 140 and key = 'E'")
+    == refused([
+      "no song meets this slot's condition.",
+      "  slot 2 (b): singer = 'Bo' and tempo > 140 and key = 'E'",
+      "The catalog has 4 songs.",
+      "  singer = 'Bo' leaves 2",
+      "  tempo > 140 leaves 0",
+    ])
+}
+
+test "an empty catalog fills no slot" with scenarios {
+  expect run_with(any_length + "a: any", "title,key,tempo,duration,energy,singer\n") == refused([
+    "no song meets this slot's condition.",
+    "  slot 1 (a): any",
+    "The catalog has 0 songs.",
+  ])
 }
 
 test "names the slots that would have to repeat a song" with scenarios {

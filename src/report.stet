@@ -47,7 +47,7 @@ pub fn setlist_text(setlist: Setlist) -> Text {
 pub fn refusal_text(refusal: Refusal, plan: Plan, songs: [Song]) -> Text {
   window = "the window of {window_text(plan)}"
   lines: List<Text> = match refusal {
-    :no_song(slot) => ["no song meets this slot's condition.", slot_line(plan, slot)]
+    :no_song(slot) => no_song_lines(slot, plan, songs)
     :crowded(slots) => crowded_lines(slots, plan, songs)
     :key_clash(slots) => key_clash_lines(slots, plan, songs)
     :too_long(at_least) => [
@@ -69,6 +69,23 @@ pub fn refusal_text(refusal: Refusal, plan: Plan, songs: [Song]) -> Text {
   }
 
   "No setlist: {lines.map(line => printf.replace_control_chars(line)).join("\n")}"
+}
+
+// Follows the catalog through the condition, as far as the part that rules the last songs out.
+fn no_song_lines(slot: Int, plan: Plan, songs: [Song]) -> List<Text> {
+  var lines: List<Text> = [
+    "no song meets this slot's condition.",
+    slot_line(plan, slot),
+    "The catalog has {songs.size.with_noun("song", "songs")}.",
+  ]
+  var left: List<Song> = copy songs
+  for part in plan.slots[slot].condition.parts() {
+    if left.is_empty() { break }
+    left.retain(song => part.accepts(song))
+    lines.push("  {part.text} leaves {left.size}")
+  }
+
+  lines
 }
 
 fn crowded_lines(slots: [Int], plan: Plan, songs: [Song]) -> List<Text> {
