@@ -41,12 +41,7 @@ pub fn parse(text: Str) -> Condition {
   Condition { text, filter }
 }
 
-pub fn Condition.accepts(self, song: Song) -> Bool {
-  @filter.evaluate(
-    name => song_value(song, name.text),
-    (_, test) => song.tags.any(tag => passes_tag(test, tag)),
-  ) else panic("parse checked every field and value")
-}
+pub fn Condition.accepts(self, song: Song) -> Bool { passes(@filter, song) }
 
 // The parts of a condition that are joined by `and`, as they were written. A song meets the whole
 // if it meets every part.
@@ -64,6 +59,40 @@ pub fn Condition.parts(self) -> List<Condition> {
   }
 
   parts + [parse(@text[start..].trim()) catch _invalid { panic("the whole was valid") }]
+}
+
+// Describes each title, singer or tag that the condition names and no song has. It may be a typo,
+// which in `tag != "chrismas"` would let the wrong songs in.
+pub fn Condition.unknown_names(self, songs: [Song]) -> List<Text> {
+  var unknown = List<Text>()
+  for (field, name) in exact_names(@filter) {
+    filter = test_of(field, filters.compare(field.name, :equal, :text(name)))
+    if not songs.any(song => passes(filter, song)) { unknown.push("{field.name} \"{name}\"") }
+  }
+
+  unknown
+}
+
+fn exact_names(filter: Filter) -> List<(Field, Text)> {
+  match filter {
+    :all_of(parts) | :any_of(parts) | :none_of(parts) => parts.flat_map(part => exact_names(part))
+    :exists(_, test) => exact_names(test)
+    :compare(:field(name), :equal, :value(value)) => texts_among(name.text, [value])
+    :one_of(:field(name), values) => texts_among(name.text, values)
+    else => []
+  }
+}
+
+fn texts_among(field_name: Str, values: [Value]) -> List<(Field, Text)> {
+  field = Field.from_name(field_name) else panic("parse checked every field")
+  values.filter_map(value => if value is :text(text) { (field, text) } else { none })
+}
+
+fn passes(filter: Filter, song: Song) -> Bool {
+  filter.evaluate(
+    name => song_value(song, name.text),
+    (_, test) => song.tags.any(tag => passes_tag(test, tag)),
+  ) else panic("parse checked every field and value")
 }
 
 fn passes_tag(test: Filter, tag: Str) -> Bool {

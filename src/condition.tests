@@ -85,3 +85,11 @@ test "a condition's parts end only at an `and` that joins the whole" {
   )
   expect parse(parts.join(each(" and ", "  AND "))).parts().map(part => part.text) == parts
 }
+
+test "finds the names that no song has" {
+  condition = parse(
+    "singer in ('BO', 'Cy') and not (tag = '80s' or tag = '90s') or title = 'Love' or key = 'G'"
+  )
+  expect condition.unknown_names(catalog.parse(three_songs))
+    == [`singer "cy"`, `tag "90s"`, `title "love"`]
+}

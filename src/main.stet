@@ -31,6 +31,10 @@ fn read_file<T: Owned>(file: cli.File, parse: fn(Str) -> T fails Mistake) -> T {
 fn run(options: Options) {
   songs = read_file(options.catalog, catalog.parse)
   gig = read_file(options.plan, plan.parse)
+  for warning in report.warnings(gig, songs) {
+    Log.line("setlist: warning: {system.unquoted_line(warning)}")
+  }
+
   setlist = builder.build(gig, songs, options.seed) catch refusal {
     fail Failure.no_setlist(report.refusal_text(refusal, gig, songs))
   }

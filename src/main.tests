@@ -121,6 +121,12 @@ test "says when the window can only be met by repeating a key" with scenarios {
   ])
 }
 
+test "warns once of a name that no song has, and goes on" with scenarios {
+  outcome = run_with(any_length + "a: tag != 'balad'\nb: tag != 'balad'")
+  expect outcome.exit_code == 0
+  expect outcome.stderr == "setlist: warning: the plan names the tag \"balad\", which no song has\n"
+}
+
 test "a mistake in the plan is reported with its file and line" with scenarios {
   expect run_with(any_length + "a: key < 'A'") == CommandResult {
     exit_code: 2,

@@ -44,6 +44,11 @@ pub fn setlist_text(setlist: Setlist) -> Text {
   "{grid}\nTotal {total}{with_gaps(setlist.plan)}. The window is {window_text(setlist.plan)}.\n"
 }
 
+pub fn warnings(plan: Plan, songs: [Song]) -> List<Text> {
+  names = Set.of(plan.slots.flat_map(slot => slot.condition.unknown_names(songs)))
+  names.map(name => "the plan names the {name}, which no song has")
+}
+
 pub fn refusal_text(refusal: Refusal, plan: Plan, songs: [Song]) -> Text {
   window = "the window of {window_text(plan)}"
   lines: List<Text> = match refusal {
