@@ -25,6 +25,11 @@ pub fn build(plan: Plan, songs: [Song], seed: Int) -> Setlist fails Refusal {
     identical(result.plan, plan) and every song in result.songs { songs.has(song) }
   }
 
+  // A slot is never blamed for having no song when the catalog has one for it.
+  claim if fails :no_song(slot) {
+    every song in songs { not plan.slots[slot].condition.accepts(song) }
+  }
+
   var rng = random.new(seed)
   puzzle = Puzzle.of(plan, songs)
   check_slots(puzzle)
@@ -37,6 +42,10 @@ pub fn build(plan: Plan, songs: [Song], seed: Int) -> Setlist fails Refusal {
 }
 
 fn check_slots(puzzle: Puzzle) {
+  claim if fails :no_song(slot) {
+    0 <= slot < puzzle.candidates.size and puzzle.candidates[slot].is_empty()
+  }
+
   if puzzle.candidates.find_where(songs => songs.is_empty()) is some(slot) {
     fail Refusal.no_song(slot)
   }
