@@ -16,6 +16,7 @@ pub data Puzzle {
 
 pub fn Puzzle.of(plan: Plan, songs: [Song]) -> Puzzle {
   claim result.candidates.size == plan.slots.size
+
   // The search is offered every song that a slot could have.
   claim every slot in 0..plan.slots.size {
     every song in 0..songs.size {
