@@ -16,3 +16,13 @@
 7. When there's none, the slot or rule that's blamed really is in the way.
 
 ## Other rules
+- A line of the plan that starts with `#` is a comment. A `#` later in a line isn't, since it may be a sharp.
+- Slots may share a name, but can't be called `window` or `gap`.
+- A comparison has its field on the left and a value on the right. A value that the field can't have, such as `energy = "hgih"`, is a mistake in the plan.
+- A title, singer or tag that the plan names and no song has gets a warning, and the search goes on.
+- The key `AM` is refused, since it could be major or minor.
+- The catalog is UTF-8, separated by commas, semicolons, tabs or bars. Rows of blank cells are skipped.
+- Only the first reason for a refusal is given, in this order: a slot with no song, slots with too few, too long or too short, keys, a window that no total falls in, and keys and window together.
+- When several slots are blamed, each of them is needed for the trouble.
+- The shortest or longest total in a refusal ignores keys, so a window that just reaches it may still have no setlist.
+- Only the setlist goes to standard output. Refusals and warnings go to standard error.
