@@ -1,8 +1,11 @@
 // Gives each slot a song of its own at the least cost, by the Hungarian method. Slots and songs are
 // numbers here. graph.min_cost_assignment can't forbid a pair, or say which slots are crowded.
+//
+// The method isn't proved. Each answer comes with evidence, which a proved check tests.
+import ./filling { crowds, fills }
 
-// These slots, in order, have one song too few between them.
-pub data Crowded { slots: List<Int> }
+// These slots, in order, have only these songs between them, which is one too few.
+pub data Crowded { slots: List<Int>, songs: List<Int> }
 
 const unreached = Int.max_value()
 
@@ -15,13 +18,23 @@ type Matching {
 
 // `candidates` lists the songs that each slot may have. Returns the song for each slot.
 pub fn cheapest(candidates: [List<Int>], song_count: Int, cost: fn(Int, Int) -> Int) -> List<Int> {
+  claim if succeeds { fills(candidates, result) }
+  claim if fails Crowded { slots, songs } { crowds(candidates, slots, songs) }
+
   var matching = Matching {
     picks: [],
     holders: List.filled(song_count, none),
     tolls: List.filled(song_count, 0),
   }
 
-  for _ in candidates { matching.fill_next_slot(candidates, cost) }
+  for _ in candidates {
+    matching.fill_next_slot(candidates, cost) catch crowded {
+      if filling.is_crowd(candidates, crowded.slots, crowded.songs) { fail crowded }
+      panic("those slots aren't crowded")
+    }
+  }
+
+  if not filling.is_filling(candidates, matching.picks) { panic("the slots aren't filled") }
   matching.picks
 }
 
@@ -44,6 +57,7 @@ fn Matching.fill_next_slot(edit self, candidates: [List<Int>], cost: fn(Int, Int
 
     nearest = frontier.find_min_by(song => distances[song]) else fail Crowded {
       slots: (settled.filter_map(song => @holders[song]) + [new_slot]).sorted(),
+      songs: settled.sorted(),
     }
 
     song = frontier.swap_remove(nearest)

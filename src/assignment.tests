@@ -17,8 +17,12 @@ test "an earlier slot gives up a song that a later one needs" {
 }
 
 test "only the slots that compete are called crowded" {
-  expect cheapest([[0, 1], [2, 3], [1], [0]], 4, (_, _) => 0) fails Crowded { slots: [0, 2, 3] }
-  expect cheapest([[0], []], 1, (_, _) => 0) fails Crowded { slots: [1] }
+  expect cheapest([[0, 1], [2, 3], [1], [0]], 4, (_, _) => 0) fails Crowded {
+    slots: [0, 2, 3],
+    songs: [0, 1],
+  }
+
+  expect cheapest([[0], []], 1, (_, _) => 0) fails Crowded { slots: [1], songs: [] }
 }
 
 test "matches trying every way" (seed: u32) {
