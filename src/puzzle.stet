@@ -1,11 +1,13 @@
 // A plan and a catalog, reduced to the numbers that the search needs. A song is its position in the
 // catalog, and "picks" are a song for each slot.
 import ./catalog { Song }
+import ./filling { fills }
 import ./plan { Plan }
+import ./times { Seconds }
 
 pub data Puzzle {
   keys: List<Int>,              // by song
-  durations: List<Int>,         // by song
+  durations: List<Seconds>,     // by song
   candidates: List<List<Int>>,  // by slot, the songs that it may have
   follows: List<Bool>,          // by slot, whether its key must differ from the slot before it
   required: List<Int> = [],     // songs that have to be played
@@ -13,6 +15,28 @@ pub data Puzzle {
   least: Int,
   most: Int,
 }
+
+// What the search is asked for, in the words that its claims use.
+pub spec fn Puzzle.is_solved_by(self, picks: [Int]) -> Bool {
+  @allows(picks) and @least <= @length(picks) <= @most
+}
+
+// Every rule but the window.
+pub spec fn Puzzle.allows(self, picks: [Int]) -> Bool {
+  fills(@candidates, picks) and @changes_key(picks) and every song in @required { picks.has(song) }
+}
+
+pub spec fn Puzzle.changes_key(self, picks: [Int]) -> Bool {
+  every slot in 1..picks.size {
+    if @follows.get(slot) == true { @key_of(picks[slot - 1]) != @key_of(picks[slot]) }
+  }
+}
+
+pub spec fn Puzzle.length(self, picks: [Int]) -> Int { picks.sum(song => @duration_of(song)) }
+
+// A spec needs a value for any number, even one that's no song's.
+pub spec fn Puzzle.key_of(self, song: Int) -> Int { @keys.get(song) else 0 }
+pub spec fn Puzzle.duration_of(self, song: Int) -> Int { @durations.get(song) else 0 }
 
 pub fn Puzzle.of(plan: Plan, songs: [Song]) -> Puzzle {
   claim result.candidates.size == plan.slots.size
@@ -46,7 +70,11 @@ fn positions<T>(items: [T], passes: fn(T) -> Bool) -> List<Int> {
 
 pub fn Puzzle.slots(self) -> List<Int> { List.filled_by(@candidates.size, slot => slot) }
 
-pub fn Puzzle.total(self, picks: [Int]) -> Int { picks.sum(song => @durations[song]) }
+pub fn Puzzle.total(self, picks: [Int]) -> Int {
+  claim result == @length(picks)
+
+  picks.sum(song => Int(@durations[song]))
+}
 
 // How many seconds a total is outside the window.
 pub fn Puzzle.miss(self, total: Int) -> Int { max(max(@least - total, total - @most), 0) }

@@ -1,34 +1,86 @@
 // Finds that no songs add up to a narrow window, as when every length is rounded to ten seconds and
 // the window is 45:05 exactly. Without this, the search would try every set of songs in turn.
 import ./puzzle { Puzzle }
+import ./sums
+import ./times { Seconds }
 
 // Whether some songs, one for each slot, add up to a time in the window. This ignores keys, and
 // which slot each song can go in, so only a "no" is certain.
 pub fn may_reach_window(puzzle: Puzzle) -> Bool {
+  claim every picks: List<Int> {
+    if puzzle.is_solved_by(picks) { result }
+  }
+
+  certain = certain_songs(puzzle)
+  offered = puzzle.candidates.flat_map(songs => songs)
+  optional = Set.of(offered).difference(certain).keys()
+  settled = puzzle.total(certain.keys())
+  lengths = optional.map(song => puzzle.durations[song])
+  count = puzzle.candidates.size - certain.size
+
+  // The rest of a solution's songs are among the optional ones, and make up the rest of its length.
+  prove every picks: List<Int> {
+    if puzzle.is_solved_by(picks) { adds_up(lengths, count, puzzle.length(picks) - settled) }
+  } by {
+    prove every slot in 0..picks.size { offered.has(picks[slot]) } by {
+      prove puzzle.candidates[slot].has(picks[slot])
+    }
+
+    prove every song in picks { offered.has(song) }
+    prove every song in picks { optional.has(song) == not certain.keys().has(song) }
+    the_rest_add_up(picks, certain.keys(), optional, lengths, song => puzzle.duration_of(song))
+  }
+
+  can_add_up(lengths, count, puzzle.least - settled, puzzle.most - settled)
+}
+
+// The songs that are required, or are a slot's only choice.
+fn certain_songs(puzzle: Puzzle) -> Set<Int> {
+  claim every picks: List<Int> {
+    if puzzle.is_solved_by(picks) {
+      every song in result { picks.has(song) }
+    }
+  }
+
   var certain = Set.of(puzzle.required)
   for songs in puzzle.candidates {
     if songs is [only] { certain.add(only) }
   }
 
-  optional = Set.of(puzzle.candidates.flat_map(songs => songs)).difference(certain)
-  settled = puzzle.total(certain.keys())
-  can_add_up(
-    optional.map(song => puzzle.durations[song]),
-    puzzle.candidates.size - certain.size,
-    puzzle.least - settled,
-    puzzle.most - settled,
-  )
+  certain
+}
+
+// Exactly `count` of the lengths have this sum.
+spec fn adds_up(lengths: [Seconds], count: Int, total: Int) -> Bool {
+  claim if result { count >= 0 and total >= 0 }
+
+  last = lengths.last() else return count == 0 and total == 0
+  rest = lengths[..lengths.size - 1]
+  adds_up(rest, count, total) or adds_up(rest, count - 1, total - last)
 }
 
 // Whether exactly `count` of the lengths have a sum from `least` to `most`.
-fn can_add_up(lengths: [Int], count: Int, least: Int, most: Int) -> Bool {
+fn can_add_up(lengths: [Seconds], count: Int, least: Int, most: Int) -> Bool {
+  claim every total in least..most + 1 {
+    if adds_up(lengths, count, total) { result }
+  }
+
   if count < 0 or most < 0 { return false }
 
   // Bit t of sums[n] is set if n of the lengths so far add up to t.
   var sums = List.filled(count + 1, List.filled(most / 64 + 1, u64(0)))
   sums[0][0] = 1
-  for length in lengths {
-    for n in reverse 0..count { add_shifted(edit sums[n + 1], sums[n], length) }
+  for i, length in lengths {
+    invariant sums.size == count + 1 and every row in sums { row.size == most / 64 + 1 }
+    invariant every n in 0..count + 1 { records(sums[n], lengths[..i], n) }
+
+    for n in reverse 0..count {
+      invariant sums.size == count + 1 and every row in sums { row.size == most / 64 + 1 }
+      invariant every m in 0..n + 1 { records(sums[m], lengths[..i], m) }
+      invariant every m in n + 1..count + 1 { records(sums[m], lengths[..i + 1], m) }
+
+      add_shifted(edit sums[n + 1], sums[n], length)
+    }
   }
 
   for total in max(least, 0)..=most {
@@ -38,12 +90,86 @@ fn can_add_up(lengths: [Int], count: Int, least: Int, most: Int) -> Bool {
   false
 }
 
+// The row has a bit set for every total of `count` lengths that it has room for.
+spec fn records(row: [u64], lengths: [Seconds], count: Int) -> Bool {
+  every total in 0..64 * row.size {
+    if adds_up(lengths, count, total) { is_set(row, total) }
+  }
+}
+
+spec fn is_set(row: [u64], bit: Int) -> Bool {
+  0 <= bit < 64 * row.size and has_bit(row[bit / 64], bit % 64)
+}
+
 // Sets each bit that's `shift` above a bit of `source`, as far as `target` goes.
-fn add_shifted(edit target: [u64], source: [u64], shift: Int) {
+fn add_shifted(edit target: [u64], source: [u64], shift: Seconds) {
+  proved require source.size == target.size
+  claim every bit in 0..64 * target.size {
+    is_set(target, bit) == (is_set(old target, bit) or is_set(source, bit - shift))
+  }
+
   words = shift / 64
   bits = shift % 64
   for i in words..target.size {
-    target[i] |= source[i - words] <<% bits
-    if bits > 0 and i > words { target[i] |= source[i - words - 1] >> (64 - bits) }
+    invariant every w in 0..target.size {
+      target[w]
+        == if words <= w < i {
+          (old target)[w] | shifted_word(source, w - words, bits)
+        } else {
+          (old target)[w]
+        }
+    }
+
+    target[i] |= shifted_word(source, i - words, bits)
+  }
+}
+
+// A word of the row, after the row is shifted up by less than a word.
+inline fn shifted_word(row: [u64], at: Int, bits: Int) -> u64 {
+  require 0 <= at < row.size, 0 <= bits < 64
+  claim every k in 0..64 { has_bit(result, k) == is_set(row, 64 * at + k - bits) }
+
+  carried = if bits > 0 and at > 0 { row[at - 1] >> (64 - bits) } else { 0 }
+  (row[at] <<% bits) | carried
+}
+
+proof fn the_rest_add_up(
+  picks: [Int],
+  certain: [Int],
+  optional: [Int],
+  lengths: [Seconds],
+  length: fn(Int) -> Int,
+) {
+  require picks.all_distinct(song => song),
+    certain.all_distinct(song => song),
+    optional.all_distinct(song => song)
+  require every song in certain { picks.has(song) }
+  require every song in picks { optional.has(song) == not certain.has(song) }
+  require lengths.size == optional.size,
+    every i in 0..optional.size { lengths[i] == length(optional[i]) }
+
+  claim adds_up(lengths, picks.size - certain.size, picks.sum(length) - certain.sum(length))
+
+  spec rest = optional.filter(song => picks.has(song))
+  chosen_add_up(optional, lengths, length, song => picks.has(song))
+  prove rest.all_distinct(song => song)
+  prove (certain + rest).all_distinct(song => song)
+  prove every song in picks { (certain + rest).has(song) }
+  prove every song in certain + rest { picks.has(song) }
+  sums.same_songs_have_the_same_sum(picks, certain + rest, length)
+}
+
+proof fn chosen_add_up(
+  songs: [Int],
+  lengths: [Seconds],
+  length: fn(Int) -> Int,
+  is_chosen: fn(Int) -> Bool,
+) {
+  require lengths.size == songs.size, every i in 0..songs.size { lengths[i] == length(songs[i]) }
+
+  claim adds_up(lengths, songs.filter(is_chosen).size, songs.filter(is_chosen).sum(length))
+
+  if songs.size > 0 {
+    chosen_add_up(songs[..songs.size - 1], lengths[..songs.size - 1], length, is_chosen)
   }
 }

@@ -1,5 +1,5 @@
 test "matches trying every subset" (drawn: [u8; 6], count: u8) {
-  lengths = drawn.map(length => Int(length))
+  lengths = drawn.map(length => Seconds(length))
   wanted = Int(count) % 8
   var sums = Set<Int>()
   for mask in 0..64 {
