@@ -16,9 +16,12 @@ type Matching {
   tolls: List<Int>,
 }
 
-// `candidates` lists the songs that each slot may have. Returns the song for each slot.
-pub fn cheapest(candidates: [List<Int>], song_count: Int, cost: fn(Int, Int) -> Int) -> List<Int> {
-  claim if succeeds { fills(candidates, result) }
+// The song for each slot, and the tolls by song, which are the evidence that none cost less.
+pub data Assignment { picks: List<Int>, tolls: List<Int> }
+
+// `candidates` lists the songs that each slot may have.
+pub fn cheapest(candidates: [List<Int>], song_count: Int, cost: fn(Int, Int) -> Int) -> Assignment {
+  claim if succeeds { fills(candidates, result.picks) }
   claim if fails Crowded { slots, songs } { crowds(candidates, slots, songs) }
 
   var matching = Matching {
@@ -35,7 +38,7 @@ pub fn cheapest(candidates: [List<Int>], song_count: Int, cost: fn(Int, Int) -> 
   }
 
   if not filling.is_filling(candidates, matching.picks) { panic("the slots aren't filled") }
-  matching.picks
+  Assignment { picks: matching.picks, tolls: matching.tolls }
 }
 
 // Finds the cheapest chain of slots that each take the next one's song and that ends at a free

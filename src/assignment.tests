@@ -13,7 +13,7 @@ fn least_cost(candidates: [List<Int>], costs: [List<Int>], picks: List<Int>) -> 
 }
 
 test "an earlier slot gives up a song that a later one needs" {
-  expect cheapest([[0, 1, 2], [0, 1], [0]], 3, (_, song) => song) == [2, 1, 0]
+  expect cheapest([[0, 1, 2], [0, 1], [0]], 3, (_, song) => song).picks == [2, 1, 0]
 }
 
 test "only the slots that compete are called crowded" {
@@ -30,7 +30,7 @@ test "matches trying every way" (seed: u32) {
   songs: List<Int> = [0, 1, 2, 3, 4, 5]
   candidates = List.filled_by(rng.between(1, 6), _ => rng.sample(songs, rng.between(1, 4)))
   costs = candidates.map(_ => songs.map(_ => rng.between(-9, 9)))
-  picks = cheapest(candidates, songs.size, (slot, song) => costs[slot][song]) catch crowded {
+  picks = cheapest(candidates, songs.size, (slot, song) => costs[slot][song]).picks catch crowded {
     expect least_cost(candidates, costs, []) is none
     expect Set.of(crowded.slots.flat_map(slot => candidates[slot])).size == crowded.slots.size - 1
     return

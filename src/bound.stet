@@ -1,7 +1,11 @@
 // How short and how long a puzzle's setlists can be. The search drops a puzzle whose bound is
 // outside the window, so a bound may be too hopeful, but must never be too strict.
+part proofs/bound
+
 import ./assignment
+import ./filling as fillings { fills }
 import ./puzzle { Puzzle }
+import ./sums
 import ./tonality
 
 // Multiplying by the sign turns a search for the longest set into one for the shortest.
@@ -17,6 +21,44 @@ const second = 1 << 16
 // Taken off a required song's cost, this outweighs any set's length.
 const required_bonus = 1 << 44
 
+// The length of the shortest or longest filling, whatever its keys. There has to be a filling.
+pub fn extreme_total(puzzle: Puzzle, extreme: Extreme) -> Int {
+  claim any picks: List<Int> {
+    fills(puzzle.candidates, picks) and puzzle.length(picks) == result
+  }
+
+  claim every picks: List<Int> {
+    if fills(puzzle.candidates, picks) {
+      extreme.sign * result <= extreme.sign * puzzle.length(picks)
+    }
+  }
+
+  costs = puzzle.durations.map(duration => extreme.sign * duration)
+  found = assignment.cheapest(
+    puzzle.candidates,
+    costs.size,
+    (_, song) => costs[song],
+  ) catch _crowded {
+    panic("the slots can't be filled")
+  }
+
+  total = puzzle.total(found.picks)
+  if least_cost(puzzle, costs, Prices.new(puzzle), found.tolls) != extreme.sign * total {
+    panic("the tolls don't show that the filling is the cheapest")
+  }
+
+  prove every picks: List<Int> {
+    if fills(puzzle.candidates, picks) {
+      extreme.sign * total <= extreme.sign * puzzle.length(picks)
+    }
+  } by {
+    prove picks.sum(song => item(costs, song)) == extreme.sign * puzzle.length(picks)
+    prove spent(puzzle, Prices.new(puzzle), picks, picks.size) == 0
+  }
+
+  total
+}
+
 // Returns a filling of the slots that's near the shortest or the longest, though its keys may
 // clash, or none if every setlist is past that end of the window. With no rounds, keys are ignored.
 //
@@ -25,9 +67,15 @@ const required_bonus = 1 << 44
 // costs no more than its length. If even the cheapest filling is then over the limit, there's no
 // setlist. Each round raises the prices where keys clash, to look for prices that show this.
 pub fn extreme_picks(puzzle: Puzzle, extreme: Extreme, rounds: Int) -> List<Int>? {
+  claim if result is none {
+    every picks: List<Int> { not puzzle.is_solved_by(picks) }
+  }
+
   var prices = Prices.new(puzzle)
   var filling = try cheapest(puzzle, extreme, prices)
   for _ in 0..rounds {
+    invariant prices.suit(puzzle)
+
     if is_met_by(puzzle, extreme, filling.picks) { break }
     prices.adjust(puzzle, filling)
     filling = try cheapest(puzzle, extreme, prices)
@@ -40,23 +88,125 @@ pub fn extreme_picks(puzzle: Puzzle, extreme: Extreme, rounds: Int) -> List<Int>
 type Filling { picks: List<Int>, slack: Int }
 
 fn cheapest(puzzle: Puzzle, extreme: Extreme, prices: Prices) -> Filling? {
-  var costs = puzzle.durations.map(duration => extreme.sign * duration * second)
-  for song in puzzle.required { costs[song] -= required_bonus }
+  proved require prices.suit(puzzle)
+  claim if result is none {
+    every picks: List<Int> { not puzzle.is_solved_by(picks) }
+  }
 
-  picks = assignment.cheapest(
+  costs = song_costs(puzzle, extreme)
+  found = assignment.cheapest(
     puzzle.candidates,
     costs.size,
     (slot, song) => costs[song] + prices.for_slot(slot, puzzle.keys[song]),
-  ) catch _crowded {
+  ) catch crowded {
+    proof fillings.a_crowd_leaves_no_filling(puzzle.candidates, crowded.slots, crowded.songs)
     return none
   }
 
+  picks = found.picks
+  budget =
+    limit(puzzle, extreme) * second - puzzle.required.size * required_bonus + prices.amounts.sum()
   cost = picks.sum(song => costs[song])
-    + puzzle.required.size * required_bonus
     + puzzle.slots().sum(slot => prices.for_slot(slot, puzzle.keys[picks[slot]]))
-    - prices.amounts.sum()
-  slack = limit(puzzle, extreme) * second - cost
-  if slack < 0 { none } else { Filling { picks, slack } }
+  if cost <= budget { return Filling { picks, slack: budget - cost } }
+
+  // A puzzle is only dropped on evidence that no filling costs less than this one.
+  if least_cost(puzzle, costs, prices, found.tolls) != cost {
+    panic("the tolls don't show that the filling is the cheapest")
+  }
+
+  prove every other: List<Int> {
+    if puzzle.is_solved_by(other) { cost <= budget }
+  } by {
+    prove other.sum(song => item(costs, song))
+      <= limit(puzzle, extreme) * second - puzzle.required.size * required_bonus
+    a_setlist_never_buys(puzzle, prices, other)
+  }
+
+  none
+}
+
+fn song_costs(puzzle: Puzzle, extreme: Extreme) -> List<Int> {
+  claim every picks: List<Int> {
+    if puzzle.allows(picks) {
+      picks.sum(song => item(result, song))
+        == extreme.sign * puzzle.length(picks) * second - puzzle.required.size * required_bonus
+    }
+  }
+
+  var costs = puzzle.durations.map(duration => extreme.sign * duration * second)
+  prove every picks: List<Int> {
+    picks.sum(song => item(costs, song)) == extreme.sign * puzzle.length(picks) * second
+  } by {
+    scaled_lengths(puzzle, costs, extreme.sign * second, picks)
+  }
+
+  for i, song in puzzle.required {
+    invariant every picks: List<Int> {
+      if puzzle.allows(picks) {
+        picks.sum(pick => item(costs, pick))
+          == extreme.sign * puzzle.length(picks) * second - i * required_bonus
+      }
+    }
+
+    spec before = costs
+    costs[song] -= required_bonus
+    prove every picks: List<Int> {
+      if puzzle.allows(picks) {
+        picks.sum(pick => item(costs, pick))
+          == picks.sum(pick => item(before, pick)) - required_bonus
+      }
+    } by {
+      if picks.find(song) is some(at) {
+        sum_differs_at(picks, at, pick => item(costs, pick), pick => item(before, pick))
+      }
+    }
+  }
+
+  costs
+}
+
+// No filling costs less than this, whatever the tolls. Each slot takes the song that's cheapest
+// with its toll, as if songs could be shared, and then every toll is paid back, though a real
+// filling pays each at most once.
+fn least_cost(puzzle: Puzzle, costs: [Int], prices: Prices, tolls: [Int]) -> Int {
+  require every toll in tolls { toll >= 0 }
+  claim every picks: List<Int> {
+    if fills(puzzle.candidates, picks) {
+      result <= picks.sum(song => item(costs, song)) + spent(puzzle, prices, picks, picks.size)
+    }
+  }
+
+  var total = 0
+  for slot, songs in puzzle.candidates {
+    invariant every picks: List<Int> {
+      if fills(puzzle.candidates, picks) {
+        total
+          <= picks[..slot].sum(song => item(costs, song))
+            + spent(puzzle, prices, picks, slot)
+            + picks[..slot].sum(song => item(tolls, song))
+      }
+    }
+
+    var least = Int.max_value()
+    for i, song in songs {
+      invariant every seen in songs[..i] {
+        least <= item(costs, seen) + prices.price(slot, puzzle.key_of(seen)) + item(tolls, seen)
+      }
+
+      least = min(least, costs[song] + prices.for_slot(slot, puzzle.keys[song]) + tolls[song])
+    }
+
+    total += least
+  }
+
+  prove every picks: List<Int> {
+    if fills(puzzle.candidates, picks) { picks.sum(song => item(tolls, song)) <= tolls.sum() }
+  } by {
+    each_toll_is_paid_once(picks, tolls)
+  }
+
+  total - tolls.sum()
 }
 
 // The most that a setlist's signed length can be.
@@ -72,18 +222,29 @@ pub fn is_met_by(puzzle: Puzzle, extreme: Extreme, picks: [Int]) -> Bool {
   puzzle.clashes(picks).is_empty() and extreme.sign * puzzle.total(picks) <= limit(puzzle, extreme)
 }
 
-// Both lists are by `place`. A price is 0 unless its slot follows another.
+// Both lists are by `place`.
 type Prices { amounts: List<Size>, trends: List<F64> }
+
+// A price is 0 unless its slot follows another, since other neighbors may share a key.
+spec fn Prices.suit(self, puzzle: Puzzle) -> Bool {
+  @amounts.size == (puzzle.candidates.size + 1) * tonality.count and every i, amount in @amounts {
+    amount == 0 or puzzle.follows.get(i / tonality.count) == true
+  }
+}
 
 // Where to find the price of a key for a slot and the one before it.
 fn place(slot: Int, key: Int) -> Int { slot * tonality.count + key }
 
 fn Prices.new(puzzle: Puzzle) -> Prices {
+  claim result.suit(puzzle) and every amount in result.amounts { amount == 0 }
+
   size = place(puzzle.candidates.size + 1, 0)
   Prices { amounts: List.filled(size, 0), trends: List.filled(size, 0.0) }
 }
 
 fn Prices.for_slot(self, slot: Int, key: Int) -> Int {
+  claim result == @price(slot, key)
+
   @amounts[place(slot, key)] + @amounts[place(slot + 1, key)]
 }
 
@@ -95,6 +256,8 @@ const max_price = 1 << 36
 
 // One step of the subgradient method, aimed a little past the limit.
 fn Prices.adjust(edit self, puzzle: Puzzle, filling: Filling) {
+  claim if (old self).suit(puzzle) { @suit(puzzle) }
+
   var excess = List.filled(@amounts.size, -1.0)
   for slot in puzzle.slots() {
     if not puzzle.follows[slot] { continue }
@@ -110,6 +273,7 @@ fn Prices.adjust(edit self, puzzle: Puzzle, filling: Filling) {
 
   step = F64(filling.slack + second) / norm.max_ignoring_nan(1.0)
   for i, edit amount in @amounts {
+    if puzzle.follows.get(i / tonality.count) != true { continue }
     amount = (F64(amount) + step * @trends[i]).to_int_clamped(0, max_price)
   }
 }

@@ -24,3 +24,12 @@ test "prices show that the shortest songs can't be neighbors" {
   expect extreme_picks(puzzle, :shortest, 0) is not none
   expect extreme_picks(puzzle, :shortest, 50) is none
 }
+
+test "wrong tolls make a bound more hopeful, and never too strict" (seed: u32, tolls: [u8; 7]) {
+  puzzle = small_puzzles.draw(seed)
+  fillings = small_puzzles.all_orders(puzzle.without_keys())
+  shortest = fillings.map(picks => puzzle.total(picks)).min() else return
+  costs = puzzle.durations.map(duration => Int(duration))
+  expect least_cost(puzzle, costs, Prices.new(puzzle), tolls.map(toll => Int(toll))) <= shortest
+  expect extreme_total(puzzle, :shortest) == shortest
+}

@@ -2,7 +2,7 @@
 // refusal names no more of them than it has to.
 import random { Rng }
 import ./assignment
-import ./bound { Extreme }
+import ./bound
 import ./catalog { Song }
 import ./plan { Plan }
 import ./puzzle { Puzzle }
@@ -56,22 +56,10 @@ fn check_slots(puzzle: Puzzle) {
 }
 
 fn check_lengths(puzzle: Puzzle, gaps: Int) {
-  shortest = extreme_total(puzzle, :shortest)
+  shortest = bound.extreme_total(puzzle, :shortest)
   if shortest > puzzle.most { fail Refusal.too_long(shortest + gaps) }
-  longest = extreme_total(puzzle, :longest)
+  longest = bound.extreme_total(puzzle, :longest)
   if longest < puzzle.least { fail Refusal.too_short(longest + gaps) }
-}
-
-fn extreme_total(puzzle: Puzzle, extreme: Extreme) -> Int {
-  picks = assignment.cheapest(
-    puzzle.candidates,
-    puzzle.keys.size,
-    (_, song) => extreme.sign * puzzle.durations[song],
-  ) catch _crowded {
-    panic("check_slots filled every slot")
-  }
-
-  puzzle.total(picks)
 }
 
 // Blames a set of slots that clash by themselves, and wouldn't without any one of them.

@@ -4,9 +4,10 @@ import ./catalog { Song }
 import ./filling { fills }
 import ./plan { Plan }
 import ./times { Seconds }
+import ./tonality { KeyIndex }
 
 pub data Puzzle {
-  keys: List<Int>,              // by song
+  keys: List<KeyIndex>,         // by song
   durations: List<Seconds>,     // by song
   candidates: List<List<Int>>,  // by slot, the songs that it may have
   follows: List<Bool>,          // by slot, whether its key must differ from the slot before it

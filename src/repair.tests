@@ -3,7 +3,10 @@ import ./small_puzzles
 
 test "moves keep the slots filled, the required songs and the running figures" (seed: u32) {
   var puzzle = small_puzzles.draw(seed), rng = random.new(seed)
-  start = assignment.cheapest(puzzle.candidates, puzzle.keys.size, (_, _) => 0) catch _ { return }
+  start = assignment.cheapest(puzzle.candidates, puzzle.keys.size, (_, _) => 0).picks catch _ {
+    return
+  }
+
   puzzle.required.push(start[0])
   allowed = puzzle.candidates.map(songs => BitSet.of(songs.map(song => Size(song))))
   var draft = Draft.new(puzzle, start)

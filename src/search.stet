@@ -20,7 +20,7 @@ pub fn solve(puzzle: Puzzle, edit rng: Rng) -> List<Int>? {
     puzzle.candidates,
     puzzle.keys.size,
     (slot, song) => luck[slot][song],
-  ) catch _crowded {
+  ).picks catch _crowded {
     return none
   }
 

@@ -1,5 +1,6 @@
 import ./small_puzzles
 import ./times { Seconds }
+import ./tonality { KeyIndex }
 
 // With no moves for repairs, the bounds and splits have to do it all.
 test "finds a solution exactly when trying everything does" {
@@ -21,7 +22,7 @@ test "finds a solution exactly when trying everything does" {
 }
 
 fn thirty_free_slots(
-  take keys: List<Int>,
+  take keys: List<KeyIndex>,
   take durations: List<Seconds>,
   least: Int,
   most: Int,
@@ -33,7 +34,7 @@ fn thirty_free_slots(
 
 test "rounded lengths can't make an odd total, and that's seen without trying them all" {
   var rng = random.new(0)
-  keys = List.filled_by(300, song => song % 24)
+  keys: List<KeyIndex> = List.filled_by(300, song => song % 24)
   durations: List<Seconds> =
     List.filled_by(300, song => if song == 0 { 203 } else { 10 * rng.between(15, 30) })
   expect solve(thirty_free_slots(keys, durations, 7005, 7005), edit rng) is none
@@ -44,7 +45,7 @@ test "rounded lengths can't make an odd total, and that's seen without trying th
 test "a catalog that's nearly all in one key needs another key for every second slot" {
   var rng = random.new(0)
   others = each(14, 15)
-  keys = List.filled_by(300, song => if song < others { 1 + song } else { 0 })
+  keys: List<KeyIndex> = List.filled_by(300, song => if song < others { 1 + song } else { 0 })
   picks = solve(thirty_free_slots(keys, List.filled(300, 200), 0, 9000), edit rng)
   expect (picks is not none) == (others == 15)
 }
@@ -52,7 +53,7 @@ test "a catalog that's nearly all in one key needs another key for every second 
 test "when the short songs are all in one key, only half of the set can be short" {
   var rng = random.new(0)
   most = each(15 * 150 + 15 * 250 - 1, 15 * 150 + 15 * 250)
-  keys = List.filled_by(300, song => if song < 100 { 0 } else { 1 + song % 23 })
+  keys: List<KeyIndex> = List.filled_by(300, song => if song < 100 { 0 } else { 1 + song % 23 })
   durations: List<Seconds> = keys.map(key => if key == 0 { 150 } else { 250 })
   picks = solve(thirty_free_slots(keys, durations, 0, most), edit rng)
   expect (picks is not none) == (most == 6000)

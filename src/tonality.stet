@@ -45,12 +45,10 @@ fn is_minor(mode: Str) -> Bool? {
   }
 }
 
-// Numbers the keys from 0.
-pub fn Tonality.index(self) -> Size {
-  claim result < count
+pub type KeyIndex = Int where 0 <= it < count
 
-  @tonic * 2 + Int(@is_minor)
-}
+// Numbers the keys from 0.
+pub fn Tonality.index(self) -> KeyIndex { @tonic * 2 + Int(@is_minor) }
 
 // The search compares keys by their numbers, so those mustn't merge two keys or split one.
 pub proof fn each_key_has_its_own_index(a: Tonality, b: Tonality) {
