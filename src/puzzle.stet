@@ -22,6 +22,10 @@ pub spec fn Puzzle.is_solved_by(self, picks: [Int]) -> Bool {
   @allows(picks) and @least <= @length(picks) <= @most
 }
 
+pub spec fn Puzzle.is_solvable(self) -> Bool {
+  any picks: List<Int> { @is_solved_by(picks) }
+}
+
 // Every rule but the window.
 pub spec fn Puzzle.allows(self, picks: [Int]) -> Bool {
   fills(@candidates, picks) and @changes_key(picks) and every song in @required { picks.has(song) }
@@ -86,7 +90,19 @@ pub fn Puzzle.clashes_at(self, picks: [Int], slot: Int) -> Bool {
 }
 
 pub fn Puzzle.clashes(self, picks: [Int]) -> List<Int> {
+  claim if picks.size == @candidates.size { result.is_empty() == @changes_key(picks) }
+  claim every slot in result { slot > 0 and @follows.get(slot) == true }
+
   @slots().filter(slot => @clashes_at(picks, slot))
+}
+
+pub fn Puzzle.is_solution(self, picks: [Int]) -> Bool {
+  claim result == @is_solved_by(picks)
+
+  filling.is_filling(@candidates, picks)
+    and @clashes(picks).is_empty()
+    and @required.all(song => picks.has(song))
+    and @least <= @total(picks) <= @most
 }
 
 pub fn Puzzle.without_keys(self) -> Puzzle { Puzzle { ..self, follows: @follows.map(_ => false) } }

@@ -3,6 +3,7 @@
 import random { Rng }
 import ./assignment
 import ./bound { Extreme }
+import ./filling
 import ./puzzle { Puzzle }
 import ./repair
 import ./totals
@@ -14,26 +15,37 @@ type Outcome = solved(List<Int>) | impossible | split(Puzzle, Puzzle)
 
 // The random numbers decide which solution is found, and never whether one is.
 pub fn solve(puzzle: Puzzle, edit rng: Rng) -> List<Int>? {
+  claim (result is not none) == puzzle.is_solvable()
+  claim if result is some(picks) { puzzle.is_solved_by(picks) }
+
   // Most plans are easy. Starting at random keeps their sets from being all the shortest songs.
   luck = puzzle.candidates.map(_ => puzzle.keys.map(_ => rng.below(1_000_000)))
   start = assignment.cheapest(
     puzzle.candidates,
     puzzle.keys.size,
     (slot, song) => luck[slot][song],
-  ).picks catch _crowded {
+  ).picks catch crowded {
+    proof filling.a_crowd_leaves_no_filling(puzzle.candidates, crowded.slots, crowded.songs)
     return none
   }
 
   moves = moves_per_slot * start.size
   picks = repair.improve(puzzle, start, moves, edit rng)
-  if repair.flaws(puzzle, picks) == (0, 0) { return picks }
+  if puzzle.is_solution(picks) { return picks }
 
-  branch_and_bound(puzzle, moves, edit rng)
+  found = try branch_and_bound(puzzle, moves, edit rng)
+  if puzzle.is_solution(found) { found } else { panic("the search broke a rule") }
 }
 
 fn branch_and_bound(puzzle: Puzzle, moves: Int, edit rng: Rng) -> List<Int>? {
+  claim if result is none { not puzzle.is_solvable() }
+
   var open: List<Puzzle> = [puzzle]
   while open.pop() is some(next) {
+    invariant if puzzle.is_solvable() {
+      any branch in open { branch.is_solvable() }
+    }
+
     match examine(next, moves, edit rng) {
       :solved(picks) => return picks
       :impossible => {}
@@ -44,15 +56,26 @@ fn branch_and_bound(puzzle: Puzzle, moves: Int, edit rng: Rng) -> List<Int>? {
   none
 }
 
+// It doesn't give up on a puzzle that has a solution, or split it into two that have none.
+spec fn loses_nothing(outcome: Outcome, puzzle: Puzzle) -> Bool {
+  match outcome {
+    :solved(_) => true
+    :impossible => not puzzle.is_solvable()
+    :split(first, second) => if puzzle.is_solvable() { first.is_solvable() or second.is_solvable() }
+  }
+}
+
 fn examine(puzzle: Puzzle, moves: Int, edit rng: Rng) -> Outcome {
+  claim loses_nothing(result, puzzle)
+
   picks = best_attempt(puzzle, moves, edit rng) else return :impossible
   if puzzle.miss(puzzle.total(picks)) > 0 {
     if not totals.may_reach_window(puzzle) { return :impossible }
 
-    // `totals` is blind to the slots' conditions, so settle the strictest slots first. If every
-    // song is required already, no other total is possible.
+    // `totals` is blind to the slots' conditions, so settle the strictest slots first.
     undecided = puzzle.slots().filter(slot => not puzzle.required.has(picks[slot]))
-    slot = undecided.min_by(slot => puzzle.candidates[slot].size) else return :impossible
+    slot = undecided.min_by(slot => puzzle.candidates[slot].size)
+      else panic("if every song is required, totals finds that no other total is possible")
     return split_on_song(puzzle, picks[slot])
   }
 
@@ -63,6 +86,8 @@ fn examine(puzzle: Puzzle, moves: Int, edit rng: Rng) -> Outcome {
 // Repairs the shortest and longest fillings, first without pricing the keys, which is slow. Returns
 // the picks with the least flaws, or none if a bound rules the puzzle out.
 fn best_attempt(puzzle: Puzzle, moves: Int, edit rng: Rng) -> List<Int>? {
+  claim if result is none { not puzzle.is_solvable() }
+
   var attempts = List<List<Int>>()
   for rounds in [0, pricing_rounds] {
     for extreme in Extreme.all {
@@ -79,17 +104,38 @@ fn best_attempt(puzzle: Puzzle, moves: Int, edit rng: Rng) -> List<Int>? {
 // The song is either left out or played. Its slot is left open, since the total doesn't depend on
 // it.
 fn split_on_song(puzzle: Puzzle, song: Int) -> Outcome {
+  claim loses_nothing(result, puzzle)
+
   var left_out = puzzle, played = puzzle
   for edit songs in left_out.candidates { songs.retain(other => other != song) }
   played.required.push(song)
+  prove every picks: List<Int> {
+    if puzzle.is_solved_by(picks) {
+      if picks.has(song) { played.is_solved_by(picks) } else { left_out.is_solved_by(picks) }
+    }
+  }
+
   :split(left_out, played)
 }
 
 // Either the slot isn't in this key, or it is and the slot before it isn't.
 fn split_on_key(puzzle: Puzzle, slot: Int, key: Int) -> Outcome {
+  proved require slot > 0 and puzzle.follows.get(slot) == true
+  claim loses_nothing(result, puzzle)
+
   var out_of_key = puzzle, in_key = puzzle
   out_of_key.candidates[slot].retain(song => puzzle.keys[song] != key)
   in_key.candidates[slot].retain(song => puzzle.keys[song] == key)
   in_key.candidates[slot - 1].retain(song => puzzle.keys[song] != key)
+  prove every picks: List<Int> {
+    if puzzle.is_solved_by(picks) {
+      if puzzle.key_of(picks[slot]) == key {
+        in_key.is_solved_by(picks)
+      } else {
+        out_of_key.is_solved_by(picks)
+      }
+    }
+  }
+
   :split(out_of_key, in_key)
 }

@@ -58,3 +58,19 @@ test "when the short songs are all in one key, only half of the set can be short
   picks = solve(thirty_free_slots(keys, durations, 0, most), edit rng)
   expect (picks is not none) == (most == 6000)
 }
+
+test "a puzzle whose songs are all required has only their total" {
+  var rng = random.new(0)
+  total = each(379, 380, 381)
+  puzzle = Puzzle {
+    keys: [0, 1, 2],
+    durations: [180, 200, 199],
+    candidates: [[0, 1, 2], [0, 1, 2]],
+    follows: [false, true],
+    required: [0, 1],
+    least: total,
+    most: total,
+  }
+
+  expect (branch_and_bound(puzzle, 0, edit rng) is not none) == (total == 380)
+}
