@@ -1,23 +1,17 @@
 // Builds a setlist, or finds what's in the way. The rules are tried a few at a time, so that a
 // refusal names no more of them than it has to.
+part proofs/builder
+
 import random { Rng }
 import ./assignment
 import ./bound
 import ./catalog { Song }
+import ./filling { fills }
 import ./plan { Plan }
 import ./puzzle { Puzzle }
+import ./refusal { Gig, Refusal }
 import ./search
 import ./setlist { Setlist }
-
-// Slots are positions in the plan. Totals include the gaps.
-pub type Refusal =
-  | no_song(slot: Int)         // nothing in the catalog meets its condition
-  | crowded(slots: List<Int>)  // fewer songs fit them than there are slots
-  | too_long(at_least: Int)
-  | too_short(at_most: Int)
-  | key_clash(slots: List<Int>)  // however they're filled, two neighbors share a key
-  | no_such_total                // there are shorter sets and longer ones, but none in the window
-  | keys_or_window               // each can be kept, but not both
 
 // The seed chooses among the setlists that are possible.
 pub fn build(plan: Plan, songs: [Song], seed: Int) -> Setlist fails Refusal {
@@ -30,48 +24,163 @@ pub fn build(plan: Plan, songs: [Song], seed: Int) -> Setlist fails Refusal {
     every song in songs { not plan.slots[slot].condition.accepts(song) }
   }
 
-  var rng = random.new(seed)
-  puzzle = Puzzle.of(plan, songs)
-  check_slots(puzzle)
-  check_lengths(puzzle, plan.total_gaps())
-  check_keys(puzzle, edit rng)
-  if search.solve(puzzle.without_keys(), edit rng) is none { fail Refusal.no_such_total }
+  // Whatever is blamed really is in the way.
+  claim if fails Refusal(reason) { Gig { plan, songs }.bears_out(reason) }
 
-  picks = search.solve(puzzle, edit rng) else fail Refusal.keys_or_window
+  // Nobody is told that there's no setlist when there is one.
+  claim if fails { Gig { plan, songs }.has_no_setlist() }
+
+  gig = Gig { plan, songs }
+  picks = find_picks(gig, seed) catch reason {
+    proof refusal.a_true_refusal_leaves_no_setlist(gig, reason)
+    fail reason
+  }
+
   Setlist.checked(plan, picks.map(pick => songs[pick])) else panic("the search broke a rule")
 }
 
-fn check_slots(puzzle: Puzzle) {
-  claim if fails :no_song(slot) {
-    0 <= slot < puzzle.candidates.size and puzzle.candidates[slot].is_empty()
+fn find_picks(gig: Gig, seed: Int) -> List<Int> fails Refusal {
+  claim if fails Refusal(reason) { gig.bears_out(reason) }
+
+  var rng = random.new(seed)
+  puzzle = Puzzle.of(gig.plan, gig.songs)
+  prove every slot in 0..gig.plan.slots.size { gig.slots().has(slot - 1) == (slot > 0) } by {
+    prove if slot > 0 { gig.slots()[slot - 1] == slot - 1 }
   }
+
+  prove has_slots_of(puzzle, gig, gig.slots())
+  prove stands_for(puzzle, gig)
+  check_slots(puzzle, gig)
+  check_lengths(puzzle, gig)
+  check_keys(puzzle, gig, edit rng)
+  check_window(puzzle, gig, edit rng)
+
+  proof the_same_picks_are_allowed(puzzle, gig, gig.slots())
+  proof picks_take_the_same_time(puzzle, gig)
+  prove if gig.can_keep_every_rule() { puzzle.is_solvable() }
+  search.solve(puzzle, edit rng) else fail Refusal.keys_or_window
+}
+
+fn check_slots(puzzle: Puzzle, gig: Gig) fails Refusal {
+  proved require stands_for(puzzle, gig)
+  claim if fails Refusal(reason) { gig.bears_out(reason) }
 
   if puzzle.candidates.find_where(songs => songs.is_empty()) is some(slot) {
     fail Refusal.no_song(slot)
   }
 
   _ = assignment.cheapest(puzzle.candidates, puzzle.keys.size, (_, _) => 0) catch crowded {
+    prove every picks: List<Int> {
+      if gig.fills(crowded.slots, picks) { picks.size <= crowded.songs.size }
+    } by {
+      prove every i in 0..picks.size { crowded.songs.has(picks[i]) } by {
+        prove puzzle.candidates[crowded.slots[i]].has(picks[i])
+      }
+
+      pigeonhole(picks, song => song, crowded.songs)
+    }
+
     fail Refusal.crowded(crowded.slots)
   }
 }
 
-fn check_lengths(puzzle: Puzzle, gaps: Int) {
+fn check_lengths(puzzle: Puzzle, gig: Gig) fails Refusal {
+  proved require stands_for(puzzle, gig)
+  claim if fails Refusal(reason) { gig.bears_out(reason) }
+  claim if succeeds { reaches_both_ends(gig) }
+
+  proof the_same_picks_are_allowed(puzzle, gig, gig.slots())
+  proof picks_take_the_same_time(puzzle, gig)
+  gaps = gig.plan.total_gaps()
   shortest = bound.extreme_total(puzzle, :shortest)
   if shortest > puzzle.most { fail Refusal.too_long(shortest + gaps) }
   longest = bound.extreme_total(puzzle, :longest)
   if longest < puzzle.least { fail Refusal.too_short(longest + gaps) }
 }
 
+// Some filling isn't too long, and some filling isn't too short.
+spec fn reaches_both_ends(gig: Gig) -> Bool {
+  (any picks: List<Int> {
+    gig.fills(gig.slots(), picks) and gig.time(picks) <= gig.plan.window.longest
+  })
+    and any picks: List<Int> {
+      gig.fills(gig.slots(), picks) and gig.time(picks) >= gig.plan.window.shortest
+    }
+}
+
 // Blames a set of slots that clash by themselves, and wouldn't without any one of them.
-fn check_keys(puzzle: Puzzle, edit rng: Rng) {
-  untimed = puzzle.without_window()
-  if search.solve(untimed, edit rng) is not none { return }
+fn check_keys(puzzle: Puzzle, gig: Gig, edit rng: Rng) fails Refusal {
+  proved require stands_for(puzzle, gig), gig.can_fill(gig.slots())
+  claim if fails Refusal(reason) { gig.bears_out(reason) }
+  claim if succeeds { gig.can_change_key(gig.slots()) }
 
   var blamed = puzzle.slots()
+  prove blamed == gig.slots()
+  if can_keep_keys_apart(puzzle, gig, blamed, edit rng) { return }
+
   for slot in reverse 0..puzzle.candidates.size {
+    invariant gig.has_slots(blamed) and is_rising(blamed) and not gig.can_change_key(blamed)
+    invariant every needed in blamed {
+      if needed >= slot { gig.can_change_key(blamed.filter(other => other != needed)) }
+    }
+
     others = blamed.filter(other => other != slot)
-    if search.solve(untimed.with_only(others), edit rng) is none { blamed = others }
+    if not can_keep_keys_apart(puzzle, gig, others, edit rng) {
+      prove every needed in others {
+        if needed >= slot { gig.can_change_key(others.filter(other => other != needed)) }
+      } by {
+        prove every kept in others.filter(other => other != needed) {
+          blamed.has(kept) and kept != needed
+        }
+
+        prove blamed.has(needed)
+        prove gig.can_change_key(blamed.filter(other => other != needed))
+        prove gig.has_slots(others.filter(other => other != needed))
+        prove every kept in others.filter(other => other != needed) {
+          blamed.filter(other => other != needed).has(kept)
+        }
+
+        refusal.fewer_slots_are_no_harder(
+          gig,
+          blamed.filter(other => other != needed),
+          others.filter(other => other != needed),
+        )
+      }
+
+      blamed = others
+    }
   }
 
   fail Refusal.key_clash(blamed)
+}
+
+fn can_keep_keys_apart(puzzle: Puzzle, gig: Gig, slots: [Int], edit rng: Rng) -> Bool {
+  proved require stands_for(puzzle, gig), gig.has_slots(slots), is_rising(slots)
+  claim result == gig.can_change_key(slots)
+
+  untimed = puzzle.without_window().with_only(slots)
+  prove has_slots_of(untimed, gig, slots)
+  proof the_same_picks_are_allowed(untimed, gig, slots)
+  prove every picks: List<Int> { untimed.length(picks) == 0 }
+  prove every picks: List<Int> {
+    untimed.is_solved_by(picks) == gig.fills_changing_key(slots, picks)
+  }
+
+  search.solve(untimed, edit rng) is not none
+}
+
+fn check_window(puzzle: Puzzle, gig: Gig, edit rng: Rng) fails Refusal {
+  proved require stands_for(puzzle, gig), reaches_both_ends(gig)
+  claim if fails Refusal(reason) { gig.bears_out(reason) }
+  claim if succeeds { gig.can_fit() }
+
+  keyless = puzzle.without_keys()
+  proof the_same_picks_are_allowed(puzzle, gig, gig.slots())
+  proof picks_take_the_same_time(puzzle, gig)
+  prove every picks: List<Int> { keyless.length(picks) == puzzle.length(picks) }
+  prove every picks: List<Int> {
+    keyless.is_solved_by(picks) == (gig.fills(gig.slots(), picks) and gig.fits(picks))
+  }
+
+  if search.solve(keyless, edit rng) is none { fail Refusal.no_such_total }
 }

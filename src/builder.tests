@@ -3,12 +3,19 @@ import ./times
 
 // The model's view of a song and a gig. It shares nothing with the code but the files' text.
 data ModelSong { key: Int, tempo: Int, seconds: Int }
-data Gig { songs: List<ModelSong>, tempos: List<(Int, Int)>, gap: Int, shortest: Int, longest: Int }
+
+data ModelGig {
+  songs: List<ModelSong>,
+  tempos: List<(Int, Int)>,
+  gap: Int,
+  shortest: Int,
+  longest: Int,
+}
 
 // Each row is one key, spelled in two ways.
 const spellings: List<List<Text>> = [["C#", "Db"], ["C#m", "Db minor"], ["E", "Fb"]]
 
-fn draw(edit rng: random.Rng) -> Gig {
+fn draw(edit rng: random.Rng) -> ModelGig {
   songs = List.filled_by(rng.between(3, 7), _ => ModelSong {
     key: rng.below(3),
     tempo: rng.between(1, 4),
@@ -17,10 +24,16 @@ fn draw(edit rng: random.Rng) -> Gig {
 
   tempos = List.filled_by(rng.between(1, 5), _ => (rng.between(0, 2), rng.between(2, 5)))
   shortest = 30 * rng.between(5 * tempos.size, 10 * tempos.size)
-  Gig { songs, tempos, gap: 30 * rng.below(3), shortest, longest: shortest + 30 * rng.below(4) }
+  ModelGig {
+    songs,
+    tempos,
+    gap: 30 * rng.below(3),
+    shortest,
+    longest: shortest + 30 * rng.below(4),
+  }
 }
 
-fn Gig.build(self) -> Setlist {
+fn ModelGig.build(self) -> Setlist {
   var catalog_text = "title,key,tempo,duration,energy,singer\n"
   for i, song in @songs {
     key = spellings[song.key][i % 2]
@@ -34,7 +47,7 @@ fn Gig.build(self) -> Setlist {
 }
 
 // Every way to give each of these slots a song of its own that meets its condition.
-fn Gig.fillings(self, slots: [Int]) -> List<List<Int>> {
+fn ModelGig.fillings(self, slots: [Int]) -> List<List<Int>> {
   var ways: List<List<Int>> = [[]]
   for slot in slots {
     (low, high) = @tempos[slot]
@@ -51,7 +64,7 @@ fn Gig.fillings(self, slots: [Int]) -> List<List<Int>> {
   ways
 }
 
-fn Gig.changes_key(self, slots: [Int], way: [Int]) -> Bool {
+fn ModelGig.changes_key(self, slots: [Int], way: [Int]) -> Bool {
   for i in 1..way.size {
     if slots[i] == slots[i - 1] + 1 and @songs[way[i]].key == @songs[way[i - 1]].key {
       return false
@@ -61,15 +74,15 @@ fn Gig.changes_key(self, slots: [Int], way: [Int]) -> Bool {
   true
 }
 
-fn Gig.can_change_key(self, slots: [Int]) -> Bool {
+fn ModelGig.can_change_key(self, slots: [Int]) -> Bool {
   @fillings(slots).any(way => @changes_key(slots, way))
 }
 
-fn Gig.total(self, way: [Int]) -> Int { way.sum(i => @songs[i].seconds + @gap) - @gap }
-fn Gig.fits(self, way: [Int]) -> Bool { @shortest <= @total(way) <= @longest }
+fn ModelGig.total(self, way: [Int]) -> Int { way.sum(i => @songs[i].seconds + @gap) - @gap }
+fn ModelGig.fits(self, way: [Int]) -> Bool { @shortest <= @total(way) <= @longest }
 
 // Whether what the refusal says is true, and whether each slot that it blames is needed for that.
-fn Gig.bears_out(self, refusal: Refusal, slots: [Int]) -> Bool {
+fn ModelGig.bears_out(self, refusal: Refusal, slots: [Int]) -> Bool {
   ways = @fillings(slots)
   totals = ways.map(way => @total(way))
   match refusal {

@@ -53,6 +53,13 @@ pub fn Puzzle.of(plan: Plan, songs: [Song]) -> Puzzle {
     }
   }
 
+  // And it's offered no others.
+  claim every slot in 0..plan.slots.size {
+    every song in result.candidates[slot] {
+      0 <= song < songs.size and plan.slots[slot].condition.accepts(songs[song])
+    }
+  }
+
   Puzzle {
     keys: songs.map(song => song.key.index()),
     durations: songs.map(song => song.duration),

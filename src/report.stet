@@ -1,9 +1,9 @@
 // The words that the band leader reads. Slots are numbered from 1 here.
 import printf
 import unicode { Align }
-import ./builder { Refusal }
 import ./catalog { Song }
 import ./plan { Plan }
+import ./refusal { Refusal }
 import ./setlist { Setlist }
 import ./times
 import ./tonality { Tonality }

@@ -18,11 +18,11 @@ spec fn always_changes_key(songs: [Song]) -> Bool {
 }
 
 // The time from the first note to the last.
-spec fn running_time(songs: [Song], gap: Int) -> Int {
+pub spec fn running_time(songs: [Song], gap: Int) -> Int {
   songs.sum(song => song.duration) + gap * (songs.size - 1)
 }
 
-spec fn keeps_the_rules(plan: Plan, songs: [Song]) -> Bool {
+pub spec fn keeps_the_rules(plan: Plan, songs: [Song]) -> Bool {
   fills_every_slot(plan, songs)
     and repeats_no_song(songs)
     and always_changes_key(songs)

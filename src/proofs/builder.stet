@@ -1,0 +1,75 @@
+// Why an answer about a puzzle's numbers is an answer about the plan and the catalog.
+part of builder
+
+// The puzzle has the gig's keys and just these of its slots, which are in order.
+spec fn has_slots_of(puzzle: Puzzle, gig: Gig, slots: [Int]) -> Bool {
+  gig.has_slots(slots)
+    and is_rising(slots)
+    and puzzle.required.size == 0
+    and puzzle.keys.size == gig.songs.size
+    and puzzle.candidates.size == slots.size
+    and puzzle.follows.size == slots.size
+    and (every song in 0..gig.songs.size { puzzle.keys[song] == gig.songs[song].key.index() })
+    and (every i in 0..slots.size { puzzle.follows[i] == slots.has(slots[i] - 1) })
+    and every i in 0..slots.size {
+      (every song in puzzle.candidates[i] { gig.suits(slots[i], song) })
+        and every song in 0..gig.songs.size {
+          if gig.suits(slots[i], song) { puzzle.candidates[i].has(song) }
+        }
+    }
+}
+
+spec fn is_rising(slots: [Int]) -> Bool {
+  every i in 0..slots.size {
+    every j in 0..i { slots[j] < slots[i] }
+  }
+}
+
+// It has all of the gig's slots, and its lengths and window too.
+spec fn stands_for(puzzle: Puzzle, gig: Gig) -> Bool {
+  gaps = gig.plan.gap * (gig.plan.slots.size - 1)
+  has_slots_of(puzzle, gig, gig.slots())
+    and puzzle.durations.size == gig.songs.size
+    and (every song in 0..gig.songs.size { puzzle.durations[song] == gig.songs[song].duration })
+    and puzzle.least == gig.plan.window.shortest - gaps
+    and puzzle.most == gig.plan.window.longest - gaps
+}
+
+proof fn the_same_picks_are_allowed(puzzle: Puzzle, gig: Gig, slots: [Int]) {
+  require has_slots_of(puzzle, gig, slots)
+
+  claim every picks: List<Int> { fills(puzzle.candidates, picks) == gig.fills(slots, picks) }
+  claim every picks: List<Int> { puzzle.allows(picks) == gig.fills_changing_key(slots, picks) }
+
+  prove every picks: List<Int> { fills(puzzle.candidates, picks) == gig.fills(slots, picks) }
+  prove every i in 0..slots.size {
+    every j in 0..slots.size {
+      if slots[j] == slots[i] + 1 { j == i + 1 }
+    }
+  } by {
+    prove if j > i + 1 { slots[i] < slots[i + 1] < slots[j] }
+  }
+
+  prove every picks: List<Int> {
+    if gig.fills(slots, picks) {
+      puzzle.changes_key(picks) == gig.fills_changing_key(slots, picks)
+    }
+  } by {
+    prove every i in 1..slots.size {
+      (puzzle.key_of(picks[i - 1]) == puzzle.key_of(picks[i]))
+        == (gig.songs[picks[i - 1]].key == gig.songs[picks[i]].key)
+    }
+
+    prove every i in 1..slots.size { puzzle.follows[i] == (slots[i] == slots[i - 1] + 1) }
+    prove if puzzle.changes_key(picks) { gig.fills_changing_key(slots, picks) }
+    prove if gig.fills_changing_key(slots, picks) { puzzle.changes_key(picks) }
+  }
+}
+
+proof fn picks_take_the_same_time(puzzle: Puzzle, gig: Gig) {
+  require stands_for(puzzle, gig)
+
+  claim every picks: List<Int> {
+    gig.time(picks) == puzzle.length(picks) + gig.plan.gap * (gig.plan.slots.size - 1)
+  }
+}

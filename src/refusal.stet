@@ -1,0 +1,157 @@
+// Why there's no setlist, and what it takes for each reason to be true. The terms here are the band
+// leader's, and don't depend on how the search works.
+import ./catalog { Song }
+import ./plan { Plan }
+import ./setlist
+
+// Slots are positions in the plan. Totals include the gaps.
+pub type Refusal =
+  | no_song(slot: Int)         // nothing in the catalog meets its condition
+  | crowded(slots: List<Int>)  // fewer songs fit them than there are slots
+  | too_long(at_least: Int)
+  | too_short(at_most: Int)
+  | key_clash(slots: List<Int>)  // however they're filled, two neighbors share a key
+  | no_such_total                // there are shorter sets and longer ones, but none in the window
+  | keys_or_window               // each can be kept, but not both
+
+pub data Gig { plan: Plan, songs: List<Song> }
+
+pub spec fn Gig.bears_out(self, refusal: Refusal) -> Bool {
+  all = @slots()
+  window = @plan.window
+  match refusal {
+    :no_song(slot) => @has_slots([slot]) and every song in 0..@songs.size { not @suits(slot, song) }
+    :crowded(slots) => @has_slots(slots) and not @can_fill(slots)
+    :too_long(at_least) => at_least > window.longest
+      and (any picks: List<Int> { @fills(all, picks) and @time(picks) == at_least })
+      and every picks: List<Int> {
+        if @fills(all, picks) { @time(picks) >= at_least }
+      }
+    :too_short(at_most) => at_most < window.shortest
+      and (any picks: List<Int> { @fills(all, picks) and @time(picks) == at_most })
+      and every picks: List<Int> {
+        if @fills(all, picks) { @time(picks) <= at_most }
+      }
+    :key_clash(slots) => @has_slots(slots)
+      and @can_fill(all)
+      and not @can_change_key(slots)
+      and every slot in slots { @can_change_key(slots.filter(other => other != slot)) }
+    :no_such_total => not @can_fit()
+      and (any picks: List<Int> { @fills(all, picks) and @time(picks) < window.shortest })
+      and any picks: List<Int> { @fills(all, picks) and @time(picks) > window.longest }
+    :keys_or_window => @can_fit() and @can_change_key(all) and not @can_keep_every_rule()
+  }
+}
+
+pub spec fn Gig.slots(self) -> List<Int> { range_list(0, @plan.slots.size) }
+
+// These are slots of the plan, and none is named twice.
+pub spec fn Gig.has_slots(self, slots: [Int]) -> Bool {
+  slots.all_distinct(slot => slot) and every slot in slots { 0 <= slot < @plan.slots.size }
+}
+
+// The song at this position in the catalog meets the slot's condition.
+pub spec fn Gig.suits(self, slot: Int, song: Int) -> Bool {
+  0 <= slot < @plan.slots.size
+    and 0 <= song < @songs.size
+    and @plan.slots[slot].condition.accepts(@songs[song])
+}
+
+// `picks` gives each of these slots, in turn, a song of its own that suits it.
+pub spec fn Gig.fills(self, slots: [Int], picks: [Int]) -> Bool {
+  picks.size == slots.size
+    and picks.all_distinct(song => song)
+    and every i in 0..slots.size { @suits(slots[i], picks[i]) }
+}
+
+// They also put no two of these slots that are neighbors in the same key.
+pub spec fn Gig.fills_changing_key(self, slots: [Int], picks: [Int]) -> Bool {
+  @fills(slots, picks) and every i in 0..slots.size {
+    every j in 0..slots.size {
+      if slots[j] == slots[i] + 1 { @songs[picks[i]].key != @songs[picks[j]].key }
+    }
+  }
+}
+
+pub spec fn Gig.time(self, picks: [Int]) -> Int {
+  picks.sum(song => if 0 <= song < @songs.size { @songs[song].duration } else { 0 })
+    + @plan.gap * (@plan.slots.size - 1)
+}
+
+pub spec fn Gig.fits(self, picks: [Int]) -> Bool {
+  @plan.window.shortest <= @time(picks) <= @plan.window.longest
+}
+
+pub spec fn Gig.can_fill(self, slots: [Int]) -> Bool {
+  any picks: List<Int> { @fills(slots, picks) }
+}
+
+pub spec fn Gig.can_change_key(self, slots: [Int]) -> Bool {
+  any picks: List<Int> { @fills_changing_key(slots, picks) }
+}
+
+pub spec fn Gig.can_fit(self) -> Bool {
+  any picks: List<Int> { @fills(@slots(), picks) and @fits(picks) }
+}
+
+pub spec fn Gig.can_keep_every_rule(self) -> Bool {
+  any picks: List<Int> { @fills_changing_key(@slots(), picks) and @fits(picks) }
+}
+
+// No list of the catalog's songs would pass as a setlist.
+pub spec fn Gig.has_no_setlist(self) -> Bool {
+  every chosen: List<Song> {
+    if every song in chosen { @songs.has(song) } { not setlist.keeps_the_rules(@plan, chosen) }
+  }
+}
+
+pub proof fn a_true_refusal_leaves_no_setlist(gig: Gig, refusal: Refusal) {
+  require gig.bears_out(refusal)
+
+  claim gig.has_no_setlist()
+
+  prove every picks: List<Int> {
+    if gig.fills_changing_key(gig.slots(), picks) { not gig.fits(picks) }
+  } by {
+    match refusal {
+      :no_song(slot) => { prove gig.suits(gig.slots()[slot], picks[slot]) }
+      :crowded(slots) | :key_clash(slots) => {
+        prove every slot in slots { gig.slots().has(slot) } by { prove gig.slots()[slot] == slot }
+        fewer_slots_are_no_harder(gig, gig.slots(), slots)
+      }
+      else => {}
+    }
+  }
+
+  prove every chosen: List<Song> {
+    if (every song in chosen { gig.songs.has(song) })
+        and setlist.keeps_the_rules(gig.plan, chosen) {
+      gig.can_keep_every_rule()
+    }
+  } by {
+    spec picks = chosen.map(song => gig.songs.find(song) else 0)
+    prove every i in 0..picks.size {
+      0 <= picks[i] < gig.songs.size and gig.songs[picks[i]] == chosen[i]
+    }
+
+    prove gig.fills(gig.slots(), picks)
+    prove gig.fills_changing_key(gig.slots(), picks)
+    prove gig.time(picks) == setlist.running_time(chosen, gig.plan.gap)
+  }
+}
+
+pub proof fn fewer_slots_are_no_harder(gig: Gig, slots: [Int], fewer: [Int]) {
+  require gig.can_change_key(slots), gig.has_slots(fewer), every slot in fewer { slots.has(slot) }
+
+  claim gig.can_change_key(fewer)
+
+  prove every picks: List<Int> {
+    if gig.fills_changing_key(slots, picks) { gig.can_change_key(fewer) }
+  } by {
+    spec places = fewer.map(slot => slots.find(slot) else 0)
+    prove every i in 0..fewer.size { 0 <= places[i] < slots.size and slots[places[i]] == fewer[i] }
+    spec kept = places.map(place => picks[place])
+    prove gig.fills(fewer, kept)
+    prove gig.fills_changing_key(fewer, kept)
+  }
+}
