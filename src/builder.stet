@@ -6,6 +6,7 @@ import random { Rng }
 import ./assignment
 import ./bound
 import ./catalog { Song }
+import ./evidence
 import ./filling { fills }
 import ./plan { Plan }
 import ./puzzle { Puzzle }
@@ -20,7 +21,7 @@ pub fn build(plan: Plan, songs: [Song], seed: Int) -> Setlist fails Refusal {
   }
 
   // A slot is never blamed for having no song when the catalog has one for it.
-  claim if fails :no_song(slot) {
+  claim if fails :no_song(slot, _) {
     every song in songs { not plan.slots[slot].condition.accepts(song) }
   }
 
@@ -66,7 +67,7 @@ fn check_slots(puzzle: Puzzle, gig: Gig) fails Refusal {
   claim if fails Refusal(reason) { gig.bears_out(reason) }
 
   if puzzle.candidates.find_where(songs => songs.is_empty()) is some(slot) {
-    fail Refusal.no_song(slot)
+    fail Refusal.no_song(slot, evidence.steps(gig, slot))
   }
 
   _ = assignment.cheapest(puzzle.candidates, puzzle.keys.size, (_, _) => 0) catch crowded {
@@ -80,7 +81,10 @@ fn check_slots(puzzle: Puzzle, gig: Gig) fails Refusal {
       pigeonhole(picks, song => song, crowded.songs)
     }
 
-    fail Refusal.crowded(crowded.slots)
+    listed = evidence.songs_for(gig, crowded.slots)
+    prove every song in listed { crowded.songs.has(song) }
+    proof pigeonhole(listed, song => song, crowded.songs)
+    fail Refusal.crowded(crowded.slots, listed)
   }
 }
 
@@ -151,7 +155,7 @@ fn check_keys(puzzle: Puzzle, gig: Gig, edit rng: Rng) fails Refusal {
     }
   }
 
-  fail Refusal.key_clash(blamed)
+  fail Refusal.key_clash(blamed, evidence.songs_by_key(gig, blamed))
 }
 
 fn can_keep_keys_apart(puzzle: Puzzle, gig: Gig, slots: [Int], edit rng: Rng) -> Bool {

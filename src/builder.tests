@@ -86,12 +86,12 @@ fn ModelGig.bears_out(self, refusal: Refusal, slots: [Int]) -> Bool {
   ways = @fillings(slots)
   totals = ways.map(way => @total(way))
   match refusal {
-    :no_song(slot) => @fillings([slot]).is_empty()
-    :crowded(blamed) => @fillings(blamed).is_empty()
+    :no_song(slot, _) => @fillings([slot]).is_empty()
+    :crowded(blamed, _) => @fillings(blamed).is_empty()
       and blamed.all(slot => not @fillings(blamed.filter(other => other != slot)).is_empty())
     :too_long(at_least) => totals.min() == at_least and at_least > @longest
     :too_short(at_most) => totals.max() == at_most and at_most < @shortest
-    :key_clash(blamed) => not @fillings(blamed).is_empty()
+    :key_clash(blamed, _) => not @fillings(blamed).is_empty()
       and not @can_change_key(blamed)
       and blamed.all(slot => @can_change_key(blamed.filter(other => other != slot)))
     :no_such_total => not ways.any(way => @fits(way))
@@ -102,13 +102,13 @@ fn ModelGig.bears_out(self, refusal: Refusal, slots: [Int]) -> Bool {
 }
 
 table kind(refusal: Refusal) -> Str {
-  :no_song(_)     => "no song"
-  :crowded(_)     => "crowded"
-  :too_long(_)    => "too long"
-  :too_short(_)   => "too short"
-  :key_clash(_)   => "key clash"
-  :no_such_total  => "no such total"
-  :keys_or_window => "keys or window"
+  :no_song(_, _)   => "no song"
+  :crowded(_, _)   => "crowded"
+  :too_long(_)     => "too long"
+  :too_short(_)    => "too short"
+  :key_clash(_, _) => "key clash"
+  :no_such_total   => "no such total"
+  :keys_or_window  => "keys or window"
 }
 
 test "agrees with trying every setlist, and every refusal is true" {

@@ -1,18 +1,24 @@
 // Why there's no setlist, and what it takes for each reason to be true. The terms here are the band
 // leader's, and don't depend on how the search works.
 import ./catalog { Song }
+import ./condition { Condition }
 import ./plan { Plan }
 import ./setlist
 
-// Slots are positions in the plan. Totals include the gaps.
+// Slots are positions in the plan, and songs are positions in the catalog. Totals include the gaps.
+// A refusal holds every figure and list that's printed with it, so that `bears_out` covers those.
 pub type Refusal =
-  | no_song(slot: Int)         // nothing in the catalog meets its condition
-  | crowded(slots: List<Int>)  // fewer songs fit them than there are slots
+  | no_song(slot: Int, steps: List<Step>)        // nothing in the catalog meets its condition
+  | crowded(slots: List<Int>, songs: List<Int>)  // fewer songs fit them than there are slots
   | too_long(at_least: Int)
   | too_short(at_most: Int)
-  | key_clash(slots: List<Int>)  // however they're filled, two neighbors share a key
-  | no_such_total                // there are shorter sets and longer ones, but none in the window
-  | keys_or_window               // each can be kept, but not both
+  // in every filling, two neighbors share a key
+  | key_clash(slots: List<Int>, by_key: List<List<Int>>)
+  | no_such_total   // there are shorter sets and longer ones, but none in the window
+  | keys_or_window  // each can be kept, but not both
+
+// A part of a condition, and the songs that meet both it and the parts before it.
+pub data Step { part: Condition, left: List<Int> }
 
 pub data Gig { plan: Plan, songs: List<Song> }
 
@@ -20,8 +26,14 @@ pub spec fn Gig.bears_out(self, refusal: Refusal) -> Bool {
   all = @slots()
   window = @plan.window
   match refusal {
-    :no_song(slot) => @has_slots([slot]) and every song in 0..@songs.size { not @suits(slot, song) }
-    :crowded(slots) => @has_slots(slots) and not @can_fill(slots)
+    :no_song(slot, steps) => @has_slots([slot])
+      and (every song in 0..@songs.size { not @suits(slot, song) })
+      and follows_parts(steps, @plan.slots[slot].condition)
+      and @runs_out_of_songs(steps)
+    :crowded(slots, songs) => @has_slots(slots)
+      and not @can_fill(slots)
+      and @lists_their_songs(slots, songs)
+      and songs.size < slots.size
     :too_long(at_least) => at_least > window.longest
       and (any picks: List<Int> { @fills(all, picks) and @time(picks) == at_least })
       and every picks: List<Int> {
@@ -32,7 +44,8 @@ pub spec fn Gig.bears_out(self, refusal: Refusal) -> Bool {
       and every picks: List<Int> {
         if @fills(all, picks) { @time(picks) <= at_most }
       }
-    :key_clash(slots) => @has_slots(slots)
+    :key_clash(slots, by_key) => @has_slots(slots)
+      and @groups_their_songs(slots, by_key)
       and @can_fill(all)
       and not @can_change_key(slots)
       and every slot in slots { @can_change_key(slots.filter(other => other != slot)) }
@@ -98,6 +111,62 @@ pub spec fn Gig.can_keep_every_rule(self) -> Bool {
   any picks: List<Int> { @fills_changing_key(@slots(), picks) and @fits(picks) }
 }
 
+pub spec fn Gig.suits_any(self, slots: [Int], song: Int) -> Bool {
+  any slot in slots { @suits(slot, song) }
+}
+
+// These are the songs that the slots can have, each listed once.
+pub spec fn Gig.lists_their_songs(self, slots: [Int], listed: [Int]) -> Bool {
+  listed.all_distinct(song => song)
+    and (every song in listed { @suits_any(slots, song) })
+    and every song in 0..@songs.size {
+      if @suits_any(slots, song) { listed.has(song) }
+    }
+}
+
+// The same, in one group for each of their keys.
+pub spec fn Gig.groups_their_songs(self, slots: [Int], groups: [List<Int>]) -> Bool {
+  (every group in groups {
+    group.size > 0
+      and group.all_distinct(song => song)
+      and (every song in group { @suits_any(slots, song) })
+      and every song in group { @songs[song].key == @songs[group[0]].key }
+  })
+    and (every i in 0..groups.size {
+      every j in 0..i { @songs[groups[i][0]].key != @songs[groups[j][0]].key }
+    })
+    and every song in 0..@songs.size {
+      if @suits_any(slots, song) {
+        any group in groups { group.has(song) }
+      }
+    }
+}
+
+pub spec fn follows_parts(steps: [Step], condition: Condition) -> Bool {
+  parts = condition.parts()
+  steps.size <= parts.size and every i, step in steps { identical(step.part, parts[i]) }
+}
+
+// Each step leaves the right songs, and they stop at the first that leaves none.
+pub spec fn Gig.runs_out_of_songs(self, steps: [Step]) -> Bool {
+  (steps.size == 0) == (@songs.size == 0)
+    and (every i, step in steps { (step.left.size == 0) == (i == steps.size - 1) })
+    and every i, step in steps {
+      @narrows(if i == 0 { range_list(0, @songs.size) } else { steps[i - 1].left }, step)
+    }
+}
+
+// The step leaves just those of the songs before it that meet its part, each listed once.
+pub spec fn Gig.narrows(self, before: [Int], step: Step) -> Bool {
+  step.left.all_distinct(song => song)
+    and (every song in step.left {
+      0 <= song < @songs.size and before.has(song) and step.part.accepts(@songs[song])
+    })
+    and every song in before {
+      if 0 <= song < @songs.size and step.part.accepts(@songs[song]) { step.left.has(song) }
+    }
+}
+
 // No list of the catalog's songs would pass as a setlist.
 pub spec fn Gig.has_no_setlist(self) -> Bool {
   every chosen: List<Song> {
@@ -114,8 +183,8 @@ pub proof fn a_true_refusal_leaves_no_setlist(gig: Gig, refusal: Refusal) {
     if gig.fills_changing_key(gig.slots(), picks) { not gig.fits(picks) }
   } by {
     match refusal {
-      :no_song(slot) => { prove gig.suits(gig.slots()[slot], picks[slot]) }
-      :crowded(slots) | :key_clash(slots) => {
+      :no_song(slot, _) => { prove gig.suits(gig.slots()[slot], picks[slot]) }
+      :crowded(slots, _) | :key_clash(slots, _) => {
         prove every slot in slots { gig.slots().has(slot) } by { prove gig.slots()[slot] == slot }
         fewer_slots_are_no_harder(gig, gig.slots(), slots)
       }

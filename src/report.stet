@@ -3,10 +3,9 @@ import printf
 import unicode { Align }
 import ./catalog { Song }
 import ./plan { Plan }
-import ./refusal { Refusal }
+import ./refusal { Gig, Refusal, Step }
 import ./setlist { Setlist }
 import ./times
-import ./tonality { Tonality }
 
 table Column | heading: Str | align: Align {
   number     | "#"          | :right
@@ -50,11 +49,13 @@ pub fn warnings(plan: Plan, songs: [Song]) -> List<Text> {
 }
 
 pub fn refusal_text(refusal: Refusal, plan: Plan, songs: [Song]) -> Text {
+  proved require Gig { plan, songs }.bears_out(refusal)
+
   window = "the window of {window_text(plan)}"
   lines: List<Text> = match refusal {
-    :no_song(slot) => no_song_lines(slot, plan, songs)
-    :crowded(slots) => crowded_lines(slots, plan, songs)
-    :key_clash(slots) => key_clash_lines(slots, plan, songs)
+    :no_song(slot, steps) => no_song_lines(slot, steps, plan, songs)
+    :crowded(slots, listed) => crowded_lines(slots, listed.map(song => songs[song]), plan)
+    :key_clash(slots, by_key) => key_clash_lines(slots, by_key, plan, songs)
     :too_long(at_least) => [
       "the set is too long for {window}.",
       "Even the shortest songs that fill the slots run {times.format(at_least)}{with_gaps(plan)}.",
@@ -76,25 +77,16 @@ pub fn refusal_text(refusal: Refusal, plan: Plan, songs: [Song]) -> Text {
   "No setlist: {lines.map(line => printf.replace_control_chars(line)).join("\n")}"
 }
 
-// Follows the catalog through the condition, as far as the part that rules the last songs out.
-fn no_song_lines(slot: Int, plan: Plan, songs: [Song]) -> List<Text> {
-  var lines: List<Text> = [
+fn no_song_lines(slot: Int, steps: [Step], plan: Plan, songs: [Song]) -> List<Text> {
+  lines: List<Text> = [
     "no song meets this slot's condition.",
     slot_line(plan, slot),
     "The catalog has {songs.size.with_noun("song", "songs")}.",
   ]
-  var left: List<Song> = copy songs
-  for part in plan.slots[slot].condition.parts() {
-    if left.is_empty() { break }
-    left.retain(song => part.accepts(song))
-    lines.push("  {part.text} leaves {left.size}")
-  }
-
-  lines
+  lines + steps.map(step => "  {step.part.text} leaves {step.left.size}")
 }
 
-fn crowded_lines(slots: [Int], plan: Plan, songs: [Song]) -> List<Text> {
-  fitting = songs_for(slots, plan, songs)
+fn crowded_lines(slots: [Int], fitting: [Song], plan: Plan) -> List<Text> {
   supply = fitting.size.with_noun("song", "songs")
   var lines: List<Text> = ["these {slots.size} slots have only {supply} between them."]
   lines.append(slots.map(slot => slot_line(plan, slot)))
@@ -102,14 +94,15 @@ fn crowded_lines(slots: [Int], plan: Plan, songs: [Song]) -> List<Text> {
   lines + fitting.map(song => "  {song.title}")
 }
 
-fn key_clash_lines(slots: [Int], plan: Plan, songs: [Song]) -> List<Text> {
-  var by_key = Map<Tonality, List<Song>>()
-  for song in songs_for(slots, plan, songs) { by_key.get_or_insert(song.key, []).push(song) }
-
+fn key_clash_lines(slots: [Int], by_key: [List<Int>], plan: Plan, songs: [Song]) -> List<Text> {
   var lines: List<Text> = ["however these slots are filled, two in a row are in the same key."]
   lines.append(slots.map(slot => slot_line(plan, slot)))
   lines.push("The songs that they can have, by key:")
-  for _, group in by_key { lines.push("  {group[0].written_key}: {some_titles(group)}") }
+  for positions in by_key {
+    group = positions.map(song => songs[song])
+    lines.push("  {group[0].written_key}: {some_titles(group)}")
+  }
+
   lines
 }
 
@@ -118,11 +111,6 @@ const titles_shown = 5
 fn some_titles(songs: [Song]) -> Text {
   titles = songs.first_items(titles_shown).map(song => song.title).join("; ")
   if songs.size > titles_shown { "{titles}; and {songs.size - titles_shown} more" } else { titles }
-}
-
-// The songs that meet the condition of at least one of these slots.
-fn songs_for(slots: [Int], plan: Plan, songs: [Song]) -> List<Song> {
-  songs.filter(song => slots.any(slot => plan.slots[slot].condition.accepts(song)))
 }
 
 fn slot_line(plan: Plan, slot: Int) -> Text {

@@ -1,0 +1,57 @@
+// The songs that a refusal counts or lists, as positions in the catalog.
+import ./refusal { Gig, Step }
+
+// Follows the catalog through the condition of a slot that has no song, as far as the part that
+// rules the last songs out.
+pub fn steps(gig: Gig, slot: Int) -> List<Step> {
+  claim gig.runs_out_of_songs(result)
+  claim refusal.follows_parts(result, gig.plan.slots[slot].condition)
+
+  var found = List<Step>()
+  var left: List<Int> = List.filled_by(gig.songs.size, song => song)
+  for at, part in gig.plan.slots[slot].condition.parts() {
+    invariant found.size == at
+    invariant left.all_distinct(song => song)
+    invariant left == if at == 0 { range_list(0, gig.songs.size) } else { found[at - 1].left }
+    invariant every i in 0..at - 1 { found[i].left.size > 0 }
+    invariant at == 0 or gig.songs.size > 0
+    invariant every i, step in found {
+      gig.narrows(if i == 0 { range_list(0, gig.songs.size) } else { found[i - 1].left }, step)
+    }
+
+    if left.is_empty() { break }
+    left.retain(song => part.accepts(gig.songs[song]))
+    found.push(Step { part, left })
+  }
+
+  if not left.is_empty() {
+    panic("a song meets each part of a condition, and not the whole")
+  }
+
+  found
+}
+
+// The songs that meet the condition of at least one of these slots.
+pub fn songs_for(gig: Gig, slots: [Int]) -> List<Int> {
+  claim gig.lists_their_songs(slots, result)
+
+  var listed = List<Int>()
+  for at, song in gig.songs {
+    invariant listed.all_distinct(other => other)
+      and every other in listed { other < at and gig.suits_any(slots, other) }
+    invariant every other in 0..at {
+      if gig.suits_any(slots, other) { listed.has(other) }
+    }
+
+    if slots.any(slot => gig.plan.slots[slot].condition.accepts(song)) { listed.push(at) }
+  }
+
+  listed
+}
+
+// The same songs, in one group for each key.
+pub fn songs_by_key(gig: Gig, slots: [Int]) -> List<List<Int>> {
+  claim gig.groups_their_songs(slots, result)
+
+  songs_for(gig, slots).group_by(song => gig.songs[song].key).values()
+}
