@@ -1,3 +1,6 @@
+import random
+import ./model
+
 const three_songs = """
   title,key,tempo,duration,energy,singer,tags
   Fast Car,C#,140,4:00,high,Zoë,Singalong;80s
@@ -92,4 +95,50 @@ test "finds the names that no song has" {
   )
   expect condition.unknown_names(catalog.parse(three_songs))
     == [`singer "cy"`, `tag "90s"`, `title "love"`]
+}
+
+// The text is there to be shown if a comparison fails.
+fn reading(text: Str, songs: [Song]) -> model.Rule {
+  condition = parse(text)
+  model.Rule { text, meets: songs.map(song => condition.accepts(song)) }
+}
+
+test "every kind of comparison means what the model says" (seed: u32) {
+  var rng = random.new(seed)
+  drawn = model.draw_songs(12, rng.between(2, 24), edit rng)
+  songs = catalog.parse(model.catalog_text(drawn, edit rng))
+  for _ in 0..40 {
+    rule = model.draw_comparison(drawn, edit rng)
+    expect reading(rule.text, songs) == rule
+  }
+}
+
+test "and so does any mix of and, or, not and parentheses" (seed: u32) {
+  var rng = random.new(seed)
+  drawn = model.draw_songs(12, 4, edit rng)
+  songs = catalog.parse(model.catalog_text(drawn, edit rng))
+  for depth in [0, 0, 0, 1, 1, 2] {
+    rule = model.draw_rule(drawn, depth, edit rng)
+    expect reading(rule.text, songs) == rule
+  }
+}
+
+test "a condition falls into the parts that it was made of" (seed: u32) {
+  var rng = random.new(seed)
+  drawn = model.draw_songs(12, 4, edit rng)
+  songs = catalog.parse(model.catalog_text(drawn, edit rng))
+  made_of = model.draw_parts(drawn, 2, edit rng)
+  parts = parse(model.joined_by_and(made_of).text).parts()
+  expect parts.map(part => model.Rule {
+    text: part.text,
+    meets: songs.map(song => part.accepts(song)),
+  }) == made_of
+}
+
+test "a condition whose top is an `or` stays whole" (seed: u32) {
+  var rng = random.new(seed)
+  drawn = model.draw_songs(12, 4, edit rng)
+  sides = List.filled_by(2, _ => model.draw_rule(drawn, 1, edit rng).text)
+  text = sides.join(" or ")
+  expect parse(text).parts().map(part => part.text) == [text]
 }
