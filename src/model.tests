@@ -15,10 +15,30 @@ pub data ModelSong {
 
 // Each row is one key, spelled in two ways.
 pub const keys: List<List<Text>> = [
-  ["C#", "Db"], ["C#m", "Db minor"], ["E", "Fb"], ["Em", "E min"], ["C", "B#"], ["Am", "a minor"],
-  ["A", "A maj"], ["Cm", "B♯m"], ["D", "d"], ["Dm", "D minor"], ["Eb", "D#"], ["Ebm", "D♯m"],
-  ["F", "E#"], ["Fm", "E#m"], ["F#", "G♭"], ["F#m", "Gbm"], ["G", "G major"], ["Gm", "gm"],
-  ["Ab", "G#"], ["Abm", "G#m"], ["Bb", "A#"], ["Bbm", "A#m"], ["B", "Cb"], ["Bm", "Cbm"],
+  ["C#", "Db"],
+  ["C#m", "Db minor"],
+  ["E", "Fb"],
+  ["Em", "E min"],
+  ["C", "B#"],
+  ["Am", "a minor"],
+  ["A", "A maj"],
+  ["Cm", "B♯m"],
+  ["D", "d"],
+  ["Dm", "D minor"],
+  ["Eb", "D#"],
+  ["Ebm", "D♯m"],
+  ["F", "E#"],
+  ["Fm", "E#m"],
+  ["F#", "G♭"],
+  ["F#m", "Gbm"],
+  ["G", "G major"],
+  ["Gm", "gm"],
+  ["Ab", "G#"],
+  ["Abm", "G#m"],
+  ["Bb", "A#"],
+  ["Bbm", "A#m"],
+  ["B", "Cb"],
+  ["Bm", "Cbm"],
 ]
 
 const energies: List<Text> = ["low", "medium", "high"]
@@ -81,7 +101,8 @@ pub fn joined_by_and(parts: [Rule]) -> Rule {
 
 // `not` binds more tightly than `and`, and `and` than `or`.
 pub fn draw_rule(songs: [ModelSong], depth: Int, edit rng: Rng) -> Rule {
-  choices = List.filled_by(rng.between(1, 3), _ => joined_by_and(draw_parts(songs, depth, edit rng)))
+  choices =
+    List.filled_by(rng.between(1, 3), _ => joined_by_and(draw_parts(songs, depth, edit rng)))
   Rule {
     text: choices.map(choice => choice.text).join(any_case(" or ", edit rng)),
     meets: List.filled_by(songs.size, song => choices.any(choice => choice.meets[song])),
@@ -130,6 +151,7 @@ fn compare_words(field: Str, held: [List<Text>], edit rng: Rng) -> Rule {
     "like" => is_like(word.char_list(), values[0].char_list())
     else => values.has(word)
   }))
+
   written = values.map(value => quoted(any_case(value, edit rng), edit rng))
   perhaps_negated(field, operator, written, meets, edit rng)
 }
@@ -144,7 +166,12 @@ fn is_like(word: [Char], pattern: [Char]) -> Bool {
 }
 
 fn compare_numbers(field: Str, held: [Int], edit rng: Rng) -> Rule {
-  operators: List<Str> = if field == "key" { ["=", "in"] } else { ["=", "in", "<", "<=", ">", ">="] }
+  operators: List<Str> = if field == "key" {
+    ["=", "in"]
+  } else {
+    ["=", "in", "<", "<=", ">", ">="]
+  }
+
   operator = pick(operators, edit rng)
   values = rng.sample(held, if operator == "in" { rng.between(1, 3) } else { 1 })
   meets = held.map(number => match operator {
@@ -154,16 +181,24 @@ fn compare_numbers(field: Str, held: [Int], edit rng: Rng) -> Rule {
     ">=" => number >= values[0]
     else => values.has(number)
   })
+
   written = values.map(value => match field {
     "key" => quoted(pick(keys[value], edit rng), edit rng)
     "duration" => quoted(clock(value), edit rng)
     "energy" => quoted(any_case(energies[value], edit rng), edit rng)
     else => if rng.chance(0.2) { "{value}.0" } else { "{value}" }
   })
+
   perhaps_negated(field, operator, written, meets, edit rng)
 }
 
-fn perhaps_negated(field: Str, operator: Str, values: [Text], meets: [Bool], edit rng: Rng) -> Rule {
+fn perhaps_negated(
+  field: Str,
+  operator: Str,
+  values: [Text],
+  meets: [Bool],
+  edit rng: Rng,
+) -> Rule {
   name = any_case(field, edit rng)
   right = if operator == "in" { "({values.join(", ")})" } else { values[0] }
   if operator is "<" | "<=" | ">" | ">=" or rng.chance(0.5) {
