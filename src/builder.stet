@@ -16,6 +16,7 @@ import ./setlist { Setlist }
 
 // The seed chooses among the setlists that are possible.
 pub fn build(plan: Plan, songs: [Song], seed: Int) -> Setlist fails Refusal {
+  proved require catalog.lists_no_song_twice(songs)
   claim if succeeds {
     identical(result.plan, plan) and every song in result.songs { songs.has(song) }
   }

@@ -25,10 +25,19 @@ pub data Song {
 // Two rows with the same identity are the same song.
 pub fn Song.identity(self) -> Text { unicode.name_key(@title) }
 
+pub spec fn lists_no_song_twice(songs: [Song]) -> Bool {
+  every i in 0..songs.size {
+    every j in 0..i { songs[i].identity() != songs[j].identity() }
+  }
+}
+
 const required_columns: List<Text> = ["title", "key", "tempo", "duration", "energy", "singer"]
 
-// Returns the songs in the file's order. No two of them have the same identity.
+// Returns the songs in the file's order.
 pub fn parse(text: Str) -> List<Song> {
+  // The search and the refusals count rows, so no two rows may be the same song.
+  claim if succeeds { lists_no_song_twice(result) }
+
   read_rows(text) catch csv.ParseError(e) {
     fail Mistake { line: e.line, message: "{e.kind.message()}" }
   }
@@ -44,6 +53,9 @@ fn read_rows(text: Str) -> List<Song> {
 
   var songs = List<Song>(), first_lines = Map<Text, Int>()
   while reader.next() {
+    invariant lists_no_song_twice(songs)
+    invariant every song in songs { first_lines.has(song.identity()) }
+
     // A spreadsheet saves an empty row as a row of commas.
     if reader.row.all(cell => cell.is_blank()) { continue }
 

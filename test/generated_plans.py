@@ -1,0 +1,133 @@
+#!/usr/bin/env python3
+"""Runs the built program on generated plans that are too large to try every setlist of.
+
+The proofs show that a refusal is true, but not that the search ends or that its checks pass.
+"""
+import os
+import random
+import re
+import subprocess
+
+TONICS = ["C", "C#", "D", "Eb", "E", "F", "F#", "G", "Ab", "A", "Bb", "B"]
+KEYS = TONICS + [tonic + "m" for tonic in TONICS]
+GAP = 15
+
+
+def clock(seconds):
+    return f"{seconds // 60}:{seconds % 60:02}"
+
+
+def draw_songs(rng):
+    keys = rng.sample(KEYS, rng.choice([2, 3, 6, 24]))
+    weights = [1 / place for place in range(1, len(keys) + 1)]
+    step = rng.choice([1, 5, 30])
+    return [
+        {
+            "key": rng.choices(keys, weights)[0],
+            "tempo": rng.randint(60, 180),
+            "seconds": step * rng.randint(120 // step, 420 // step),
+        }
+        for _ in range(rng.randint(100, 400))
+    ]
+
+
+def run(songs, tempos, shortest, longest):
+    """Each slot asks for a range of tempos."""
+    with open("songs.csv", "w") as file:
+        print("title,key,tempo,duration,energy,singer", file=file)
+        for number, s in enumerate(songs):
+            print(f"Song{number}", s["key"], s["tempo"], clock(s["seconds"]), "low,", sep=",", file=file)
+    with open("gig", "w") as file:
+        print(f"window: {clock(shortest)} to {clock(longest)}\ngap: {clock(GAP)}", file=file)
+        for low, high in tempos:
+            print(f"slot: tempo >= {low} and tempo <= {high}", file=file)
+    command = [os.environ["PROGRAM"], "songs.csv", "gig"]
+    return subprocess.run(command, capture_output=True, text=True, timeout=60)
+
+
+def titles_in(text):
+    return [int(number) for number in re.findall(r"Song(\d+)", text)]
+
+
+def total_of(played):
+    return sum(song["seconds"] + GAP for song in played) - GAP
+
+
+def finds_a_hidden_setlist(rng):
+    songs = draw_songs(rng)
+    hidden, slot_count = [], rng.randint(10, 50)
+    for song in rng.sample(songs, len(songs)):
+        if len(hidden) < slot_count and (not hidden or hidden[-1]["key"] != song["key"]):
+            hidden.append(song)
+    spread = rng.choice([0, 1, 3, 30])
+    tempos = [(s["tempo"] - rng.randint(0, spread), s["tempo"] + rng.randint(0, spread)) for s in hidden]
+
+    result = run(songs, tempos, total_of(hidden), total_of(hidden))
+    assert result.returncode == 0, result.stderr
+    picks = titles_in(result.stdout)
+    played = [songs[pick] for pick in picks]
+    assert len(set(picks)) == len(picks) == len(hidden)
+    assert all(low <= song["tempo"] <= high for (low, high), song in zip(tempos, played))
+    assert all(a["key"] != b["key"] for a, b in zip(played, played[1:]))
+    assert total_of(played) == total_of(hidden)
+
+
+def can_fill(candidates):
+    holders = {}
+
+    def place(slot, tried):
+        for song in candidates[slot]:
+            if song not in tried:
+                tried.add(song)
+                if song not in holders or place(holders[song], tried):
+                    holders[song] = slot
+                    return True
+        return False
+
+    return all(place(slot, set()) for slot in range(len(candidates)))
+
+
+def blames_only_the_crowded_slots(rng):
+    songs = draw_songs(rng)
+    slow = [song for song in songs if song["tempo"] < 80]
+    centers = [rng.choice(slow)["tempo"] for _ in range(2 * len(slow))]
+    tempos = [(center - rng.randint(0, 5), min(center + rng.randint(0, 5), 79)) for center in centers]
+    tempos += [(80, 180)] * 10
+    rng.shuffle(tempos)
+
+    result = run(songs, tempos, 0, 86400)
+    assert result.returncode == 1, result
+    blamed = [tempos[int(number) - 1] for number in re.findall(r"  slot (\d+)", result.stderr)]
+    candidates = [[i for i, s in enumerate(songs) if low <= s["tempo"] <= high] for low, high in blamed]
+    assert f"these {len(blamed)} slots have only {len(blamed) - 1} song" in result.stderr
+    assert titles_in(result.stderr) == sorted(set().union(*candidates))
+    assert not can_fill(candidates)
+    assert all(can_fill(candidates[:i] + candidates[i + 1 :]) for i in range(len(blamed)))
+
+
+def blames_only_the_run_that_is_short_of_keys(rng):
+    """A run of 2n slots needs n songs outside its main key, and is given one too few."""
+    songs, half = draw_songs(rng), rng.randint(2, 8)
+    main, *others = rng.sample(KEYS, len(KEYS))
+    for key in [main] * 20 + rng.choices(others, k=half - 1):
+        songs.insert(rng.randrange(len(songs)), {"key": key, "tempo": 200, "seconds": 200})
+    before = rng.randint(0, 10)
+    tempos = [(60, 180)] * before + [(200, 200)] * 2 * half + [(60, 180)] * rng.randint(0, 10)
+
+    result = run(songs, tempos, 0, 86400)
+    assert result.returncode == 1 and "same key" in result.stderr, result
+    blamed = [int(number) - 1 for number in re.findall(r"  slot (\d+)", result.stderr)]
+    assert blamed == list(range(before, before + 2 * half)), result.stderr
+
+
+for check, count in [
+    (finds_a_hidden_setlist, 200),
+    (blames_only_the_crowded_slots, 50),
+    (blames_only_the_run_that_is_short_of_keys, 30),
+]:
+    for seed in range(count):
+        try:
+            check(random.Random(seed))
+        except Exception:
+            print(f"{check.__name__} failed with seed {seed}")
+            raise
