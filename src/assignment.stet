@@ -1,7 +1,8 @@
 // Gives each slot a song of its own at the least cost, by the Hungarian method. Slots and songs are
 // numbers here. graph.min_cost_assignment can't forbid a pair, or say which slots are crowded.
 //
-// The method isn't proved. Each answer comes with evidence, which a proved check tests.
+// The method isn't proved. Each answer comes with evidence for a proved check, which is here for a
+// filling or a crowd, and in bound.least_cost for the least cost.
 import ./filling { crowds, fills }
 
 // These slots, in order, have only these songs between them, which is one too few.

@@ -74,8 +74,6 @@ pub fn extreme_picks(puzzle: Puzzle, extreme: Extreme, rounds: Int) -> List<Int>
   var prices = Prices.new(puzzle)
   var filling = try cheapest(puzzle, extreme, prices)
   for _ in 0..rounds {
-    invariant prices.suit(puzzle)
-
     if is_met_by(puzzle, extreme, filling.picks) { break }
     prices.adjust(puzzle, filling)
     filling = try cheapest(puzzle, extreme, prices)
@@ -104,6 +102,8 @@ fn cheapest(puzzle: Puzzle, extreme: Extreme, prices: Prices) -> Filling? {
   }
 
   picks = found.picks
+
+  // The most that a setlist can cost, at these prices.
   budget =
     limit(puzzle, extreme) * second - puzzle.required.size * required_bonus + prices.amounts.sum()
   cost = picks.sum(song => costs[song])
@@ -115,17 +115,17 @@ fn cheapest(puzzle: Puzzle, extreme: Extreme, prices: Prices) -> Filling? {
     panic("the tolls don't show that the filling is the cheapest")
   }
 
+  // A setlist would be within the budget, and would cost at least as much.
   prove every other: List<Int> {
     if puzzle.is_solved_by(other) { cost <= budget }
   } by {
-    prove other.sum(song => item(costs, song))
-      <= limit(puzzle, extreme) * second - puzzle.required.size * required_bonus
     a_setlist_never_buys(puzzle, prices, other)
   }
 
   none
 }
 
+// By song, its signed length, less the bonus if it's required.
 fn song_costs(puzzle: Puzzle, extreme: Extreme) -> List<Int> {
   claim every picks: List<Int> {
     if puzzle.allows(picks) {
@@ -141,28 +141,7 @@ fn song_costs(puzzle: Puzzle, extreme: Extreme) -> List<Int> {
     scaled_lengths(puzzle, costs, extreme.sign * second, picks)
   }
 
-  for i, song in puzzle.required {
-    invariant every picks: List<Int> {
-      if puzzle.allows(picks) {
-        picks.sum(pick => item(costs, pick))
-          == extreme.sign * puzzle.length(picks) * second - i * required_bonus
-      }
-    }
-
-    spec before = costs
-    costs[song] -= required_bonus
-    prove every picks: List<Int> {
-      if puzzle.allows(picks) {
-        picks.sum(pick => item(costs, pick))
-          == picks.sum(pick => item(before, pick)) - required_bonus
-      }
-    } by {
-      if picks.find(song) is some(at) {
-        sum_differs_at(picks, at, pick => item(costs, pick), pick => item(before, pick))
-      }
-    }
-  }
-
+  for song in puzzle.required { costs[song] -= required_bonus }
   costs
 }
 

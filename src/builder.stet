@@ -50,8 +50,6 @@ fn find_picks(gig: Gig, seed: Int) -> List<Int> fails Refusal {
     prove if slot > 0 { gig.slots()[slot - 1] == slot - 1 }
   }
 
-  prove has_slots_of(puzzle, gig, gig.slots())
-  prove stands_for(puzzle, gig)
   check_slots(puzzle, gig)
   check_lengths(puzzle, gig)
   check_keys(puzzle, gig, edit rng)
@@ -72,18 +70,14 @@ fn check_slots(puzzle: Puzzle, gig: Gig) fails Refusal {
   }
 
   _ = assignment.cheapest(puzzle.candidates, puzzle.keys.size, (_, _) => 0) catch crowded {
+    // To fill these slots would take more songs than they have.
     prove every picks: List<Int> {
       if gig.fills(crowded.slots, picks) { picks.size <= crowded.songs.size }
     } by {
-      prove every i in 0..picks.size { crowded.songs.has(picks[i]) } by {
-        prove puzzle.candidates[crowded.slots[i]].has(picks[i])
-      }
-
       pigeonhole(picks, song => song, crowded.songs)
     }
 
     listed = evidence.songs_for(gig, crowded.slots)
-    prove every song in listed { crowded.songs.has(song) }
     proof pigeonhole(listed, song => song, crowded.songs)
     fail Refusal.crowded(crowded.slots, listed)
   }
@@ -131,25 +125,11 @@ fn check_keys(puzzle: Puzzle, gig: Gig, edit rng: Rng) fails Refusal {
 
     others = blamed.filter(other => other != slot)
     if not can_keep_keys_apart(puzzle, gig, others, edit rng) {
+      // The slots that were found to be needed still are, now that there are fewer others.
       prove every needed in others {
         if needed >= slot { gig.can_change_key(others.filter(other => other != needed)) }
       } by {
-        prove every kept in others.filter(other => other != needed) {
-          blamed.has(kept) and kept != needed
-        }
-
-        prove blamed.has(needed)
-        prove gig.can_change_key(blamed.filter(other => other != needed))
-        prove gig.has_slots(others.filter(other => other != needed))
-        prove every kept in others.filter(other => other != needed) {
-          blamed.filter(other => other != needed).has(kept)
-        }
-
-        refusal.fewer_slots_are_no_harder(
-          gig,
-          blamed.filter(other => other != needed),
-          others.filter(other => other != needed),
-        )
+        a_needed_slot_stays_needed(gig, blamed, others, needed)
       }
 
       blamed = others
@@ -164,13 +144,7 @@ fn can_keep_keys_apart(puzzle: Puzzle, gig: Gig, slots: [Int], edit rng: Rng) ->
   claim result == gig.can_change_key(slots)
 
   untimed = puzzle.without_window().with_only(slots)
-  prove has_slots_of(untimed, gig, slots)
   proof the_same_picks_are_allowed(untimed, gig, slots)
-  prove every picks: List<Int> { untimed.length(picks) == 0 }
-  prove every picks: List<Int> {
-    untimed.is_solved_by(picks) == gig.fills_changing_key(slots, picks)
-  }
-
   search.solve(untimed, edit rng) is not none
 }
 
@@ -183,9 +157,6 @@ fn check_window(puzzle: Puzzle, gig: Gig, edit rng: Rng) fails Refusal {
   proof the_same_picks_are_allowed(puzzle, gig, gig.slots())
   proof picks_take_the_same_time(puzzle, gig)
   prove every picks: List<Int> { keyless.length(picks) == puzzle.length(picks) }
-  prove every picks: List<Int> {
-    keyless.is_solved_by(picks) == (gig.fills(gig.slots(), picks) and gig.fits(picks))
-  }
 
   if search.solve(keyless, edit rng) is none { fail Refusal.no_such_total }
 }

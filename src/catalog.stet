@@ -53,7 +53,6 @@ fn read_rows(text: Str) -> List<Song> {
 
   var songs = List<Song>(), first_lines = Map<Text, Int>()
   while reader.next() {
-    invariant lists_no_song_twice(songs)
     invariant every song in songs { first_lines.has(song.identity()) }
 
     // A spreadsheet saves an empty row as a row of commas.

@@ -10,11 +10,9 @@ pub fn steps(gig: Gig, slot: Int) -> List<Step> {
   var found = List<Step>()
   var left: List<Int> = List.filled_by(gig.songs.size, song => song)
   for at, part in gig.plan.slots[slot].condition.parts() {
-    invariant found.size == at
     invariant left.all_distinct(song => song)
     invariant left == if at == 0 { range_list(0, gig.songs.size) } else { found[at - 1].left }
     invariant every i in 0..at - 1 { found[i].left.size > 0 }
-    invariant at == 0 or gig.songs.size > 0
     invariant every i, step in found {
       gig.narrows(if i == 0 { range_list(0, gig.songs.size) } else { found[i - 1].left }, step)
     }
@@ -37,12 +35,6 @@ pub fn songs_for(gig: Gig, slots: [Int]) -> List<Int> {
 
   var listed = List<Int>()
   for at, song in gig.songs {
-    invariant listed.all_distinct(other => other)
-      and every other in listed { other < at and gig.suits_any(slots, other) }
-    invariant every other in 0..at {
-      if gig.suits_any(slots, other) { listed.has(other) }
-    }
-
     if slots.any(slot => gig.plan.slots[slot].condition.accepts(song)) { listed.push(at) }
   }
 

@@ -45,8 +45,6 @@ pub proof fn a_crowd_leaves_no_filling(candidates: [List<Int>], slots: [Int], so
     if fills(candidates, picks) { songs.size >= slots.size }
   } by {
     spec taken = slots.map(slot => picks[slot])
-    prove every song in taken { songs.has(song) }
-    prove taken.all_distinct(song => song)
     pigeonhole(taken, song => song, songs)
   }
 }

@@ -20,8 +20,10 @@ pub type Refusal =
 // A part of a condition, and the songs that meet both it and the parts before it.
 pub data Step { part: Condition, left: List<Int> }
 
+// What the band leader gave the program.
 pub data Gig { plan: Plan, songs: List<Song> }
 
+// Whether all that the refusal says is true.
 pub spec fn Gig.bears_out(self, refusal: Refusal) -> Bool {
   all = @slots()
   window = @plan.window
@@ -142,6 +144,7 @@ pub spec fn Gig.groups_their_songs(self, slots: [Int], groups: [List<Int>]) -> B
     }
 }
 
+// The steps take the condition's parts in order, from the first.
 pub spec fn follows_parts(steps: [Step], condition: Condition) -> Bool {
   parts = condition.parts()
   steps.size <= parts.size and every i, step in steps { identical(step.part, parts[i]) }

@@ -127,15 +127,5 @@ fn split_on_key(puzzle: Puzzle, slot: Int, key: Int) -> Outcome {
   out_of_key.candidates[slot].retain(song => puzzle.keys[song] != key)
   in_key.candidates[slot].retain(song => puzzle.keys[song] == key)
   in_key.candidates[slot - 1].retain(song => puzzle.keys[song] != key)
-  prove every picks: List<Int> {
-    if puzzle.is_solved_by(picks) {
-      if puzzle.key_of(picks[slot]) == key {
-        in_key.is_solved_by(picks)
-      } else {
-        out_of_key.is_solved_by(picks)
-      }
-    }
-  }
-
   :split(out_of_key, in_key)
 }

@@ -9,13 +9,7 @@ pub proof fn same_songs_have_the_same_sum(a: [Int], b: [Int], term: fn(Int) -> I
 
   if a.last() is some(last) and b.find(last) is some(at) {
     spec rest = a[..a.size - 1]
-    sum_without(b, at, term)
-    distinct_without(b, at, song => song)
-    prove every song in rest { b.without(at).has(song) }
-    prove every song in b.without(at) { rest.has(song) }
     same_songs_have_the_same_sum(rest, b.without(at), term)
-  } else {
-    prove b.size == 0 or a.has(b[0])
   }
 }
 
@@ -32,9 +26,6 @@ pub proof fn subset_sum_is_at_most(part: [Int], whole: [Int], term: fn(Int) -> I
     spec rest = part[..part.size - 1]
     spec last = part[part.size - 1]
     if whole.find(last) is some(at) {
-      sum_without(whole, at, term)
-      prove every song in rest { song != last }
-      prove every song in rest { term(song) <= 0 or whole.without(at).has(song) }
       subset_sum_is_at_most(rest, whole.without(at), term)
     } else {
       subset_sum_is_at_most(rest, whole, term)

@@ -1,5 +1,7 @@
 // Finds that no songs add up to a narrow window, as when every length is rounded to ten seconds and
 // the window is 45:05 exactly. Without this, the search would try every set of songs in turn.
+part proofs/totals
+
 import ./puzzle { Puzzle }
 import ./sums
 import ./times { Seconds }
@@ -71,12 +73,9 @@ fn can_add_up(lengths: [Seconds], count: Int, least: Int, most: Int) -> Bool {
   var sums = List.filled(count + 1, List.filled(most / 64 + 1, u64(0)))
   sums[0][0] = 1
   for i, length in lengths {
-    invariant sums.size == count + 1 and every row in sums { row.size == most / 64 + 1 }
     invariant every n in 0..count + 1 { records(sums[n], lengths[..i], n) }
 
     for n in reverse 0..count {
-      invariant sums.size == count + 1 and every row in sums { row.size == most / 64 + 1 }
-      invariant every m in 0..n + 1 { records(sums[m], lengths[..i], m) }
       invariant every m in n + 1..count + 1 { records(sums[m], lengths[..i + 1], m) }
 
       add_shifted(edit sums[n + 1], sums[n], length)
@@ -110,18 +109,7 @@ fn add_shifted(edit target: [u64], source: [u64], shift: Seconds) {
 
   words = shift / 64
   bits = shift % 64
-  for i in words..target.size {
-    invariant every w in 0..target.size {
-      target[w]
-        == if words <= w < i {
-          (old target)[w] | shifted_word(source, w - words, bits)
-        } else {
-          (old target)[w]
-        }
-    }
-
-    target[i] |= shifted_word(source, i - words, bits)
-  }
+  for i in words..target.size { target[i] |= shifted_word(source, i - words, bits) }
 }
 
 // A word of the row, after the row is shifted up by less than a word.
@@ -131,45 +119,4 @@ inline fn shifted_word(row: [u64], at: Int, bits: Int) -> u64 {
 
   carried = if bits > 0 and at > 0 { row[at - 1] >> (64 - bits) } else { 0 }
   (row[at] <<% bits) | carried
-}
-
-proof fn the_rest_add_up(
-  picks: [Int],
-  certain: [Int],
-  optional: [Int],
-  lengths: [Seconds],
-  length: fn(Int) -> Int,
-) {
-  require picks.all_distinct(song => song),
-    certain.all_distinct(song => song),
-    optional.all_distinct(song => song)
-  require every song in certain { picks.has(song) }
-  require every song in picks { optional.has(song) == not certain.has(song) }
-  require lengths.size == optional.size,
-    every i in 0..optional.size { lengths[i] == length(optional[i]) }
-
-  claim adds_up(lengths, picks.size - certain.size, picks.sum(length) - certain.sum(length))
-
-  spec rest = optional.filter(song => picks.has(song))
-  chosen_add_up(optional, lengths, length, song => picks.has(song))
-  prove rest.all_distinct(song => song)
-  prove (certain + rest).all_distinct(song => song)
-  prove every song in picks { (certain + rest).has(song) }
-  prove every song in certain + rest { picks.has(song) }
-  sums.same_songs_have_the_same_sum(picks, certain + rest, length)
-}
-
-proof fn chosen_add_up(
-  songs: [Int],
-  lengths: [Seconds],
-  length: fn(Int) -> Int,
-  is_chosen: fn(Int) -> Bool,
-) {
-  require lengths.size == songs.size, every i in 0..songs.size { lengths[i] == length(songs[i]) }
-
-  claim adds_up(lengths, songs.filter(is_chosen).size, songs.filter(is_chosen).sum(length))
-
-  if songs.size > 0 {
-    chosen_add_up(songs[..songs.size - 1], lengths[..songs.size - 1], length, is_chosen)
-  }
 }

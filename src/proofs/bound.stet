@@ -38,22 +38,7 @@ proof fn spent_so_far(puzzle: Puzzle, prices: Prices, picks: [Int], count: Int) 
     <= prices.amounts[..count * tonality.count].sum()
       + prices.amount(count, puzzle.key_of(item(picks, count - 1)))
 
-  spec start = count * tonality.count
-  if count > 1 {
-    spent_so_far(puzzle, prices, picks, count - 1)
-    spec row = prices.amounts[start - tonality.count..start]
-    spec before = puzzle.key_of(item(picks, count - 2))
-    spec key = puzzle.key_of(picks[count - 1])
-    prove prices.amounts[..start].sum()
-      == prices.amounts[..start - tonality.count].sum() + row.sum()
-    if before != key { two_are_at_most_all(row, min(before, key), max(before, key)) }
-  }
-}
-
-proof fn two_are_at_most_all(amounts: [Size], first: Int, last: Int) {
-  require 0 <= first < last < amounts.size
-
-  claim amounts[first] + amounts[last] <= amounts.sum()
+  if count > 1 { spent_so_far(puzzle, prices, picks, count - 1) }
 }
 
 proof fn scaled_lengths(puzzle: Puzzle, costs: [Int], factor: Int, picks: [Int]) {
@@ -68,9 +53,7 @@ proof fn each_toll_is_paid_once(picks: [Int], tolls: [Int]) {
 
   claim picks.sum(song => item(tolls, song)) <= tolls.sum()
 
-  prove every song in 0..tolls.size { range_list(0, tolls.size).has(song) } by {
-    prove range_list(0, tolls.size)[song] == song
-  }
+  prove every song in 0..tolls.size { range_list(0, tolls.size).has(song) }
 
   sums.subset_sum_is_at_most(picks, range_list(0, tolls.size), song => item(tolls, song))
 }

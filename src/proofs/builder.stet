@@ -40,30 +40,6 @@ proof fn the_same_picks_are_allowed(puzzle: Puzzle, gig: Gig, slots: [Int]) {
 
   claim every picks: List<Int> { fills(puzzle.candidates, picks) == gig.fills(slots, picks) }
   claim every picks: List<Int> { puzzle.allows(picks) == gig.fills_changing_key(slots, picks) }
-
-  prove every picks: List<Int> { fills(puzzle.candidates, picks) == gig.fills(slots, picks) }
-  prove every i in 0..slots.size {
-    every j in 0..slots.size {
-      if slots[j] == slots[i] + 1 { j == i + 1 }
-    }
-  } by {
-    prove if j > i + 1 { slots[i] < slots[i + 1] < slots[j] }
-  }
-
-  prove every picks: List<Int> {
-    if gig.fills(slots, picks) {
-      puzzle.changes_key(picks) == gig.fills_changing_key(slots, picks)
-    }
-  } by {
-    prove every i in 1..slots.size {
-      (puzzle.key_of(picks[i - 1]) == puzzle.key_of(picks[i]))
-        == (gig.songs[picks[i - 1]].key == gig.songs[picks[i]].key)
-    }
-
-    prove every i in 1..slots.size { puzzle.follows[i] == (slots[i] == slots[i - 1] + 1) }
-    prove if puzzle.changes_key(picks) { gig.fills_changing_key(slots, picks) }
-    prove if gig.fills_changing_key(slots, picks) { puzzle.changes_key(picks) }
-  }
 }
 
 proof fn picks_take_the_same_time(puzzle: Puzzle, gig: Gig) {
@@ -72,4 +48,18 @@ proof fn picks_take_the_same_time(puzzle: Puzzle, gig: Gig) {
   claim every picks: List<Int> {
     gig.time(picks) == puzzle.length(picks) + gig.plan.gap * (gig.plan.slots.size - 1)
   }
+}
+
+proof fn a_needed_slot_stays_needed(gig: Gig, slots: [Int], fewer: [Int], needed: Int) {
+  require gig.has_slots(fewer), every slot in fewer { slots.has(slot) }
+  require gig.can_change_key(slots.filter(other => other != needed))
+
+  claim gig.can_change_key(fewer.filter(other => other != needed))
+
+  spec before = slots.filter(other => other != needed)
+  spec after = fewer.filter(other => other != needed)
+  prove every slot in after { slots.has(slot) and slot != needed }
+  prove every slot in after { before.has(slot) }
+  prove gig.has_slots(after)
+  refusal.fewer_slots_are_no_harder(gig, before, after)
 }
