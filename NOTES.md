@@ -20,9 +20,12 @@
 - Slots may share a name, but can't be called `window` or `gap`.
 - A comparison has its field on the left and a value on the right. A value that the field can't have, such as `energy = "hgih"`, is a mistake in the plan.
 - A title, singer or tag that the plan names and no song has gets a warning, and the search goes on.
+- Case is ignored by Unicode's rules, so `ß` is `ss`, and takes two `_` in a `like` pattern.
 - The key `AM` is refused, since it could be major or minor.
 - The catalog is UTF-8, separated by commas, semicolons, tabs or bars. Rows of blank cells are skipped.
 - Only the first reason for a refusal is given, in this order: a slot with no song, slots with too few, too long or too short, keys, a window that no total falls in, and keys and window together.
 - When several slots are blamed, each of them is needed for the trouble.
+- The "leaves" counts follow the parts that `and` joins, where it has a space on each side, and stop at the first that leaves no song.
+- A refusal for keys shows up to five titles for each key, and counts the rest.
 - The shortest or longest total in a refusal ignores keys, so a window that just reaches it may still have no setlist.
 - Only the setlist goes to standard output. Refusals and warnings go to standard error.

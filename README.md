@@ -85,15 +85,43 @@ usually take under a second. A window of a second or so, near the shortest or lo
 has taken several seconds, and a contrived plan could take far longer.
 
 ## What's proved and what's tested
-**Checked on every run,** by a check that's proved to accept exactly the setlists that keep these
-rules: each song meets its slot's condition, no title is repeated, no two neighbors have the same
-key, and the total with gaps is within the window. A setlist that failed it would stop the program
-and not be printed.
+The proofs start from the songs and the plan as they were read, and stop before the text is printed.
+They take the program's word for whether a song meets a condition. They cover the runs that give an
+answer: a check that fails stops the program with exit code 101, and no answer is printed.
 
-**Proved:** the songs come from the catalog. Each one starts one gap after the last one ends, and the
-last ends within the window. A slot is only said to have no song if none meets its condition.
+**Checked on every run,** by checks that are proved:
+- A setlist has to keep these rules, and the check accepts exactly the ones that do: each song meets
+  its slot's condition, no title is repeated, no two neighbors have the same key, and the total with
+  gaps is within the window.
+- The method that matches songs to slots isn't proved. When it finds that slots have too few songs,
+  or that no set can be shorter or longer, its evidence is checked before anything is ruled out. The
+  songs that it or the search picks are checked too, before a refusal says that they're possible.
+- The "leaves" counts have to reach 0.
 
-**Only tested:** reading the files, what a condition means, which spellings are the same key or
-title, and the printed text. So are that a setlist is found whenever there is one, and that the
-other reasons for a refusal are true. Those two are compared with trying every setlist, on thousands
-of small plans.
+**Proved,** with the help of those checks:
+- A setlist's songs come from the catalog. Each one starts one gap after the last one ends, and the
+  last ends within the window.
+- A catalog that's accepted has no title twice.
+- "No setlist" is only said when no choice of the catalog's songs keeps the rules.
+- Each of the seven reasons is true, and so are the figures and songs that go with it:
+
+| The reason | What's proved |
+|-|-|
+| No song meets a slot | None does. Each "leaves" count is of the songs that meet that part of the condition and the parts before it |
+| Slots have too few songs | The songs that are listed are exactly the ones that those slots can have, each once, and they're fewer than the slots |
+| Too long, or too short | Keys aside, the total that's given is exactly the shortest or longest that fills the slots, and it's past that end of the window |
+| Slots can't change key | The plan's slots can be filled, but those ones can't without a clash, and they could without any one of them. Each song that they can have is in the one group for its key, and no other song is in a group |
+| The window is too narrow | Keys aside, no set is within it, though one is shorter and one is longer |
+| The keys and the window together | Some set fits the window and some set keeps the keys apart, but none does both |
+
+**Only tested:**
+- What a condition means, and where it's cut into parts. Thousands of generated conditions, with
+  every field and comparison and with `and`, `or`, `not` and parentheses, are compared with a model
+  that shares no code with the program.
+- The printed text, which reason comes first, and that each of the slots with too few songs is
+  needed for the trouble. These are compared with a model that tries every set of songs, on 3,000
+  plans of up to 12 songs, 8 slots and 24 keys. The last is also tested on hundreds of songs.
+- That the program gives an answer at all: the search ends, and no check fails. Besides the small
+  plans, it has to find a setlist of an exact length in each of 200 plans that are made to have one,
+  with up to 400 songs and 50 slots.
+- Reading the files, and which spellings are the same key or title.
