@@ -46,9 +46,6 @@ fn find_picks(gig: Gig, seed: Int) -> List<Int> fails Refusal {
 
   var rng = random.new(seed)
   puzzle = Puzzle.of(gig.plan, gig.songs)
-  prove every slot in 0..gig.plan.slots.size { gig.slots().has(slot - 1) == (slot > 0) } by {
-    prove if slot > 0 { gig.slots()[slot - 1] == slot - 1 }
-  }
 
   check_slots(puzzle, gig)
   check_lengths(puzzle, gig)

@@ -12,7 +12,6 @@ pub fn steps(gig: Gig, slot: Int) -> List<Step> {
   for at, part in gig.plan.slots[slot].condition.parts() {
     invariant left.all_distinct(song => song)
     invariant left == if at == 0 { range_list(0, gig.songs.size) } else { found[at - 1].left }
-    invariant every i in 0..at - 1 { found[i].left.size > 0 }
     invariant every i, step in found {
       gig.narrows(if i == 0 { range_list(0, gig.songs.size) } else { found[i - 1].left }, step)
     }

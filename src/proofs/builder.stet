@@ -58,8 +58,5 @@ proof fn a_needed_slot_stays_needed(gig: Gig, slots: [Int], fewer: [Int], needed
 
   spec before = slots.filter(other => other != needed)
   spec after = fewer.filter(other => other != needed)
-  prove every slot in after { slots.has(slot) and slot != needed }
-  prove every slot in after { before.has(slot) }
-  prove gig.has_slots(after)
   refusal.fewer_slots_are_no_harder(gig, before, after)
 }
