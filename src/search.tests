@@ -42,6 +42,30 @@ test "rounded lengths can't make an odd total, and that's seen without trying th
     and picks.has(0)
 }
 
+test "two lengths that aren't rounded can't both be had if they fit the same one slot" {
+  var rng = random.new(0)
+  durations: List<Seconds> = List.filled_by(300, song => match song {
+    0 => 184
+    1 => 346
+    else => 15 * rng.between(10, 24)
+  })
+
+  // Eight songs run 37:35 only if they include both of the first two.
+  keys: List<KeyIndex> = List.filled_by(300, song => song % 24)
+  all: List<Int> = List.filled_by(300, song => song)
+  free_slots = each(1, 2)
+  puzzle = Puzzle {
+    keys,
+    durations,
+    candidates: List.filled_by(8, slot => if slot < free_slots { all } else { copy all[2..] }),
+    follows: List.filled_by(8, slot => slot > 0),
+    least: 2255,
+    most: 2255,
+  }
+
+  expect (solve(puzzle, edit rng) is not none) == (free_slots == 2)
+}
+
 test "a catalog that's nearly all in one key needs another key for every second slot" {
   var rng = random.new(0)
   others = each(14, 15)
