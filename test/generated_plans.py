@@ -53,6 +53,17 @@ def total_of(played):
     return sum(song["seconds"] + GAP for song in played) - GAP
 
 
+def expect_setlist(songs, tempos, total):
+    result = run(songs, tempos, total, total)
+    assert result.returncode == 0, result.stderr
+    picks = titles_in(result.stdout)
+    played = [songs[pick] for pick in picks]
+    assert len(set(picks)) == len(picks) == len(tempos)
+    assert all(low <= song["tempo"] <= high for (low, high), song in zip(tempos, played))
+    assert all(a["key"] != b["key"] for a, b in zip(played, played[1:]))
+    assert total_of(played) == total
+
+
 def finds_a_hidden_setlist(rng):
     songs = draw_songs(rng)
     hidden, slot_count = [], rng.randint(10, 50)
@@ -62,14 +73,7 @@ def finds_a_hidden_setlist(rng):
     spread = rng.choice([0, 1, 3, 30])
     tempos = [(s["tempo"] - rng.randint(0, spread), s["tempo"] + rng.randint(0, spread)) for s in hidden]
 
-    result = run(songs, tempos, total_of(hidden), total_of(hidden))
-    assert result.returncode == 0, result.stderr
-    picks = titles_in(result.stdout)
-    played = [songs[pick] for pick in picks]
-    assert len(set(picks)) == len(picks) == len(hidden)
-    assert all(low <= song["tempo"] <= high for (low, high), song in zip(tempos, played))
-    assert all(a["key"] != b["key"] for a, b in zip(played, played[1:]))
-    assert total_of(played) == total_of(hidden)
+    expect_setlist(songs, tempos, total_of(hidden))
 
 
 def can_fill(candidates):
@@ -120,10 +124,68 @@ def blames_only_the_run_that_is_short_of_keys(rng):
     assert blamed == list(range(before, before + 2 * half)), result.stderr
 
 
+def draw_mostly_rounded(rng):
+    """Most lengths are rounded. The rest are exact, and suit either a few slots or most of them."""
+    songs, step = draw_songs(rng), rng.choice([10, 15, 30, 60])
+    for song in songs:
+        song["seconds"] -= song["seconds"] % step
+    tempos = [(rng.randint(60, 100), rng.randint(140, 180)) for _ in range(rng.randint(8, 30))]
+    exact = rng.sample(songs, rng.choice([2, 3, 5, 8, 30]))
+    for song in exact:
+        song["seconds"] += rng.randrange(1, step)
+    if rng.random() < 0.7:
+        for song in exact:
+            song["tempo"] = rng.choice([200, 210])
+        for slot in rng.sample(range(len(tempos)), rng.randint(1, 3)):
+            tempos[slot] = rng.choice([(60, 200), (60, 210), (200, 210)])
+    return songs, tempos, step
+
+
+def finds_a_setlist_that_needs_exact_lengths(rng):
+    songs, tempos, step = draw_mostly_rounded(rng)
+    unplayed, hidden = rng.sample(songs, len(songs)), []
+    # The set is far from the average length, as well as off the rounding.
+    sign = rng.choice([-1, 0, 1])
+    unplayed.sort(key=lambda s: (s["seconds"] % step == 0, sign * s["seconds"]))
+    for low, high in list(tempos):
+        fitting = [s for s in unplayed if not hidden or hidden[-1]["key"] != s["key"]]
+        song = next((s for s in fitting if low <= s["tempo"] <= high), None)
+        if song is None:
+            tempos.pop(len(hidden))
+            continue
+        hidden.append(song)
+        unplayed = [s for s in unplayed if s is not song]
+    expect_setlist(songs, tempos, total_of(hidden))
+
+
+def sees_that_exact_lengths_miss_the_window(rng):
+    """The window is a time that no filling has, even going by the seconds past the rounding alone."""
+    missed = []
+    while not missed:
+        songs, tempos, step = draw_mostly_rounded(rng)
+        candidates = [[s for s in songs if low <= s["tempo"] <= high] for low, high in tempos]
+        if not can_fill([[id(s) for s in own] for own in candidates]):
+            continue
+        reached = {GAP * (len(tempos) - 1) % step}
+        for own in candidates:
+            reached = {(so_far + s["seconds"]) % step for so_far in reached for s in own}
+        missed = sorted(set(range(step)) - reached)
+    middle = len(tempos) * (255 + GAP)
+    total = middle - middle % step + rng.choice(missed)
+
+    # Keys would come first as a reason, so they're spread out.
+    for number, song in enumerate(songs):
+        song["key"] = KEYS[number % len(KEYS)]
+    result = run(songs, tempos, total, total)
+    assert result.returncode == 1 and "too narrow" in result.stderr, result
+
+
 for check, count in [
     (finds_a_hidden_setlist, 200),
     (blames_only_the_crowded_slots, 50),
     (blames_only_the_run_that_is_short_of_keys, 30),
+    (finds_a_setlist_that_needs_exact_lengths, 100),
+    (sees_that_exact_lengths_miss_the_window, 50),
 ]:
     for seed in range(count):
         try:
