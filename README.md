@@ -81,8 +81,9 @@ The exit code is 0 for a setlist, 1 if there's none, 2 for a mistake in the file
 3 if the output couldn't be written.
 
 The search never gives up, so "no setlist" means that there is none. Hundreds of songs and 60 slots
-usually take under a second. A window of a second or so, near the shortest or longest possible set,
-has taken several seconds, and a contrived plan could take far longer.
+usually take under a second. A window of a few seconds has taken up to a quarter of a minute, and 45
+slots from a catalog that's nearly all in one key have taken 40 seconds. There's no time limit, so
+some other plan could take far longer.
 
 ## What's proved and what's tested
 The proofs start from the songs and the plan as they were read, and stop before the text is printed.
@@ -122,6 +123,7 @@ answer: a check that fails stops the program with exit code 101, and no answer i
   needed for the trouble. These are compared with a model that tries every set of songs, on 3,000
   plans of up to 12 songs, 8 slots and 24 keys. The last is also tested on hundreds of songs.
 - That the program gives an answer at all: the search ends, and no check fails. Besides the small
-  plans, it has to find a setlist of an exact length in each of 200 plans that are made to have one,
-  with up to 400 songs and 50 slots.
+  plans, it has to find a setlist of an exact length in each of 300 plans that are made to have one,
+  and to refuse 50 that are made to miss it. These have up to 400 songs and 50 slots, with lengths
+  that are exact, rounded or a mix.
 - Reading the files, and which spellings are the same key or title.

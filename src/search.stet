@@ -1,17 +1,21 @@
 // Finds picks that keep every rule, or shows that there are none, by branch and bound. A puzzle
-// that can't be settled at once is split in two, in a way that loses none of its setlists.
+// that can't be settled at once is narrowed or split in two, losing none of its setlists.
 import random { Rng }
 import ./assignment
 import ./bound { Extreme }
 import ./filling
 import ./puzzle { Puzzle }
 import ./repair
+import ./rounding
 import ./totals
 
 const moves_per_slot = 1000
 const pricing_rounds = 300
 
-type Outcome = solved(List<Int>) | impossible | split(Puzzle, Puzzle)
+// In up to this many slots, trying each odd song in each slot beats trying each set of odd songs.
+const few_slots = 3
+
+type Outcome = solved(List<Int>) | impossible | narrowed(Puzzle) | split(Puzzle, Puzzle)
 
 // The random numbers decide which solution is found, and never whether one is.
 pub fn solve(puzzle: Puzzle, edit rng: Rng) -> List<Int>? {
@@ -49,6 +53,7 @@ fn branch_and_bound(puzzle: Puzzle, moves: Int, edit rng: Rng) -> List<Int>? {
     match examine(next, moves, edit rng) {
       :solved(picks) => return picks
       :impossible => {}
+      :narrowed(rest) => open.push(rest)
       :split(first, second) => open.append([second, first])
     }
   }
@@ -61,6 +66,7 @@ spec fn loses_nothing(outcome: Outcome, puzzle: Puzzle) -> Bool {
   match outcome {
     :solved(_) => true
     :impossible => not puzzle.is_solvable()
+    :narrowed(rest) => if puzzle.is_solvable() { rest.is_solvable() }
     :split(first, second) => if puzzle.is_solvable() { first.is_solvable() or second.is_solvable() }
   }
 }
@@ -68,9 +74,17 @@ spec fn loses_nothing(outcome: Outcome, puzzle: Puzzle) -> Bool {
 fn examine(puzzle: Puzzle, moves: Int, edit rng: Rng) -> Outcome {
   claim loses_nothing(result, puzzle)
 
+  if is_ruled_out(puzzle) { return :impossible }
+
+  // An attempt is slow, and isn't needed to leave out a song that plainly can't be played.
+  odd_split = split_on_odd_song(puzzle)
+  if odd_split is some(:split(left_out, played)) and is_ruled_out(played) {
+    return :narrowed(left_out)
+  }
+
   picks = best_attempt(puzzle, moves, edit rng) else return :impossible
   if puzzle.miss(puzzle.total(picks)) > 0 {
-    if not totals.may_reach_window(puzzle) { return :impossible }
+    if odd_split is some(split) { return split }
 
     // `totals` is blind to the slots' conditions, so settle the strictest slots first.
     undecided = puzzle.slots().filter(slot => not puzzle.required.has(picks[slot]))
@@ -81,6 +95,15 @@ fn examine(puzzle: Puzzle, moves: Int, edit rng: Rng) -> Outcome {
 
   slot = puzzle.clashes(picks).first() else return :solved(picks)
   split_on_key(puzzle, slot, puzzle.keys[picks[slot]])
+}
+
+// The quick tests, which ignore keys.
+fn is_ruled_out(puzzle: Puzzle) -> Bool {
+  claim if result { not puzzle.is_solvable() }
+
+  not totals.may_reach_window(puzzle)
+    or bound.extreme_picks(puzzle, :shortest, 0) is none
+    or bound.extreme_picks(puzzle, :longest, 0) is none
 }
 
 // Repairs the shortest and longest fillings, first without pricing the keys, which is slow. Returns
@@ -101,6 +124,20 @@ fn best_attempt(puzzle: Puzzle, moves: Int, edit rng: Rng) -> List<Int>? {
   attempts.min_by(attempt => repair.flaws(puzzle, attempt)) else panic("the first is always tried")
 }
 
+// Splitting on rounded songs would try one after another of the same length, and learn nothing.
+fn split_on_odd_song(puzzle: Puzzle) -> Outcome? {
+  claim if result is some(outcome) { loses_nothing(outcome, puzzle) }
+
+  odd = rounding.odd_songs(puzzle)
+  song = try odd.first()
+  slots = puzzle.slots().filter(slot => puzzle.candidates[slot].any(other => odd.has(other)))
+  if slots.size > few_slots or slots.size >= odd.size { return split_on_song(puzzle, song) }
+
+  // Once these few slots are settled, `totals` no longer counts on the other odd songs.
+  slot = puzzle.candidates.find_where(songs => songs.has(song)) else panic("a slot offered it")
+  split_on_slot(puzzle, slot, song)
+}
+
 // The song is either left out or played. Its slot is left open, since the total doesn't depend on
 // it.
 fn split_on_song(puzzle: Puzzle, song: Int) -> Outcome {
@@ -115,6 +152,16 @@ fn split_on_song(puzzle: Puzzle, song: Int) -> Outcome {
     }
   }
 
+  :split(left_out, played)
+}
+
+// The slot either has another song or has this one.
+fn split_on_slot(puzzle: Puzzle, slot: Int, song: Int) -> Outcome {
+  claim loses_nothing(result, puzzle)
+
+  var left_out = puzzle, played = puzzle
+  left_out.candidates[slot].retain(other => other != song)
+  played.candidates[slot].retain(other => other == song)
   :split(left_out, played)
 }
 

@@ -21,6 +21,31 @@ test "finds a solution exactly when trying everything does" {
   expect 500 < solved < 1500  // Both answers are well tried.
 }
 
+// A split that made no progress would keep this from ending.
+test "and so it does when most lengths are rounded, and the odd songs are settled first" {
+  set_time_limit(120s)
+  var solved = 0, with_odd_songs = 0, rng = random.new(0)
+  for seed in 0..2000 {
+    var puzzle = small_puzzles.draw(seed)
+    for edit duration in puzzle.durations {
+      duration = 30 * rng.between(1, 3) + if rng.chance(0.3) { rng.between(1, 2) } else { 0 }
+    }
+
+    puzzle.least = 60 * puzzle.candidates.size + rng.below(3)
+    puzzle.most = puzzle.least
+    with_odd_songs += Int(not rounding.odd_songs(puzzle).is_empty())
+    solutions = small_puzzles.all_solutions(puzzle)
+    if branch_and_bound(puzzle, 0, edit rng) is some(picks) {
+      expect solutions.has(picks)
+      solved += 1
+    } else {
+      expect solutions.is_empty()
+    }
+  }
+
+  expect solved > 200 and with_odd_songs > 500
+}
+
 fn thirty_free_slots(
   take keys: List<KeyIndex>,
   take durations: List<Seconds>,

@@ -37,7 +37,7 @@ pub fn may_reach_window(puzzle: Puzzle) -> Bool {
 }
 
 // The songs that are required, or are a slot's only choice.
-fn certain_songs(puzzle: Puzzle) -> Set<Int> {
+pub fn certain_songs(puzzle: Puzzle) -> Set<Int> {
   claim every picks: List<Int> {
     if puzzle.is_solved_by(picks) {
       every song in result { picks.has(song) }

@@ -1,0 +1,24 @@
+// A catalog may round most lengths, and time a few songs to the second. Those "odd" songs decide
+// whether a set can meet a window that's narrower than the rounding, so the search settles them
+// first. This only guides the search, and no choice here can lose a setlist.
+import ./puzzle { Puzzle }
+import ./totals
+
+// The numbers of seconds that people round to, finest first.
+const steps: List<Int> = [5, 10, 15, 20, 30, 60]
+
+// The odd songs that may or may not be played.
+pub fn odd_songs(puzzle: Puzzle) -> List<Int> {
+  // A song counts once for each slot that may have it.
+  offered = puzzle.candidates.flat_map(songs => songs)
+  certain = totals.certain_songs(puzzle)
+  for step in steps {
+    unrounded = offered.filter(song => puzzle.durations[song] % step != 0)
+    are_exceptions = 3 * unrounded.size < offered.size
+    is_window_narrower = puzzle.most - puzzle.least + 1 < step
+    odd = Set.of(unrounded).difference(certain)
+    if are_exceptions and is_window_narrower and not odd.is_empty() { return odd.keys() }
+  }
+
+  []
+}

@@ -1,0 +1,32 @@
+import ./times { Seconds }
+
+// Two slots may have any song. Songs 0, 1 and 2 run 3:01, 3:02 and 3:30, and the rest 4:00.
+fn with_window(least: Int, most: Int) -> Puzzle {
+  durations: List<Seconds> = [181, 182, 210, 240, 240, 240, 240, 240, 240, 240]
+  songs: List<Int> = List.filled_by(durations.size, song => song)
+  Puzzle {
+    keys: songs.map(_ => 0),
+    durations,
+    candidates: [songs, songs],
+    follows: [false, false],
+    least,
+    most,
+  }
+}
+
+test "the least rounded songs come first, until they're settled" {
+  puzzle = with_window(421, 421)
+  expect odd_songs(puzzle) == [0, 1]
+  expect odd_songs(Puzzle { ..puzzle, required: [0] }) == [1]
+  expect odd_songs(Puzzle { ..puzzle, required: [0, 1] }) == [2]
+}
+
+test "no song is odd if the window is as wide as the rounding" {
+  expect odd_songs(with_window(421, 479)) == [0, 1, 2]
+  expect odd_songs(with_window(421, 480)) == []
+}
+
+test "no song is odd if the catalog doesn't round" {
+  durations: List<Seconds> = List.filled_by(10, song => 200 + song)
+  expect odd_songs(Puzzle { ..with_window(421, 421), durations }) == []
+}
