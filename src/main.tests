@@ -149,3 +149,18 @@ test "damaged files never end in a panic" (position: u16, new_char: Char?, is_pl
   outcome = if is_plan { run_with(damaged) } else { run_with(gig, damaged) }
   expect outcome.exit_code <= 2 and outcome.stdout.is_empty() == (outcome.exit_code != 0)
 }
+
+test "a song isn't played twice because one row has a curly apostrophe" with scenarios {
+  songs = "{songs_csv}\nDon't Stop,A,120,3:00,high,Ann,\nDon’t Stop,D,120,3:00,high,Bo,"
+  expect run_with(any_length + "a: title contains 'Stop'\nb: title contains 'Stop'", songs)
+    == CommandResult {
+      exit_code: 2,
+      stderr: "setlist: songs.csv, line 7: \"Don’t Stop\" is already on line 6\n",
+    }
+}
+
+test "a plan's straight apostrophe finds the catalog's curly one" with scenarios {
+  songs = "{songs_csv}\nDon’t Stop,D,120,3:00,high,Bo,"
+  outcome = run_with(any_length + `a: title = "Don't Stop"`, songs)
+  expect outcome.exit_code == 0 and outcome.stdout.contains("Don’t Stop") and outcome.stderr == ""
+}
