@@ -1,4 +1,5 @@
 import random
+import ./input
 import ./model
 
 const three_songs = """
@@ -141,4 +142,57 @@ test "a condition whose top is an `or` stays whole" (seed: u32) {
   sides = List.filled_by(2, _ => model.draw_rule(drawn, 1, edit rng).text)
   text = sides.join(" or ")
   expect parse(text).parts().map(part => part.text) == [text]
+}
+
+// Each row is one thing to a reader, as it may be typed, pasted or autocorrected.
+const typings: List<List<Text>> = [
+  ["'", "’", "‘", "ʼ"],
+  ["\"", "“", "”", "„"],
+  ["-", "‐", "‑", "–", "—"],
+  ["...", "…"],
+  [" ", "  ", "\u{a0}", " \u{202f}", "\t", " \u{200b} "],
+  ["e", "E", "e\u{ad}", "\u{200b}e", "e\u{200e}"],
+  ["é", "É", "e\u{301}"],
+  ["1"],
+]
+
+// Rows of `typings`, with no two spaces together.
+fn draw_name(edit rng: random.Rng) -> List<Int> {
+  var rows: List<Int> = List.filled_by(rng.between(1, 3), _ => rng.below(typings.size))
+  rows.dedup()
+  rows
+}
+
+fn typed(name: [Int], edit rng: random.Rng) -> Text {
+  "A{name.map(row => model.pick(typings[row], edit rng)).join("")}z"
+}
+
+fn row_named(name: Str, edit rng: random.Rng) -> Text {
+  edge = model.pick(["", " ", " \u{200b}"], edit rng)
+  cell = "\"{edge}{name.replace("\"", "\"\"")}{edge}\""
+  "{cell},A,120,3:00,low,{cell},{cell}\n"
+}
+
+test "names are the same exactly when they read the same, in a catalog and a plan" (seed: u32) {
+  var rng = random.new(seed)
+  first = draw_name(edit rng)
+  second = if rng.chance(0.5) { first } else { draw_name(edit rng) }
+  one_song =
+    "title,key,tempo,duration,energy,singer,tags\n" + row_named(typed(first, edit rng), edit rng)
+  name = typed(second, edit rng)
+
+  song = catalog.parse(one_song)[0]
+  for field in ["title", "singer", "tag"] {
+    for operator in ["=", "contains", "starts_with", "like"] {
+      condition = parse("{field} {operator} '{name.replace("'", "\\'")}'")
+      expect condition.accepts(song) == (first == second)
+    }
+  }
+
+  two_songs = one_song + row_named(name, edit rng)
+  if first == second {
+    expect catalog.parse(two_songs) fails input.Mistake { line: some(3), .. }
+  } else {
+    expect catalog.parse(two_songs).size == 2
+  }
 }
