@@ -2,7 +2,7 @@
 
 ## Open questions about the spec
 - **What is "the same key"?** Keys that sound alike are the same, so C# and Db can't be neighbors. A and Am are different keys, and so are C and Am.
-- **What is "the same song"?** One with the same title, whatever its case. A catalog that lists a title twice is refused, since both rows could otherwise be played in one night.
+- **What is "the same song"?** One with the same title, whatever its case, its style of quotes or dashes, and its extra spaces. "Don't Stop" and "Dont Stop" are two songs. A catalog that lists a title twice is refused, since both rows could otherwise be played in one night.
 - **What is energy measured in?** The spec only says "high energy", so it's low, medium or high.
 - **Is a ballad a tag or a tempo?** It's a tag like any other. A plan can ask for `tempo < 80` instead.
 
@@ -21,6 +21,7 @@
 - A comparison has its field on the left and a value on the right. A value that the field can't have, such as `energy = "hgih"`, is a mistake in the plan.
 - A title, singer or tag that the plan names and no song has gets a warning, and the search goes on.
 - Case is ignored by Unicode's rules, so `ß` is `ss`, and takes two `_` in a `like` pattern.
+- In a title, singer or tag, curly quotes count as straight ones, a dash as a hyphen, `…` as three dots, and any run of spaces as one. Invisible characters are ignored.
 - The key `AM` is refused, since it could be major or minor.
 - The catalog is UTF-8, separated by commas, semicolons, tabs or bars. Rows of blank cells are skipped.
 - Only the first reason for a refusal is given, in this order: a slot with no song, slots with too few, too long or too short, keys, a window that no total falls in, and keys and window together.

@@ -2,6 +2,7 @@
 import csv
 import unicode
 import ./input { Mistake }
+import ./spelling
 import ./times { Seconds }
 import ./tonality { Tonality }
 
@@ -23,7 +24,7 @@ pub data Song {
 }
 
 // Two rows with the same identity are the same song.
-pub fn Song.identity(self) -> Text { unicode.name_key(@title) }
+pub fn Song.identity(self) -> Text { spelling.key(@title) }
 
 pub spec fn lists_no_song_twice(songs: [Song]) -> Bool {
   every i in 0..songs.size {

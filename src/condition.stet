@@ -3,8 +3,8 @@
 // The filters package reads it. Then each value is checked against its field and put in the form
 // in which a song gives that field, so that "Db" finds a song in C# and "low" is below "high".
 import filters { Comparison, Filter, Operand, Value }
-import unicode
 import ./catalog { Song }
+import ./spelling
 import ./times
 import ./tonality
 
@@ -96,22 +96,22 @@ fn passes(filter: Filter, song: Song) -> Bool {
 }
 
 fn passes_tag(test: Filter, tag: Str) -> Bool {
-  test.evaluate(_ => words_value(tag), (_, _) => none) else panic("a tag is compared with a text")
+  test.evaluate(_ => name_value(tag), (_, _) => none) else panic("a tag is compared with a text")
 }
 
 fn song_value(song: Song, name: Str) -> Value? {
   match try Field.from_name(name) {
-    :title => words_value(song.title)
+    :title => name_value(song.title)
     :key => :int(song.key.index())
     :tempo => :int(song.tempo)
     :duration => :int(song.duration)
     :energy => :int(Int(song.energy))
-    :singer => words_value(song.singer)
+    :singer => name_value(song.singer)
     :tag => none  // A song has many, so `resolve` makes them a relation.
   }
 }
 
-fn words_value(text: Str) -> Value { :text(unicode.nfc(unicode.fold_full(text))) }
+fn name_value(text: Str) -> Value { :text(spelling.key(text)) }
 
 fn resolve(written: Filter) -> Filter fails Invalid {
   match written {
@@ -154,7 +154,7 @@ fn read_value(field: Field, written: Value) -> Value {
 fn converted(field: Field, written: Value) -> Value? {
   match (field, written) {
     (:tempo, :int(_) | :decimal(_)) => written
-    (:title | :singer | :tag, :text(text)) => words_value(text)
+    (:title | :singer | :tag, :text(text)) => :text(spelling.fold(text))
     (:key, :text(text)) => :int((try tonality.parse(text)).index())
     (:duration, :text(text)) => :int(try times.parse(text))
     (:energy, :text(text)) => :int(Int(try catalog.parse_energy(text)))
