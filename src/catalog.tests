@@ -58,3 +58,13 @@ test "refuses a song that's listed twice, even in another key and case" {
     header + "Déjà Vu,A,120,3:00,low,Ann,\nDÉJÀ VU ,C,120,3:10,low,Bo,\n"
   ) fails Mistake { line: some(3), message: "\"DÉJÀ VU\" is already on line 2" }
 }
+
+test "skips a blank row, even above the header or with too few cells" {
+  row = "A,A,120,3:00,low,Ann,\n"
+  expect parse(each(",,,,,,\n{header}{row}", "{header}{row}  \n", "{header},,\n{row}")).size == 1
+}
+
+test "ignores other columns, even two of one name" {
+  expect parse("title,key,Notes,tempo,duration,energy,singer,Notes\nA,A,,120,3:00,low,Ann,\n").size
+    == 1
+}
