@@ -1,3 +1,6 @@
+import random
+import ./model
+
 const header = "title,key,tempo,duration,energy,singer,tags\n"
 
 test "reads every field of a song" {
@@ -67,4 +70,35 @@ test "skips a blank row, even above the header or with too few cells" {
 test "ignores other columns, even two of one name" {
   expect parse("title,key,Notes,tempo,duration,energy,singer,Notes\nA,A,,120,3:00,low,Ann,\n").size
     == 1
+}
+
+test "the separator, the columns' order, other columns and blank rows change no song" (seed: u32) {
+  var rng = random.new(seed)
+  plain = model.catalog_text(model.draw_songs(rng.below(6), 24, edit rng), edit rng)
+  var rows = csv.rows(plain, ',')
+  for _ in 0..rng.below(4) {
+    name = model.pick(["Notes", "notes", "", " ", "capo"], edit rng)
+    for i, edit row in rows {
+      row.push(if i == 0 { Text(name) } else { "{rng.below(3)}" })
+    }
+  }
+
+  var order: List<Int> = List.filled_by(rows[0].size, column => column)
+  rng.shuffle(edit order)
+  separator = model.pick([",", ";", "\t", "|"], edit rng)
+  var lines = rows.map(row => order.map(column => "\"{row[column]}\"").join(separator))
+  for _ in 0..rng.below(4) {
+    cells = List.filled_by(rng.between(1, 12), _ => Text(model.pick(["", " ", "\u{a0}"], edit rng)))
+    lines.insert(rng.below(lines.size + 1), cells.join(separator))
+  }
+
+  expect parse(lines.join("\n")) == parse(plain)
+}
+
+test "refuses two columns of a name that it reads, since either could be meant" {
+  name = each("Title", "key", "tempo", "duration", "energy", "singer", "TAGS")
+  expect parse("{header.trim()},{name}\n") fails Mistake {
+    line: some(1),
+    message: "two columns have the same name",
+  }
 }
