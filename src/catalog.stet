@@ -44,22 +44,21 @@ pub fn parse(text: Str) -> List<Song> {
   }
 }
 
-fn read_rows(text: Str) -> List<Song> {
-  var reader = csv.named_reader(text, csv.guess_separator(text))
-  reader.rename_columns(name => unicode.name_key(name))
-  missing = required_columns.filter(name => not reader.names.has(name))
-  if not missing.is_empty() {
-    fail Mistake { line: none, message: "the header row lacks {missing.join(", ")}" }
-  }
+// `columns` has the header's name for each of the cells.
+type Row { columns: [Text], cells: [Text], line: Int }
 
+fn read_rows(text: Str) -> List<Song> {
+  var reader = csv.reader(text, find_separator(text))
+  columns = read_header(edit reader)
   var songs = List<Song>(), first_lines = Map<Text, Int>()
-  while reader.next() {
+  while next_filled_row(edit reader) {
     invariant every song in songs { first_lines.has(song.identity()) }
 
-    // A spreadsheet saves an empty row as a row of commas.
-    if reader.row.all(cell => cell.is_blank()) { continue }
+    if reader.row.size != columns.size {
+      fail csv.ParseError { line: reader.line, kind: :wrong_cell_count }
+    }
 
-    song = read_song(reader)
+    song = read_song(Row { columns, cells: reader.row, line: reader.line })
     if first_lines.get(song.identity()) is some(first) {
       fail Mistake { line: reader.line, message: "\"{song.title}\" is already on line {first}" }
     }
@@ -71,7 +70,44 @@ fn read_rows(text: Str) -> List<Song> {
   songs
 }
 
-fn read_song(row: csv.Reader) -> Song {
+const separators: List<csv.Separator> = [',', ';', '\t', '|']
+
+// Blank rows can mislead the guess, so it's only used to report a header that's wrong.
+fn find_separator(text: Str) -> csv.Separator {
+  for separator in separators {
+    var reader = csv.reader(text, separator)
+    _ = read_header(edit reader) catch _wrong { continue }
+    return separator
+  }
+
+  csv.guess_separator(text)
+}
+
+// A spreadsheet saves an empty row as a row of commas.
+fn next_filled_row(edit reader: csv.Reader) -> Bool {
+  while reader.next() {
+    if reader.row.any(cell => not unicode.trim(cell).is_empty()) { return true }
+  }
+
+  false
+}
+
+// Only the columns that are read need names of their own, so this isn't left to csv.named_reader.
+fn read_header(edit reader: csv.Reader) -> List<Text> {
+  columns = if next_filled_row(edit reader) { reader.row.map(unicode.name_key) } else { [] }
+  missing = required_columns.filter(name => not columns.has(name))
+  if not missing.is_empty() {
+    fail Mistake { line: none, message: "the header row lacks {missing.join(", ")}" }
+  }
+
+  if (required_columns + ["tags"]).any(name => columns.count(column => column == name) > 1) {
+    fail csv.ParseError { line: reader.line, kind: :duplicate_column }
+  }
+
+  columns
+}
+
+fn read_song(row: Row) -> Song {
   Song {
     title: read_cell(row, "title", "the song's name", parse_title),
     key: read_cell(row, "key", tonality.expected_form, tonality.parse),
@@ -80,20 +116,15 @@ fn read_song(row: csv.Reader) -> Song {
     duration: read_cell(row, "duration", "{times.expected_form}, and not 0:00", parse_duration),
     energy: read_cell(row, "energy", expected_energy, parse_energy),
     singer: cell(row, "singer"),
-    tags: if row.names.has("tags") { parse_tags(cell(row, "tags")) } else { [] },
+    tags: if row.columns.has("tags") { parse_tags(cell(row, "tags")) } else { [] },
   }
 }
 
-fn cell(row: csv.Reader, column: Str) -> Text {
-  unicode.trim(row.get(column) else panic("the header has this column"))
+fn cell(row: Row, column: Str) -> Text {
+  unicode.trim(row.cells[row.columns.find(column) else panic("the header has this column")])
 }
 
-fn read_cell<T: Owned>(
-  row: csv.Reader,
-  column: Str,
-  expected: Str,
-  read_value: fn(Str) -> T?,
-) -> T {
+fn read_cell<T: Owned>(row: Row, column: Str, expected: Str, read_value: fn(Str) -> T?) -> T {
   text = cell(row, column)
   read_value(text)
     else fail Mistake { line: row.line, message: "{column} must be {expected}, but is \"{text}\"" }

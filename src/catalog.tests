@@ -67,6 +67,10 @@ test "skips a blank row, even above the header or with too few cells" {
   expect parse(each(",,,,,,\n{header}{row}", "{header}{row}  \n", "{header},,\n{row}")).size == 1
 }
 
+test "a blank row above the header doesn't hide its separator" {
+  expect parse(" \ntitle|key|tempo|duration|energy|singer\nA|A|120|3:00|low|Ann\n").size == 1
+}
+
 test "ignores other columns, even two of one name" {
   expect parse("title,key,Notes,tempo,duration,energy,singer,Notes\nA,A,,120,3:00,low,Ann,\n").size
     == 1
