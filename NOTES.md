@@ -5,6 +5,10 @@
 - **What is "the same song"?** One with the same title, whatever its case, its style of quotes or dashes, and its extra spaces. "Don't Stop" and "Dont Stop" are two songs. A catalog that lists a title twice is refused, since both rows could otherwise be played in one night.
 - **What is energy measured in?** The spec only says "high energy", so it's low, medium or high.
 - **Is a ballad a tag or a tempo?** It's a tag like any other. A plan can ask for `tempo < 80` instead.
+- **Should the search have a time limit?** It has none, so that "no setlist" is always certain. With one, a rare plan would end in "couldn't decide" and not keep you waiting.
+- **May a slot be called `#1`?** `#1: tempo >= 140` is a comment, so that slot is left out with no warning. It could be refused, but so would a slot that was commented out on purpose.
+- **Should a column called `tag` be read as `tags`?** It's ignored like any other, so no song has a tag.
+- **Should a line break in a cell separate tags?** It counts as a space, so `rock` above `xmas` is one tag, and `tag != "xmas"` lets that song in.
 
 ## Rules that must always hold
 1. Every slot gets one song from my catalog, and that song meets the slot's condition.
@@ -19,11 +23,11 @@
 - A line of the plan that starts with `#` is a comment. A `#` later in a line isn't, since it may be a sharp.
 - Slots may share a name, but can't be called `window` or `gap`.
 - A comparison has its field on the left and a value on the right. A value that the field can't have, such as `energy = "hgih"`, is a mistake in the plan.
-- A title, singer or tag that the plan names and no song has gets a warning, and the search goes on.
+- A title, singer or tag that the plan names with `=`, `!=`, `in` or `not in`, and that no song has, gets a warning, and the search goes on. A piece or a pattern gets none.
 - Case is ignored by Unicode's rules, so `ß` is `ss`, and takes two `_` in a `like` pattern.
 - In a title, singer or tag, curly quotes count as straight ones, a dash as a hyphen, `…` as three dots, and any run of spaces as one. Invisible characters are ignored.
 - The key `AM` is refused, since it could be major or minor.
-- The catalog is UTF-8, separated by commas, semicolons, tabs or bars. Rows of blank cells are skipped.
+- The catalog is UTF-8, separated by commas, semicolons, tabs or bars. Rows of blank cells are skipped, even above the header. Two columns may share a name only if it's one that's ignored.
 - Only the first reason for a refusal is given, in this order: a slot with no song, slots with too few, too long or too short, keys, a window that no total falls in, and keys and window together.
 - When several slots are blamed, each of them is needed for the trouble.
 - The "leaves" counts follow the parts that `and` joins, where it has a space on each side, and stop at the first that leaves no song.
