@@ -164,3 +164,43 @@ test "a plan's straight apostrophe finds the catalog's curly one" with scenarios
   outcome = run_with(any_length + `a: title = "Don't Stop"`, songs)
   expect outcome.exit_code == 0 and outcome.stdout.contains("Don’t Stop") and outcome.stderr == ""
 }
+
+const header = "title,key,tempo,duration,energy,singer,tags\n"
+
+test "a slot that rules a tag out doesn't get a song with it on a second line" with scenarios {
+  songs = header
+    + "Jingle Bell Rock,D,120,2:10,high,Dana,\"rock\nxmas\"\n"
+    + "Last Christmas,C,108,4:20,medium,Marcus,xmas\n"
+    + "Valerie,Eb,106,3:40,medium,Dana,soul\n"
+  expect run_with("window: 2:00 to 3:00\none: tag != \"xmas\"\n", songs) == refused([
+    "the set is too long for the window of 2:00 to 3:00.",
+    "Even the shortest songs that fill the slots run 3:40.",
+  ])
+}
+
+test "line breaks, semicolons and commas separate tags, and a space doesn't" with scenarios {
+  songs = header
+    + "Jingle Bell Rock,D,120,2:10,high,Dana,\"rock \r\n xmas\"\n"
+    + "Last Christmas,C,108,4:20,medium,Marcus,\"pop;xmas\rslow\"\n"
+    + "Valerie,Eb,106,3:40,medium,Dana,\"pop, soul\n\nsingalong\n\"\n"
+    + "At Last,F,87,3:00,low,Dana,\"soul\nslow dance\"\n"
+  gig = """
+    window: 14:00 to 15:00
+    gap: 0:20
+    opener: tag = "rock" and tag = "xmas"
+    second: tag = "slow"
+    third: tag = "slow dance"
+    closer: tag = "soul" and tag = "singalong"
+    """
+  expected = """
+    #  Slot    Song              Key  Tempo  Energy  Singer  Length  Starts   Ends
+    1  opener  Jingle Bell Rock  D      120  high    Dana      2:10    0:00   2:10
+    2  second  Last Christmas    C      108  medium  Marcus    4:20    2:30   6:50
+    3  third   At Last           F       87  low     Dana      3:00    7:10  10:10
+    4  closer  Valerie           Eb     106  medium  Dana      3:40   10:30  14:10
+
+    Total 14:10, with 3 gaps of 0:20. The window is 14:00 to 15:00.
+
+    """
+  expect run_with(gig, songs) == CommandResult { stdout: expected }
+}
