@@ -196,3 +196,18 @@ test "names are the same exactly when they read the same, in a catalog and a pla
     expect catalog.parse(two_songs).size == 2
   }
 }
+
+const some_tags: List<Text> = ["rock", "xmas", "slow", "dance", "slow dance", "r&b/soul", "80's"]
+
+test "a song has just the tags in its cell, and gets no slot that rules one out" (seed: u32) {
+  var rng = random.new(seed)
+  tags = rng.sample(some_tags, rng.below(5))
+  row = "A,A,120,3:00,low,Ann,{model.tags_cell(tags, edit rng)}\n"
+  song = catalog.parse("title,key,tempo,duration,energy,singer,tags\n{row}")[0]
+  for tag in some_tags {
+    expect parse("tag = \"{tag}\"").accepts(song) == tags.has(tag)
+    expect parse("tag != \"{tag}\"").accepts(song) == not tags.has(tag)
+  }
+
+  expect song.tags == tags
+}

@@ -70,10 +70,32 @@ pub fn catalog_text(songs: [ModelSong], edit rng: Rng) -> Text {
   for song in songs {
     text.add("{song.title},{pick(keys[song.key], edit rng)},{song.tempo},{clock(song.seconds)},")
     text.add("{any_case(energies[song.energy], edit rng)},{any_case(song.singer, edit rng)},")
-    text.add("{song.tags.map(tag => any_case(tag, edit rng)).join("; ")}\n")
+    text.add("{tags_cell(song.tags.map(tag => any_case(tag, edit rng)), edit rng)}\n")
   }
 
   text
+}
+
+const line_breaks: List<Text> = ["\n", "\r\n", "\r"]
+const spaces: List<Text> = ["", "", " ", "  ", "\t", "\u{a0}"]
+
+// Any mix of separators may come between the tags, and before and after them.
+pub fn tags_cell(tags: [Text], edit rng: Rng) -> Text {
+  separators = line_breaks + [";", ","]
+  var cell = ""
+  for i, tag in tags {
+    if i > 0 or rng.chance(0.2) { cell.add(spaced_run(separators, edit rng)) }
+    cell.add(tag)
+  }
+
+  if rng.chance(0.2) { cell.add(spaced_run(separators, edit rng)) }
+  "\"{cell}\""
+}
+
+// One or more of the marks, perhaps with spaces on either side of each.
+fn spaced_run(marks: [Text], edit rng: Rng) -> Text {
+  run = List.filled_by(rng.between(1, 3), _ => pick(spaces, edit rng) + pick(marks, edit rng))
+  run.join("") + pick(spaces, edit rng)
 }
 
 fn any_case(word: Str, edit rng: Rng) -> Text {
