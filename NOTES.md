@@ -8,7 +8,6 @@
 - **Should the search have a time limit?** It has none, so that "no setlist" is always certain. With one, a rare plan would end in "couldn't decide" and not keep you waiting.
 - **May a slot be called `#1`?** `#1: tempo >= 140` is a comment, so that slot is left out with no warning. It could be refused, but so would a slot that was commented out on purpose.
 - **Should a column called `tag` be read as `tags`?** It's ignored like any other, so no song has a tag.
-- **Should a line break in a cell separate tags?** It counts as a space, so `rock` above `xmas` is one tag, and `tag != "xmas"` lets that song in.
 
 ## Rules that must always hold
 1. Every slot gets one song from my catalog, and that song meets the slot's condition.
@@ -18,6 +17,7 @@
 5. The running times that are printed add up.
 6. I'm never told that there's no setlist when there is one.
 7. When there's none, the slot or rule that's blamed really is in the way.
+8. A song has every tag that I wrote in its tags cell, so it never gets a slot that rules one of them out.
 
 ## Other rules
 - A line of the plan that starts with `#` is a comment. A `#` later in a line isn't, since it may be a sharp.
@@ -26,6 +26,7 @@
 - A title, singer or tag that the plan names with `=`, `!=`, `in` or `not in`, and that no song has, gets a warning, and the search goes on. A piece or a pattern gets none.
 - Case is ignored by Unicode's rules, so `ß` is `ss`, and takes two `_` in a `like` pattern.
 - In a title, singer or tag, curly quotes count as straight ones, a dash as a hyphen, `…` as three dots, and any run of spaces as one. Invisible characters are ignored.
+- A line break in a cell is LF, CR LF or CR.
 - The key `AM` is refused, since it could be major or minor.
 - The catalog is UTF-8, separated by commas, semicolons, tabs or bars. Rows of blank cells are skipped, even above the header. Two columns may share a name only if it's one that's ignored.
 - Only the first reason for a refusal is given, in this order: a slot with no song, slots with too few, too long or too short, keys, a window that no total falls in, and keys and window together.

@@ -34,7 +34,7 @@ any order, and others are ignored.
 | duration | `m:ss` or `h:mm:ss`, as every time is written. None may be over 24 hours |
 | energy | `low`, `medium` or `high` |
 | singer | Who leads it, or blank |
-| tags | Separated by `;` or `,`. This column may be left out |
+| tags | Separated by `;`, `,` or a line break, but not by a space. This column may be left out |
 
 ## The plan
 ```

@@ -142,7 +142,7 @@ fn parse_duration(text: Str) -> Seconds? {
   if times.parse(text) is some(seconds) and seconds > 0 { seconds } else { none }
 }
 
-const tag_separators = ascii_set(",;")
+const tag_separators = ascii_set(",;\n\r")
 
 fn parse_tags(text: Str) -> List<Text> {
   var tags = List<Text>()
