@@ -204,3 +204,31 @@ test "line breaks, semicolons and commas separate tags, and a space doesn't" wit
     """
   expect run_with(gig, songs) == CommandResult { stdout: expected }
 }
+
+test "a line break in a title or a singer is printed as a space" with scenarios {
+  songs = header
+    + "\"All My\nLove\",Am,92,5:50,low,\"Dana \r\n\r\n Lee\",ballad\n"
+    + "Valerie,Eb,106,3:40,medium,Dana,soul\n"
+  gig = """
+    window: 9:00 to 10:00
+    first: title = "All My Love" and singer = "Dana Lee"
+    second: any
+    """
+  expected = """
+    #  Slot    Song         Key  Tempo  Energy  Singer    Length  Starts  Ends
+    1  first   All My Love  Am      92  low     Dana Lee    5:50    0:00  5:50
+    2  second  Valerie      Eb     106  medium  Dana        3:40    5:50  9:30
+
+    Total 9:30. The window is 9:00 to 10:00.
+
+    """
+  expect run_with(gig, songs) == CommandResult { stdout: expected }
+}
+
+test "and so it is when a title is refused for being listed twice" with scenarios {
+  songs = header + "All My Love,Am,92,5:50,low,Dana,\n\"All My\nLove\",Am,92,5:50,low,Dana,\n"
+  expect run_with(any_length + "a: any", songs) == CommandResult {
+    exit_code: 2,
+    stderr: "setlist: songs.csv, line 3: \"All My Love\" is already on line 2\n",
+  }
+}
