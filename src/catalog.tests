@@ -106,3 +106,24 @@ test "refuses two columns of a name that it reads, since either could be meant" 
     message: "two columns have the same name",
   }
 }
+
+test "a name's line breaks become one space, and its other spaces are kept" (seed: u32) {
+  var rng = random.new(seed)
+  var typed = "All", shown = "All"
+  for _ in 0..rng.below(5) {
+    word = model.pick(["my", "Zoë", "love;", "you,"], edit rng)
+    if rng.chance(0.5) {
+      typed.add(model.line_break(edit rng) + word)
+      shown.add(" {word}")
+    } else {
+      gap = model.pick([" ", "  ", "\u{a0}", " \t"], edit rng)
+      typed.add(gap + word)
+      shown.add(gap + word)
+    }
+  }
+
+  edge = if rng.chance(0.3) { model.line_break(edit rng) } else { "" }
+  name = "\"{edge}{typed}{edge}\""
+  song = parse("{header}{name},A,120,3:00,low,{name},\n")[0]
+  expect song.title == shown and song.singer == shown
+}

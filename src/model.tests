@@ -68,8 +68,9 @@ pub fn draw_songs(count: Int, key_count: Int, edit rng: Rng) -> List<ModelSong> 
 pub fn catalog_text(songs: [ModelSong], edit rng: Rng) -> Text {
   var text = "title,key,tempo,duration,energy,singer,tags\n"
   for song in songs {
-    text.add("{song.title},{pick(keys[song.key], edit rng)},{song.tempo},{clock(song.seconds)},")
-    text.add("{any_case(energies[song.energy], edit rng)},{any_case(song.singer, edit rng)},")
+    text.add("{name_cell(song.title, edit rng)},{pick(keys[song.key], edit rng)},")
+    text.add("{song.tempo},{clock(song.seconds)},{any_case(energies[song.energy], edit rng)},")
+    text.add("{name_cell(any_case(song.singer, edit rng), edit rng)},")
     text.add("{tags_cell(song.tags.map(tag => any_case(tag, edit rng)), edit rng)}\n")
   }
 
@@ -78,6 +79,13 @@ pub fn catalog_text(songs: [ModelSong], edit rng: Rng) -> Text {
 
 const line_breaks: List<Text> = ["\n", "\r\n", "\r"]
 const spaces: List<Text> = ["", "", " ", "  ", "\t", "\u{a0}"]
+
+pub fn line_break(edit rng: Rng) -> Text { spaced_run(line_breaks, edit rng) }
+
+// A title or a singer may have each of its words on a line of its own.
+fn name_cell(name: Str, edit rng: Rng) -> Text {
+  if rng.chance(0.7) { name } else { "\"{name.replace(" ", line_break(edit rng))}\"" }
+}
 
 // Any mix of separators may come between the tags, and before and after them.
 pub fn tags_cell(tags: [Text], edit rng: Rng) -> Text {
