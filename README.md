@@ -36,6 +36,9 @@ any order, and others are ignored.
 | singer | Who leads it, or blank |
 | tags | Separated by `;`, `,` or a line break, but not by a space. This column may be left out |
 
+In a title or a singer, a run of line breaks, with any spaces beside it, is read and printed as one
+space.
+
 ## The plan
 ```
 # Friday, first set

@@ -115,7 +115,7 @@ fn read_song(row: Row) -> Song {
     tempo: read_cell(row, "tempo", "a whole number above 0", parse_tempo),
     duration: read_cell(row, "duration", "{times.expected_form}, and not 0:00", parse_duration),
     energy: read_cell(row, "energy", expected_energy, parse_energy),
-    singer: cell(row, "singer"),
+    singer: on_one_line(cell(row, "singer")),
     tags: if row.columns.has("tags") { parse_tags(cell(row, "tags")) } else { [] },
   }
 }
@@ -131,8 +131,13 @@ fn read_cell<T: Owned>(row: Row, column: Str, expected: Str, read_value: fn(Str)
 }
 
 fn parse_title(text: Str) -> Text? {
-  if text.is_empty() { none } else { text }
+  if text.is_empty() { none } else { on_one_line(text) }
 }
+
+const line_breaks = ascii_set("\n\r")
+
+// Each run of line breaks, with any spaces beside it, becomes one space.
+fn on_one_line(name: Str) -> Text { filled_parts(name, line_breaks).join(" ") }
 
 fn parse_tempo(text: Str) -> Int? {
   if text.to_int() is some(n) and n > 0 { n } else { none }
@@ -144,11 +149,9 @@ fn parse_duration(text: Str) -> Seconds? {
 
 const tag_separators = ascii_set(",;\n\r")
 
-fn parse_tags(text: Str) -> List<Text> {
-  var tags = List<Text>()
-  for tag in text.split_in(tag_separators) {
-    if not unicode.trim(tag).is_empty() { tags.push(unicode.trim(tag)) }
-  }
+fn parse_tags(text: Str) -> List<Text> { filled_parts(text, tag_separators) }
 
-  tags
+// The parts between the marks, trimmed, and without the blank ones.
+fn filled_parts(text: Str, marks: AsciiSet) -> List<Text> {
+  text.split_in(marks).map(part => Text(unicode.trim(part))).filter(part => part != "")
 }
