@@ -232,3 +232,39 @@ test "and so it is when a title is refused for being listed twice" with scenario
     stderr: "setlist: songs.csv, line 3: \"All My Love\" is already on line 2\n",
   }
 }
+
+test "a column headed tag holds the tags" with scenarios {
+  songs = """
+    title,key,tempo,duration,energy,singer,Tag
+    Jingle Bell Rock,D,120,2:10,high,Dana,rock;xmas
+    Valerie,Eb,106,3:40,medium,Dana,soul
+    At Last,F,87,3:00,low,Dana,ballad
+    """
+  gig = """
+    window: 5:00 to 8:00
+    gap: 0:10
+    first: not tag contains "xmas"
+    second: tag = "soul"
+    """
+  expected = """
+    #  Slot    Song     Key  Tempo  Energy  Singer  Length  Starts  Ends
+    1  first   At Last  F       87  low     Dana      3:00    0:00  3:00
+    2  second  Valerie  Eb     106  medium  Dana      3:40    3:10  6:50
+
+    Total 6:50, with 1 gap of 0:10. The window is 5:00 to 8:00.
+
+    """
+  expect run_with(gig, songs) == CommandResult { stdout: expected }
+}
+
+test "a catalog with both tag and tags is refused" with scenarios {
+  songs = """
+    title,key,tempo,duration,energy,singer,tag,tags
+    Jingle Bell Rock,D,120,2:10,high,Dana,xmas,rock
+    Valerie,Eb,106,3:40,medium,Dana,soul,
+    """
+  expect run_with("window: 2:00 to 4:00\none: any\n", songs) == CommandResult {
+    exit_code: 2,
+    stderr: "setlist: songs.csv, line 1: more than one column is headed \"tag\" or \"tags\"\n",
+  }
+}
