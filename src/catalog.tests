@@ -100,10 +100,48 @@ test "the separator, the columns' order, other columns and blank rows change no 
 }
 
 test "refuses two columns of a name that it reads, since either could be meant" {
-  name = each("Title", "key", "tempo", "duration", "energy", "singer", "TAGS")
+  name = each("Title", "key", "tempo", "duration", "energy", "singer")
   expect parse("{header.trim()},{name}\n") fails Mistake {
     line: some(1),
     message: "two columns have the same name",
+  }
+}
+
+test "refuses two columns of tags, however each is headed" {
+  names = "{each("tag", "tags")},{each("Tag", "TAGS")}"
+  expect parse("title,key,tempo,duration,energy,singer,{names}\n") fails Mistake {
+    line: some(1),
+    message: `more than one column is headed "tag" or "tags"`,
+  }
+}
+
+test "one column headed tag or tags is read, none is allowed, and more are refused" (seed: u32) {
+  var rng = random.new(seed)
+  var columns: List<(Text, Text)> = [
+    ("title", "A"),
+    ("key", "A"),
+    ("tempo", "120"),
+    ("duration", "3:00"),
+    ("energy", "low"),
+    ("singer", "Ann"),
+    (Text(model.pick(["tagline", "stag", "tags 2"], edit rng)), "ignored"),
+  ]
+  count = rng.below(4)
+  for _ in 0..count { columns.push((model.tags_heading(edit rng), "soul")) }
+  rng.shuffle(edit columns)
+
+  separator = model.pick([",", ";", "\t", "|"], edit rng)
+  blank_rows = rng.below(2)
+  text = " \n".repeat(blank_rows)
+    + "{columns.map(column => column.0).join(separator)}\n"
+    + "{columns.map(column => column.1).join(separator)}\n"
+  match count {
+    0 => expect parse(text)[0].tags.is_empty()
+    1 => expect parse(text)[0].tags == ["soul"]
+    else => expect parse(text) fails Mistake {
+      line: blank_rows + 1,
+      message: `more than one column is headed "tag" or "tags"`,
+    }
   }
 }
 

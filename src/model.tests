@@ -66,7 +66,7 @@ pub fn draw_songs(count: Int, key_count: Int, edit rng: Rng) -> List<ModelSong> 
 
 // Titles are left in lower case, so that they can be found in what's printed.
 pub fn catalog_text(songs: [ModelSong], edit rng: Rng) -> Text {
-  var text = "title,key,tempo,duration,energy,singer,tags\n"
+  var text = "title,key,tempo,duration,energy,singer,{tags_heading(edit rng)}\n"
   for song in songs {
     text.add("{name_cell(song.title, edit rng)},{pick(keys[song.key], edit rng)},")
     text.add("{song.tempo},{clock(song.seconds)},{any_case(energies[song.energy], edit rng)},")
@@ -75,6 +75,10 @@ pub fn catalog_text(songs: [ModelSong], edit rng: Rng) -> Text {
   }
 
   text
+}
+
+pub fn tags_heading(edit rng: Rng) -> Text {
+  Text(pick(["tags", "Tags", "TAGS ", "tag", "Tag", " TAG"], edit rng))
 }
 
 const line_breaks: List<Text> = ["\n", "\r\n", "\r"]
