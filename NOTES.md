@@ -7,7 +7,6 @@
 - **Is a ballad a tag or a tempo?** It's a tag like any other. A plan can ask for `tempo < 80` instead.
 - **Should the search have a time limit?** It has none, so that "no setlist" is always certain. With one, a rare plan would end in "couldn't decide" and not keep you waiting.
 - **May a slot be called `#1`?** `#1: tempo >= 140` is a comment, so that slot is left out with no warning. It could be refused, but so would a slot that was commented out on purpose.
-- **Should a column called `tag` be read as `tags`?** It's ignored like any other, so no song has a tag.
 
 ## Rules that must always hold
 1. Every slot gets one song from my catalog, and that song meets the slot's condition.

@@ -24,7 +24,7 @@ The same files always give the same setlist. Add `--seed 2`, or any other number
 
 ## The catalog
 A CSV file with a header row, such as [example/songs.csv](example/songs.csv). The columns may be in
-any order, and others are ignored.
+any order, their headings in any case, and other columns are ignored.
 
 | Column | Holds |
 |-|-|
@@ -34,7 +34,7 @@ any order, and others are ignored.
 | duration | `m:ss` or `h:mm:ss`, as every time is written. None may be over 24 hours |
 | energy | `low`, `medium` or `high` |
 | singer | Who leads it, or blank |
-| tags | Separated by `;`, `,` or a line break, but not by a space. This column may be left out |
+| tags, or tag | Separated by `;`, `,` or a line break, but not by a space. This column may be left out, but there can't be two |
 
 In a title or a singer, a run of line breaks, with any spaces beside it, is read and printed as one
 space.

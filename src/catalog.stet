@@ -50,6 +50,12 @@ type Row { columns: [Text], cells: [Text], line: Int }
 fn read_rows(text: Str) -> List<Song> {
   var reader = csv.reader(text, find_separator(text))
   columns = read_header(edit reader)
+
+  // This isn't in read_header, where find_separator would take it for a wrong separator.
+  if columns.count(column => column == "tags") > 1 {
+    fail Mistake { line: reader.line, message: `more than one column is headed "tag" or "tags"` }
+  }
+
   var songs = List<Song>(), first_lines = Map<Text, Int>()
   while next_filled_row(edit reader) {
     invariant every song in songs { first_lines.has(song.identity()) }
@@ -94,17 +100,23 @@ fn next_filled_row(edit reader: csv.Reader) -> Bool {
 
 // Only the columns that are read need names of their own, so this isn't left to csv.named_reader.
 fn read_header(edit reader: csv.Reader) -> List<Text> {
-  columns = if next_filled_row(edit reader) { reader.row.map(unicode.name_key) } else { [] }
+  columns = if next_filled_row(edit reader) { reader.row.map(column_name) } else { [] }
   missing = required_columns.filter(name => not columns.has(name))
   if not missing.is_empty() {
     fail Mistake { line: none, message: "the header row lacks {missing.join(", ")}" }
   }
 
-  if (required_columns + ["tags"]).any(name => columns.count(column => column == name) > 1) {
+  if required_columns.any(name => columns.count(column => column == name) > 1) {
     fail csv.ParseError { line: reader.line, kind: :duplicate_column }
   }
 
   columns
+}
+
+// A plan says `tag`, so the tags may be headed that way too.
+fn column_name(heading: Str) -> Text {
+  name = unicode.name_key(heading)
+  if name == "tag" { "tags" } else { name }
 }
 
 fn read_song(row: Row) -> Song {
