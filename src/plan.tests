@@ -1,3 +1,6 @@
+import random
+import ./model
+
 const booking = "window: 5:00 to 9:00\n"
 
 // The line and the message, where line 0 stands for the whole file.
@@ -39,4 +42,48 @@ test "a bad slot is refused with its line" {
   expect complaint(booking + "a:").starts_with("2: the slot has no condition")
   expect complaint(booking + "a: tempo = 'x'")
     == "2: in `tempo = 'x'`: tempo must be compared with a number"
+}
+
+const spaces: List<Text> = ["", "", " ", "   ", "\t", "\u{a0}"]
+const numbers: List<Text> = ["2", "0", "007", "12", "99999999999999999999999"]
+const endings: List<Text> = [" any", "", "30 is the curfew", " key = 'F#'", " a: b"]
+
+// What may come between # and a colon in a comment. Each is close to a number.
+const other_labels: List<Text> = [
+  "", " 2", "\t2", "#2", "2nd", "a2", "1 2", "+2", "-2", "2.", "1 a",
+]
+
+test "each line is kept as a slot, refused by its number, or a comment" (seed: u32) {
+  var rng = random.new(seed)
+  var lines = List<Text>(), names = List<Text>()
+  var first_refused: Int? = none
+  for line in 1..=rng.between(1, 8) {
+    number = model.pick(numbers, edit rng)
+    colon = "{model.pick(spaces, edit rng)}:"
+    ending = model.pick(endings, edit rng)
+    lines.push(
+      model.pick(spaces, edit rng) + match rng.below(8) {
+        0 => {
+          first_refused = first_refused else line
+          "#{number}{colon}{ending}"
+        }
+        1 | 2 => {
+          name = "{model.pick(["", "slot #"], edit rng)}{number}"
+          names.push(name)
+          "{name}{colon} any"
+        }
+        3 => "#{number}{model.pick(["", " hits only"], edit rng)}"
+        4 => ""
+        else => "#{model.pick(other_labels, edit rng)}{colon}{ending}"
+      }
+    )
+  }
+
+  start = model.pick(["", "\u{feff}"], edit rng)
+  text = "{start}{lines.join(model.pick(["\n", "\r\n"], edit rng))}\n{booking}closer: any"
+  if first_refused is some(line) {
+    expect complaint(text).starts_with("{line}: this could be a slot or a comment.")
+  } else {
+    expect parse(text).slots.map(slot => slot.name) == names + ["closer"]
+  }
 }
