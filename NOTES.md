@@ -6,7 +6,6 @@
 - **What is energy measured in?** The spec only says "high energy", so it's low, medium or high.
 - **Is a ballad a tag or a tempo?** It's a tag like any other. A plan can ask for `tempo < 80` instead.
 - **Should the search have a time limit?** It has none, so that "no setlist" is always certain. With one, a rare plan would end in "couldn't decide" and not keep you waiting.
-- **May a slot be called `#1`?** `#1: tempo >= 140` is a comment, so that slot is left out with no warning. It could be refused, but so would a slot that was commented out on purpose.
 
 ## Rules that must always hold
 1. Every slot gets one song from my catalog, and that song meets the slot's condition.
@@ -17,9 +16,11 @@
 6. I'm never told that there's no setlist when there is one.
 7. When there's none, the slot or rule that's blamed really is in the way.
 8. A song has every tag that I wrote in its tags cell, so it never gets a slot that rules one of them out.
+9. A line like `#2: …` is never dropped from my plan without a word.
 
 ## Other rules
-- A line of the plan that starts with `#` is a comment. A `#` later in a line isn't, since it may be a sharp.
+- A line of the plan may be indented, and ends with LF or CR LF. A `#` later in a line starts no comment, since it may be a sharp.
+- The digits in a line like `#2: …` are 0 to 9. Tabs and no-break spaces count as spaces, there and beside a line break in a cell.
 - Slots may share a name, but can't be called `window` or `gap`.
 - A comparison has its field on the left and a value on the right. A value that the field can't have, such as `energy = "hgih"`, is a mistake in the plan.
 - A title, singer or tag that the plan names with `=`, `!=`, `in` or `not in`, and that no song has, gets a warning, and the search goes on. A piece or a pattern gets none.

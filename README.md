@@ -57,6 +57,11 @@ closer: tag = "singalong"
 `window` includes both of its ends. `gap` is the time between songs, and is 0:00 if it's left out.
 Every other line is a slot, in playing order: any name, a colon, and `any` or a condition.
 
+A line that starts with `#` is a comment, so a slot's name can't start with one. A line with `#`,
+then at once digits, then any spaces and a colon, such as `#2: any`, is refused, since it could be
+either. Write `2: any` for a slot, or `# 2: any` for a comment. Only that form is caught:
+`#opener: any` and `#2nd: any` are comments, and are left out with no warning.
+
 A condition compares fields with values, and joins those with `and`, `or`, `not` and parentheses.
 Every value but a tempo goes in quotes, and case doesn't matter.
 

@@ -24,11 +24,18 @@ pub fn parse(text: Str) -> Plan {
   var gap: Seconds? = none
   for index, whole_line in text.trim_prefix("\u{feff}").lines() {
     content = unicode.trim(whole_line)
+    line = index + 1
+    if looks_like_numbered_slot(content) {
+      fail Mistake {
+        line,
+        message: "this could be a slot or a comment. "
+          + "Drop the # for a slot, or put a space after it for a comment",
+      }
+    }
 
     // Only a whole line can be a comment, since # is also a sharp.
     if content.is_empty() or content.starts_with("#") { continue }
 
-    line = index + 1
     (name, value) = split_line(content)
       else fail Mistake { line, message: "expected a name and a colon, as in opener: tempo >= 140" }
     match name.lower_ascii() {
@@ -46,6 +53,13 @@ pub fn parse(text: Str) -> Plan {
   booked = window
     else fail Mistake { line: none, message: "the plan needs a line like window: 40:00 to 45:00" }
   Plan { slots, window: booked, gap: gap else 0 }
+}
+
+// The printed list numbers its slots under #, so `#2: any` may not be meant as a comment.
+fn looks_like_numbered_slot(content: Str) -> Bool {
+  (name, _) = split_line(content) else return false
+  number = name.strip_prefix("#") else return false
+  not number.is_empty() and number.bytes.all(byte => byte.is_digit())
 }
 
 fn split_line(content: Str) -> (Str, Str)? {
