@@ -87,3 +87,9 @@ test "each line is kept as a slot, refused by its number, or a comment" (seed: u
     expect parse(text).slots.map(slot => slot.name) == names + ["closer"]
   }
 }
+
+test "a comment that ends with a lone CR doesn't hide a line like #2:" {
+  expect complaint("{booking}# Friday\r{each("", "  ")}#2: any\ncloser: any")
+    .starts_with("2: this could be a slot or a comment.")
+  expect complaint("{booking}# Friday\r# 2: any\ncloser: any") == "accepted"
+}
