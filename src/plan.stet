@@ -25,7 +25,9 @@ pub fn parse(text: Str) -> Plan {
   for index, whole_line in text.trim_prefix("\u{feff}").lines() {
     content = unicode.trim(whole_line)
     line = index + 1
-    if looks_like_numbered_slot(content) {
+
+    // A lone CR ends no line here, but an editor may show what follows it as one.
+    if content.split('\r').any(piece => looks_like_numbered_slot(piece)) {
       fail Mistake {
         line,
         message: "this could be a slot or a comment. "
