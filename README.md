@@ -55,7 +55,8 @@ peak: energy = "high"
 closer: tag = "singalong"
 ```
 `window` includes both of its ends. `gap` is the time between songs, and is 0:00 if it's left out.
-Every other line is a slot, in playing order: any name, a colon, and `any` or a condition.
+Every other line, unless it's blank or a comment, is a slot, in playing order: a name, a colon, and
+`any` or a condition.
 
 A line that starts with `#` is a comment, so a slot's name can't start with one. A line with `#`,
 then at once digits, then any spaces and a colon, such as `#2: any`, is refused, since it could be
@@ -134,4 +135,6 @@ answer: a check that fails stops the program with exit code 101, and no answer i
   plans, it has to find a setlist of an exact length in each of 300 plans that are made to have one,
   and to refuse 50 that are made to miss it. These have up to 400 songs and 50 slots, with lengths
   that are exact, rounded or a mix.
-- Reading the files, and which spellings are the same key or title.
+- Reading the files, and which spellings are the same key or title. Generated catalogs and plans
+  check that a song has just the tags in its cell, under either heading, that names are put on one
+  line, and that a line like `#2: any` is refused while other comments aren't.
