@@ -1,11 +1,8 @@
 # Notes
 
 ## Open questions about the spec
-- **What is "the same key"?** Keys that sound alike are the same, so C# and Db can't be neighbors. A and Am are different keys, and so are C and Am.
-- **What is "the same song"?** One with the same title, whatever its case, its style of quotes or dashes, and its extra spaces. "Don't Stop" and "Dont Stop" are two songs. A catalog that lists a title twice is refused, since both rows could otherwise be played in one night.
-- **What is energy measured in?** The spec only says "high energy", so it's low, medium or high.
-- **Is a ballad a tag or a tempo?** It's a tag like any other. A plan can ask for `tempo < 80` instead.
-- **Should the search have a time limit?** It has none, so that "no setlist" is always certain. With one, a rare plan would end in "couldn't decide" and not keep you waiting.
+- **Should a CR with no LF end a line of the plan?** It doesn't, though it's a line break in a cell. So in a plan that mixes line endings, a comment that ends with a lone CR takes in a slot that follows it. A line like `#2: …` is refused even there.
+- **Should a line break in a key be printed as a space?** Only titles and singers are. `A` above `minor` is read as A minor, but is printed with `�` in the middle.
 
 ## Rules that must always hold
 1. Every slot gets one song from my catalog, and that song meets the slot's condition.
@@ -19,10 +16,16 @@
 9. A line like `#2: …` is never dropped from my plan without a word.
 
 ## Other rules
+- Keys that sound alike are the same, so C# and Db can't be neighbors. A and Am are different keys, and so are C and Am.
+- The same song is the same title as it reads, whatever its case, its style of quotes or dashes, and its extra spaces. "Don't Stop" and "Dont Stop" are two songs. A catalog that lists a title twice is refused.
+- Energy is low, medium or high.
+- Ballad is a tag like any other, and not a tempo.
+- The search has no time limit, so that "no setlist" is always certain.
 - A line of the plan may be indented, and ends with LF or CR LF. A `#` later in a line starts no comment, since it may be a sharp.
 - The digits in a line like `#2: …` are 0 to 9. Tabs and no-break spaces count as spaces, there and beside a line break in a cell.
 - Slots may share a name, but can't be called `window` or `gap`.
 - A comparison has its field on the left and a value on the right. A value that the field can't have, such as `energy = "hgih"`, is a mistake in the plan.
+- In a condition, `^tempo` is read as `tempo`.
 - A title, singer or tag that the plan names with `=`, `!=`, `in` or `not in`, and that no song has, gets a warning, and the search goes on. A piece or a pattern gets none.
 - Case is ignored by Unicode's rules, so `ß` is `ss`, and takes two `_` in a `like` pattern.
 - In a title, singer or tag, curly quotes count as straight ones, a dash as a hyphen, `…` as three dots, and any run of spaces as one. Invisible characters are ignored.
