@@ -1,17 +1,16 @@
 # Notes
 
 ## Open questions about the spec
-- **Should a CR with no LF end a line of the plan?** It doesn't, though it's a line break in a cell. So in a plan that mixes line endings, a comment that ends with a lone CR takes in a slot that follows it. A line like `#2: …` is refused even there.
-- **Should a line break in a key be printed as a space?** Only titles and singers are. `A` above `minor` is read as A minor, but is printed with `�` in the middle.
+- **Should `[Set 1]` and `[Set  1]` be one name?** They're two, since only case and outer spaces are ignored in a set's name. Titles also ignore inner spaces and the style of quotes.
 
 ## Rules that must always hold
 1. Every slot gets one song from my catalog, and that song meets the slot's condition.
-2. We never play a song twice.
-3. We never play two songs in a row in the same key.
-4. The set, with the gaps between its songs, is neither shorter nor longer than the booking allows.
+2. We never play a song twice in a night, in whichever sets.
+3. We never play two songs in a row in the same key. Songs on either side of a break aren't in a row.
+4. Every set, with the gaps between its songs, is within its window, and the night, with its breaks, is within its own.
 5. The running times that are printed add up.
-6. I'm never told that there's no setlist when there is one.
-7. When there's none, the slot or rule that's blamed really is in the way.
+6. I'm never told that there's no setlist, or no night, when there is one.
+7. When there's none, the slot, set or rule that's blamed really is in the way.
 8. A song has every tag that I wrote in its tags cell, so it never gets a slot that rules one of them out.
 9. A line like `#2: …` is never dropped from my plan without a word.
 
@@ -21,9 +20,11 @@
 - Energy is low, medium or high.
 - Ballad is a tag like any other, and not a tempo.
 - The search has no time limit, so that "no setlist" is always certain.
-- A line of the plan may be indented, and ends with LF or CR LF. A `#` later in a line starts no comment, since it may be a sharp.
+- A line of the plan may be indented, and ends with LF, CR LF or CR. A `#` later in a line starts no comment, since it may be a sharp.
 - The digits in a line like `#2: …` are 0 to 9. Tabs and no-break spaces count as spaces, there and beside a line break in a cell.
-- Slots may share a name, but can't be called `window` or `gap`.
+- Slots may share a name, but can't be called `window` or `gap`, or in a plan with sets, `break`.
+- A set that lacks a window or a slot is reported at its own `[…]` line, and a missing break at the `[…]` line of the set after it.
+- A `break` above the first set is allowed even if no set uses it, but can't be 0:00.
 - A comparison has its field on the left and a value on the right. A value that the field can't have, such as `energy = "hgih"`, is a mistake in the plan.
 - In a condition, `^tempo` is read as `tempo`.
 - A title, singer or tag that the plan names with `=`, `!=`, `in` or `not in`, and that no song has, gets a warning, and the search goes on. A piece or a pattern gets none.
@@ -33,7 +34,8 @@
 - The key `AM` is refused, since it could be major or minor.
 - The catalog is UTF-8, separated by commas, semicolons, tabs or bars. Rows of blank cells are skipped, even above the header. Two columns may share a name only if it's one that's ignored.
 - Only the first reason for a refusal is given, in this order: a slot with no song, slots with too few, too long or too short, keys, a window that no total falls in, and keys and window together.
-- When several slots are blamed, each of them is needed for the trouble.
+- For a night, the order is: the first set that's impossible by itself, slots of several sets with too few songs, sets that can't all be played, and the night's window.
+- When several slots or sets are blamed, each of them is needed for the trouble.
 - The "leaves" counts follow the parts that `and` joins, where it has a space on each side, and stop at the first that leaves no song.
 - A refusal for keys shows up to five titles for each key, and counts the rest.
 - The shortest or longest total in a refusal ignores keys, so a window that just reaches it may still have no setlist.
