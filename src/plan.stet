@@ -22,12 +22,9 @@ pub fn parse(text: Str) -> Plan {
   var slots = List<Slot>()
   var window: Window? = none
   var gap: Seconds? = none
-  for index, whole_line in text.trim_prefix("\u{feff}").lines() {
-    content = unicode.trim(whole_line)
+  for index, content in trimmed_lines(text) {
     line = index + 1
-
-    // A lone CR ends no line here, but an editor may show what follows it as one.
-    if content.split('\r').any(piece => looks_like_numbered_slot(piece)) {
+    if looks_like_numbered_slot(content) {
       fail Mistake {
         line,
         message: "this could be a slot or a comment. "
@@ -55,6 +52,12 @@ pub fn parse(text: Str) -> Plan {
   booked = window
     else fail Mistake { line: none, message: "the plan needs a line like window: 40:00 to 45:00" }
   Plan { slots, window: booked, gap: gap else 0 }
+}
+
+// A line ends with LF, CR LF or CR.
+fn trimmed_lines(text: Str) -> List<Text> {
+  lines = text.trim_prefix("\u{feff}").lines()
+  lines.flat_map(line => line.split('\r').map(piece => Text(unicode.trim(piece))))
 }
 
 // The printed list numbers its slots under #, so `#2: any` may not be meant as a comment.

@@ -80,7 +80,7 @@ test "each line is kept as a slot, refused by its number, or a comment" (seed: u
   }
 
   start = model.pick(["", "\u{feff}"], edit rng)
-  text = "{start}{lines.join(model.pick(["\n", "\r\n"], edit rng))}\n{booking}closer: any"
+  text = "{start}{lines.join(model.pick(["\n", "\r\n", "\r"], edit rng))}\n{booking}closer: any"
   if first_refused is some(line) {
     expect complaint(text).starts_with("{line}: this could be a slot or a comment.")
   } else {
@@ -90,6 +90,11 @@ test "each line is kept as a slot, refused by its number, or a comment" (seed: u
 
 test "a comment that ends with a lone CR doesn't hide a line like #2:" {
   expect complaint("{booking}# Friday\r{each("", "  ")}#2: any\ncloser: any")
-    .starts_with("2: this could be a slot or a comment.")
+    .starts_with("3: this could be a slot or a comment.")
   expect complaint("{booking}# Friday\r# 2: any\ncloser: any") == "accepted"
+}
+
+test "a lone CR ends a line, and CR LF ends only one" {
+  expect parse("{booking}# Friday\ra: any\rb: any\r").slots.map(slot => slot.name) == ["a", "b"]
+  expect complaint("a: any\r\n\r\r\nb: any\n\rc:").starts_with("6: the slot has no condition")
 }
