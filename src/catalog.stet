@@ -120,10 +120,12 @@ fn column_name(heading: Str) -> Text {
 }
 
 fn read_song(row: Row) -> Song {
+  written_key = on_one_line(cell(row, "key"))
   Song {
     title: read_cell(row, "title", "the song's name", parse_title),
-    key: read_cell(row, "key", tonality.expected_form, tonality.parse),
-    written_key: cell(row, "key"),
+    key: tonality.parse(written_key)
+      else fail wrong_cell(row, "key", tonality.expected_form, written_key),
+    written_key,
     tempo: read_cell(row, "tempo", "a whole number above 0", parse_tempo),
     duration: read_cell(row, "duration", "{times.expected_form}, and not 0:00", parse_duration),
     energy: read_cell(row, "energy", expected_energy, parse_energy),
@@ -138,8 +140,11 @@ fn cell(row: Row, column: Str) -> Text {
 
 fn read_cell<T: Owned>(row: Row, column: Str, expected: Str, read_value: fn(Str) -> T?) -> T {
   text = cell(row, column)
-  read_value(text)
-    else fail Mistake { line: row.line, message: "{column} must be {expected}, but is \"{text}\"" }
+  read_value(text) else fail wrong_cell(row, column, expected, text)
+}
+
+fn wrong_cell(row: Row, column: Str, expected: Str, text: Str) -> Mistake {
+  Mistake { line: row.line, message: "{column} must be {expected}, but is \"{text}\"" }
 }
 
 fn parse_title(text: Str) -> Text? {

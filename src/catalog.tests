@@ -165,3 +165,14 @@ test "a name's line breaks become one space, and its other spaces are kept" (see
   song = parse("{header}{name},A,120,3:00,low,{name},\n")[0]
   expect song.title == shown and song.singer == shown
 }
+
+test "and so do a key's, even in one that's refused" (seed: u32) {
+  var rng = random.new(seed)
+  line_break = model.line_break(edit rng)
+  song = parse("{header}A,\"A{line_break}minor\",120,3:00,low,Ann,\n")[0]
+  expect song.written_key == "A minor" and song.key == Tonality { tonic: 9, is_minor: true }
+  expect parse("{header}A,\"H{line_break}minor\",120,3:00,low,Ann,\n") fails Mistake {
+    line: some(2),
+    message: `key must be a key such as G, F#, Bb or C#m, but is "H minor"`,
+  }
+}

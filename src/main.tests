@@ -306,3 +306,19 @@ test "every other line that starts with # is a comment" with scenarios {
     """
   expect run_with(gig, three_songs) == CommandResult { stdout: expected }
 }
+
+test "a plan with no sets may have slots called [first] and break" with scenarios {
+  songs = header
+    + "Ain't No Sunshine,\"A\nminor\",78,2:10,low,Marcus,ballad\n"
+    + "Valerie,Eb,106,3:40,medium,Dana,soul\n"
+  gig = "window: 2:00 to 6:00\n# Friday\r[first]: tag = \"soul\"\nbreak: tag = \"ballad\"\n"
+  expected = """
+    #  Slot     Song               Key      Tempo  Energy  Singer  Length  Starts  Ends
+    1  [first]  Valerie            Eb         106  medium  Dana      3:40    0:00  3:40
+    2  break    Ain't No Sunshine  A minor     78  low     Marcus    2:10    3:40  5:50
+
+    Total 5:50. The window is 2:00 to 6:00.
+
+    """
+  expect run_with(gig, songs) == CommandResult { stdout: expected }
+}
