@@ -1,4 +1,4 @@
-// The band leader's plan for one gig. Each line is a name, a colon and a value:
+// The band leader's plan for one set. Each line is a name, a colon and a value:
 //
 //   window: 40:00 to 45:00
 //   gap: 0:20
@@ -19,43 +19,61 @@ pub data Plan { slots: List<Slot>, window: Window, gap: Seconds } where slots.si
 pub fn Plan.total_gaps(self) -> Int { @gap * (@slots.size - 1) }
 
 pub fn parse(text: Str) -> Plan {
-  var slots = List<Slot>()
-  var window: Window? = none
-  var gap: Seconds? = none
+  var section = Section {}
   for index, content in trimmed_lines(text) {
-    line = index + 1
-    if looks_like_numbered_slot(content) {
-      fail Mistake {
-        line,
-        message: "this could be a slot or a comment. "
-          + "Drop the # for a slot, or put a space after it for a comment",
-      }
-    }
-
-    // Only a whole line can be a comment, since # is also a sharp.
-    if content.is_empty() or content.starts_with("#") { continue }
-
-    (name, value) = split_line(content)
-      else fail Mistake { line, message: "expected a name and a colon, as in opener: tempo >= 140" }
-    match name.lower_ascii() {
-      "window" if window is none => window = parse_window(value, line)
-      "gap" if gap is none => gap = parse_gap(value, line)
-      "window" | "gap" => fail Mistake { line, message: "the {name} is given twice" }
-      else => slots.push(Slot { name, condition: parse_condition(value, line) })
-    }
+    if read_entry(content, index + 1) is some(entry) { section.add(entry) }
   }
 
-  if slots.is_empty() {
+  if section.slots.is_empty() {
     fail Mistake { line: none, message: "the plan has no slots" }
   }
 
-  booked = window
+  window = section.window
     else fail Mistake { line: none, message: "the plan needs a line like window: 40:00 to 45:00" }
-  Plan { slots, window: booked, gap: gap else 0 }
+  Plan { slots: section.slots, window, gap: section.gap else 0 }
+}
+
+// A line that's a setting or a slot.
+pub data Entry { name: Text, value: Text, line: Int }
+
+// Returns none for a blank line or a comment.
+pub fn read_entry(content: Str, line: Int) -> Entry? {
+  if looks_like_numbered_slot(content) {
+    fail Mistake {
+      line,
+      message: "this could be a slot or a comment. "
+        + "Drop the # for a slot, or put a space after it for a comment",
+    }
+  }
+
+  // Only a whole line can be a comment, since # is also a sharp.
+  if content.is_empty() or content.starts_with("#") { return none }
+
+  (name, value) = split_line(content)
+    else fail Mistake { line, message: "expected a name and a colon, as in opener: tempo >= 140" }
+  Entry { name, value, line }
+}
+
+pub fn Entry.given_twice(self) -> Mistake {
+  Mistake { line: @line, message: "the {@name} is given twice" }
+}
+
+// What has been read so far of a whole plan, or of one part of a night's.
+pub data Section { slots: List<Slot> = [], window: Window? = none, gap: Seconds? = none }
+
+pub fn Section.add(edit self, entry: Entry) {
+  match entry.name.lower_ascii() {
+    "window" if @window is none => @window = parse_window(entry.value, entry.line)
+    "gap" if @gap is none => @gap = parse_gap(entry.value, entry.line)
+    "window" | "gap" => fail entry.given_twice()
+    else => {
+      @slots.push(Slot { name: entry.name, condition: parse_condition(entry.value, entry.line) })
+    }
+  }
 }
 
 // A line ends with LF, CR LF or CR.
-fn trimmed_lines(text: Str) -> List<Text> {
+pub fn trimmed_lines(text: Str) -> List<Text> {
   lines = text.trim_prefix("\u{feff}").lines()
   lines.flat_map(line => line.split('\r').map(piece => Text(unicode.trim(piece))))
 }
