@@ -11,10 +11,16 @@ import ./input { Mistake }
 import ./plan { Entry, Plan, Section, Window }
 import ./times { Seconds }
 
-// The last set's `break_after` is 0.
 pub data PlannedSet { name: Text, plan: Plan, break_after: Seconds }
 
-pub data NightPlan { sets: List<PlannedSet>, window: Window? } where sets.size > 0
+pub data NightPlan { sets: List<PlannedSet>, window: Window? }
+  where sets.size > 0 and sets[sets.size - 1].break_after == 0
+
+// The length is from the first note to the last.
+pub spec fn NightPlan.allows_length(self, length: Int) -> Bool {
+  window = @window else return true
+  window.shortest <= length <= window.longest
+}
 
 pub fn NightPlan.total_breaks(self) -> Int { @sets.sum(set => Int(set.break_after)) }
 

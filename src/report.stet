@@ -2,7 +2,8 @@
 import printf
 import unicode { Align }
 import ./catalog { Song }
-import ./plan { Plan }
+import ./night
+import ./plan { Plan, Window }
 import ./refusal { Gig, Refusal, Step }
 import ./setlist { Setlist }
 import ./times
@@ -40,7 +41,25 @@ pub fn setlist_text(setlist: Setlist) -> Text {
 
   grid = unicode.format_table(rows, Column.all.map(column => column.align))
   total = times.format(timings[timings.size - 1].end)
-  "{grid}\nTotal {total}{with_gaps(setlist.plan)}. The window is {window_text(setlist.plan)}.\n"
+  "{grid}\nTotal {total}{with_gaps(setlist.plan)}. The window is {window_text(setlist.plan.window)}.\n"
+}
+
+pub fn night_text(played: night.Night) -> Text {
+  timings = played.timings()
+  var text = ""
+  for i, timing in timings {
+    name = printf.replace_control_chars(played.plan.sets[i].name)
+    text.add("{name} ({times.format(timing.start)} to {times.format(timing.end)})\n")
+    text.add("{setlist_text(played.setlist(i))}\n")
+  }
+
+  text.add("The night runs {times.format(timings[timings.size - 1].end)}")
+  if timings.size > 1 {
+    text.add(", with {times.format(played.plan.total_breaks())} of breaks")
+  }
+
+  if played.plan.window is some(window) { text.add(". The window is {window_text(window)}") }
+  "{text}.\n"
 }
 
 pub fn warnings(plan: Plan, songs: [Song]) -> List<Text> {
@@ -51,7 +70,7 @@ pub fn warnings(plan: Plan, songs: [Song]) -> List<Text> {
 pub fn refusal_text(refusal: Refusal, plan: Plan, songs: [Song]) -> Text {
   proved require Gig { plan, songs }.bears_out(refusal)
 
-  window = "the window of {window_text(plan)}"
+  window = "the window of {window_text(plan.window)}"
   lines: List<Text> = match refusal {
     :no_song(slot, steps) => no_song_lines(slot, steps, plan, songs)
     :crowded(slots, listed) => crowded_lines(slots, listed.map(song => songs[song]), plan)
@@ -117,8 +136,8 @@ fn slot_line(plan: Plan, slot: Int) -> Text {
   "  slot {slot + 1} ({plan.slots[slot].name}): {plan.slots[slot].condition.text}"
 }
 
-fn window_text(plan: Plan) -> Text {
-  "{times.format(plan.window.shortest)} to {times.format(plan.window.longest)}"
+fn window_text(window: Window) -> Text {
+  "{times.format(window.shortest)} to {times.format(window.longest)}"
 }
 
 fn with_gaps(plan: Plan) -> Text {

@@ -2,6 +2,7 @@
 import random { Rng }
 import ./builder
 import ./model { ModelSong, Rule }
+import ./night_plan
 
 data Night {
   songs: List<ModelSong>,
@@ -237,4 +238,48 @@ test "every line that's printed is what the model expects" {
   }
 
   expect seen.size == 8 and seen.values().all(count => count >= 10)  // Each answer is well tried.
+}
+
+// The sets play the catalog's songs in order, one each.
+fn printed_night(plan_text: Str) -> Text {
+  songs = catalog.parse(
+    "title,key,tempo,duration,energy,singer\nOne,E,90,3:00,low,Bo\nTwo,E,90,4:10,low,Bo"
+  )
+  planned = night_plan.parse(plan_text) else panic("it has sets")
+  chosen: List<List<Song>> = List.filled_by(planned.sets.size, set => [songs[set]])
+  night_text(night.Night.checked(planned, chosen) else panic("that's a night"))
+}
+
+const one_song = "window: 3:00 to 5:00\na: any\n"
+
+test "each set of a night has its times above it, and starts its own afresh" {
+  expected = """
+    Early (0:00 to 3:00)
+    #  Slot  Song  Key  Tempo  Energy  Singer  Length  Starts  Ends
+    1  a     One   E       90  low     Bo        3:00    0:00  3:00
+
+    Total 3:00. The window is 3:00 to 5:00.
+
+    Late (58:00 to 1:02:10)
+    #  Slot  Song  Key  Tempo  Energy  Singer  Length  Starts  Ends
+    1  a     Two   E       90  low     Bo        4:10    0:00  4:10
+
+    Total 4:10. The window is 3:00 to 5:00.
+
+    The night runs 1:02:10, with 55:00 of breaks. The window is 1:00:00 to 1:10:00.
+
+    """
+  expect printed_night(
+    "window: 60:00 to 70:00\nbreak: 55:00\n[Early]\n{one_song}[Late]\n{one_song}"
+  ) == expected
+}
+
+test "the last line leaves out the breaks of one set, and a window that the night lacks" {
+  expect printed_night("break: 5:00\n[A]\n{one_song}").ends_with("\n\nThe night runs 3:00.\n")
+  expect printed_night("window: 1:00 to 9:00\n[A]\n{one_song}")
+    .ends_with("\n\nThe night runs 3:00. The window is 1:00 to 9:00.\n")
+}
+
+test "a set's name can't send controls to the terminal" {
+  expect printed_night("[A\u{1b}B]\n{one_song}").starts_with("A\u{fffd}B (0:00 to 3:00)\n")
 }

@@ -1,0 +1,94 @@
+// The rules of a night. Only songs that keep them can become a Night, whatever the search does.
+import ./catalog { Song }
+import ./night_plan { NightPlan }
+import ./setlist { Setlist, Timing }
+
+// `chosen` has the songs of each set.
+pub spec fn keeps_the_rules(plan: NightPlan, chosen: [List<Song>]) -> Bool {
+  chosen.size == plan.sets.size
+    and (every i in 0..chosen.size { setlist.keeps_the_rules(plan.sets[i].plan, chosen[i]) })
+    and sets_share_no_song(chosen)
+    and plan.allows_length(time_before(plan, chosen, chosen.size))
+}
+
+spec fn sets_share_no_song(chosen: [List<Song>]) -> Bool {
+  every i in 0..chosen.size {
+    every j in 0..i {
+      every song in chosen[i] {
+        every earlier in chosen[j] { song.identity() != earlier.identity() }
+      }
+    }
+  }
+}
+
+// The time that's taken by the first `count` sets, and the break after each.
+pub spec fn time_before(plan: NightPlan, chosen: [List<Song>], count: Int) -> Int {
+  decreases count
+
+  (some(set), some(songs)) = (plan.sets.get(count - 1), chosen.get(count - 1)) else return 0
+  time_before(plan, chosen, count - 1) + setlist.running_time(songs, set.plan.gap) + set.break_after
+}
+
+pub type Night { pub readonly plan: NightPlan, pub readonly chosen: List<List<Song>> }
+  claim keeps_the_rules(@plan, @chosen)
+
+// Returns none if the songs break a rule.
+pub fn Night.checked(plan: NightPlan, chosen: [List<Song>]) -> Night? {
+  claim (result is not none) == keeps_the_rules(plan, chosen)
+  claim if result is some(night) { night.chosen == chosen and identical(night.plan, plan) }
+
+  if chosen.size != plan.sets.size { return none }
+  var total = 0
+  for i, set in plan.sets {
+    invariant total == time_before(plan, chosen, i)
+
+    if Setlist.checked(set.plan, chosen[i]) is none { return none }
+    for j in 0..i {
+      if share_a_song(chosen[i], chosen[j]) { return none }
+    }
+
+    total += chosen[i].sum(song => Int(song.duration)) + set.plan.total_gaps() + set.break_after
+  }
+
+  if plan.window is some(window) and not window.shortest <= total <= window.longest { return none }
+  Night { plan, chosen }
+}
+
+fn share_a_song(songs: [Song], others: [Song]) -> Bool {
+  identities = Set.of(others.map(song => song.identity()))
+  songs.any(song => identities.has(song.identity()))
+}
+
+pub fn Night.setlist(self, set: Int) -> Setlist {
+  require 0 <= set < @chosen.size
+  claim result.songs == @chosen[set] and identical(result.plan, @plan.sets[set].plan)
+
+  Setlist.checked(@plan.sets[set].plan, @chosen[set]) else panic("each set keeps the rules")
+}
+
+// When each set starts and ends, in seconds from the first note of the night.
+pub fn Night.timings(self) -> List<Timing> {
+  claim result.size == @chosen.size and result[0].start == 0
+  claim every i in 0..result.size {
+    result[i].end == result[i].start + setlist.running_time(@chosen[i], @plan.sets[i].plan.gap)
+  }
+
+  claim every i in 1..result.size {
+    result[i].start == result[i - 1].end + @plan.sets[i - 1].break_after
+  }
+
+  // The last note of the night is neither late nor early.
+  claim @plan.allows_length(result[result.size - 1].end)
+
+  var timings = List<Timing>(), start = 0
+  for i, set in @plan.sets {
+    invariant start == time_before(@plan, @chosen, i) and timings.size == i
+    invariant if i > 0 { timings[i - 1].end + @plan.sets[i - 1].break_after == start }
+
+    end = start + @chosen[i].sum(song => Int(song.duration)) + set.plan.total_gaps()
+    timings.push(Timing { start, end })
+    start = end + set.break_after
+  }
+
+  timings
+}
