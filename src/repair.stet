@@ -2,6 +2,7 @@
 // can't show that there's none.
 import bitset { BitSet }
 import random { Rng }
+import ./limit { Limit }
 import ./puzzle { Puzzle }
 
 // A clash of keys counts as much as missing the window by this many seconds.
@@ -11,8 +12,9 @@ const clash_penalty = 30
 const first_temperature = 8.0
 
 // Every slot has one of its candidates and no song is repeated, but other rules may be broken.
-type Draft { picks: List<Int>, holders: List<Int?>, total: Int, clashes: Int }
+type Draft { picks: List<Int>, holders: List<Int?>, total: Int, clashes: Int, gauges: List<Gauge> }
 
+type Gauge { limit: Limit, excess: Int }
 type Change { slot: Int, song: Int }
 type Leeway { penalty: F64, may_leave_window: Bool }
 
@@ -22,9 +24,16 @@ pub fn flaws(puzzle: Puzzle, picks: [Int]) -> (Int, Int) {
 }
 
 // Returns the picks with the least flaws that it comes across. It never drops a required song.
-pub fn improve(puzzle: Puzzle, start: [Int], moves: Int, edit rng: Rng) -> List<Int> {
+// Going past one of the limits counts as missing the window.
+pub fn improve(
+  puzzle: Puzzle,
+  start: [Int],
+  moves: Int,
+  edit rng: Rng,
+  limits: [Limit] = [],
+) -> List<Int> {
   allowed = puzzle.candidates.map(songs => BitSet.of(songs.map(song => Size(song))))
-  var draft = Draft.new(puzzle, start)
+  var draft = Draft.new(puzzle, start, limits)
   var best = draft.picks, best_flaws = draft.flaws(puzzle)
   for move in 0..moves {
     if best_flaws == (0, 0) { break }
@@ -44,15 +53,25 @@ pub fn improve(puzzle: Puzzle, start: [Int], moves: Int, edit rng: Rng) -> List<
   best
 }
 
-fn Draft.new(puzzle: Puzzle, picks: [Int]) -> Draft {
+fn Draft.new(puzzle: Puzzle, picks: [Int], limits: [Limit]) -> Draft {
   var holders: List<Int?> = List.filled(puzzle.keys.size, none)
   for slot, song in picks { holders[song] = slot }
-  Draft { picks, holders, total: puzzle.total(picks), clashes: puzzle.clashes(picks).size }
+  Draft {
+    picks,
+    holders,
+    total: puzzle.total(picks),
+    clashes: puzzle.clashes(picks).size,
+    gauges: limits.map(limit => Gauge { limit, excess: limit.excess(puzzle, picks) }),
+  }
 }
 
-fn Draft.flaws(self, puzzle: Puzzle) -> (Int, Int) { (puzzle.miss(@total), @clashes) }
+fn Draft.miss(self, puzzle: Puzzle) -> Int {
+  puzzle.miss(@total) + @gauges.sum(gauge => max(gauge.excess, 0))
+}
 
-fn Draft.penalty(self, puzzle: Puzzle) -> Int { puzzle.miss(@total) + clash_penalty * @clashes }
+fn Draft.flaws(self, puzzle: Puzzle) -> (Int, Int) { (@miss(puzzle), @clashes) }
+
+fn Draft.penalty(self, puzzle: Puzzle) -> Int { @miss(puzzle) + clash_penalty * @clashes }
 
 // Draws another song for a slot. Returns none if the draw is of no use.
 fn Draft.propose(self, puzzle: Puzzle, allowed: [BitSet], edit rng: Rng) -> List<Change>? {
@@ -77,12 +96,12 @@ fn Draft.propose(self, puzzle: Puzzle, allowed: [BitSet], edit rng: Rng) -> List
 
 // Makes the changes, and takes them back if they make things worse by more than the leeway.
 fn Draft.try_changes(edit self, puzzle: Puzzle, changes: [Change], leeway: Leeway) {
-  must_stay_inside = puzzle.miss(@total) == 0 and not leeway.may_leave_window
+  must_stay_inside = @miss(puzzle) == 0 and not leeway.may_leave_window
   before = @penalty(puzzle)
   undo = changes.map(change => Change { slot: change.slot, song: @picks[change.slot] })
   @apply(puzzle, changes)
   is_too_costly = F64(@penalty(puzzle) - before) > leeway.penalty
-  if is_too_costly or (must_stay_inside and puzzle.miss(@total) > 0) { @apply(puzzle, undo) }
+  if is_too_costly or (must_stay_inside and @miss(puzzle) > 0) { @apply(puzzle, undo) }
 }
 
 // Favors the slots whose keys clash.
@@ -99,6 +118,11 @@ fn Draft.apply(edit self, puzzle: Puzzle, changes: [Change]) {
   for change in changes { @holders[@picks[change.slot]] = none }
   for Change { slot, song } in changes {
     @total += puzzle.durations[song] - puzzle.durations[@picks[slot]]
+    for edit gauge in @gauges {
+      gauge.excess -= gauge.limit.weight(puzzle, slot, @picks[slot])
+      gauge.excess += gauge.limit.weight(puzzle, slot, song)
+    }
+
     @clashes -= clashes_around(puzzle, @picks, slot)
     @picks[slot] = song
     @clashes += clashes_around(puzzle, @picks, slot)
