@@ -1,0 +1,68 @@
+import ./small_puzzles
+import ./times
+
+fn with_open_window(puzzle: Puzzle) -> Puzzle { Puzzle { ..puzzle, least: 0, most: 86_400 } }
+
+// With no moves for repairs, the bounds and splits have to do it all.
+test "finds a solution exactly when trying everything does" {
+  set_time_limit(120s)
+  moves = each(0, 20)
+  var solved = 0
+  for seed in 0..2000 {
+    var rng = random.new(seed)
+    puzzle = small_puzzles.draw(seed)
+    count = puzzle.candidates.size
+    first_set = rng.between(1, count)
+    least = puzzle.least * first_set / count
+    most = least + rng.below(100)
+    solutions = small_puzzles.all_solutions(puzzle)
+      .filter(picks => least <= puzzle.total(picks[..first_set]) <= most)
+
+    limits =
+      limit.window(0, count, puzzle.least, puzzle.most) + limit.window(0, first_set, least, most)
+    if branch_and_bound(with_open_window(puzzle), limits, moves, edit rng) is some(picks) {
+      expect solutions.has(picks)
+      solved += 1
+    } else {
+      expect solutions.is_empty()
+    }
+  }
+
+  expect 300 < solved < 1500  // Both answers are well tried.
+}
+
+// Four sets of ten slots, each of which may have any song.
+fn four_sets(take durations: List<times.Seconds>) -> Puzzle {
+  songs: List<Int> = List.filled_by(durations.size, song => song)
+  Puzzle {
+    keys: songs.map(song => song % 24),
+    durations,
+    candidates: List.filled(40, songs),
+    follows: List.filled_by(40, slot => slot % 10 > 0),
+    least: 0,
+    most: 86_400,
+  }
+}
+
+fn four_windows(least: Int, most: Int) -> List<Limit> {
+  [0, 10, 20, 30].flat_map(from => limit.window(from, from + 10, least, most))
+}
+
+test "sets that each need two medleys can't share seven, though fractions of them would do" {
+  set_time_limit(120s)
+  var rng = random.new(0)
+  medleys = each(7, 8)
+  puzzle =
+    four_sets(List.filled_by(80, song => if song < medleys { 900 + song } else { 160 + song % 23 }))
+  picks = solve(puzzle, four_windows(2700, 3600), edit rng)
+  expect (picks is not none) == (medleys == 8)
+}
+
+test "sets of whole minutes can't each end just after their windows begin" {
+  set_time_limit(120s)
+  var rng = random.new(0)
+  most = each(4 * 2460 - 1, 4 * 2460)
+  puzzle = four_sets(List.filled_by(80, song => 60 * (2 + song % 5)))
+  picks = solve(puzzle, four_windows(2410, 2700) + limit.window(0, 40, 0, most), edit rng)
+  expect (picks is not none) == (most == 4 * 2460)
+}
