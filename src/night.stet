@@ -7,17 +7,15 @@ import ./setlist { Setlist, Timing }
 pub spec fn keeps_the_rules(plan: NightPlan, chosen: [List<Song>]) -> Bool {
   chosen.size == plan.sets.size
     and (every i in 0..chosen.size { setlist.keeps_the_rules(plan.sets[i].plan, chosen[i]) })
-    and sets_share_no_song(chosen)
+    and (every i in 0..chosen.size {
+      every j in 0..i { share_no_song(chosen[i], chosen[j]) }
+    })
     and plan.allows_length(time_before(plan, chosen, chosen.size))
 }
 
-spec fn sets_share_no_song(chosen: [List<Song>]) -> Bool {
-  every i in 0..chosen.size {
-    every j in 0..i {
-      every song in chosen[i] {
-        every earlier in chosen[j] { song.identity() != earlier.identity() }
-      }
-    }
+pub spec fn share_no_song(songs: [Song], others: [Song]) -> Bool {
+  every song in songs {
+    every other in others { song.identity() != other.identity() }
   }
 }
 

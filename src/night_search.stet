@@ -88,7 +88,7 @@ fn Search.explore(
   (first, second) = if value - value.floor() < 0.5 { (down, up) } else { (up, down) }
 
   // If one side is impossible for reasons that have nothing to do with the split, so is the other.
-  one = @explore(limits + [first], relaxation, edit rng)
+  one = @explore(limits + [first], copy relaxation, edit rng)
   :impossible(one_conflict) = one else return one
   if not one_conflict.has(first) { return one }
 

@@ -3,7 +3,9 @@ import printf
 import unicode { Align }
 import ./catalog { Song }
 import ./night
-import ./plan { Plan, Window }
+import ./night_plan { NightPlan }
+import ./night_refusal { NightRefusal }
+import ./plan { Plan, Slot, Window }
 import ./refusal { Gig, Refusal, Step }
 import ./setlist { Setlist }
 import ./times
@@ -62,18 +64,58 @@ pub fn night_text(played: night.Night) -> Text {
   "{text}.\n"
 }
 
-pub fn warnings(plan: Plan, songs: [Song]) -> List<Text> {
-  names = Set.of(plan.slots.flat_map(slot => slot.condition.unknown_names(songs)))
+pub fn warnings(slots: [Slot], songs: [Song]) -> List<Text> {
+  names = Set.of(slots.flat_map(slot => slot.condition.unknown_names(songs)))
   names.map(name => "the plan names the {name}, which no song has")
 }
 
 pub fn refusal_text(refusal: Refusal, plan: Plan, songs: [Song]) -> Text {
   proved require Gig { plan, songs }.bears_out(refusal)
 
-  window = "the window of {window_text(plan.window)}"
+  "No setlist: {safe_text(refusal_lines(refusal, plan, songs))}"
+}
+
+pub fn night_refusal_text(refusal: NightRefusal, plan: NightPlan, songs: [Song]) -> Text {
   lines: List<Text> = match refusal {
+    :in_set(set, reason) => {
+      name = printf.replace_control_chars(plan.sets[set].name)
+      return "No setlist for {name}: {safe_text(refusal_lines(reason, plan.sets[set].plan, songs))}"
+    }
+    :crowded(places, listed) => {
+      slot_lines = places.map(place => {
+        set = plan.sets[place.set]
+        "  {set.name}, {slot_text(set.plan, place.slot)}"
+      })
+
+      crowded_lines(slot_lines, listed.map(song => songs[song]))
+    }
+    :rivals(sets) => {
+      names = sets.map(set => plan.sets[set].name).join("; ")
+      ["these sets can't all be played without repeating a song: {names}."]
+    }
+    :too_long => ["the night is too long for the {night_window(plan)}."]
+    :too_short => ["the night is too short for the {night_window(plan)}."]
+    :too_narrow => ["the night's {night_window(plan)} is too narrow."]
+  }
+
+  "No setlist: {safe_text(lines)}"
+}
+
+fn night_window(plan: NightPlan) -> Text {
+  "window of {window_text(plan.window else panic("only a window that's given is blamed"))}"
+}
+
+fn safe_text(lines: [Text]) -> Text {
+  lines.map(line => printf.replace_control_chars(line)).join("\n")
+}
+
+fn refusal_lines(refusal: Refusal, plan: Plan, songs: [Song]) -> List<Text> {
+  window = "the window of {window_text(plan.window)}"
+  match refusal {
     :no_song(slot, steps) => no_song_lines(slot, steps, plan, songs)
-    :crowded(slots, listed) => crowded_lines(slots, listed.map(song => songs[song]), plan)
+    :crowded(slots, listed) => {
+      crowded_lines(slots.map(slot => slot_line(plan, slot)), listed.map(song => songs[song]))
+    }
     :key_clash(slots, by_key) => key_clash_lines(slots, by_key, plan, songs)
     :too_long(at_least) => [
       "the set is too long for {window}.",
@@ -92,8 +134,6 @@ pub fn refusal_text(refusal: Refusal, plan: Plan, songs: [Song]) -> Text {
       "The keys can be kept apart if the window is wider.",
     ]
   }
-
-  "No setlist: {lines.map(line => printf.replace_control_chars(line)).join("\n")}"
 }
 
 fn no_song_lines(slot: Int, steps: [Step], plan: Plan, songs: [Song]) -> List<Text> {
@@ -105,10 +145,10 @@ fn no_song_lines(slot: Int, steps: [Step], plan: Plan, songs: [Song]) -> List<Te
   lines + steps.map(step => "  {step.part.text} leaves {step.left.size}")
 }
 
-fn crowded_lines(slots: [Int], fitting: [Song], plan: Plan) -> List<Text> {
+fn crowded_lines(slot_lines: [Text], fitting: [Song]) -> List<Text> {
   supply = fitting.size.with_noun("song", "songs")
-  var lines: List<Text> = ["these {slots.size} slots have only {supply} between them."]
-  lines.append(slots.map(slot => slot_line(plan, slot)))
+  var lines: List<Text> = ["these {slot_lines.size} slots have only {supply} between them."]
+  lines.extend(slot_lines)
   lines.push("No song can be played twice, and all that they can have is:")
   lines + fitting.map(song => "  {song.title}")
 }
@@ -132,8 +172,10 @@ fn some_titles(songs: [Song]) -> Text {
   if songs.size > titles_shown { "{titles}; and {songs.size - titles_shown} more" } else { titles }
 }
 
-fn slot_line(plan: Plan, slot: Int) -> Text {
-  "  slot {slot + 1} ({plan.slots[slot].name}): {plan.slots[slot].condition.text}"
+fn slot_line(plan: Plan, slot: Int) -> Text { "  {slot_text(plan, slot)}" }
+
+fn slot_text(plan: Plan, slot: Int) -> Text {
+  "slot {slot + 1} ({plan.slots[slot].name}): {plan.slots[slot].condition.text}"
 }
 
 fn window_text(window: Window) -> Text {
