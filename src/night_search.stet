@@ -13,6 +13,9 @@ const first_moves_per_slot = 1000
 const later_moves_per_slot = 100
 const first_branches = 100
 
+// A filling that's rounded from shares is nearly right, and a hotter repair would undo it.
+const later_temperature = 2.0
+
 // The random numbers decide which solution is found, and never whether one is.
 pub fn solve(puzzle: Puzzle, limits: [Limit], edit rng: Rng) -> List<Int>? {
   luck = puzzle.candidates.map(_ => puzzle.keys.map(_ => rng.below(1_000_000)))
@@ -73,12 +76,14 @@ fn Search.explore(
     :shared(shares) => shares
     :impossible(prices) => {
       conflict = charges.conflict(@puzzle, limits, prices) else return :unsettled
+      @splitter.learn(conflict.filter(limit => not @limits.has(limit)))
       return :impossible(conflict)
     }
     :lost => return :unsettled
   }
 
-  picks = repair.improve(@puzzle, rounded(@puzzle, shares), @moves, edit rng, @limits)
+  start = rounded(@puzzle, shares)
+  picks = repair.improve(@puzzle, start, @moves, edit rng, @limits, later_temperature)
   if is_solution(@puzzle, @limits, picks) { return :solved(picks) }
 
   (tally, value) = @splitter.choose(@puzzle, shares) else return :unsettled

@@ -20,7 +20,10 @@ pub const tolerance = 1.0e-6
 // Dividing by less than this would magnify the rounding too much.
 const least_pivot = 1.0e-8
 
-const pivots_per_slot = 500
+// So would raising anything by more than this, which no real answer needs.
+const longest_move = 1.0e5
+
+const pivots_per_slot = 100
 
 // Prices are whole numbers, so that the check is exact. The highest is about this.
 const top_price = 1 << 32
@@ -70,7 +73,7 @@ pub fn Relaxation.solve(edit self, puzzle: Puzzle, limits: [Limit]) -> Answer {
       else return :shared(@shares.filter(share => share.amount > tolerance))
     @take_out(flaw.culprit)
     @find_rates(puzzle, flaw.row, edit rates)
-    mend = @cheapest_mend(flaw.row, rates) else return :impossible(@charges(flaw.row))
+    mend = @cheapest_mend(flaw, rates) else return :impossible(@charges(flaw.row))
     @reprice(flaw, mend, rates)
     @bring_in(puzzle, flaw, mend)
   }
@@ -80,26 +83,41 @@ pub fn Relaxation.solve(edit self, puzzle: Puzzle, limits: [Limit]) -> Answer {
 
 // Flaws are compared by their distance, which is the steepest-edge rule.
 fn Relaxation.worst_flaw(self, puzzle: Puzzle, limits: [Limit]) -> Flaw? {
-  var flaws = List<Flaw>()
-  for at, share in @shares {
-    if share.amount >= -tolerance { continue }
-    flaws.push(Flaw { culprit: :share(at), amount: share.amount, row: @inverse[at] })
+  var worst: Flaw? = none, farthest = 0.0
+  for at, Share { amount, .. } in @shares {
+    if amount >= -tolerance { continue }
+
+    distance = -amount / length(@inverse[at])
+    if distance > farthest {
+      (worst, farthest) = (Flaw { culprit: :share(at), amount, row: @inverse[at] }, distance)
+    }
   }
 
   for limit in @broken_rules(puzzle) + limits {
-    weights = @shares.map(share => F64(limit.weight(puzzle, share.slot, share.song)))
-    var amount = F64(limit.room())
-    for at, weight in weights { amount -= weight * @shares[at].amount }
-    if amount >= -tolerance or @tight.has(limit) { continue }
-
-    var row = List.filled(@shares.size, 0.0)
-    for at, weight in weights { add_scaled(edit row, @inverse[at], -weight) }
-    row.push(1.0)
-    flaws.push(Flaw { culprit: :limit(limit), amount, row })
+    flaw = @flaw_of(puzzle, limit) else continue
+    distance = -flaw.amount / length(flaw.row)
+    if distance > farthest { (worst, farthest) = (flaw, distance) }
   }
 
-  at = try flaws.find_max_by(flaw => flaw.amount * flaw.amount / flaw.row.sum(x => x * x))
-  flaws.swap_remove(at)
+  worst
+}
+
+fn Relaxation.flaw_of(self, puzzle: Puzzle, limit: Limit) -> Flaw? {
+  var amount = F64(limit.room())
+  for share in @shares {
+    amount -= F64(limit.weight(puzzle, share.slot, share.song)) * share.amount
+  }
+
+  if amount >= -tolerance or @tight.has(limit) { return none }
+
+  var row = List.filled(@shares.size, 0.0)
+  for at, share in @shares {
+    weight = limit.weight(puzzle, share.slot, share.song)
+    if weight != 0 { add_scaled(edit row, @inverse[at], -F64(weight)) }
+  }
+
+  row.push(1.0)
+  Flaw { culprit: :limit(limit), amount, row }
 }
 
 // There are too many rules about songs and keys to try each as a limit.
@@ -163,21 +181,21 @@ fn Relaxation.find_rates(self, puzzle: Puzzle, row: [F64], edit rates: [List<F64
 }
 
 // Returns none if nothing can raise the flaw's amount.
-fn Relaxation.cheapest_mend(self, row: [F64], rates: [List<F64>]) -> Mend? {
-  least_rate = least_pivot * row.sum(x => x * x).sqrt()
+fn Relaxation.cheapest_mend(self, flaw: Flaw, rates: [List<F64>]) -> Mend? {
+  least_rate = (-flaw.amount / longest_move).max_ignoring_nan(least_pivot * length(flaw.row))
   var best: Mend? = none, least = F64.infinity()
   for slot, costs in @share_costs {
     for song, rate in rates[slot] {
       if costs[song] < least * -rate and rate < -least_rate {
-        least = costs[song] / -rate
+        least = costs[song].max_ignoring_nan(0.0) / -rate
         best = Mend { entering: :share(slot, song), rate, cost: least }
       }
     }
   }
 
-  for at, rate in row[rates.size..] {
+  for at, rate in flaw.row[rates.size..] {
     if @slack_costs[at] < least * -rate and rate < -least_rate {
-      least = @slack_costs[at] / -rate
+      least = @slack_costs[at].max_ignoring_nan(0.0) / -rate
       best = Mend { entering: :slack(at), rate, cost: least }
     }
   }
@@ -248,6 +266,18 @@ fn Relaxation.charges(self, row: [F64]) -> List<Charge> {
 fn add_scaled(edit target: [F64], source: [F64], factor: F64) {
   require target.size == source.size
 
-  if factor.abs() < 1.0e-13 { return }  // Most factors are 0, but for rounding.
+  if factor.abs() < 1.0e-16 { return }  // Most factors are 0, but for rounding.
   for i, edit x in target { x += factor * source[i] }
+}
+
+// Eight sums side by side are much faster than one.
+fn length(row: [F64]) -> F64 {
+  var sums = [0.0; 8]
+  whole = row.size - row.size % 8
+  for at in 0..whole by 8 {
+    part = row[at..at + 8]
+    for lane in 0..8 { sums[lane] += part[lane] * part[lane] }
+  }
+
+  (sums.sum() + row[whole..].sum(x => x * x)).sqrt()
 }

@@ -9,7 +9,7 @@ import ./puzzle { Puzzle }
 const clash_penalty = 30
 
 // In seconds: roughly how much worse a move may make things at first. It falls to nothing.
-const first_temperature = 8.0
+const usual_temperature = 8.0
 
 // Every slot has one of its candidates and no song is repeated, but other rules may be broken.
 type Draft { picks: List<Int>, holders: List<Int?>, total: Int, clashes: Int, gauges: List<Gauge> }
@@ -31,6 +31,7 @@ pub fn improve(
   moves: Int,
   edit rng: Rng,
   limits: [Limit] = [],
+  first_temperature: F64 = usual_temperature,
 ) -> List<Int> {
   allowed = puzzle.candidates.map(songs => BitSet.of(songs.map(song => Size(song))))
   var draft = Draft.new(puzzle, start, limits)

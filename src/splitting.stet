@@ -5,13 +5,22 @@ import ./limit { Limit, Measure, Tally }
 import ./puzzle { Puzzle }
 import ./relaxation { Share }
 
-// A tally, and about how many seconds turn on rounding it up or down.
-type Option { tally: Tally, stake: Int }
+// A measure, and about how many seconds turn on rounding its tally up or down.
+type Option { measure: Measure, stake: Int }
 
-pub type Splitter { options: List<Option> }
+pub type Splitter {
+  tallies: List<Tally>,            // those with most at stake come first
+  blame: Map<Tally, F64> = Map(),  // how much splits on each have helped to rule branches out
+}
 
 // What it may cost, in seconds, to settle a slot's key.
 const key_stake = 10
+
+// A set's tally counts for more than a slot's, which reordering the set can often get round.
+const set_factor = 10
+
+// Rounding that every song shares only trims the ends of the windows, so it goes first.
+const trimming_stake = 1000
 
 // Of the gaps between songs' lengths, this many are tried in each run of slots.
 const gaps_per_run = 8
@@ -19,72 +28,77 @@ const gaps_per_run = 8
 const longest_step = 120
 
 pub fn Splitter.new(puzzle: Puzzle, limits: [Limit]) -> Splitter {
-  var options = List<Option>()
-  for Tally { from, to, .. } in Set.of(limits.map(limit => limit.tally)) {
-    lengths = lengths_offered(puzzle, from, to)
-    for (measure, stake) in roundings(lengths) + gaps(lengths) {
-      options.push(Option { tally: Tally { from, to, measure }, stake })
+  var runs = Set.of([(0, puzzle.candidates.size)])
+  for limit in limits { runs.add((limit.tally.from, limit.tally.to)) }
+
+  var staked = List<(Int, Tally)>()
+  for (from, to) in runs {
+    songs = Set.of(puzzle.candidates[from..to].flat_map(songs => songs)).keys()
+    for Option { measure, stake } in roundings(puzzle, songs) + gaps(puzzle, songs) {
+      staked.push((set_factor * stake, Tally { from, to, measure }))
     }
   }
 
   for slot, songs in puzzle.candidates {
-    keys: List<(Measure, Int)> =
-      Set.of(songs.map(song => puzzle.keys[song])).map(key => (Measure.key(key), key_stake))
-    for (measure, stake) in keys + gaps(lengths_offered(puzzle, slot, slot + 1)) {
-      options.push(Option { tally: Tally { from: slot, to: slot + 1, measure }, stake })
+    keys = Set.of(songs.map(song => puzzle.keys[song]))
+    options = keys.map(key => Option { measure: :key(key), stake: key_stake }) + gaps(puzzle, songs)
+    for Option { measure, stake } in options {
+      staked.push((stake, Tally { from: slot, to: slot + 1, measure }))
     }
   }
 
-  Splitter { options: options.sorted_by(option => -option.stake) }
+  Splitter { tallies: staked.sorted_by(((stake, _)) => -stake).map(((_, tally)) => tally) }
 }
 
-// The length of each song that these slots may have, shortest first.
-fn lengths_offered(puzzle: Puzzle, from: Int, to: Int) -> List<Int> {
-  songs = Set.of(puzzle.candidates[from..to].flat_map(songs => songs))
-  songs.map(song => Int(puzzle.durations[song])).sorted()
-}
-
-// Where most lengths are rounded, a set can only last about a whole number of steps.
-fn roundings(lengths: [Int]) -> List<(Measure, Int)> {
-  var found = List<(Measure, Int)>(), most_rounded = lengths.size / 2
+// Where most lengths are rounded, a set lasts a whole number of steps, and whatever its odd songs
+// add. A finer step is only tried if more songs are rounded to it.
+fn roundings(puzzle: Puzzle, songs: [Int]) -> List<Option> {
+  var options = List<Option>(), fewest_odd = songs.size.ceil_div(3)
   for size in reverse 2..longest_step + 1 {
     var counts = List.filled(size, 0)
-    for length in lengths { counts[length % size] += 1 }
-    remainder = counts.find_max_by(count => count) else panic("there are at least two")
-    if counts[remainder] <= most_rounded { continue }
+    for song in songs { counts[puzzle.durations[song] % size] += 1 }
+    usual = counts.find_max_by(count => count) else panic("there are at least two")
+    odd = songs.filter(song => puzzle.durations[song] % size != usual)
+    if odd.size >= fewest_odd { continue }
 
-    most_rounded = counts[remainder]
-    found.push((:steps(size, (size + size / 2 - remainder) % size), 2 * size))
+    fewest_odd = odd.size
+    stake = if odd.is_empty() { trimming_stake } else { 2 * size * counts[usual] / songs.size }
+    options.push(Option { measure: :steps(size, (size + size / 2 - usual) % size), stake })
+    options.append(odd.map(song => Option { measure: :song(song), stake: stake / 2 }))
   }
 
-  found
+  options
 }
 
 // Where some songs are far longer than the rest, it matters how many of them are played.
-fn gaps(lengths: [Int]) -> List<(Measure, Int)> {
-  all: List<(Measure, Int)> = List.filled_by(
-    lengths.size - 1,
-    i => (Measure.longer_than(lengths[i]), lengths[i + 1] - lengths[i]),
-  )
-  copy all.filter(gap => gap.1 > 0).sorted_by(gap => -gap.1).first_items(gaps_per_run)
+fn gaps(puzzle: Puzzle, songs: [Int]) -> List<Option> {
+  lengths = Set.of(songs.map(song => Int(puzzle.durations[song]))).keys().sorted()
+  options: List<Option> = List.filled_by(lengths.size - 1, i => Option {
+    measure: :longer_than(lengths[i]),
+    stake: lengths[i + 1] - lengths[i],
+  })
+
+  copy options.sorted_by(option => -option.stake).first_items(gaps_per_run)
+}
+
+// Notes that these splits, between them, ruled a branch out.
+pub fn Splitter.learn(edit self, splits: [Limit]) {
+  for limit in splits {
+    @blame.get_or_insert(limit.tally, 0.0) += 1.0 / F64(splits.size)
+  }
 }
 
 // Returns a tally that the shares make fractional, and its value. It's none if they're whole songs.
 pub fn Splitter.choose(self, puzzle: Puzzle, shares: [Share]) -> (Tally, F64)? {
-  for Option { tally, .. } in @options {
-    value = value_of(tally, puzzle, shares)
-    if is_fractional(value) { return (tally, value) }
+  blamed = @blame.entry_list().sorted_by(entry => -entry.value).map(entry => entry.key)
+  picks = shares
+    .sorted_by(share => -share.amount)
+    .map(share => Tally { from: share.slot, to: share.slot + 1, measure: :song(share.song) })
+  for tally in blamed + @tallies + picks {
+    limit = Limit { tally, side: :at_most, bound: 0 }
+    value = shares.sum(share => share.amount * F64(limit.weight(puzzle, share.slot, share.song)))
+    if (value - value.round()).abs() > 100.0 * relaxation.tolerance { return (tally, value) }
   }
 
-  share = try shares.filter(share => is_fractional(share.amount)).max_by(share => share.amount)
-  (Tally { from: share.slot, to: share.slot + 1, measure: :song(share.song) }, share.amount)
-}
-
-fn value_of(tally: Tally, puzzle: Puzzle, shares: [Share]) -> F64 {
-  limit = Limit { tally, side: :at_most, bound: 0 }
-  shares.sum(share => share.amount * F64(limit.weight(puzzle, share.slot, share.song)))
-}
-
-fn is_fractional(value: F64) -> Bool {
-  (value - value.round()).abs() > 100.0 * relaxation.tolerance
+  none
 }

@@ -1,0 +1,41 @@
+import ./times { Seconds }
+import ./tonality { KeyIndex }
+
+fn two_slots(take durations: List<Seconds>) -> Puzzle {
+  songs: List<Int> = List.filled_by(durations.size, song => song)
+  keys: List<KeyIndex> = songs.map(song => song % 24)
+  Puzzle { keys, durations, candidates: [songs, songs], follows: [false, true], least: 0, most: 0 }
+}
+
+// The first slot has song 0, and the second has a quarter of song 1 and the rest of song 2.
+const mixed: List<Share> = [
+  Share { slot: 0, song: 0, amount: 1.0 },
+  Share { slot: 1, song: 1, amount: 0.25 },
+  Share { slot: 1, song: 2, amount: 0.75 },
+]
+
+fn choice(puzzle: Puzzle) -> (Tally, F64)? { Splitter.new(puzzle, []).choose(puzzle, mixed) }
+
+test "rounded lengths are counted in steps, wherever the steps start" {
+  expect choice(two_slots([185, 215, 245, 275]))
+    == (Tally { from: 0, to: 2, measure: :steps(30, 10) }, 13.75)
+}
+
+test "songs that are far longer than the rest are counted" {
+  expect choice(two_slots([181, 600, 183, 184, 602]))
+    == (Tally { from: 0, to: 2, measure: :longer_than(184) }, 0.25)
+}
+
+test "a split that has helped is tried first" {
+  puzzle = two_slots([185, 215, 245, 275])
+  tally = Tally { from: 1, to: 2, measure: :key(2) }
+  var splitter = Splitter.new(puzzle, [])
+  splitter.learn([Limit { tally, side: :at_most, bound: 0 }])
+  expect splitter.choose(puzzle, mixed) == (tally, 0.75)
+}
+
+test "songs that nothing else tells apart are split on, and whole songs aren't" {
+  twins = Puzzle { ..two_slots([200, 200, 200]), keys: [0, 1, 1] }
+  expect choice(twins) == (Tally { from: 1, to: 2, measure: :song(2) }, 0.75)
+  expect Splitter.new(twins, []).choose(twins, mixed[..1]) is none
+}
