@@ -66,3 +66,16 @@ test "sets of whole minutes can't each end just after their windows begin" {
   picks = solve(puzzle, four_windows(2410, 2700) + limit.window(0, 40, 0, most), edit rng)
   expect (picks is not none) == (most == 4 * 2460)
 }
+
+test "a window that falls between the longest nights is seen without trying each order" {
+  set_time_limit(120s)
+  var rng = random.new(0)
+
+  // The songs that are left out may be the two shortest, or else 7 seconds more at the least.
+  puzzle =
+    four_sets(List.filled_by(42, song => if song < 2 { 100 + song } else { 104 + song * song }))
+  longest = puzzle.durations[2..].sum(duration => Int(duration))
+  under = each(6, 7)
+  limits = four_windows(0, 86_400) + limit.window(0, 40, longest - under, longest - 1)
+  expect (solve(puzzle, limits, edit rng) is not none) == (under == 7)
+}

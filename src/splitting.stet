@@ -22,7 +22,8 @@ const set_factor = 10
 // Rounding that every song shares only trims the ends of the windows, so it goes first.
 const trimming_stake = 1000
 
-// Of the gaps between songs' lengths, this many are tried in each run of slots.
+// Of the gaps between songs' lengths, this many are tried in each set or slot. The whole night
+// tries them all, since its length only turns on which songs are played, and not on where.
 const gaps_per_run = 8
 
 const longest_step = 120
@@ -34,15 +35,16 @@ pub fn Splitter.new(puzzle: Puzzle, limits: [Limit]) -> Splitter {
   var staked = List<(Int, Tally)>()
   for (from, to) in runs {
     songs = Set.of(puzzle.candidates[from..to].flat_map(songs => songs)).keys()
-    for Option { measure, stake } in roundings(puzzle, songs) + gaps(puzzle, songs) {
+    gap_count = if to - from == puzzle.candidates.size { songs.size } else { gaps_per_run }
+    for Option { measure, stake } in roundings(puzzle, songs) + gaps(puzzle, songs, gap_count) {
       staked.push((set_factor * stake, Tally { from, to, measure }))
     }
   }
 
   for slot, songs in puzzle.candidates {
     keys = Set.of(songs.map(song => puzzle.keys[song]))
-    options = keys.map(key => Option { measure: :key(key), stake: key_stake }) + gaps(puzzle, songs)
-    for Option { measure, stake } in options {
+    options = keys.map(key => Option { measure: :key(key), stake: key_stake })
+    for Option { measure, stake } in options + gaps(puzzle, songs, gaps_per_run) {
       staked.push((stake, Tally { from: slot, to: slot + 1, measure }))
     }
   }
@@ -71,14 +73,14 @@ fn roundings(puzzle: Puzzle, songs: [Int]) -> List<Option> {
 }
 
 // Where some songs are far longer than the rest, it matters how many of them are played.
-fn gaps(puzzle: Puzzle, songs: [Int]) -> List<Option> {
+fn gaps(puzzle: Puzzle, songs: [Int], count: Size) -> List<Option> {
   lengths = Set.of(songs.map(song => Int(puzzle.durations[song]))).keys().sorted()
   options: List<Option> = List.filled_by(lengths.size - 1, i => Option {
     measure: :longer_than(lengths[i]),
     stake: lengths[i + 1] - lengths[i],
   })
 
-  copy options.sorted_by(option => -option.stake).first_items(gaps_per_run)
+  copy options.sorted_by(option => -option.stake).first_items(count)
 }
 
 // Notes that these splits, between them, ruled a branch out.
