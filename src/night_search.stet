@@ -3,7 +3,8 @@
 import random { Rng }
 import ./assignment
 import ./charges
-import ./limit { Limit }
+import ./filling
+import ./limit { Limit, rules_out }
 import ./puzzle { Puzzle }
 import ./relaxation { Relaxation, Share }
 import ./repair
@@ -18,12 +19,15 @@ const later_temperature = 2.0
 
 // The random numbers decide which solution is found, and never whether one is.
 pub fn solve(puzzle: Puzzle, limits: [Limit], edit rng: Rng) -> List<Int>? {
+  claim if result is none { rules_out(puzzle, limits) }
+
   luck = puzzle.candidates.map(_ => puzzle.keys.map(_ => rng.below(1_000_000)))
   start = assignment.cheapest(
     puzzle.candidates,
     puzzle.keys.size,
     (slot, song) => luck[slot][song],
-  ).picks catch _crowded {
+  ).picks catch crowded {
+    proof filling.a_crowd_leaves_no_filling(puzzle.candidates, crowded.slots, crowded.songs)
     return none
   }
 
@@ -39,9 +43,13 @@ fn is_solution(puzzle: Puzzle, limits: [Limit], picks: [Int]) -> Bool {
 
 // A bad early split can hold a search up, so it starts again with twice as many branches to spend.
 fn branch_and_bound(puzzle: Puzzle, limits: [Limit], moves: Int, edit rng: Rng) -> List<Int>? {
+  claim if result is none { rules_out(puzzle, limits) }
+
   var search = Search { puzzle, limits, splitter: Splitter.new(puzzle, limits), moves }
   var branches = first_branches
   loop {
+    invariant identical(search.puzzle, puzzle)
+
     search.branches_left = branches
     match search.explore(limits, Relaxation.new(puzzle, edit rng), edit rng) {
       :solved(picks) => return picks
@@ -69,6 +77,11 @@ fn Search.explore(
   take relaxation: Relaxation,
   edit rng: Rng,
 ) -> Outcome {
+  claim identical(@puzzle, old @puzzle)
+  claim if result is :impossible(conflict) {
+    rules_out(@puzzle, conflict) and every limit in conflict { limits.has(limit) }
+  }
+
   if @branches_left == 0 { return :unsettled }
   @branches_left -= 1
 
