@@ -27,6 +27,22 @@ pub spec fn time_before(plan: NightPlan, chosen: [List<Song>], count: Int) -> In
   time_before(plan, chosen, count - 1) + setlist.running_time(songs, set.plan.gap) + set.break_after
 }
 
+// The time from the first note to the last.
+pub fn length(plan: NightPlan, chosen: [List<Song>]) -> Int {
+  require chosen.size == plan.sets.size
+  claim result == time_before(plan, chosen, chosen.size)
+
+  var total = 0
+  for i, set in plan.sets {
+    invariant total == time_before(plan, chosen, i)
+
+    total += chosen[i].sum(song => Int(song.duration)) + set.plan.gap * (chosen[i].size - 1)
+    total += set.break_after
+  }
+
+  total
+}
+
 pub type Night { pub readonly plan: NightPlan, pub readonly chosen: List<List<Song>> }
   claim keeps_the_rules(@plan, @chosen)
 
@@ -36,23 +52,21 @@ pub fn Night.checked(plan: NightPlan, chosen: [List<Song>]) -> Night? {
   claim if result is some(night) { night.chosen == chosen and identical(night.plan, plan) }
 
   if chosen.size != plan.sets.size { return none }
-  var total = 0
   for i, set in plan.sets {
-    invariant total == time_before(plan, chosen, i)
-
     if Setlist.checked(set.plan, chosen[i]) is none { return none }
     for j in 0..i {
       if share_a_song(chosen[i], chosen[j]) { return none }
     }
-
-    total += chosen[i].sum(song => Int(song.duration)) + set.plan.total_gaps() + set.break_after
   }
 
+  total = length(plan, chosen)
   if plan.window is some(window) and not window.shortest <= total <= window.longest { return none }
   Night { plan, chosen }
 }
 
-fn share_a_song(songs: [Song], others: [Song]) -> Bool {
+pub fn share_a_song(songs: [Song], others: [Song]) -> Bool {
+  claim result == not share_no_song(songs, others)
+
   identities = Set.of(others.map(song => song.identity()))
   songs.any(song => identities.has(song.identity()))
 }

@@ -1,70 +1,194 @@
 // Builds a night, or finds what's in the way. The sets are searched together, so that an early one
 // leaves the later ones the songs that they need.
+part proofs/night_builder
+
 import random { Rng }
 import ./assignment
 import ./builder
 import ./catalog { Song }
+import ./filling
 import ./limit { Limit, Tally }
 import ./night { Night }
 import ./night_plan { NightPlan }
-import ./night_puzzle { NightPuzzle }
+import ./night_puzzle { NightPuzzle, joined }
 import ./night_refusal { Booking, NightRefusal, Place }
 import ./night_search
-import ./plan { Window }
+import ./plan { Plan, Window }
 import ./puzzle { Puzzle }
+import ./setlist { Setlist }
 
 // The seed chooses among the nights that are possible.
 pub fn build(plan: NightPlan, songs: [Song], seed: Int) -> Night fails NightRefusal {
   proved require catalog.lists_no_song_twice(songs)
-
-  for set, planned in plan.sets {
-    _ = builder.build(planned.plan, songs, seed) catch reason {
-      fail NightRefusal.in_set(set, reason)
+  claim if succeeds {
+    identical(result.plan, plan) and every own in result.chosen {
+      every song in own { songs.has(song) }
     }
   }
 
-  var rng = random.new(seed)
-  job = Job {
-    booking: Booking { plan, songs },
-    puzzles: plan.sets.map(set => Puzzle.of(set.plan, songs)),
+  // Whatever is blamed really is in the way.
+  claim if fails NightRefusal(reason) { Booking { plan, songs }.bears_out(reason) }
+
+  // Nobody is told that there's no night when there is one.
+  claim if fails { Booking { plan, songs }.has_no_night() }
+
+  booking = Booking { plan, songs }
+  chosen = choose_songs(booking, seed) catch reason {
+    proof night_refusal.a_true_refusal_leaves_no_night(booking, reason)
+    fail reason
   }
 
-  job.check_slots()
-  var chosen =
-    job.find(job.sets(), Length {}, edit rng) else fail NightRefusal.rivals(job.rivals(edit rng))
-  if plan.window is some(window) { chosen = job.fit(window, chosen, edit rng) }
+  prove every set in 0..chosen.size { booking.sets().has(set) } by {
+    prove booking.sets()[set] == set
+  }
+
   Night.checked(plan, chosen) else panic("the search broke a rule")
+}
+
+fn choose_songs(booking: Booking, seed: Int) -> List<List<Song>> fails NightRefusal {
+  proved require catalog.lists_no_song_twice(booking.songs)
+  claim if succeeds { booking.plays(booking.sets(), result) }
+  claim if fails NightRefusal(reason) { booking.bears_out(reason) }
+
+  check_each_set(booking, seed)
+  job = Job.new(booking)
+  job.check_slots()
+
+  var rng = random.new(seed)
+  chosen =
+    job.find(job.sets(), Length {}, edit rng) else fail NightRefusal.rivals(job.rivals(edit rng))
+  window = booking.plan.window else return chosen
+  job.fit(window, chosen, edit rng)
+}
+
+fn check_each_set(booking: Booking, seed: Int) fails NightRefusal {
+  proved require catalog.lists_no_song_twice(booking.songs)
+  claim if fails NightRefusal(reason) { booking.bears_out(reason) }
+
+  for set, planned in booking.plan.sets {
+    _ = builder.build(planned.plan, booking.songs, seed) catch reason {
+      fail NightRefusal.in_set(set, reason)
+    }
+  }
 }
 
 // A booking, and the puzzle of each of its sets.
 type Job { booking: Booking, puzzles: List<Puzzle> }
 
-fn Job.sets(self) -> List<Int> { List.filled_by(@puzzles.size, set => set) }
+fn Job.new(booking: Booking) -> Job {
+  claim result.is_sound() and identical(result.booking, booking)
+
+  var puzzles = List<Puzzle>()
+  for set, planned in booking.plan.sets {
+    invariant puzzles.size == set
+    invariant every done in 0..set { stands_for(puzzles[done], booking, done) }
+
+    puzzles.push(puzzle_of(planned.plan, booking.songs))
+  }
+
+  Job { booking, puzzles }
+}
+
+fn puzzle_of(plan: Plan, songs: [Song]) -> Puzzle {
+  claim has_the_numbers_of(result, plan, songs)
+
+  Puzzle.of(plan, songs)
+}
+
+fn Job.sets(self) -> List<Int> {
+  proved require @is_sound()
+  claim result == @booking.sets()
+
+  List.filled_by(@puzzles.size, set => set)
+}
 
 fn Job.places(self) -> List<Place> {
+  claim result.all_distinct(place => place)
+  claim every place in result {
+    0 <= place.set < @puzzles.size and 0 <= place.slot < @puzzles[place.set].candidates.size
+  }
+
   var places = List<Place>()
   for set, puzzle in @puzzles {
-    for slot in 0..puzzle.candidates.size { places.push(Place { set, slot }) }
+    invariant every place in places { place.set < set }
+
+    for slot in 0..puzzle.candidates.size {
+      invariant every place in places {
+        place.set < set or (place.set == set and place.slot < slot)
+      }
+
+      places.push(Place { set, slot })
+    }
   }
 
   places
 }
 
 fn Job.check_slots(self) fails NightRefusal {
+  proved require @is_sound()
+  claim if fails NightRefusal(reason) { @booking.bears_out(reason) }
+
   places = @places()
   candidates = places.map(place => @puzzles[place.set].candidates[place.slot])
   _ = assignment.cheapest(candidates, @booking.songs.size, (_, _) => 0) catch crowded {
-    listed = Set.of(crowded.slots.flat_map(slot => candidates[slot])).keys().sorted()
-    fail NightRefusal.crowded(crowded.slots.map(slot => places[slot]), listed)
+    blamed = crowded.slots.map(slot => places[slot])
+    prove every i in 0..blamed.size {
+      @booking.has_place(blamed[i]) and every song in 0..@booking.songs.size {
+        if @booking.suits(blamed[i], song) { crowded.songs.has(song) }
+      }
+    } by {
+      a_slot_is_offered_its_songs(self, blamed[i])
+      prove candidates[crowded.slots[i]] == @puzzles[blamed[i].set].candidates[blamed[i].slot]
+    }
+
+    listed = songs_for(@booking, blamed)
+    proof pigeonhole(listed, song => song, crowded.songs)
+    fail NightRefusal.crowded(blamed, listed)
   }
+}
+
+// The songs that meet the condition of at least one of these slots.
+fn songs_for(booking: Booking, places: [Place]) -> List<Int> {
+  proved require every place in places { booking.has_place(place) }
+  claim booking.lists_their_songs(places, result)
+
+  var listed = List<Int>()
+  for at, song in booking.songs {
+    if places.any(
+      place => booking.plan.sets[place.set].plan.slots[place.slot].condition.accepts(song)
+    ) {
+      listed.push(at)
+    }
+  }
+
+  listed
 }
 
 // Finds sets that can't all be played, and could without any one of them.
 fn Job.rivals(self, edit rng: Rng) -> List<Int> {
+  proved require @is_sound(), not @booking.can_play(@booking.sets())
+  claim @booking.bears_out(:rivals(result))
+
   var blamed = @sets()
   for set in reverse 0..@puzzles.size {
+    invariant @booking.has_sets(blamed) and not @booking.can_play(blamed)
+    invariant every needed in blamed {
+      if needed >= set { @booking.can_play(blamed.filter(other => other != needed)) }
+    }
+
     others = blamed.filter(other => other != set)
-    if @find(others, Length {}, edit rng) is none { blamed = others }
+    is_needed = @can_play(others, Length {}, edit rng)
+    prove is_needed == @booking.can_play(others)
+    if not is_needed {
+      // The sets that were found to be needed still are, now that there are fewer others.
+      prove every needed in others {
+        if needed >= set { @booking.can_play(others.filter(other => other != needed)) }
+      } by {
+        a_needed_set_stays_needed(@booking, blamed, others, needed)
+      }
+
+      blamed = others
+    }
   }
 
   blamed
@@ -73,7 +197,11 @@ fn Job.rivals(self, edit rng: Rng) -> List<Int> {
 // Starts from songs that keep every other rule, which show one way that the window can be missed.
 fn Job.fit(self, window: Window, take first: List<List<Song>>, edit rng: Rng) -> List<List<Song>>
     fails NightRefusal {
-  time = first.sum(songs => songs.sum(song => Int(song.duration))) + @pauses()
+  proved require @is_sound(), @booking.plan.window == window, @booking.plays(@booking.sets(), first)
+  claim if succeeds { @booking.plays(@booking.sets(), result) }
+  claim if fails NightRefusal(reason) { @booking.bears_out(reason) }
+
+  time = night.length(@booking.plan, first)
   if window.shortest <= time <= window.longest { return first }
 
   within = Length { least: window.shortest, most: window.longest }
@@ -81,36 +209,125 @@ fn Job.fit(self, window: Window, take first: List<List<Song>>, edit rng: Rng) ->
 
   if time > window.longest {
     shorter = Length { most: window.shortest - 1 }
-    if @find(@sets(), shorter, edit rng) is none { fail NightRefusal.too_long }
+    if not @can_play(@sets(), shorter, edit rng) { fail NightRefusal.too_long }
   } else {
     longer = Length { least: window.longest + 1 }
-    if @find(@sets(), longer, edit rng) is none { fail NightRefusal.too_short }
+    if not @can_play(@sets(), longer, edit rng) { fail NightRefusal.too_short }
   }
 
   fail NightRefusal.too_narrow
 }
 
-// The time that's spent in gaps and breaks.
-fn Job.pauses(self) -> Int {
-  @booking.plan.sets.sum(set => set.plan.total_gaps() + set.break_after)
-}
-
 // How long the night may run. It's only given when every set is to be played.
 data Length { least: Int? = none, most: Int? = none }
 
+fn Job.can_play(self, sets: [Int], length: Length, edit rng: Rng) -> Bool {
+  proved require @is_sound(),
+    @booking.has_sets(sets),
+    length == Length {} or sets == @booking.sets()
+  claim result == any chosen: List<List<Song>> {
+    @booking.plays(sets, chosen) and length.allows(@booking.time(chosen))
+  }
+
+  @find(sets, length, edit rng) is some(_chosen)
+}
+
 // Returns songs for these sets, and none for the others.
 fn Job.find(self, sets: [Int], length: Length, edit rng: Rng) -> List<List<Song>>? {
-  joined = NightPuzzle.of(@puzzles, sets)
-  var limits = joined.windows
-  tally = Tally { from: 0, to: joined.puzzle.candidates.size, measure: :seconds }
+  proved require @is_sound(),
+    @booking.has_sets(sets),
+    length == Length {} or sets == @booking.sets()
+  claim if result is some(chosen) {
+    @booking.plays(sets, chosen) and length.allows(@booking.time(chosen))
+  }
+
+  claim if result is none {
+    every chosen: List<List<Song>> {
+      if @booking.plays(sets, chosen) { not length.allows(@booking.time(chosen)) }
+    }
+  }
+
+  proof the_sets_can_be_joined(self)
+  NightPuzzle { puzzle, windows } = NightPuzzle.of(@puzzles, sets)
+  spec set_windows = windows
+  limits = windows + @limits_for(length, puzzle)
+  picks = night_search.solve(puzzle, limits, edit rng) else {
+    prove every chosen: List<List<Song>> {
+      if @booking.plays(sets, chosen) { not length.allows(@booking.time(chosen)) }
+    } by {
+      spec own = positions(@booking, chosen)
+      spec all = joined(sets, own)
+      songs_that_are_played_solve_the_puzzles(self, sets, chosen)
+      prove puzzle.allows(all) and every window in set_windows { window.is_kept_by(puzzle, all) }
+      if sets == @booking.sets() {
+        the_night_is_music_and_pauses(self, puzzle, chosen, sets.size)
+        prove puzzle.length(all) + pauses(@booking, sets.size) == @booking.time(chosen)
+      }
+
+      prove if length.allows(@booking.time(chosen)) {
+        every limit in limits { limit.is_kept_by(puzzle, all) }
+      }
+    }
+
+    return none
+  }
+
+  chosen =
+    night_puzzle.split(@puzzles, sets, picks).map(own => own.map(pick => @booking.songs[pick]))
+  time = night.length(@booking.plan, chosen)
+  is_in_time = (length.least else time) <= time <= (length.most else time)
+  if is_in_time and can_be_played(@booking, sets, chosen) {
+    chosen
+  } else {
+    panic("the search broke a rule")
+  }
+}
+
+// The limits are on the music alone, without the gaps and breaks.
+fn Job.limits_for(self, length: Length, puzzle: Puzzle) -> List<Limit> {
+  claim if length == Length {} { result.size == 0 }
+  claim every picks: List<Int> {
+    if picks.size == puzzle.candidates.size
+        and length.allows(puzzle.length(picks) + pauses(@booking, @booking.plan.sets.size)) {
+      every limit in result { limit.is_kept_by(puzzle, picks) }
+    }
+  }
+
+  var paused = 0
+  for i, set in @booking.plan.sets {
+    invariant paused == pauses(@booking, i)
+
+    paused += set.plan.total_gaps() + set.break_after
+  }
+
+  tally = Tally { from: 0, to: puzzle.candidates.size, measure: :seconds }
+  prove every picks: List<Int> {
+    if picks.size == tally.to {
+      tally.value(puzzle, picks, picks.size) == puzzle.length(picks)
+    }
+  } by {
+    limit.seconds_add_up(tally, puzzle, picks, picks.size)
+  }
+
+  var limits = List<Limit>()
   if length.least is some(least) {
-    limits.push(Limit { tally, side: :at_least, bound: least - @pauses() })
+    limits.push(Limit { tally, side: :at_least, bound: least - paused })
   }
 
   if length.most is some(most) {
-    limits.push(Limit { tally, side: :at_most, bound: most - @pauses() })
+    limits.push(Limit { tally, side: :at_most, bound: most - paused })
   }
 
-  picks = try night_search.solve(joined.puzzle, limits, edit rng)
-  night_puzzle.split(@puzzles, sets, picks).map(own => own.map(pick => @booking.songs[pick]))
+  limits
+}
+
+// A refusal may say that these sets are possible, so what the search found for them is checked.
+fn can_be_played(booking: Booking, sets: [Int], chosen: [List<Song>]) -> Bool {
+  claim if result { booking.plays(sets, chosen) }
+
+  chosen.size == booking.plan.sets.size and sets.all(set => {
+    chosen[set].all(song => booking.songs.has(song))
+      and Setlist.checked(booking.plan.sets[set].plan, chosen[set]) is not none
+      and sets.all(other => other >= set or not night.share_a_song(chosen[set], chosen[other]))
+  })
 }

@@ -1,5 +1,7 @@
 // Why there's no night, and what it takes for each reason to be true. The terms here are the band
 // leader's, and don't depend on how the search works.
+part proofs/night_refusal
+
 import ./catalog { Song }
 import ./night
 import ./night_plan { NightPlan }
@@ -49,6 +51,7 @@ pub spec fn Booking.has_sets(self, sets: [Int]) -> Bool {
 // `chosen` has songs for every set of the plan. Those for these sets are from the catalog, and keep
 // every rule but the night's window.
 pub spec fn Booking.plays(self, sets: [Int], chosen: [List<Song>]) -> Bool {
+  opaque
   chosen.size == @plan.sets.size
     and (every set in sets {
       0 <= set < chosen.size
@@ -113,4 +116,15 @@ pub spec fn Booking.lists_their_songs(self, places: [Place], listed: [Int]) -> B
         if @suits(place, song) { listed.has(song) }
       }
     }
+}
+
+// No choice of the catalog's songs would pass as a night.
+pub spec fn Booking.has_no_night(self) -> Bool {
+  every chosen: List<List<Song>> {
+    if every own in chosen {
+      every song in own { @songs.has(song) }
+    } {
+      not night.keeps_the_rules(@plan, chosen)
+    }
+  }
 }

@@ -4,7 +4,7 @@ import unicode { Align }
 import ./catalog { Song }
 import ./night
 import ./night_plan { NightPlan }
-import ./night_refusal { NightRefusal }
+import ./night_refusal { Booking, NightRefusal }
 import ./plan { Plan, Slot, Window }
 import ./refusal { Gig, Refusal, Step }
 import ./setlist { Setlist }
@@ -76,6 +76,8 @@ pub fn refusal_text(refusal: Refusal, plan: Plan, songs: [Song]) -> Text {
 }
 
 pub fn night_refusal_text(refusal: NightRefusal, plan: NightPlan, songs: [Song]) -> Text {
+  proved require Booking { plan, songs }.bears_out(refusal)
+
   lines: List<Text> = match refusal {
     :in_set(set, reason) => {
       name = printf.replace_control_chars(plan.sets[set].name)

@@ -1,0 +1,198 @@
+// Why an answer about the joined puzzle is an answer about the plan and the catalog.
+part of night_builder
+
+spec fn stands_for(puzzle: Puzzle, booking: Booking, set: Int) -> Bool {
+  planned = booking.plan.sets.get(set) else return false
+  has_the_numbers_of(puzzle, planned.plan, booking.songs)
+}
+
+spec fn Job.is_sound(self) -> Bool {
+  @puzzles.size == @booking.plan.sets.size
+    and every set in 0..@puzzles.size { stands_for(@puzzles[set], @booking, set) }
+}
+
+spec fn Length.allows(self, time: Int) -> Bool {
+  (if @least is some(least) { least <= time } else { true })
+    and if @most is some(most) { time <= most } else { true }
+}
+
+// The time that the first `count` sets spend in gaps, and in the break after each.
+spec fn pauses(booking: Booking, count: Int) -> Int {
+  decreases count
+
+  set = booking.plan.sets.get(count - 1) else return 0
+  pauses(booking, count - 1) + set.plan.gap * (set.plan.slots.size - 1) + set.break_after
+}
+
+spec fn positions_in(songs: [Song], own: [Song]) -> List<Int> {
+  own.map(song => songs.find(song) else 0)
+}
+
+spec fn positions(booking: Booking, chosen: [List<Song>]) -> List<List<Int>> {
+  chosen.map(own => positions_in(booking.songs, own))
+}
+
+// The puzzle has the set's keys, lengths and window, and offers each slot every song that suits it.
+spec fn has_the_numbers_of(puzzle: Puzzle, plan: Plan, songs: [Song]) -> Bool {
+  puzzle.keys.size == songs.size
+    and puzzle.durations.size == songs.size
+    and puzzle.candidates.size == plan.slots.size
+    and puzzle.follows.size == plan.slots.size
+    and puzzle.required.size == 0
+    and puzzle.least == plan.window.shortest - plan.gap * (plan.slots.size - 1)
+    and puzzle.most == plan.window.longest - plan.gap * (plan.slots.size - 1)
+    and puzzle.follows.get(0) != true
+    and (every song in 0..songs.size {
+      puzzle.keys[song] == songs[song].key.index()
+        and puzzle.durations[song] == songs[song].duration
+    })
+    and every slot in 0..plan.slots.size {
+      every song in 0..songs.size {
+        if plan.slots[slot].condition.accepts(songs[song]) { puzzle.candidates[slot].has(song) }
+      }
+    }
+}
+
+proof fn the_sets_can_be_joined(job: Job) {
+  require job.is_sound()
+
+  claim night_puzzle.can_be_joined(job.puzzles)
+
+  prove stands_for(job.puzzles[0], job.booking, 0)
+  prove every set in 0..job.puzzles.size {
+    job.puzzles[set].keys == job.puzzles[0].keys
+      and job.puzzles[set].durations == job.puzzles[0].durations
+  } by {
+    prove stands_for(job.puzzles[set], job.booking, set)
+  }
+}
+
+proof fn a_slot_is_offered_its_songs(job: Job, place: Place) {
+  require job.is_sound(), 0 <= place.set < job.puzzles.size
+  require 0 <= place.slot < job.puzzles[place.set].candidates.size
+
+  claim job.booking.has_place(place)
+  claim every song in 0..job.booking.songs.size {
+    if job.booking.suits(place, song) { job.puzzles[place.set].candidates[place.slot].has(song) }
+  }
+
+  prove stands_for(job.puzzles[place.set], job.booking, place.set)
+}
+
+proof fn a_setlist_solves_its_puzzle(puzzle: Puzzle, plan: Plan, songs: [Song], own: [Song]) {
+  require has_the_numbers_of(puzzle, plan, songs)
+  require setlist.keeps_the_rules(plan, own), every song in own { songs.has(song) }
+
+  claim puzzle.is_solved_by(positions_in(songs, own))
+  claim puzzle.length(positions_in(songs, own)) == own.sum(song => song.duration)
+
+  spec picks = positions_in(songs, own)
+  prove every i in 0..picks.size { 0 <= picks[i] < songs.size and songs[picks[i]] == own[i] }
+  prove filling.fills(puzzle.candidates, picks)
+  prove puzzle.changes_key(picks)
+  prove puzzle.length(picks) == own.sum(song => song.duration)
+}
+
+proof fn other_songs_have_other_positions(songs: [Song], a: [Song], b: [Song]) {
+  require night.share_no_song(a, b)
+  require every song in a { songs.has(song) }, every song in b { songs.has(song) }
+
+  claim every pick in positions_in(songs, a) { not positions_in(songs, b).has(pick) }
+
+  prove every i in 0..a.size { songs[positions_in(songs, a)[i]] == a[i] }
+  prove every i in 0..b.size { songs[positions_in(songs, b)[i]] == b[i] }
+}
+
+proof fn a_set_that_is_played_solves_its_puzzle(
+  job: Job,
+  sets: [Int],
+  chosen: [List<Song>],
+  set: Int,
+) {
+  require job.is_sound(), job.booking.plays(sets, chosen), sets.has(set)
+
+  claim 0 <= set < job.puzzles.size
+  claim job.puzzles[set].is_solved_by(positions(job.booking, chosen)[set])
+  claim job.puzzles[set].length(positions(job.booking, chosen)[set])
+    == chosen[set].sum(song => song.duration)
+  claim chosen[set].size == job.booking.plan.sets[set].plan.slots.size
+
+  prove stands_for(job.puzzles[set], job.booking, set)
+
+  a_setlist_solves_its_puzzle(
+    job.puzzles[set],
+    job.booking.plan.sets[set].plan,
+    job.booking.songs,
+    chosen[set],
+  )
+}
+
+proof fn played_sets_share_no_song(
+  booking: Booking,
+  sets: [Int],
+  chosen: [List<Song>],
+  set: Int,
+  earlier: Int,
+) {
+  require booking.plays(sets, chosen), sets.has(set), sets.has(earlier), earlier < set
+
+  claim 0 <= earlier and set < chosen.size and night.share_no_song(chosen[set], chosen[earlier])
+  claim every song in chosen[set] { booking.songs.has(song) }
+  claim every song in chosen[earlier] { booking.songs.has(song) }
+}
+
+proof fn songs_that_are_played_solve_the_puzzles(job: Job, sets: [Int], chosen: [List<Song>]) {
+  require job.is_sound(), job.booking.has_sets(sets), job.booking.plays(sets, chosen)
+
+  claim night_puzzle.solves(job.puzzles, sets, positions(job.booking, chosen))
+
+  spec picks = positions(job.booking, chosen)
+  prove every i in 0..sets.size { job.puzzles[sets[i]].is_solved_by(picks[sets[i]]) } by {
+    a_set_that_is_played_solves_its_puzzle(job, sets, chosen, sets[i])
+  }
+
+  prove every i in 0..sets.size {
+    every j in 0..i {
+      every song in picks[sets[i]] { not picks[sets[j]].has(song) }
+    }
+  } by {
+    played_sets_share_no_song(job.booking, sets, chosen, sets[i], sets[j])
+    other_songs_have_other_positions(job.booking.songs, chosen[sets[i]], chosen[sets[j]])
+  }
+}
+
+proof fn the_night_is_music_and_pauses(job: Job, whole: Puzzle, chosen: [List<Song>], count: Int) {
+  require job.is_sound(), job.booking.plays(job.booking.sets(), chosen)
+  require whole.durations == job.puzzles[0].durations, 0 <= count <= job.puzzles.size
+  decreases count
+
+  claim whole.length(joined(range_list(0, count), positions(job.booking, chosen)))
+      + pauses(job.booking, count)
+    == night.time_before(job.booking.plan, chosen, count)
+
+  if count > 0 {
+    spec picks = positions(job.booking, chosen)
+    spec last = count - 1
+    the_night_is_music_and_pauses(job, whole, chosen, last)
+    the_sets_can_be_joined(job)
+    prove job.booking.sets()[last] == last
+    a_set_that_is_played_solves_its_puzzle(job, job.booking.sets(), chosen, last)
+    prove range_list(0, count)[..last] == range_list(0, last)
+    prove joined(range_list(0, count), picks) == joined(range_list(0, last), picks) + picks[last]
+    prove whole.length(picks[last]) == job.puzzles[last].length(picks[last])
+  }
+}
+
+proof fn a_needed_set_stays_needed(booking: Booking, sets: [Int], fewer: [Int], needed: Int) {
+  require every set in fewer { sets.has(set) }
+  require booking.can_play(sets.filter(other => other != needed))
+
+  claim booking.can_play(fewer.filter(other => other != needed))
+
+  spec before = sets.filter(other => other != needed)
+  spec after = fewer.filter(other => other != needed)
+  prove every set in after { before.has(set) }
+  prove every chosen: List<List<Song>> {
+    if booking.plays(before, chosen) { booking.plays(after, chosen) }
+  }
+}

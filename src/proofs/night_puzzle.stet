@@ -1,0 +1,58 @@
+// Why picks that solve each set by itself, and share no song, solve the sets when they're joined.
+part of night_puzzle
+
+// The limit is on the length of some of these picks, and they keep it.
+spec fn fits(window: Limit, puzzle: Puzzle, picks: [Int]) -> Bool {
+  tally = window.tally
+  if tally.measure is not :seconds or not 0 <= tally.from <= tally.to <= picks.size { return false }
+  length = puzzle.length(picks[tally.from..tally.to])
+  if window.side is :at_most { length <= window.bound } else { length >= window.bound }
+}
+
+proof fn a_window_still_fits(window: Limit, puzzle: Puzzle, first: [Int], second: [Int]) {
+  require fits(window, puzzle, first)
+
+  claim fits(window, puzzle, first + second)
+
+  prove (first + second)[window.tally.from..window.tally.to]
+    == first[window.tally.from..window.tally.to]
+}
+
+proof fn a_window_that_fits_is_kept(window: Limit, own: Puzzle, whole: Puzzle, picks: [Int]) {
+  require fits(window, own, picks), whole.durations == own.durations
+
+  claim window.is_kept_by(whole, picks)
+
+  limit.seconds_add_up(window.tally, whole, picks, picks.size)
+}
+
+proof fn a_song_of_no_set_is_not_joined(sets: [Int], picks: [List<Int>], song: Int) {
+  require every i in 0..sets.size { 0 <= sets[i] < picks.size and not picks[sets[i]].has(song) }
+  decreases sets.size
+
+  claim not joined(sets, picks).has(song)
+
+  if sets.size > 0 {
+    a_song_of_no_set_is_not_joined(sets[..sets.size - 1], picks, song)
+  }
+}
+
+proof fn allowed_picks_can_be_joined(
+  before: Puzzle,
+  own: Puzzle,
+  after: Puzzle,
+  first: [Int],
+  second: [Int],
+) {
+  require after.candidates == before.candidates + own.candidates
+  require after.follows == before.follows + own.follows, own.follows.get(0) != true
+  require before.follows.size == before.candidates.size, after.required.size == 0
+  require after.keys == before.keys, after.keys == own.keys
+  require before.allows(first), own.allows(second), every song in second { not first.has(song) }
+
+  claim after.allows(first + second)
+
+  prove (first + second).all_distinct(song => song)
+  prove filling.fills(after.candidates, first + second)
+  prove after.changes_key(first + second)
+}
