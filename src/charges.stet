@@ -48,11 +48,6 @@ pub fn conflict(puzzle: Puzzle, limits: [Limit], charges: [Charge]) -> List<Limi
   worth = charges.sum(charge => charge.price * charge.limit.room())
   if least_cost(puzzle, charges) <= worth { return none }
 
-  prove every charge in charges {
-    restates_a_rule(puzzle, charge.limit) or used.has(charge.limit)
-  }
-
-  prove worth == worth_of(charges)
   prove every picks: List<Int> {
     if puzzle.allows(picks) and (every limit in used { limit.is_kept_by(puzzle, picks) }) {
       paid(puzzle, charges, picks, picks.size) <= worth
@@ -99,11 +94,7 @@ fn costs_in_slot(puzzle: Puzzle, charges: [Charge], slot: Int) -> List<Int> {
   claim every song in 0..result.size { result[song] == cost_of(puzzle, charges, slot, song) }
 
   var costs = List.filled(puzzle.keys.size, 0)
-  for i, Charge { limit, price } in charges {
-    invariant every song in 0..costs.size {
-      costs[song] == cost_of(puzzle, charges[..i], slot, song)
-    }
-
+  for Charge { limit, price } in charges {
     if not limit.tally.covers(slot) { continue }
 
     // Most charges are for one song, and needn't visit the others.

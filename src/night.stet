@@ -34,8 +34,6 @@ pub fn length(plan: NightPlan, chosen: [List<Song>]) -> Int {
 
   var total = 0
   for i, set in plan.sets {
-    invariant total == time_before(plan, chosen, i)
-
     total += chosen[i].sum(song => Int(song.duration)) + set.plan.gap * (chosen[i].size - 1)
     total += set.break_after
   }

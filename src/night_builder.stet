@@ -38,10 +38,6 @@ pub fn build(plan: NightPlan, songs: [Song], seed: Int) -> Night fails NightRefu
     fail reason
   }
 
-  prove every set in 0..chosen.size { booking.sets().has(set) } by {
-    prove booking.sets()[set] == set
-  }
-
   Night.checked(plan, chosen) else panic("the search broke a rule")
 }
 
@@ -112,13 +108,7 @@ fn Job.places(self) -> List<Place> {
   for set, puzzle in @puzzles {
     invariant every place in places { place.set < set }
 
-    for slot in 0..puzzle.candidates.size {
-      invariant every place in places {
-        place.set < set or (place.set == set and place.slot < slot)
-      }
-
-      places.push(Place { set, slot })
-    }
+    for slot in 0..puzzle.candidates.size { places.push(Place { set, slot }) }
   }
 
   places
@@ -132,15 +122,6 @@ fn Job.check_slots(self) fails NightRefusal {
   candidates = places.map(place => @puzzles[place.set].candidates[place.slot])
   _ = assignment.cheapest(candidates, @booking.songs.size, (_, _) => 0) catch crowded {
     blamed = crowded.slots.map(slot => places[slot])
-    prove every i in 0..blamed.size {
-      @booking.has_place(blamed[i]) and every song in 0..@booking.songs.size {
-        if @booking.suits(blamed[i], song) { crowded.songs.has(song) }
-      }
-    } by {
-      a_slot_is_offered_its_songs(self, blamed[i])
-      prove candidates[crowded.slots[i]] == @puzzles[blamed[i].set].candidates[blamed[i].slot]
-    }
-
     listed = songs_for(@booking, blamed)
     proof pigeonhole(listed, song => song, crowded.songs)
     fail NightRefusal.crowded(blamed, listed)
@@ -178,7 +159,6 @@ fn Job.rivals(self, edit rng: Rng) -> List<Int> {
 
     others = blamed.filter(other => other != set)
     is_needed = @can_play(others, Length {}, edit rng)
-    prove is_needed == @booking.can_play(others)
     if not is_needed {
       // The sets that were found to be needed still are, now that there are fewer others.
       prove every needed in others {
@@ -247,7 +227,6 @@ fn Job.find(self, sets: [Int], length: Length, edit rng: Rng) -> List<List<Song>
     }
   }
 
-  proof the_sets_can_be_joined(self)
   NightPuzzle { puzzle, windows } = NightPuzzle.of(@puzzles, sets)
   spec set_windows = windows
   limits = windows + @limits_for(length, puzzle)
@@ -261,11 +240,6 @@ fn Job.find(self, sets: [Int], length: Length, edit rng: Rng) -> List<List<Song>
       prove puzzle.allows(all) and every window in set_windows { window.is_kept_by(puzzle, all) }
       if sets == @booking.sets() {
         the_night_is_music_and_pauses(self, puzzle, chosen, sets.size)
-        prove puzzle.length(all) + pauses(@booking, sets.size) == @booking.time(chosen)
-      }
-
-      prove if length.allows(@booking.time(chosen)) {
-        every limit in limits { limit.is_kept_by(puzzle, all) }
       }
     }
 
@@ -301,14 +275,6 @@ fn Job.limits_for(self, length: Length, puzzle: Puzzle) -> List<Limit> {
   }
 
   tally = Tally { from: 0, to: puzzle.candidates.size, measure: :seconds }
-  prove every picks: List<Int> {
-    if picks.size == tally.to {
-      tally.value(puzzle, picks, picks.size) == puzzle.length(picks)
-    }
-  } by {
-    limit.seconds_add_up(tally, puzzle, picks, picks.size)
-  }
-
   var limits = List<Limit>()
   if length.least is some(least) {
     limits.push(Limit { tally, side: :at_least, bound: least - paused })

@@ -51,20 +51,15 @@ pub fn NightPuzzle.of(puzzles: [Puzzle], sets: [Int]) -> NightPuzzle {
   var puzzle = Puzzle { ..puzzles[0], candidates: [], follows: [], least: 0, most: Int.max_value() }
   var windows = List<Limit>()
   for i, set in sets {
-    invariant puzzle.keys == puzzles[0].keys and puzzle.durations == puzzles[0].durations
-    invariant puzzle.required.size == 0 and puzzle.follows.size == puzzle.candidates.size
-    invariant every picks: List<List<Int>> {
-      if solves(puzzles, sets, picks) { puzzle.allows(joined(sets[..i], picks)) }
-    }
-
+    // The picks of the sets so far, end to end, keep the rules and the windows so far.
     invariant every picks: List<List<Int>> {
       if solves(puzzles, sets, picks) {
-        every window in windows { fits(window, puzzles[0], joined(sets[..i], picks)) }
+        puzzle.allows(joined(sets[..i], picks))
+          and every window in windows { fits(window, puzzles[0], joined(sets[..i], picks)) }
       }
     }
 
     spec before = puzzle
-    spec earlier_windows = windows
     own = puzzles[set]
     from = puzzle.candidates.size
     windows.append(limit.window(from, from + own.candidates.size, own.least, own.most))
@@ -83,12 +78,6 @@ pub fn NightPuzzle.of(puzzles: [Puzzle], sets: [Int]) -> NightPuzzle {
       }
 
       allowed_picks_can_be_joined(before, own, puzzle, first, picks[set])
-      prove every window in earlier_windows { fits(window, puzzles[0], first + picks[set]) } by {
-        a_window_still_fits(window, puzzles[0], first, picks[set])
-      }
-
-      prove (first + picks[set])[from..from + own.candidates.size] == picks[set]
-      prove puzzles[0].length(picks[set]) == own.length(picks[set])
     }
   }
 
@@ -98,7 +87,6 @@ pub fn NightPuzzle.of(puzzles: [Puzzle], sets: [Int]) -> NightPuzzle {
     }
   } by {
     spec all = joined(sets, picks)
-    prove sets[..sets.size] == sets
     prove every window in windows { window.is_kept_by(puzzle, all) } by {
       a_window_that_fits_is_kept(window, puzzles[0], puzzle, all)
     }

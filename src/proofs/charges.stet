@@ -85,6 +85,7 @@ proof fn a_song_counts_once(puzzle: Puzzle, tally: Tally, song: Int, picks: [Int
   if count > 0 { a_song_counts_once(puzzle, tally, song, picks, count - 1) }
 }
 
+// If the first of two neighbors is in the key, the second isn't.
 proof fn a_key_counts_once(puzzle: Puzzle, tally: Tally, key: Int, picks: [Int], count: Int) {
   require tally.measure is :key(wanted) and wanted == key
   require tally.from >= 0, tally.to == tally.from + 2, puzzle.follows.get(tally.from + 1) == true

@@ -57,26 +57,6 @@ proof fn the_sets_can_be_joined(job: Job) {
   require job.is_sound()
 
   claim night_puzzle.can_be_joined(job.puzzles)
-
-  prove stands_for(job.puzzles[0], job.booking, 0)
-  prove every set in 0..job.puzzles.size {
-    job.puzzles[set].keys == job.puzzles[0].keys
-      and job.puzzles[set].durations == job.puzzles[0].durations
-  } by {
-    prove stands_for(job.puzzles[set], job.booking, set)
-  }
-}
-
-proof fn a_slot_is_offered_its_songs(job: Job, place: Place) {
-  require job.is_sound(), 0 <= place.set < job.puzzles.size
-  require 0 <= place.slot < job.puzzles[place.set].candidates.size
-
-  claim job.booking.has_place(place)
-  claim every song in 0..job.booking.songs.size {
-    if job.booking.suits(place, song) { job.puzzles[place.set].candidates[place.slot].has(song) }
-  }
-
-  prove stands_for(job.puzzles[place.set], job.booking, place.set)
 }
 
 proof fn a_setlist_solves_its_puzzle(puzzle: Puzzle, plan: Plan, songs: [Song], own: [Song]) {
@@ -88,9 +68,6 @@ proof fn a_setlist_solves_its_puzzle(puzzle: Puzzle, plan: Plan, songs: [Song], 
 
   spec picks = positions_in(songs, own)
   prove every i in 0..picks.size { 0 <= picks[i] < songs.size and songs[picks[i]] == own[i] }
-  prove filling.fills(puzzle.candidates, picks)
-  prove puzzle.changes_key(picks)
-  prove puzzle.length(picks) == own.sum(song => song.duration)
 }
 
 proof fn other_songs_have_other_positions(songs: [Song], a: [Song], b: [Song]) {
@@ -98,9 +75,6 @@ proof fn other_songs_have_other_positions(songs: [Song], a: [Song], b: [Song]) {
   require every song in a { songs.has(song) }, every song in b { songs.has(song) }
 
   claim every pick in positions_in(songs, a) { not positions_in(songs, b).has(pick) }
-
-  prove every i in 0..a.size { songs[positions_in(songs, a)[i]] == a[i] }
-  prove every i in 0..b.size { songs[positions_in(songs, b)[i]] == b[i] }
 }
 
 proof fn a_set_that_is_played_solves_its_puzzle(
@@ -116,8 +90,6 @@ proof fn a_set_that_is_played_solves_its_puzzle(
   claim job.puzzles[set].length(positions(job.booking, chosen)[set])
     == chosen[set].sum(song => song.duration)
   claim chosen[set].size == job.booking.plan.sets[set].plan.slots.size
-
-  prove stands_for(job.puzzles[set], job.booking, set)
 
   a_setlist_solves_its_puzzle(
     job.puzzles[set],
@@ -171,15 +143,11 @@ proof fn the_night_is_music_and_pauses(job: Job, whole: Puzzle, chosen: [List<So
     == night.time_before(job.booking.plan, chosen, count)
 
   if count > 0 {
-    spec picks = positions(job.booking, chosen)
     spec last = count - 1
     the_night_is_music_and_pauses(job, whole, chosen, last)
     the_sets_can_be_joined(job)
     prove job.booking.sets()[last] == last
     a_set_that_is_played_solves_its_puzzle(job, job.booking.sets(), chosen, last)
-    prove range_list(0, count)[..last] == range_list(0, last)
-    prove joined(range_list(0, count), picks) == joined(range_list(0, last), picks) + picks[last]
-    prove whole.length(picks[last]) == job.puzzles[last].length(picks[last])
   }
 }
 
@@ -191,7 +159,6 @@ proof fn a_needed_set_stays_needed(booking: Booking, sets: [Int], fewer: [Int], 
 
   spec before = sets.filter(other => other != needed)
   spec after = fewer.filter(other => other != needed)
-  prove every set in after { before.has(set) }
   prove every chosen: List<List<Song>> {
     if booking.plays(before, chosen) { booking.plays(after, chosen) }
   }

@@ -9,15 +9,6 @@ spec fn fits(window: Limit, puzzle: Puzzle, picks: [Int]) -> Bool {
   if window.side is :at_most { length <= window.bound } else { length >= window.bound }
 }
 
-proof fn a_window_still_fits(window: Limit, puzzle: Puzzle, first: [Int], second: [Int]) {
-  require fits(window, puzzle, first)
-
-  claim fits(window, puzzle, first + second)
-
-  prove (first + second)[window.tally.from..window.tally.to]
-    == first[window.tally.from..window.tally.to]
-}
-
 proof fn a_window_that_fits_is_kept(window: Limit, own: Puzzle, whole: Puzzle, picks: [Int]) {
   require fits(window, own, picks), whole.durations == own.durations
 
@@ -51,8 +42,4 @@ proof fn allowed_picks_can_be_joined(
   require before.allows(first), own.allows(second), every song in second { not first.has(song) }
 
   claim after.allows(first + second)
-
-  prove (first + second).all_distinct(song => song)
-  prove filling.fills(after.candidates, first + second)
-  prove after.changes_key(first + second)
 }

@@ -13,9 +13,9 @@ pub proof fn a_true_refusal_leaves_no_night(booking: Booking, reason: NightRefus
       :in_set(set, own) => {
         gig = Gig { plan: booking.plan.sets[set].plan, songs: booking.songs }
         refusal.a_true_refusal_leaves_no_setlist(gig, own)
-        prove setlist.keeps_the_rules(gig.plan, chosen[set])
       }
       :crowded(places, songs) => each_slot_takes_a_song(booking, places, songs, chosen)
+      // A night would play the sets that are blamed, along with the others.
       :rivals(sets) => a_night_plays_its_sets(booking, sets, chosen)
       else => a_night_plays_its_sets(booking, booking.sets(), chosen)
     }
@@ -47,9 +47,6 @@ proof fn each_slot_takes_a_song(
   claim places.size <= listed.size
 
   spec taken = places.map(place => song_at(booking, chosen, place))
-  prove every i in 0..places.size { listed.has(taken[i]) } by {
-    a_slot_has_a_song_that_suits_it(booking, chosen, places[i])
-  }
 
   prove every i in 0..places.size {
     every j in 0..i { taken[i] != taken[j] }
@@ -67,28 +64,12 @@ spec fn song_at(booking: Booking, chosen: [List<Song>], place: Place) -> Int {
   booking.songs.find(song) else 0
 }
 
-proof fn a_slot_has_a_song_that_suits_it(booking: Booking, chosen: [List<Song>], place: Place) {
-  require uses_the_catalog(booking, chosen), night.keeps_the_rules(booking.plan, chosen)
-  require booking.has_place(place)
-
-  claim place.slot < chosen[place.set].size
-  claim booking.suits(place, song_at(booking, chosen, place))
-  claim booking.songs[song_at(booking, chosen, place)] == chosen[place.set][place.slot]
-
-  prove setlist.keeps_the_rules(booking.plan.sets[place.set].plan, chosen[place.set])
-  prove booking.songs.has(chosen[place.set][place.slot])
-}
-
 proof fn two_slots_have_two_songs(booking: Booking, chosen: [List<Song>], a: Place, b: Place) {
   require uses_the_catalog(booking, chosen), night.keeps_the_rules(booking.plan, chosen)
   require booking.has_place(a), booking.has_place(b), a != b
 
   claim song_at(booking, chosen, a) != song_at(booking, chosen, b)
 
-  a_slot_has_a_song_that_suits_it(booking, chosen, a)
-  a_slot_has_a_song_that_suits_it(booking, chosen, b)
   prove setlist.keeps_the_rules(booking.plan.sets[a.set].plan, chosen[a.set])
   prove if a.set < b.set { night.share_no_song(chosen[b.set], chosen[a.set]) }
-  prove if b.set < a.set { night.share_no_song(chosen[a.set], chosen[b.set]) }
-  prove chosen[a.set][a.slot].identity() != chosen[b.set][b.slot].identity()
 }
