@@ -1,0 +1,184 @@
+#!/usr/bin/env python3
+"""Runs the built program on nights that are too large to try every choice of songs for.
+
+Each is made to have a known answer. The proofs show that a refusal is true, but not that the search
+ends or that its checks pass.
+"""
+import os
+import random
+import re
+import subprocess
+
+TONICS = ["C", "C#", "D", "Eb", "E", "F", "F#", "G", "Ab", "A", "Bb", "B"]
+KEYS = TONICS + [tonic + "m" for tonic in TONICS]
+GAP, BREAK = 20, 900
+ANY = (60, 180)
+
+
+def clock(seconds):
+    return f"{seconds // 60}:{seconds % 60:02}"
+
+
+def seconds_of(text):
+    return sum(int(part) * 60**place for place, part in enumerate(reversed(text.split(":"))))
+
+
+def draw_songs(rng, at_least, step=1):
+    count = max(at_least, rng.choice([40, 60, 80, 150, 500]))
+    return [
+        {
+            "key": KEYS[number % len(KEYS)],
+            "tempo": rng.randint(*ANY),
+            "seconds": step * rng.randint(150 // step, 330 // step),
+        }
+        for number in range(count)
+    ]
+
+
+def run(songs, sets, window=None):
+    """Each set is a window, and a range of tempos for each slot."""
+    with open("songs.csv", "w") as file:
+        print("title,key,tempo,duration,energy,singer", file=file)
+        for number, s in enumerate(songs):
+            print(f"Song{number}", s["key"], s["tempo"], clock(s["seconds"]), "low,", sep=",", file=file)
+    with open("gig", "w") as file:
+        print(f"gap: {clock(GAP)}\nbreak: {clock(BREAK)}", file=file)
+        if window:
+            print(f"window: {clock(window[0])} to {clock(window[1])}", file=file)
+        for number, ((shortest, longest), tempos) in enumerate(sets):
+            print(f"[Set{number}]\nwindow: {clock(shortest)} to {clock(longest)}", file=file)
+            for low, high in tempos:
+                print(f"slot: tempo >= {low} and tempo <= {high}", file=file)
+    command = [os.environ["PROGRAM"], "songs.csv", "gig"]
+    return subprocess.run(command, capture_output=True, text=True, timeout=60)
+
+
+def total_of(played):
+    return sum(song["seconds"] + GAP for song in played) - GAP
+
+
+def expect_night(songs, sets, window=None):
+    result = run(songs, sets, window)
+    assert result.returncode == 0, result.stderr
+    picks = [int(number) for number in re.findall(r"Song(\d+)", result.stdout)]
+    assert len(set(picks)) == len(picks) == sum(len(tempos) for _, tempos in sets)
+    headings = re.findall(r"^Set\d+ \((\S+) to (\S+)\)$", result.stdout, re.M)
+    assert len(headings) == len(sets)
+    end = -BREAK
+    for ((shortest, longest), tempos), heading in zip(sets, headings):
+        played = [songs[picks.pop(0)] for _ in tempos]
+        assert all(low <= song["tempo"] <= high for (low, high), song in zip(tempos, played))
+        assert all(a["key"] != b["key"] for a, b in zip(played, played[1:]))
+        assert shortest <= total_of(played) <= longest
+        start, end = end + BREAK, end + BREAK + total_of(played)
+        assert [seconds_of(time) for time in heading] == [start, end]
+    assert seconds_of(re.search(r"The night runs ([\d:]+)", result.stdout)[1]) == end
+    assert not window or window[0] <= end <= window[1]
+
+
+def expect_refusal(songs, sets, window, words):
+    result = run(songs, sets, window)
+    assert (result.returncode, result.stdout) == (1, "") and words in result.stderr, result
+
+
+def all_named(count):
+    return "repeating a song: " + "; ".join(f"Set{number}" for number in range(count)) + ".\n"
+
+
+def pauses(count):
+    return count * 14 * GAP + (count - 1) * BREAK
+
+
+def finds_a_hidden_night(rng):
+    """The night is made of the shortest songs, the longest or any, and has little room to spare."""
+    count, sign = rng.randint(2, 4), rng.choice([-1, 0, 1])
+    songs = draw_songs(rng, 15 * count, rng.choice([1, 5, 30]))
+    keys = rng.sample(KEYS, rng.choice([4, 8, 24]))
+    for song in songs:
+        song["key"] = rng.choice(keys)
+    unplayed = sorted(songs, key=lambda song: sign * song["seconds"])[: 15 * count]
+    rng.shuffle(unplayed)
+    sets, night, spread = [], -BREAK, rng.choice([3, 20, 120])
+    for _ in range(count):
+        hidden = []
+        for song in unplayed:
+            if len(hidden) < 15 and (not hidden or hidden[-1]["key"] != song["key"]):
+                hidden.append(song)
+        unplayed = [song for song in unplayed if not any(song is other for other in hidden)]
+        shortest = max(total_of(hidden) - rng.choice([10, 90, 170]), 0)
+        tempos = [(s["tempo"] - rng.randint(0, spread), s["tempo"] + rng.randint(0, spread)) for s in hidden]
+        sets.append(((shortest, shortest + 180), tempos))
+        night += BREAK + total_of(hidden)
+    earliest = night - rng.choice([10, 120, 230])
+    expect_night(songs, sets, (earliest, earliest + 240))
+
+
+def knows_the_shortest_and_longest_night_to_the_second(rng):
+    count = rng.randint(2, 4)
+    songs = draw_songs(rng, 15 * count)
+    lengths = sorted(song["seconds"] for song in songs)
+    least = sum(lengths[: 15 * count]) + pauses(count)
+    most = sum(lengths[-15 * count :]) + pauses(count)
+    sets = [((0, 7200), [ANY] * 15)] * count
+    expect_night(songs, sets, (least - 240, least))
+    expect_refusal(songs, sets, (least - 240, least - 1), "the night is too long")
+    expect_night(songs, sets, (most, most + 240))
+    expect_refusal(songs, sets, (most + 1, most + 240), "the night is too short")
+
+
+def sees_that_there_are_too_few_short_songs(rng):
+    count = rng.randint(2, 4)
+    songs = draw_songs(rng, 80)
+    shortest_songs = sum(sorted(song["seconds"] for song in songs)[: 15 * count])
+    longest = (shortest_songs - 1) // count + 14 * GAP
+    expect_refusal(songs, [((longest - 180, longest), [ANY] * 15)] * count, None, all_named(count))
+
+
+def shares_out_the_songs_in_other_keys(rng):
+    """A set of 15 needs 7 songs outside the main key."""
+    count = rng.randint(2, 4)
+    songs = draw_songs(rng, 80)
+    for song in songs[7 * count :]:
+        song["key"] = "E"
+    for song in songs[: 7 * count]:
+        song["key"] = rng.choice(["A", "D", "Gm"])
+    sets = [((3600, 4200), [ANY] * 15)] * count
+    expect_night(songs, sets)
+    songs[0]["key"] = "E"
+    expect_refusal(songs, sets, None, all_named(count))
+
+
+def shares_out_the_medleys(rng):
+    """With no medley a set runs 1:27:10 at most."""
+    count = rng.randint(2, 4)
+    songs = draw_songs(rng, 80)
+    for song in songs[:count]:
+        song["seconds"] = rng.randint(1500, 1600)
+    sets = [((5240, 5540), [ANY] * 15)] * count
+    expect_night(songs, sets)
+    expect_refusal(songs[1:], sets, None, all_named(count))
+
+
+def sees_that_rounded_lengths_miss_the_window(rng):
+    count = rng.randint(2, 4)
+    songs = draw_songs(rng, 80, 30)
+    sets = [((3700, 4000), [ANY] * 15)] * count
+    total = count * 3600 + pauses(count)
+    expect_night(songs, sets, (total, total))
+    expect_refusal(songs, sets, (total + 1, total + 29), "is too narrow")
+
+
+for check, times in [
+    (finds_a_hidden_night, 150),
+    (knows_the_shortest_and_longest_night_to_the_second, 10),
+    (sees_that_there_are_too_few_short_songs, 15),
+    (shares_out_the_songs_in_other_keys, 15),
+    (shares_out_the_medleys, 15),
+    (sees_that_rounded_lengths_miss_the_window, 15),
+]:
+    for seed in range(times):
+        try:
+            check(random.Random(seed))
+        except Exception:
+            print(f"{check.__name__} failed with seed {seed}")
+            raise
