@@ -549,3 +549,37 @@ test "a seed always gives the same night, and other seeds shuffle all of it" wit
     expect Set.of(outputs).size == 4 * 3
   })
 }
+
+// The songs have these keys, tempos and lengths.
+fn catalog_of(rows: Str) -> Text {
+  lines = rows.words().list()
+  header + List.filled_by(lines.size, i => "S{i},{lines[i]},low,,\n").join("")
+}
+
+// Each of these once kept the search going for ever.
+test "a night is answered even if its songs are hours long" with scenarios {
+  gig = "window: 22:15:20 to 22:15:20\nbreak: 0:01\n"
+    + "[A]\nwindow: 0:00 to 2:01\na: any\n[B]\nwindow: 0:00 to 24:00:00\na: any"
+  songs = catalog_of("D,3,0:01 C,4,818:00 D,2,1:33 D,2,1:25 F,2,1333:20 C,3,2:01 C,4,1333:20")
+  expect run_with(gig, songs)
+    == refused(["the night's window of 22:15:20 to 22:15:20 is too narrow."])
+
+  four_sets = "window: 22:14:22 to 22:14:23\nbreak: 0:01\n"
+    + "[A]\nwindow: 0:00 to 22:13:25\na: any\n[B]\nwindow: 0:00 to 0:03\na: any\n"
+    + "[C]\nwindow: 0:03 to 0:04\na: any\n"
+    + "[D]\nwindow: 0:00 to 24:00:00\na: any\nb: tempo >= 2\nc: tempo >= 2"
+  six_songs = catalog_of("E,2,1333:20 Eb,3,0:51 D,1,0:03 Eb,4,0:01 F,2,0:01 E,1,0:02")
+  expect run_with(four_sets, six_songs)
+    == refused(["the night is too short for the window of 22:14:22 to 22:14:23."])
+
+  full_day = "window: 24:00:00 to 24:00:00\nbreak: 0:01\n"
+    + "[A]\nwindow: 0:00 to 810:54\na: any\nb: tempo >= 2\nc: tempo >= 2\n"
+    + "[B]\nwindow: 645:03 to 645:09\na: any\nb: any\nc: any\n"
+    + "[C]\nwindow: 333:27 to 333:33\na: any\nb: tempo >= 2\nc: tempo >= 2"
+  eleven_songs = catalog_of(
+    "C#,2,0:04 F,4,146:46 F,2,144:12 F,3,0:02 C#,1,167:30 C,4,333:20 Eb,1,333:20 C,1,0:34 "
+      + "C#,4,3:42 C#,1,333:20 C,1,333:22"
+  )
+  expect run_with(full_day, eleven_songs)
+    == refused(["these sets can't all be played without repeating a song: B; C."])
+}

@@ -4,7 +4,8 @@ import random { Rng }
 import ./assignment
 import ./charges
 import ./filling
-import ./limit { Limit, rules_out }
+import ./limit { Limit, Tally, rules_out }
+import ./pinning
 import ./puzzle { Puzzle }
 import ./relaxation { Relaxation, Share }
 import ./repair
@@ -54,7 +55,7 @@ fn branch_and_bound(puzzle: Puzzle, limits: [Limit], moves: Int, edit rng: Rng) 
     match search.explore(limits, Relaxation.new(puzzle, edit rng), edit rng) {
       :solved(picks) => return picks
       :impossible(_) => return none
-      :unsettled => branches += max(branches - search.branches_left, 1)
+      :unsettled => branches *= 2
     }
   }
 }
@@ -67,7 +68,7 @@ type Search {
   branches_left: Int = 0,
 }
 
-// If it's impossible, these are some of the limits, and can't all be kept.
+// It's unsettled if the branches ran out.
 type Outcome = solved(List<Int>) | impossible(List<Limit>) | unsettled
 
 // `limits` are the search's own, and those of the splits that led here.
@@ -78,32 +79,28 @@ fn Search.explore(
   edit rng: Rng,
 ) -> Outcome {
   claim identical(@puzzle, old @puzzle)
-  claim if result is :impossible(conflict) {
-    rules_out(@puzzle, conflict) and every limit in conflict { limits.has(limit) }
-  }
+  claim if result is :impossible(conflict) { is_conflict(@puzzle, limits, conflict) }
 
   if @branches_left == 0 { return :unsettled }
   @branches_left -= 1
 
-  shares = match relaxation.solve(@puzzle, limits) {
-    :shared(shares) => shares
-    :impossible(prices) => {
-      conflict = charges.conflict(@puzzle, limits, prices) else return :unsettled
+  finding = @examine(limits, edit relaxation, edit rng) else {
+    relaxation = Relaxation.new(@puzzle, edit rng)
+    examine_exactly(@puzzle, limits)
+  }
+
+  (first, second) = match finding {
+    :solved(picks) => return :solved(picks)
+    :impossible(conflict) => {
       @splitter.learn(conflict.filter(limit => not @limits.has(limit)))
       return :impossible(conflict)
     }
-    :lost => return :unsettled
+    :split(tally, below, is_nearer_below) => {
+      down = Limit { tally, side: :at_most, bound: below }
+      up = Limit { tally, side: :at_least, bound: below + 1 }
+      if is_nearer_below { (down, up) } else { (up, down) }
+    }
   }
-
-  start = rounded(@puzzle, shares)
-  picks = repair.improve(@puzzle, start, @moves, edit rng, @limits, later_temperature)
-  if is_solution(@puzzle, @limits, picks) { return :solved(picks) }
-
-  (tally, value) = @splitter.choose(@puzzle, shares) else return :unsettled
-  below = value.floor().to_int() else return :unsettled
-  down = Limit { tally, side: :at_most, bound: below }
-  up = Limit { tally, side: :at_least, bound: below + 1 }
-  (first, second) = if value - value.floor() < 0.5 { (down, up) } else { (up, down) }
 
   // If one side is impossible for reasons that have nothing to do with the split, so is the other.
   one = @explore(limits + [first], copy relaxation, edit rng)
@@ -115,6 +112,47 @@ fn Search.explore(
   if not other_conflict.has(second) { return other }
 
   :impossible(limits.filter(limit => one_conflict.has(limit) or other_conflict.has(limit)))
+}
+
+// A split asks whether the tally is over `below`.
+type Finding =
+  | solved(List<Int>)
+  | impossible(List<Limit>)
+  | split(tally: Tally, below: Int, is_nearer_below: Bool)
+
+// Returns none if rounding has hidden the answer.
+fn Search.examine(self, limits: [Limit], edit relaxation: Relaxation, edit rng: Rng) -> Finding? {
+  claim if result is some(:impossible(conflict)) { is_conflict(@puzzle, limits, conflict) }
+
+  shares = match relaxation.solve(@puzzle, limits) {
+    :shared(shares) => shares
+    :impossible(prices) => return :impossible(try charges.conflict(@puzzle, limits, prices))
+    :lost => return none
+  }
+
+  start = rounded(@puzzle, shares)
+  picks = repair.improve(@puzzle, start, @moves, edit rng, @limits, later_temperature)
+  if is_solution(@puzzle, @limits, picks) { return :solved(picks) }
+
+  (tally, value) = try @splitter.choose(@puzzle, limits, shares)
+  :split(tally, try value.floor().to_int(), value - value.floor() < 0.5)
+}
+
+fn examine_exactly(puzzle: Puzzle, limits: [Limit]) -> Finding {
+  claim if result is :impossible(conflict) { is_conflict(puzzle, limits, conflict) }
+
+  match pinning.next_step(puzzle, limits) {
+    :open(tally) => :split(tally, 0, false)
+    :solved(picks) => :solved(picks)
+    :impossible(prices) => :impossible(
+      charges.conflict(puzzle, limits, prices) else panic("exact prices pass the check")
+    )
+  }
+}
+
+// These are some of the limits, and can't all be kept.
+spec fn is_conflict(puzzle: Puzzle, limits: [Limit], conflict: [Limit]) -> Bool {
+  rules_out(puzzle, conflict) and every limit in conflict { limits.has(limit) }
 }
 
 // The filling that has the most in common with the shares.

@@ -1,7 +1,9 @@
 import ./small_puzzles
 import ./times
 
-fn with_open_window(puzzle: Puzzle) -> Puzzle { Puzzle { ..puzzle, least: 0, most: 86_400 } }
+fn with_open_window(puzzle: Puzzle) -> Puzzle {
+  Puzzle { ..puzzle, least: 0, most: Int.max_value() }
+}
 
 // With no moves for repairs, the bounds and splits have to do it all.
 test "finds a solution exactly when trying everything does" {
@@ -78,4 +80,22 @@ test "a window that falls between the longest nights is seen without trying each
   under = each(6, 7)
   limits = four_windows(0, 86_400) + limit.window(0, 40, longest - under, longest - 1)
   expect (solve(puzzle, limits, edit rng) is not none) == (under == 7)
+}
+
+// Fractions of these songs can be too small to tell from rounding.
+test "the search ends when some songs are hours longer than others" {
+  set_time_limit(120s)
+  for seed in 0..1000 {
+    var rng = random.new(seed), puzzle = small_puzzles.draw(seed)
+    for edit duration in puzzle.durations { duration = 43_000 * rng.below(3) + rng.between(1, 4) }
+    orders = small_puzzles.all_orders(puzzle)
+    near = rng.choice(orders) else continue
+    first = puzzle.total(near[..1]) + rng.between(-1, 1)
+    total = puzzle.total(near) + rng.between(-1, 1)
+    limits = limit.window(0, 1, first, 86_400) + limit.window(0, near.size, total, total)
+    solutions =
+      orders.filter(picks => puzzle.total(picks[..1]) >= first and puzzle.total(picks) == total)
+    found = branch_and_bound(with_open_window(puzzle), limits, 0, edit rng)
+    expect if found is some(picks) { solutions.has(picks) } else { solutions.is_empty() }
+  }
 }

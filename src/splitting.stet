@@ -28,6 +28,9 @@ const gaps_per_run = 8
 
 const longest_step = 120
 
+// With no such limit, a branch can creep through a wide window one step at a time.
+const splits_per_tally = 4
+
 pub fn Splitter.new(puzzle: Puzzle, limits: [Limit]) -> Splitter {
   var runs = Set.of([(0, puzzle.candidates.size)])
   for limit in limits { runs.add((limit.tally.from, limit.tally.to)) }
@@ -90,8 +93,8 @@ pub fn Splitter.learn(edit self, splits: [Limit]) {
   }
 }
 
-// Returns a tally that the shares make fractional, and its value. It's none if they're whole songs.
-pub fn Splitter.choose(self, puzzle: Puzzle, shares: [Share]) -> (Tally, F64)? {
+// Returns a tally that the shares make fractional, and its value, or none if there's none left.
+pub fn Splitter.choose(self, puzzle: Puzzle, limits: [Limit], shares: [Share]) -> (Tally, F64)? {
   blamed = @blame.entry_list().sorted_by(entry => -entry.value).map(entry => entry.key)
   picks = shares
     .sorted_by(share => -share.amount)
@@ -99,7 +102,10 @@ pub fn Splitter.choose(self, puzzle: Puzzle, shares: [Share]) -> (Tally, F64)? {
   for tally in blamed + @tallies + picks {
     limit = Limit { tally, side: :at_most, bound: 0 }
     value = shares.sum(share => share.amount * F64(limit.weight(puzzle, share.slot, share.song)))
-    if (value - value.round()).abs() > 100.0 * relaxation.tolerance { return (tally, value) }
+    is_fractional = (value - value.round()).abs() > 10.0 * relaxation.tolerance
+    if is_fractional and limits.count(made => made.tally == tally) < splits_per_tally {
+      return (tally, value)
+    }
   }
 
   none

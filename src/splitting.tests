@@ -14,7 +14,7 @@ const mixed: List<Share> = [
   Share { slot: 1, song: 2, amount: 0.75 },
 ]
 
-fn choice(puzzle: Puzzle) -> (Tally, F64)? { Splitter.new(puzzle, []).choose(puzzle, mixed) }
+fn choice(puzzle: Puzzle) -> (Tally, F64)? { Splitter.new(puzzle, []).choose(puzzle, [], mixed) }
 
 test "rounded lengths are counted in steps, wherever the steps start" {
   expect choice(two_slots([185, 215, 245, 275]))
@@ -31,11 +31,18 @@ test "a split that has helped is tried first" {
   tally = Tally { from: 1, to: 2, measure: :key(2) }
   var splitter = Splitter.new(puzzle, [])
   splitter.learn([Limit { tally, side: :at_most, bound: 0 }])
-  expect splitter.choose(puzzle, mixed) == (tally, 0.75)
+  expect splitter.choose(puzzle, [], mixed) == (tally, 0.75)
 }
 
 test "songs that nothing else tells apart are split on, and whole songs aren't" {
   twins = Puzzle { ..two_slots([200, 200, 200]), keys: [0, 1, 1] }
   expect choice(twins) == (Tally { from: 1, to: 2, measure: :song(2) }, 0.75)
-  expect Splitter.new(twins, []).choose(twins, mixed[..1]) is none
+  expect Splitter.new(twins, []).choose(twins, [], mixed[..1]) is none
+}
+
+test "a tally that has been split again and again is passed over" {
+  puzzle = two_slots([185, 215, 245, 275])
+  (tally, _) = choice(puzzle) else panic("the shares are fractional")
+  made = List.filled_by(4, i => Limit { tally, side: :at_most, bound: 17 - i })
+  expect Splitter.new(puzzle, []).choose(puzzle, made, mixed) is some((other, _)) and other != tally
 }
