@@ -16,6 +16,10 @@ pub type Splitter {
 // What it may cost, in seconds, to settle a slot's key.
 const key_stake = 10
 
+// A key that over a third of the songs are in leaves few ways to order a set, so it matters more.
+const main_key_stake = 100
+const main_key_count_stake = 30
+
 // A set's tally counts for more than a slot's, which reordering the set can often get round.
 const set_factor = 10
 
@@ -35,18 +39,27 @@ pub fn Splitter.new(puzzle: Puzzle, limits: [Limit]) -> Splitter {
   var runs = Set.of([(0, puzzle.candidates.size)])
   for limit in limits { runs.add((limit.tally.from, limit.tally.to)) }
 
+  main_keys = Set.of(puzzle.keys)
+    .filter(key => 3 * puzzle.keys.count(other => other == key) > puzzle.keys.size)
   var staked = List<(Int, Tally)>()
   for (from, to) in runs {
     songs = Set.of(puzzle.candidates[from..to].flat_map(songs => songs)).keys()
     gap_count = if to - from == puzzle.candidates.size { songs.size } else { gaps_per_run }
-    for Option { measure, stake } in roundings(puzzle, songs) + gaps(puzzle, songs, gap_count) {
+    options = main_keys.map(key => Option { measure: :key(key), stake: main_key_count_stake })
+      + roundings(puzzle, songs)
+      + gaps(puzzle, songs, gap_count)
+    for Option { measure, stake } in options {
       staked.push((set_factor * stake, Tally { from, to, measure }))
     }
   }
 
   for slot, songs in puzzle.candidates {
     keys = Set.of(songs.map(song => puzzle.keys[song]))
-    options = keys.map(key => Option { measure: :key(key), stake: key_stake })
+    options = keys.map(key => Option {
+      measure: :key(key),
+      stake: if main_keys.has(key) { main_key_stake } else { key_stake },
+    })
+
     for Option { measure, stake } in options + gaps(puzzle, songs, gaps_per_run) {
       staked.push((stake, Tally { from: slot, to: slot + 1, measure }))
     }

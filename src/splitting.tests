@@ -46,3 +46,8 @@ test "a tally that has been split again and again is passed over" {
   made = List.filled_by(4, i => Limit { tally, side: :at_most, bound: 17 - i })
   expect Splitter.new(puzzle, []).choose(puzzle, made, mixed) is some((other, _)) and other != tally
 }
+
+test "the songs in a key that's common are counted" {
+  puzzle = Puzzle { ..two_slots([181, 186, 183, 184, 192]), keys: [0, 5, 1, 5, 5] }
+  expect choice(puzzle) == (Tally { from: 0, to: 2, measure: :key(5) }, 0.25)
+}
