@@ -1,7 +1,8 @@
 # setlist
 
 Finds a song in a band's catalog for each slot of a plan. No song is played twice, no two in a row
-are in the same key, and the total with gaps is within the booking's window.
+are in the same key, and the total with gaps is within the booking's window. A plan may
+be for one set, or for [a whole night](#a-night-of-sets).
 
     stet release -o out/setlist
     out/setlist example/songs.csv example/friday.plan
@@ -36,8 +37,8 @@ any order, their headings in any case, and other columns are ignored.
 | singer | Who leads it, or blank |
 | tags, or tag | Separated by `;`, `,` or a line break, but not by a space. This column may be left out, but there can't be two |
 
-In a title or a singer, a run of line breaks, with any spaces beside it, is read and printed as one
-space.
+In a title, a key or a singer, a run of line breaks, with any spaces beside it, is read and printed
+as one space.
 
 ## The plan
 ```
@@ -74,6 +75,64 @@ Every value but a tempo goes in quotes, and case doesn't matter.
 
 `tag = "x"` means that the song has that tag, and `tag != "x"` that it doesn't.
 
+## A night of sets
+```
+# Saturday, two sets
+window: 45:00 to 50:00
+gap: 0:20
+break: 20:00
+
+[Early]
+window: 13:00 to 15:00
+opener: tempo >= 140
+second: singer = "Dana"
+slow one: tag = "ballad"
+closer: tag = "singalong"
+
+[Late]
+window: 11:00 to 13:00
+gap: 0:10
+opener: energy = "high"
+slow one: tag = "ballad"
+closer: tag = "singalong"
+```
+A line that starts with `[` and ends with `]` begins a set, and names it. No two sets may have the
+same name, whatever its case. Each set needs a window and a slot, and keeps the rules of a lone set.
+No song is played twice in the night, but songs on either side of a break may share a key.
+
+Only these settings may come above the first set:
+
+| Setting | Above the first set | In a set |
+|-|-|-|
+| `window` | For the night, from first note to last, with the breaks. It may be left out | For that set |
+| `gap` | For each set that gives none | For that set |
+| `break` | After each set that gives none, but the last | After that set, with no gap beside it. The last set can't have one |
+
+There has to be a break between two sets, and it can't be 0:00. `--seed` shuffles the whole night.
+
+    out/setlist example/songs.csv example/saturday.plan
+
+```
+Early (0:00 to 13:30)
+#  Slot      Song             Key  Tempo  Energy  Singer  Length  Starts   Ends
+1  opener    Johnny B. Goode  Bb     168  high    Marcus    2:45    0:00   2:45
+2  second    I Will Survive   Am     117  high    Dana      3:20    3:05   6:25
+3  slow one  At Last          F       87  low     Dana      3:00    6:45   9:45
+4  closer    Sweet Caroline   B      127  medium  Marcus    3:25   10:05  13:30
+
+Total 13:30, with 3 gaps of 0:20. The window is 13:00 to 15:00.
+
+Late (33:30 to 46:05)
+#  Slot      Song               Key  Tempo  Energy  Singer  Length  Starts   Ends
+1  opener    Proud Mary         D      171  high    Dana      4:55    0:00   4:55
+2  slow one  Wonderful Tonight  G       95  low     Marcus    3:45    5:05   8:50
+3  closer    September          A      126  high    Dana      3:35    9:00  12:35
+
+Total 12:35, with 2 gaps of 0:10. The window is 11:00 to 13:00.
+
+The night runs 46:05, with 20:00 of breaks. The window is 45:00 to 50:00.
+```
+
 ## When there's no setlist
 It names the slot that no song fits, the slots that have too few songs between them, the slots that
 can't change key, or the window. With the opener above changed to a fast ballad:
@@ -86,6 +145,12 @@ The catalog has 20 songs.
   tag = "ballad" leaves 0
 ```
 
+For a night, it gives the first of these reasons that applies:
+1. A set is impossible by itself. The first such set gets its refusal, as in `No setlist for Late:`.
+2. Slots of several sets have too few songs between them.
+3. Some sets can't all be played without repeating a song, though they could without any one of them.
+4. The night is too long or too short for its window, or the window is too narrow.
+
 The exit code is 0 for a setlist, 1 if there's none, 2 for a mistake in the files or arguments, and
 3 if the output couldn't be written.
 
@@ -93,6 +158,13 @@ The search never gives up, so "no setlist" means that there is none. Hundreds of
 usually take under a second. A window of a few seconds has taken up to a quarter of a minute, and 45
 slots from a catalog that's nearly all in one key have taken 40 seconds. There's no time limit, so
 some other plan could take far longer.
+
+A night of up to four sets of 15 slots, from up to 500 songs and with windows a few minutes wide,
+usually takes well under a second, whatever the answer. Of 6,000 that were generated, three took
+longer, and none took two seconds. A night can be much slower if it's only just possible or
+impossible, or if its sets' windows are a few seconds wide. Of 12,000 that were made to be like
+that, 33 took over a second, and six were stopped after 20. Thirty sets that compete for the short
+songs have taken 46 seconds, and 400 sets of one slot were stopped after 90 seconds and 3 GB.
 
 ## What's proved and what's tested
 The proofs start from the songs and the plan as they were read, and stop before the text is printed.
@@ -107,6 +179,10 @@ answer: a check that fails stops the program with exit code 101, and no answer i
   or that no set can be shorter or longer, its evidence is checked before anything is ruled out. The
   songs that it or the search picks are checked too, before a refusal says that they're possible.
 - The "leaves" counts have to reach 0.
+- A night has to keep these rules, and the check accepts exactly the ones that do: each set is a
+  setlist, no title is in two sets, and the total with breaks is within the night's window.
+- The method that finds that sets can't share out the songs isn't proved either. Its evidence is
+  checked before anything is ruled out, and so are the songs that show some sets to be possible.
 
 **Proved,** with the help of those checks:
 - A setlist's songs come from the catalog. Each one starts one gap after the last one ends, and the
@@ -124,6 +200,19 @@ answer: a check that fails stops the program with exit code 101, and no answer i
 | The window is too narrow | Keys aside, no set is within it, though one is shorter and one is longer |
 | The keys and the window together | Some set fits the window and some set keeps the keys apart, but none does both |
 
+- A night's songs come from the catalog. Each set lasts as long as its songs and gaps, and starts
+  one break after the last one ends. The last ends within the night's window.
+- "No setlist" is only said of a night when no choice of the catalog's songs keeps its rules.
+- Each of a night's reasons is true:
+
+| The reason | What's proved |
+|-|-|
+| A set is impossible by itself | All that the table above says of its refusal |
+| Slots of several sets have too few songs | The songs that are listed are exactly the ones that those slots can have, each once, and they're fewer than the slots |
+| Sets can't all be played | They're in the plan's order. They can't, even ignoring the night's window, and without any one of them the others can |
+| The night is too long, or too short | Some night keeps every other rule, and every such night is past that end of the window |
+| The night's window is too narrow | No night that keeps every other rule is within it, though one is shorter and one is longer |
+
 **Only tested:**
 - What a condition means, and where it's cut into parts. Thousands of generated conditions, with
   every field and comparison and with `and`, `or`, `not` and parentheses, are compared with a model
@@ -131,10 +220,14 @@ answer: a check that fails stops the program with exit code 101, and no answer i
 - The printed text, which reason comes first, and that each of the slots with too few songs is
   needed for the trouble. These are compared with a model that tries every set of songs, on 3,000
   plans of up to 12 songs, 8 slots and 24 keys. The last is also tested on hundreds of songs.
+- The same for a night, with which set is the first that's impossible, and the total of the breaks.
+  These are compared with a model that tries every night, on 2,000 plans of up to 4 sets and 10 songs.
 - That the program gives an answer at all: the search ends, and no check fails. Besides the small
   plans, it has to find a setlist of an exact length in each of 300 plans that are made to have one,
   and to refuse 50 that are made to miss it. These have up to 400 songs and 50 slots, with lengths
-  that are exact, rounded or a mix.
-- Reading the files, and which spellings are the same key or title. Generated catalogs and plans
-  check that a song has just the tags in its cell, under either heading, that names are put on one
-  line, and that a line like `#2: any` is refused while other comments aren't.
+  that are exact, rounded or a mix. It also has to answer 295 nights whose answers are known, with up
+  to 500 songs and four sets of 15 slots.
+- Reading the files, with the gap and break that each set gets, and which spellings are the same key
+  or title. Generated catalogs and plans check that a song has just the tags in its cell, under
+  either heading, that names are put on one line, and that a line like `#2: any` is refused while
+  other comments aren't.
