@@ -162,8 +162,8 @@ some other plan could take far longer.
 A night of up to four sets of 15 slots, from up to 500 songs and with windows a few minutes wide,
 usually takes well under a second, whatever the answer. Of 6,000 that were generated, three took
 longer, and none took two seconds. A night can be much slower if it's only just possible or
-impossible, or if its sets' windows are a few seconds wide. Of 12,000 that were made to be like
-that, 33 took over a second, and six were stopped after 20. Thirty sets that compete for the short
+impossible, or if its sets' windows are a few seconds wide. In a hunt for such nights, 33 of 12,000
+took over a second, and six of those were stopped after 20. Thirty sets that compete for the short
 songs have taken 46 seconds, and 400 sets of one slot were stopped after 90 seconds and 3 GB.
 
 ## What's proved and what's tested
