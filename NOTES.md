@@ -1,18 +1,19 @@
 # Notes
 
 ## Open questions about the spec
-- **Should `[Set 1]` and `[Set  1]` be one name?** They're two, since only case and outer spaces are ignored in a set's name. Titles also ignore inner spaces and the style of quotes.
+- **May a set that runs straight on begin in the key that the one before ended in?** It may not. The ticket doesn't mention keys, but with no break those two songs are in a row, so rule 3 applies. A night can be refused for that alone.
 
 ## Rules that must always hold
 1. Every slot gets one song from my catalog, and that song meets the slot's condition.
 2. We never play a song twice in a night, in whichever sets.
-3. We never play two songs in a row in the same key. Songs on either side of a break aren't in a row.
+3. We never play two songs in a row in the same key. Songs on either side of a break aren't in a row, but where a set runs straight on, its first song and the one before it are.
 4. Every set, with the gaps between its songs, is within its window, and the night, with its breaks, is within its own.
 5. The running times that are printed add up.
 6. I'm never told that there's no setlist, or no night, when there is one.
 7. When there's none, the slot, set or rule that's blamed really is in the way.
 8. A song has every tag that I wrote in its tags cell, so it never gets a slot that rules one of them out.
 9. A line like `#2: …` is never dropped from my plan without a word.
+10. A set runs straight on only where my plan says so, with `break: 0:00`.
 
 ## Other rules
 - Keys that sound alike are the same, so C# and Db can't be neighbors. A and Am are different keys, and so are C and Am.
@@ -24,7 +25,8 @@
 - The digits in a line like `#2: …` are 0 to 9. Tabs and no-break spaces count as spaces, there and beside a line break in a cell.
 - Slots may share a name, but can't be called `window` or `gap`, or in a plan with sets, `break`.
 - A set that lacks a window or a slot is reported at its own `[…]` line, and a missing break at the `[…]` line of the set after it.
-- A `break` above the first set is allowed even if no set uses it, but can't be 0:00.
+- A `break` above the first set is allowed even if no set uses it.
+- `[Set 1]` and `[Set  1]` are two names, since only case and outer spaces are ignored in a set's name.
 - A comparison has its field on the left and a value on the right. A value that the field can't have, such as `energy = "hgih"`, is a mistake in the plan.
 - In a condition, `^tempo` is read as `tempo`.
 - A title, singer or tag that the plan names with `=`, `!=`, `in` or `not in`, and that no song has, gets a warning, and the search goes on. A piece or a pattern gets none.
@@ -36,6 +38,7 @@
 - Only the first reason for a refusal is given, in this order: a slot with no song, slots with too few, too long or too short, keys, a window that no total falls in, and keys and window together.
 - For a night, the order is: the first set that's impossible by itself, slots of several sets with too few songs, sets that can't all be played, and the night's window.
 - When several slots or sets are blamed, each of them is needed for the trouble.
+- Sets that can't all be played are blamed for their keys if breaks between them would cure it, and otherwise for repeating a song. Leaving a set out doesn't put the sets on either side of it in a row.
 - The "leaves" counts follow the parts that `and` joins, where it has a space on each side, and stop at the first that leaves no song.
 - A refusal for keys shows up to five titles for each key, and counts the rest.
 - The shortest or longest total in a refusal ignores keys, so a window that just reaches it may still have no setlist.
