@@ -583,3 +583,217 @@ test "a night is answered even if its songs are hours long" with scenarios {
   expect run_with(full_day, eleven_songs)
     == refused(["these sets can't all be played without repeating a song: B; C."])
 }
+
+const wedding_songs = """
+  title,key,tempo,duration,energy,singer,tags
+  At Last,F,87,3:00,low,Dana,ballad
+  Wonderful Tonight,G,95,3:45,low,Marcus,ballad
+  Valerie,Eb,106,3:40,medium,Dana,soul
+  Mr. Brightside,Db,148,3:45,high,Marcus,rock
+  September,A,126,3:35,high,Dana,disco
+  Sweet Caroline,B,127,3:25,medium,Marcus,singalong
+  """
+
+test "a set runs straight on after a break of 0:00" with scenarios {
+  gig = """
+    gap: 0:20
+    break: 20:00
+
+    [First dance]
+    window: 2:30 to 3:30
+    song: title = "At Last"
+    break: 0:00
+
+    [Party]
+    window: 7:00 to 8:00
+    opener: tempo >= 140
+    second: tag = "disco"
+
+    [Late]
+    window: 7:00 to 8:00
+    first: tag = "soul"
+    closer: tag = "singalong"
+    """
+  expected = """
+    First dance (0:00 to 3:00)
+    #  Slot  Song     Key  Tempo  Energy  Singer  Length  Starts  Ends
+    1  song  At Last  F       87  low     Dana      3:00    0:00  3:00
+
+    Total 3:00. The window is 2:30 to 3:30.
+
+    Party (3:00 to 10:40, straight on)
+    #  Slot    Song            Key  Tempo  Energy  Singer  Length  Starts  Ends
+    1  opener  Mr. Brightside  Db     148  high    Marcus    3:45    0:00  3:45
+    2  second  September       A      126  high    Dana      3:35    4:05  7:40
+
+    Total 7:40, with 1 gap of 0:20. The window is 7:00 to 8:00.
+
+    Late (30:40 to 38:05)
+    #  Slot    Song            Key  Tempo  Energy  Singer  Length  Starts  Ends
+    1  first   Valerie         Eb     106  medium  Dana      3:40    0:00  3:40
+    2  closer  Sweet Caroline  B      127  medium  Marcus    3:25    4:00  7:25
+
+    Total 7:25, with 1 gap of 0:20. The window is 7:00 to 8:00.
+
+    The night runs 38:05, with 20:00 of breaks.
+
+    """
+  expect run_with(gig, wedding_songs) == CommandResult { stdout: expected }
+}
+
+test "a night with no breaks leaves them out of its last line" with scenarios {
+  gig = """
+    window: 10:40 to 10:40
+    gap: 0:20
+    break: 0:00
+
+    [First dance]
+    window: 2:30 to 3:30
+    song: title = "At Last"
+
+    [Party]
+    window: 7:00 to 8:00
+    opener: tempo >= 140
+    second: tag = "disco"
+    """
+  expected = """
+    First dance (0:00 to 3:00)
+    #  Slot  Song     Key  Tempo  Energy  Singer  Length  Starts  Ends
+    1  song  At Last  F       87  low     Dana      3:00    0:00  3:00
+
+    Total 3:00. The window is 2:30 to 3:30.
+
+    Party (3:00 to 10:40, straight on)
+    #  Slot    Song            Key  Tempo  Energy  Singer  Length  Starts  Ends
+    1  opener  Mr. Brightside  Db     148  high    Marcus    3:45    0:00  3:45
+    2  second  September       A      126  high    Dana      3:35    4:05  7:40
+
+    Total 7:40, with 1 gap of 0:20. The window is 7:00 to 8:00.
+
+    The night runs 10:40. The window is 10:40 to 10:40.
+
+    """
+  expect run_with(gig, wedding_songs) == CommandResult { stdout: expected }
+}
+
+test "several sets may run on, each with its own gap" with scenarios {
+  gig = """
+    gap: 0:20
+    break: 0:00
+
+    [Dinner]
+    window: 3:00 to 4:00
+    slow one: tag = "ballad"
+    break: 15:00
+
+    [First dance]
+    window: 2:30 to 3:30
+    song: title = "At Last"
+
+    [Party]
+    window: 7:00 to 8:00
+    gap: 0:05
+    opener: tempo >= 140
+    second: tag = "disco"
+
+    [Late]
+    window: 7:00 to 8:00
+    first: tag = "soul"
+    closer: tag = "singalong"
+    """
+  expected = """
+    Dinner (0:00 to 3:45)
+    #  Slot      Song               Key  Tempo  Energy  Singer  Length  Starts  Ends
+    1  slow one  Wonderful Tonight  G       95  low     Marcus    3:45    0:00  3:45
+
+    Total 3:45. The window is 3:00 to 4:00.
+
+    First dance (18:45 to 21:45)
+    #  Slot  Song     Key  Tempo  Energy  Singer  Length  Starts  Ends
+    1  song  At Last  F       87  low     Dana      3:00    0:00  3:00
+
+    Total 3:00. The window is 2:30 to 3:30.
+
+    Party (21:45 to 29:10, straight on)
+    #  Slot    Song            Key  Tempo  Energy  Singer  Length  Starts  Ends
+    1  opener  Mr. Brightside  Db     148  high    Marcus    3:45    0:00  3:45
+    2  second  September       A      126  high    Dana      3:35    3:50  7:25
+
+    Total 7:25, with 1 gap of 0:05. The window is 7:00 to 8:00.
+
+    Late (29:10 to 36:35, straight on)
+    #  Slot    Song            Key  Tempo  Energy  Singer  Length  Starts  Ends
+    1  first   Valerie         Eb     106  medium  Dana      3:40    0:00  3:40
+    2  closer  Sweet Caroline  B      127  medium  Marcus    3:25    4:00  7:25
+
+    Total 7:25, with 1 gap of 0:20. The window is 7:00 to 8:00.
+
+    The night runs 36:35, with 15:00 of breaks.
+
+    """
+  expect run_with(gig, wedding_songs) == CommandResult { stdout: expected }
+}
+
+test "no gap is counted where a set runs straight on" with scenarios {
+  gig = """
+    window: 10:41 to 12:00
+    gap: 0:20
+    break: 0:00
+
+    [First dance]
+    window: 2:30 to 3:30
+    song: title = "At Last"
+
+    [Party]
+    window: 7:00 to 8:00
+    opener: tempo >= 140
+    second: tag = "disco"
+    """
+  expect run_with(gig, wedding_songs)
+    == refused(["the night is too short for the window of 10:41 to 12:00."])
+}
+
+test "the last set can't have a break, even of 0:00" with scenarios {
+  gig = """
+    break: 20:00
+
+    [First dance]
+    window: 2:30 to 3:30
+    song: title = "At Last"
+    break: 0:00
+
+    [Party]
+    window: 7:00 to 8:00
+    opener: tempo >= 140
+    second: tag = "disco"
+    break: 0:00
+    """
+  expect run_with(gig, wedding_songs) == CommandResult {
+    exit_code: 2,
+    stderr: "setlist: gig, line 12: the last set can't have a break after it\n",
+  }
+}
+
+test "a break that's left out isn't taken to be 0:00" with scenarios {
+  gig = """
+    [First dance]
+    window: 2:30 to 3:30
+    song: title = "At Last"
+    break: 0:00
+
+    [Party]
+    window: 7:00 to 8:00
+    opener: tempo >= 140
+    second: tag = "disco"
+
+    [Late]
+    window: 7:00 to 8:00
+    first: tag = "soul"
+    closer: tag = "singalong"
+    """
+  expect run_with(gig, wedding_songs) == CommandResult {
+    exit_code: 2,
+    stderr: "setlist: gig, line 11: there's no break between \"Party\" and this set. "
+      + "Add a line like break: 20:00\n",
+  }
+}

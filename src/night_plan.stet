@@ -11,6 +11,7 @@ import ./input { Mistake }
 import ./plan { Entry, Plan, Section, Window }
 import ./times { Seconds }
 
+// With a break of 0, the next set runs straight on. The last set's is always 0.
 pub data PlannedSet { name: Text, plan: Plan, break_after: Seconds }
 
 pub data NightPlan { sets: List<PlannedSet>, window: Window? }
@@ -20,6 +21,13 @@ pub data NightPlan { sets: List<PlannedSet>, window: Window? }
 pub spec fn NightPlan.allows_length(self, length: Int) -> Bool {
   window = @window else return true
   window.shortest <= length <= window.longest
+}
+
+// Whether this set begins the second that the one before it ends.
+pub fn NightPlan.runs_on(self, set: Int) -> Bool {
+  require 0 <= set < @sets.size
+
+  set > 0 and @sets[set - 1].break_after == 0
 }
 
 pub fn NightPlan.total_breaks(self) -> Int { @sets.sum(set => Int(set.break_after)) }
@@ -94,7 +102,6 @@ fn Part.add(edit self, entry: Entry) {
   line = entry.line
   length = times.parse(entry.value)
     else fail Mistake { line, message: "the break must be {times.expected_form}" }
-  if length == 0 { fail Mistake { line, message: "a break can't be 0:00" } }
   @pause = Break { length, line }
 }
 

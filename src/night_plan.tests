@@ -21,7 +21,7 @@ test "a gap or a break above the first set applies where a set gives none" {
 }
 
 test "one set needs no break, and a night needs no window or gap" {
-  night = read_night("{each("", "break: 5:00\n")}[Only]\n{body}")
+  night = read_night("{each("", "break: 5:00\n", "break: 0:00\n")}[Only]\n{body}")
   expect night.window is none and night.total_breaks() == 0 and night.sets[0].plan.gap == 0
 }
 
@@ -57,10 +57,25 @@ test "a setting can't be given twice in one place" {
   expect complaint("[A]\n{twice}{body}[B]\n{body}") == "3: the {name} is given twice"
 }
 
-test "a break is a time above 0:00" {
-  expect complaint("break: 0:00\n[A]\n{body}") == "1: a break can't be 0:00"
-  expect complaint("break: 5:00\n[A]\n{body}break: 0:00:00\n[B]\n{body}")
-    == "5: a break can't be 0:00"
+test "a set runs straight on only after a break of 0:00, and a set's own break wins" {
+  top = each("", "0:00", "0:01")
+  own = [each("", "0:00:00", "5:00"), each("", "0:00", "5:00")]
+  lines = [top, own[0], own[1]].map(time => if time == "" { Text("") } else { "break: {time}\n" })
+  text = "{lines[0]}[A]\n{body}{lines[1]}[B]\n{body}{lines[2]}[C]\n{body}"
+  given = own.map(time => if time == "" { top } else { time })
+  if given.has("") {
+    expect complaint(text).contains("there's no break between")
+    return
+  }
+
+  night = read_night(text)
+  expect not night.runs_on(0)
+  for set in 1..3 {
+    expect night.runs_on(set) == given[set - 1].starts_with("0:00")
+  }
+}
+
+test "a break is a time" {
   expect complaint("[A]\n{body}break: {each("any", "20", "")}\n[B]\n{body}")
     .starts_with("4: the break must be a time")
 }
@@ -68,7 +83,7 @@ test "a break is a time above 0:00" {
 test "there's a break between two sets, and none after the last" {
   expect complaint("[A]\n{body}break: 5:00\n[B]\n{body}[C]\n{body}")
     == `8: there's no break between "B" and this set. Add a line like break: 20:00`
-  expect complaint("break: 5:00\n[A]\n{body}[B]\nbreak: 5:00\n{body}")
+  expect complaint("break: 5:00\n[A]\n{body}[B]\nbreak: {each("5:00", "0:00")}\n{body}")
     == "6: the last set can't have a break after it"
 }
 

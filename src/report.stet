@@ -51,12 +51,13 @@ pub fn night_text(played: night.Night) -> Text {
   var text = ""
   for i, timing in timings {
     name = printf.replace_control_chars(played.plan.sets[i].name)
-    text.add("{name} ({times.format(timing.start)} to {times.format(timing.end)})\n")
+    cue = if played.plan.runs_on(i) { ", straight on" } else { "" }
+    text.add("{name} ({times.format(timing.start)} to {times.format(timing.end)}{cue})\n")
     text.add("{setlist_text(played.setlist(i))}\n")
   }
 
   text.add("The night runs {times.format(timings[timings.size - 1].end)}")
-  if timings.size > 1 {
+  if played.plan.total_breaks() > 0 {
     text.add(", with {times.format(played.plan.total_breaks())} of breaks")
   }
 

@@ -280,6 +280,10 @@ test "the last line leaves out the breaks of one set, and a window that the nigh
     .ends_with("\n\nThe night runs 3:00. The window is 1:00 to 9:00.\n")
 }
 
+test "a night's only set doesn't run straight on from anything" {
+  expect printed_night("break: 0:00\n[A]\n{one_song}") == printed_night("[A]\n{one_song}")
+}
+
 test "a set's name can't send controls to the terminal" {
   expect printed_night("[A\u{1b}B]\n{one_song}").starts_with("A\u{fffd}B (0:00 to 3:00)\n")
 }
