@@ -797,3 +797,41 @@ test "a break that's left out isn't taken to be 0:00" with scenarios {
       + "Add a line like break: 20:00\n",
   }
 }
+
+// Candle and Embers are in one key, however it's spelled.
+fn after_candle(pause: Str, opener: Str) -> Text {
+  "break: {pause}\n[Dance]\n{any_length}a: title = 'Candle'\n[Party]\n{any_length}b: {opener}\n"
+}
+
+test "a set that runs straight on doesn't begin in the key that the last one ended in"
+    with scenarios {
+  gig = after_candle("0:00", "singer = 'Ann'")
+  expect run_with(gig, options: " --seed {each(0..12)}").stdout.contains("Rocket")
+}
+
+test "says when sets can only meet in one key" with scenarios {
+  expect run_with(after_candle("0:01", "tag = 'ballad'")).stdout.contains("Embers")
+  expect run_with(after_candle("0:00", "tag = 'ballad'")) == refused([
+    "these sets can't all be played without two songs in a row in the same key: Dance; Party.",
+    "They could be played with breaks between them, instead of running straight on.",
+  ])
+}
+
+test "keys aren't blamed when a break wouldn't help" with scenarios {
+  gig = "break: 0:00\n[A]\nwindow: 4:30 to 4:30\na: any\n[B]\nwindow: 4:30 to 4:30\nb: any"
+  expect run_with(gig)
+    == refused(["these sets can't all be played without repeating a song: A; B."])
+}
+
+test "sets aren't in a row when there's another between them" with scenarios {
+  ballad = "{any_length}a: tag = 'ballad'\n"
+  gig = "break: 0:00\n[A]\n{ballad}[B]\nwindow: 3:00 to 3:00\na: any\n[C]\n{ballad}"
+  expect run_with(gig).exit_code == 0
+  expect run_with("{gig}[D]\nwindow: 3:00 to 3:00\na: any")
+    == refused(["these sets can't all be played without repeating a song: B; D."])
+}
+
+test "a night's window can't be met by running on in one key" with scenarios {
+  expect run_with("window: 8:30 to 8:30\n{after_candle("0:00", "singer = 'Ann'")}")
+    == refused(["the night is too short for the window of 8:30 to 8:30."])
+}

@@ -10,6 +10,9 @@ pub spec fn keeps_the_rules(plan: NightPlan, chosen: [List<Song>]) -> Bool {
     and (every i in 0..chosen.size {
       every j in 0..i { share_no_song(chosen[i], chosen[j]) }
     })
+    and (every i in 1..chosen.size {
+      if plan.sets[i - 1].break_after == 0 { change_key(chosen[i - 1], chosen[i]) }
+    })
     and plan.allows_length(time_before(plan, chosen, chosen.size))
 }
 
@@ -17,6 +20,12 @@ pub spec fn share_no_song(songs: [Song], others: [Song]) -> Bool {
   every song in songs {
     every other in others { song.identity() != other.identity() }
   }
+}
+
+// The next songs begin in another key than these end in.
+pub spec fn change_key(songs: [Song], next: [Song]) -> Bool {
+  (some(last), some(first)) = (songs.last(), next.first()) else return true
+  last.key != first.key
 }
 
 // The time that's taken by the first `count` sets, and the break after each.
@@ -52,6 +61,7 @@ pub fn Night.checked(plan: NightPlan, chosen: [List<Song>]) -> Night? {
   if chosen.size != plan.sets.size { return none }
   for i, set in plan.sets {
     if Setlist.checked(set.plan, chosen[i]) is none { return none }
+    if plan.runs_on(i) and meet_in_one_key(chosen[i - 1], chosen[i]) { return none }
     for j in 0..i {
       if share_a_song(chosen[i], chosen[j]) { return none }
     }
@@ -67,6 +77,12 @@ pub fn share_a_song(songs: [Song], others: [Song]) -> Bool {
 
   identities = Set.of(others.map(song => song.identity()))
   songs.any(song => identities.has(song.identity()))
+}
+
+pub fn meet_in_one_key(songs: [Song], next: [Song]) -> Bool {
+  claim result == not change_key(songs, next)
+
+  songs.last() is some(last) and next.first() is some(first) and last.key == first.key
 }
 
 pub fn Night.setlist(self, set: Int) -> Setlist {

@@ -9,7 +9,6 @@ const songs_csv = """
 
 const sets = """
   gap: 0:30
-  break: 10:00
   [Early]
   window: 5:30 to 7:30
   a: any
@@ -24,15 +23,20 @@ const sets = """
   """
 
 // Each song is read by itself, since a catalog can't have both One and ONE.
-fn check(picks: [List<Int>], window: Str = "") -> Night? {
+fn check(picks: [List<Int>], window: Str = "", first_break: Str = "10:00") -> Night? {
   lines = songs_csv.lines()
   songs = lines[1..].map(row => catalog.parse("{lines[0]}\n{row}")[0])
-  plan = night_plan.parse("{window}\n{sets}") else panic("it has sets")
+  plan = night_plan.parse("{window}\nbreak: {first_break}\n{sets}") else panic("it has sets")
   Night.checked(plan, picks.map(own => own.map(pick => songs[pick])))
 }
 
 test "songs on either side of a break may share a key" {
   expect check([[1, 0], [3], [2]]) is not none
+}
+
+test "but not where a set runs straight on" {
+  expect check([[1, 0], [3], [2]], first_break: "0:00") is none
+  expect check([[1, 0], [3], [2]], first_break: "0:01") is not none
 }
 
 test "each set keeps its own rules" {

@@ -51,8 +51,7 @@ fn choose_songs(booking: Booking, seed: Int) -> List<List<Song>> fails NightRefu
   job.check_slots()
 
   var rng = random.new(seed)
-  chosen =
-    job.find(job.sets(), Length {}, edit rng) else fail NightRefusal.rivals(job.rivals(edit rng))
+  chosen = job.find(job.sets(), Length {}, edit rng) else fail job.blame_sets(edit rng)
   window = booking.plan.window else return chosen
   job.fit(window, chosen, edit rng)
 }
@@ -145,10 +144,22 @@ fn songs_for(booking: Booking, places: [Place]) -> List<Int> {
   listed
 }
 
-// Finds sets that can't all be played, and could without any one of them.
-fn Job.rivals(self, edit rng: Rng) -> List<Int> {
+// If breaks would let the sets be played, it's the keys where they meet that are in the way.
+fn Job.blame_sets(self, edit rng: Rng) -> NightRefusal {
   proved require @is_sound(), not @booking.can_play(@booking.sets())
-  claim @booking.bears_out(:rivals(result))
+  claim @booking.bears_out(result)
+
+  sets = @sets_to_blame(edit rng)
+  if not sets.any(set => sets.has(set - 1) and @booking.plan.runs_on(set)) { return :rivals(sets) }
+
+  apart = Job.new(@booking.with_breaks())
+  if apart.can_play(sets, Length {}, edit rng) { :key_clash(sets) } else { :rivals(sets) }
+}
+
+// Finds sets that can't all be played, and could without any one of them.
+fn Job.sets_to_blame(self, edit rng: Rng) -> List<Int> {
+  proved require @is_sound(), not @booking.can_play(@booking.sets())
+  claim @booking.are_to_blame(result)
 
   var blamed = @sets()
   for set in reverse 0..@puzzles.size {
@@ -227,7 +238,8 @@ fn Job.find(self, sets: [Int], length: Length, edit rng: Rng) -> List<List<Song>
     }
   }
 
-  NightPuzzle { puzzle, windows } = NightPuzzle.of(@puzzles, sets)
+  runs_on = List.filled_by(@puzzles.size, set => @booking.plan.runs_on(set))
+  NightPuzzle { puzzle, windows } = NightPuzzle.of(@puzzles, runs_on, sets)
   spec set_windows = windows
   limits = windows + @limits_for(length, puzzle)
   picks = night_search.solve(puzzle, limits, edit rng) else {
@@ -295,5 +307,8 @@ fn can_be_played(booking: Booking, sets: [Int], chosen: [List<Song>]) -> Bool {
     chosen[set].all(song => booking.songs.has(song))
       and Setlist.checked(booking.plan.sets[set].plan, chosen[set]) is not none
       and sets.all(other => other >= set or not night.share_a_song(chosen[set], chosen[other]))
+      and not (sets.has(set - 1)
+        and booking.plan.runs_on(set)
+        and night.meet_in_one_key(chosen[set - 1], chosen[set]))
   })
 }

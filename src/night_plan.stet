@@ -30,6 +30,19 @@ pub fn NightPlan.runs_on(self, set: Int) -> Bool {
   set > 0 and @sets[set - 1].break_after == 0
 }
 
+// The same sets, with a break of a second wherever one ran straight on.
+pub fn NightPlan.with_breaks(self) -> NightPlan {
+  sets = List.filled_by(@sets.size, i => {
+    if i + 1 < @sets.size and @runs_on(i + 1) {
+      PlannedSet { ..@sets[i], break_after: 1 }
+    } else {
+      @sets[i]
+    }
+  })
+
+  NightPlan { sets, window: @window }
+}
+
 pub fn NightPlan.total_breaks(self) -> Int { @sets.sum(set => Int(set.break_after)) }
 
 // Returns none if no line begins a set.

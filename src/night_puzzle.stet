@@ -19,6 +19,11 @@ pub spec fn solves(puzzles: [Puzzle], sets: [Int], picks: [List<Int>]) -> Bool {
   }
 }
 
+// The set at `i` in `sets` runs straight on from the one before it there.
+fn is_in_a_row(runs_on: [Bool], sets: [Int], i: Int) -> Bool {
+  i > 0 and runs_on[sets[i]] and sets[i - 1] == sets[i] - 1
+}
+
 // The picks of these sets, end to end.
 pub spec fn joined(sets: [Int], picks: [List<Int>]) -> [Int] {
   last = sets.last() else return []
@@ -37,8 +42,8 @@ pub spec fn can_be_joined(puzzles: [Puzzle]) -> Bool {
   }
 }
 
-// `puzzles` has one for each set of the plan, and just these sets are joined.
-pub fn NightPuzzle.of(puzzles: [Puzzle], sets: [Int]) -> NightPuzzle {
+// `puzzles` and `runs_on` have one for each set of the plan, and just these sets are joined.
+pub fn NightPuzzle.of(puzzles: [Puzzle], runs_on: [Bool], sets: [Int]) -> NightPuzzle {
   proved require can_be_joined(puzzles)
   claim result.puzzle.durations == puzzles[0].durations
   claim every picks: List<List<Int>> {
@@ -65,6 +70,7 @@ pub fn NightPuzzle.of(puzzles: [Puzzle], sets: [Int]) -> NightPuzzle {
     windows.append(limit.window(from, from + own.candidates.size, own.least, own.most))
     puzzle.candidates.extend(own.candidates)
     puzzle.follows.extend(own.follows)
+    puzzle.follows[from] = is_in_a_row(runs_on, sets, i)
     prove every picks: List<List<Int>> {
       if solves(puzzles, sets, picks) {
         puzzle.allows(joined(sets[..i + 1], picks))

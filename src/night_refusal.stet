@@ -10,9 +10,10 @@ import ./setlist
 
 // Sets are positions in the plan, and songs are positions in the catalog.
 pub type NightRefusal =
-  | in_set(set: Int, reason: Refusal)               // it's impossible by itself
+  | in_set(set: Int, reason: Refusal)  // it's impossible by itself
   | crowded(places: List<Place>, songs: List<Int>)  // fewer songs fit them than there are slots
-  | rivals(sets: List<Int>)                         // they'd have to repeat a song
+  | rivals(sets: List<Int>)  // they'd have to repeat a song
+  | key_clash(sets: List<Int>)  // they could be played, if none of them ran straight on
   | too_long
   | too_short
   | too_narrow  // there are shorter nights and longer ones, but none in the window
@@ -23,6 +24,8 @@ pub data Place { set: Int, slot: Int }
 // What the band leader gave the program.
 pub data Booking { plan: NightPlan, songs: List<Song> }
 
+pub fn Booking.with_breaks(self) -> Booking { Booking { ..self, plan: @plan.with_breaks() } }
+
 // Whether all that the refusal says is true.
 pub spec fn Booking.bears_out(self, refusal: NightRefusal) -> Bool {
   match refusal {
@@ -30,9 +33,8 @@ pub spec fn Booking.bears_out(self, refusal: NightRefusal) -> Bool {
       and Gig { plan: @plan.sets[set].plan, songs: @songs }.bears_out(reason)
     :crowded(places, songs) =>
       @has_places(places) and @lists_their_songs(places, songs) and songs.size < places.size
-    :rivals(sets) => @has_sets(sets)
-      and not @can_play(sets)
-      and every set in sets { @can_play(sets.filter(other => other != set)) }
+    :rivals(sets) => @are_to_blame(sets) and not @with_breaks().can_play(sets)
+    :key_clash(sets) => @are_to_blame(sets) and @with_breaks().can_play(sets)
     :too_long => @misses_window(true, false)
     :too_short => @misses_window(false, true)
     :too_narrow => @misses_window(true, true)
@@ -58,15 +60,27 @@ pub spec fn Booking.plays(self, sets: [Int], chosen: [List<Song>]) -> Bool {
         and (every song in chosen[set] { @songs.has(song) })
         and setlist.keeps_the_rules(@plan.sets[set].plan, chosen[set])
     })
-    and every set in sets {
+    and (every set in sets {
       every other in sets {
         if other < set { night.share_no_song(chosen[set], chosen[other]) }
+      }
+    })
+    and every set in sets {
+      if sets.has(set - 1) and @plan.sets[set - 1].break_after == 0 {
+        night.change_key(chosen[set - 1], chosen[set])
       }
     }
 }
 
 pub spec fn Booking.can_play(self, sets: [Int]) -> Bool {
   any chosen: List<List<Song>> { @plays(sets, chosen) }
+}
+
+// These sets can't all be played, and could without any one of them.
+pub spec fn Booking.are_to_blame(self, sets: [Int]) -> Bool {
+  @has_sets(sets)
+    and not @can_play(sets)
+    and every set in sets { @can_play(sets.filter(other => other != set)) }
 }
 
 // From the first note to the last.

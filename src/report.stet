@@ -92,10 +92,13 @@ pub fn night_refusal_text(refusal: NightRefusal, plan: NightPlan, songs: [Song])
 
       crowded_lines(slot_lines, listed.map(song => songs[song]))
     }
-    :rivals(sets) => {
-      names = sets.map(set => plan.sets[set].name).join("; ")
-      ["these sets can't all be played without repeating a song: {names}."]
-    }
+    :rivals(sets) => [
+      "these sets can't all be played without repeating a song: {names(plan, sets)}.",
+    ]
+    :key_clash(sets) => [
+      "these sets can't all be played without two songs in a row in the same key: {names(plan, sets)}.",
+      "They could be played with breaks between them, instead of running straight on.",
+    ]
     :too_long => ["the night is too long for the {night_window(plan)}."]
     :too_short => ["the night is too short for the {night_window(plan)}."]
     :too_narrow => ["the night's {night_window(plan)} is too narrow."]
@@ -103,6 +106,8 @@ pub fn night_refusal_text(refusal: NightRefusal, plan: NightPlan, songs: [Song])
 
   "No setlist: {safe_text(lines)}"
 }
+
+fn names(plan: NightPlan, sets: [Int]) -> Text { sets.map(set => plan.sets[set].name).join("; ") }
 
 fn night_window(plan: NightPlan) -> Text {
   "window of {window_text(plan.window else panic("only a window that's given is blamed"))}"

@@ -16,7 +16,7 @@ pub proof fn a_true_refusal_leaves_no_night(booking: Booking, reason: NightRefus
       }
       :crowded(places, songs) => each_slot_takes_a_song(booking, places, songs, chosen)
       // A night would play the sets that are blamed, along with the others.
-      :rivals(sets) => a_night_plays_its_sets(booking, sets, chosen)
+      :rivals(sets) | :key_clash(sets) => a_night_plays_its_sets(booking, sets, chosen)
       else => a_night_plays_its_sets(booking, booking.sets(), chosen)
     }
   }
