@@ -13,7 +13,7 @@ data ModelSet { tempos: List<(Int, Int)>, gap: Int, least: Int, most: Int, pause
 data ModelNight { songs: List<ModelSong>, sets: List<ModelSet>, window: (Int, Int)? }
 
 // There are few songs, keys and lengths, so that the sets often get in each other's way.
-fn draw(edit rng: Rng) -> ModelNight {
+fn draw(may_run_on: Bool, edit rng: Rng) -> ModelNight {
   key_count = rng.between(2, 5)
   songs = List.filled_by(rng.between(6, 10), _ => ModelSong {
     key: rng.below(key_count),
@@ -21,7 +21,11 @@ fn draw(edit rng: Rng) -> ModelNight {
     seconds: 30 * rng.between(4, 10) + if rng.chance(0.2) { rng.below(30) } else { 0 },
   })
 
-  sets = List.filled_by(rng.between(1, 4), _ => draw_set(edit rng))
+  var sets: List<ModelSet> = List.filled_by(rng.between(1, 4), _ => draw_set(edit rng))
+  for edit set in sets {
+    if may_run_on and rng.chance(0.7) { set.pause = 0 }
+  }
+
   middle = sets.sum(set => (set.least + set.most) / 2 + set.pause) - sets[sets.size - 1].pause
   least = max(middle + rng.between(-120, 120), 0)
   most = least + model.pick([0, 10, 60], edit rng)
@@ -59,14 +63,15 @@ fn ModelSet.text(self) -> Text {
 }
 
 fn ModelNight.plan_text(self) -> Text {
-  var text = "gap: 1:00\nbreak: 5:00\n"
+  usual = if @songs.size % 2 == 0 and @sets.any(set => set.pause == 0) { 0 } else { 300 }
+  var text = "gap: 1:00\nbreak: {model.clock(usual)}\n"
   if @window is some((least, most)) {
     text.add("window: {model.clock(least)} to {model.clock(most)}\n")
   }
 
   for i, set in @sets {
     text.add("[Set {i}]\n{set.text()}")
-    if set.pause != 300 and i + 1 < @sets.size { text.add("break: {model.clock(set.pause)}\n") }
+    if set.pause != usual and i + 1 < @sets.size { text.add("break: {model.clock(set.pause)}\n") }
   }
 
   text
@@ -97,15 +102,19 @@ fn ModelNight.setlists(self, set: Int) -> List<List<Int>> {
   })
 }
 
-// Each of the choices is some songs, as bits, and a time. This takes one from each list, with no
-// song twice, and returns the times that they can add up to.
-fn combine(choices: [List<(Int, Int)>]) -> List<Int> {
-  var ways = Set.of([(0, 0)])
+// Some songs, as bits. The first key is only given if it has to differ from the last one before it.
+data Choice { songs: Int, time: Int = 0, first_key: Int? = none, last_key: Int = 0 }
+
+// Takes a choice from each list, with no song twice, and returns the times that they can add up to.
+fn combine(choices: [List<Choice>]) -> List<Int> {
+  var ways = Set.of([(0, 0, 0)])
   for own in choices {
-    var longer = Set<(Int, Int)>()
-    for (used, total) in ways {
-      for (songs, time) in own {
-        if (used & songs) == 0 { longer.add((used | songs, total + time)) }
+    var longer = Set<(Int, Int, Int)>()
+    for (used, total, key) in ways {
+      for Choice { songs, time, first_key, last_key } in own {
+        if (used & songs) == 0 and first_key != key {
+          longer.add((used | songs, total + time, last_key))
+        }
       }
     }
 
@@ -116,14 +125,21 @@ fn combine(choices: [List<(Int, Int)>]) -> List<Int> {
 }
 
 // The time that these sets take, without their breaks, in every way that they can all be played.
-fn ModelNight.totals(self, sets: [Int]) -> List<Int> {
-  combine(
-    sets.map(set => @setlists(set).map(way => (way.sum(song => 1 << song), @length(set, way))))
-  )
+fn ModelNight.totals(self, sets: [Int], takes_breaks: Bool = false) -> List<Int> {
+  combine(sets.map(set => {
+    is_in_a_row = not takes_breaks and sets.has(set - 1) and @sets[set - 1].pause == 0
+    @setlists(set).map(way => Choice {
+      songs: way.sum(song => 1 << song),
+      time: @length(set, way),
+      first_key: if is_in_a_row { @songs[way[0]].key } else { none },
+      last_key: @songs[way[way.size - 1]].key,
+    })
+  }))
 }
 
 fn ModelNight.can_fill(self, slots: [(Int, Int)]) -> Bool {
-  not combine(slots.map(tempos => @songs_for(tempos).map(song => (1 << song, 0)))).is_empty()
+  not combine(slots.map(tempos => @songs_for(tempos).map(song => Choice { songs: 1 << song })))
+    .is_empty()
 }
 
 fn ModelNight.all_sets(self) -> List<Int> { List.filled_by(@sets.size, set => set) }
@@ -151,7 +167,7 @@ fn ModelNight.refusal(self, printed: Str, songs: [Song]) -> (Text, Text)? {
   if not @can_fill(@sets.flat_map(set => set.tempos)) { return ("crowded", @crowded_text(printed)) }
 
   totals = @totals(@all_sets()).map(total => total + @breaks())
-  if totals.is_empty() { return ("rivals", @rivals_text(printed)) }
+  if totals.is_empty() { return @blame_for_sets(printed) }
 
   (least, most) = try @window
   window = "window of {shown(least)} to {shown(most)}"
@@ -188,13 +204,21 @@ fn ModelNight.crowded_text(self, printed: Str) -> Text {
     + songs.map(song => "  song{song}").join("\n")
 }
 
-fn ModelNight.rivals_text(self, printed: Str) -> Text {
+fn ModelNight.blame_for_sets(self, printed: Str) -> (Text, Text) {
   blamed = @all_sets().filter(set => printed.contains("Set {set}"))
   is_each_needed = blamed.all(set => not @totals(blamed.filter(other => other != set)).is_empty())
-  if not @totals(blamed).is_empty() or not is_each_needed { return "other sets are to blame" }
+  if not @totals(blamed).is_empty() or not is_each_needed {
+    return ("wrong", "other sets are to blame")
+  }
 
   names = blamed.map(set => "Set {set}").join("; ")
-  "No setlist: these sets can't all be played without repeating a song: {names}."
+  opening = "No setlist: these sets can't all be played without"
+  if @totals(blamed, takes_breaks: true).is_empty() {
+    return ("rivals", "{opening} repeating a song: {names}.")
+  }
+
+  cure = "They could be played with breaks between them, instead of running straight on."
+  ("keys", "{opening} two songs in a row in the same key: {names}.\n{cure}")
 }
 
 // What should be printed for the songs that were, or why they won't do.
@@ -207,15 +231,21 @@ fn ModelNight.text_for(self, printed: Str, songs: [Song]) -> Text {
     way = played[from..from + set.tempos.size]
     if not @setlists(i).has(way) { return "set {i} breaks a rule" }
 
+    runs_on = i > 0 and @sets[i - 1].pause == 0
+    if runs_on and @songs[played[from - 1]].key == @songs[way[0]].key {
+      return "set {i} runs on in one key"
+    }
+
     from += way.size
     start = if i == 0 { 0 } else { end + @sets[i - 1].pause }
     end = start + @length(i, way)
     lone = setlist.Setlist.checked(plan.parse(set.text()), way.map(song => songs[song]))
       else return "set {i} isn't a setlist"
-    text.add("Set {i} ({shown(start)} to {shown(end)})\n{report.setlist_text(lone)}\n")
+    cue = if runs_on { ", straight on" } else { "" }
+    text.add("Set {i} ({shown(start)} to {shown(end)}{cue})\n{report.setlist_text(lone)}\n")
   }
 
-  breaks = if @sets.size > 1 { ", with {shown(@breaks())} of breaks" } else { "" }
+  breaks = if @breaks() > 0 { ", with {shown(@breaks())} of breaks" } else { "" }
   text.add("The night runs {shown(end)}{breaks}.")
   (least, most) = @window else return "{text}\n"
   if not least <= end <= most { return "the night misses its window" }
@@ -223,9 +253,9 @@ fn ModelNight.text_for(self, printed: Str, songs: [Song]) -> Text {
 }
 
 // Returns the kind of answer.
-fn check_night(seed: Int) -> Text {
+fn check_night(seed: Int, may_run_on: Bool = false) -> Text {
   var rng = random.new(seed)
-  drawn = draw(edit rng)
+  drawn = draw(may_run_on, edit rng)
   songs = catalog.parse(drawn.catalog_text())
   planned = night_plan.parse(drawn.plan_text()) else panic("it has sets")
   built = build(planned, songs, seed) catch refusal {
@@ -247,4 +277,11 @@ test "every line that's printed for a night is what the model expects" {
   expect seen.size == 7 and seen.values().all(count => count >= 30)  // Each answer is well tried.
 }
 
-test "and so it is for other seeds" (seed: u32) { _ = check_night(seed) }
+test "and so it is when sets run straight on" {
+  set_time_limit(120s)
+  var seen = Map<Text, Int>()
+  for seed in 2000..4000 { seen.increment(check_night(seed, may_run_on: true)) }
+  expect seen.size == 8 and seen.values().all(count => count >= 30)
+}
+
+test "and so it is for other seeds" (seed: u32) { _ = check_night(seed, each(false, true)) }
