@@ -35,14 +35,14 @@ def draw_songs(rng, at_least, step=1):
     ]
 
 
-def run(songs, sets, window=None):
+def run(songs, sets, window, pause):
     """Each set is a window, and a range of tempos for each slot."""
     with open("songs.csv", "w") as file:
         print("title,key,tempo,duration,energy,singer", file=file)
         for number, s in enumerate(songs):
             print(f"Song{number}", s["key"], s["tempo"], clock(s["seconds"]), "low,", sep=",", file=file)
     with open("gig", "w") as file:
-        print(f"gap: {clock(GAP)}\nbreak: {clock(BREAK)}", file=file)
+        print(f"gap: {clock(GAP)}\nbreak: {clock(pause)}", file=file)
         if window:
             print(f"window: {clock(window[0])} to {clock(window[1])}", file=file)
         for number, ((shortest, longest), tempos) in enumerate(sets):
@@ -57,39 +57,42 @@ def total_of(played):
     return sum(song["seconds"] + GAP for song in played) - GAP
 
 
-def expect_night(songs, sets, window=None):
-    result = run(songs, sets, window)
+def expect_night(songs, sets, window=None, pause=BREAK):
+    result = run(songs, sets, window, pause)
     assert result.returncode == 0, result.stderr
     picks = [int(number) for number in re.findall(r"Song(\d+)", result.stdout)]
     assert len(set(picks)) == len(picks) == sum(len(tempos) for _, tempos in sets)
-    headings = re.findall(r"^Set\d+ \((\S+) to (\S+)\)$", result.stdout, re.M)
+    headings = re.findall(r"^Set\d+ \((\S+) to ([\d:]+)(.*)\)$", result.stdout, re.M)
     assert len(headings) == len(sets)
-    end = -BREAK
-    for ((shortest, longest), tempos), heading in zip(sets, headings):
+    end, last_key = -pause, None
+    for ((shortest, longest), tempos), (*heading, cue) in zip(sets, headings):
         played = [songs[picks.pop(0)] for _ in tempos]
         assert all(low <= song["tempo"] <= high for (low, high), song in zip(tempos, played))
         assert all(a["key"] != b["key"] for a, b in zip(played, played[1:]))
         assert shortest <= total_of(played) <= longest
-        start, end = end + BREAK, end + BREAK + total_of(played)
+        assert cue == (", straight on" if last_key and not pause else "")
+        assert pause or played[0]["key"] != last_key
+        last_key = played[-1]["key"]
+        start, end = end + pause, end + pause + total_of(played)
         assert [seconds_of(time) for time in heading] == [start, end]
     assert seconds_of(re.search(r"The night runs ([\d:]+)", result.stdout)[1]) == end
     assert not window or window[0] <= end <= window[1]
 
 
-def expect_refusal(songs, sets, window, words):
-    result = run(songs, sets, window)
+def expect_refusal(songs, sets, window, words, pause=BREAK):
+    result = run(songs, sets, window, pause)
     assert (result.returncode, result.stdout) == (1, "") and words in result.stderr, result
 
 
-def all_named(count):
-    return "repeating a song: " + "; ".join(f"Set{number}" for number in range(count)) + ".\n"
+def all_named(count, reason="repeating a song"):
+    return f"{reason}: " + "; ".join(f"Set{number}" for number in range(count)) + ".\n"
 
 
 def pauses(count):
     return count * 14 * GAP + (count - 1) * BREAK
 
 
-def finds_a_hidden_night(rng):
+def finds_a_hidden_night(rng, pause=BREAK):
     """The night is made of the shortest songs, the longest or any, and has little room to spare."""
     count, sign = rng.randint(2, 4), rng.choice([-1, 0, 1])
     songs = draw_songs(rng, 15 * count, rng.choice([1, 5, 30]))
@@ -98,19 +101,25 @@ def finds_a_hidden_night(rng):
         song["key"] = rng.choice(keys)
     unplayed = sorted(songs, key=lambda song: sign * song["seconds"])[: 15 * count]
     rng.shuffle(unplayed)
-    sets, night, spread = [], -BREAK, rng.choice([3, 20, 120])
+    sets, night, spread = [], -pause, rng.choice([3, 20, 120])
+    last_key = None
     for _ in range(count):
-        hidden = []
+        hidden, last_key = [], None if pause else last_key
         for song in unplayed:
-            if len(hidden) < 15 and (not hidden or hidden[-1]["key"] != song["key"]):
+            if len(hidden) < 15 and song["key"] != last_key:
                 hidden.append(song)
+                last_key = song["key"]
         unplayed = [song for song in unplayed if not any(song is other for other in hidden)]
         shortest = max(total_of(hidden) - rng.choice([10, 90, 170]), 0)
         tempos = [(s["tempo"] - rng.randint(0, spread), s["tempo"] + rng.randint(0, spread)) for s in hidden]
         sets.append(((shortest, shortest + 180), tempos))
-        night += BREAK + total_of(hidden)
+        night += pause + total_of(hidden)
     earliest = night - rng.choice([10, 120, 230])
-    expect_night(songs, sets, (earliest, earliest + 240))
+    expect_night(songs, sets, (earliest, earliest + 240), pause)
+
+
+def finds_a_hidden_night_with_no_breaks(rng):
+    finds_a_hidden_night(rng, 0)
 
 
 def knows_the_shortest_and_longest_night_to_the_second(rng):
@@ -148,6 +157,19 @@ def shares_out_the_songs_in_other_keys(rng):
     expect_refusal(songs, sets, None, all_named(count))
 
 
+def needs_more_songs_in_other_keys_to_run_on(rng):
+    """With no breaks, half of the night's songs have to be outside the main key, rounding down."""
+    count = rng.randint(2, 4)
+    songs, needed = draw_songs(rng, 80), 15 * count // 2
+    for number, song in enumerate(songs):
+        song["key"] = rng.choice(["A", "D", "Gm"]) if number < needed else "E"
+    sets = [((3600, 4200), [ANY] * 15)] * count
+    expect_night(songs, sets, pause=0)
+    songs[0]["key"] = "E"
+    expect_night(songs, sets)
+    expect_refusal(songs, sets, None, all_named(count, "two songs in a row in the same key"), pause=0)
+
+
 def shares_out_the_medleys(rng):
     """With no medley a set runs 1:27:10 at most."""
     count = rng.randint(2, 4)
@@ -170,9 +192,11 @@ def sees_that_rounded_lengths_miss_the_window(rng):
 
 for check, times in [
     (finds_a_hidden_night, 150),
+    (finds_a_hidden_night_with_no_breaks, 150),
     (knows_the_shortest_and_longest_night_to_the_second, 10),
     (sees_that_there_are_too_few_short_songs, 15),
     (shares_out_the_songs_in_other_keys, 15),
+    (needs_more_songs_in_other_keys_to_run_on, 15),
     (shares_out_the_medleys, 15),
     (sees_that_rounded_lengths_miss_the_window, 15),
 ]:
