@@ -103,6 +103,18 @@ pub fn Night.timings(self) -> List<Timing> {
     result[i].start == result[i - 1].end + @plan.sets[i - 1].break_after
   }
 
+  // The band is told to go straight on exactly where there's no time between two sets.
+  claim every i in 0..result.size {
+    @plan.runs_on(i) == (i > 0 and result[i].start == result[i - 1].end)
+  }
+
+  // It never goes from one set to the next in the same key without stopping.
+  claim every i in 1..result.size {
+    if result[i].start == result[i - 1].end {
+      @chosen[i - 1][@chosen[i - 1].size - 1].key != @chosen[i][0].key
+    }
+  }
+
   // The last note of the night is neither late nor early.
   claim @plan.allows_length(result[result.size - 1].end)
 

@@ -150,7 +150,10 @@ fn Job.blame_sets(self, edit rng: Rng) -> NightRefusal {
   claim @booking.bears_out(result)
 
   sets = @sets_to_blame(edit rng)
-  if not sets.any(set => sets.has(set - 1) and @booking.plan.runs_on(set)) { return :rivals(sets) }
+  if not sets.any(set => sets.has(set - 1) and @booking.plan.runs_on(set)) {
+    proof breaks_only_help_sets_that_run_on(@booking, @booking.with_breaks(), sets)
+    return :rivals(sets)
+  }
 
   apart = Job.new(@booking.with_breaks())
   if apart.can_play(sets, Length {}, edit rng) { :key_clash(sets) } else { :rivals(sets) }
@@ -248,7 +251,7 @@ fn Job.find(self, sets: [Int], length: Length, edit rng: Rng) -> List<List<Song>
     } by {
       spec own = positions(@booking, chosen)
       spec all = joined(sets, own)
-      songs_that_are_played_solve_the_puzzles(self, sets, chosen)
+      songs_that_are_played_solve_the_puzzles(self, runs_on, sets, chosen)
       prove puzzle.allows(all) and every window in set_windows { window.is_kept_by(puzzle, all) }
       if sets == @booking.sets() {
         the_night_is_music_and_pauses(self, puzzle, chosen, sets.size)

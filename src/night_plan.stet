@@ -32,6 +32,10 @@ pub fn NightPlan.runs_on(self, set: Int) -> Bool {
 
 // The same sets, with a break of a second wherever one ran straight on.
 pub fn NightPlan.with_breaks(self) -> NightPlan {
+  claim result.sets.size == @sets.size
+  claim every i in 0..@sets.size { identical(result.sets[i].plan, @sets[i].plan) }
+  claim every i in 1..@sets.size { result.sets[i - 1].break_after > 0 }
+
   sets = List.filled_by(@sets.size, i => {
     if i + 1 < @sets.size and @runs_on(i + 1) {
       PlannedSet { ..@sets[i], break_after: 1 }
@@ -133,6 +137,12 @@ fn Part.plan(self, top: Part, name: Str, line: Int) -> Plan {
 
 // `next_line` is where the next set begins, if there is one.
 fn Part.break_after(self, top: Part, name: Str, next_line: Int?) -> Seconds {
+  // The next set runs straight on only if a break of 0:00 was given, and this set's own comes
+  // first.
+  claim if succeeds and next_line is not none {
+    (result == 0) == (@pause?.length == 0 or (@pause is none and top.pause?.length == 0))
+  }
+
   if next_line is none {
     own = @pause else return 0
     fail Mistake { line: own.line, message: "the last set can't have a break after it" }

@@ -7,21 +7,28 @@ import ./puzzle { Puzzle }
 
 pub data NightPuzzle { puzzle: Puzzle, windows: List<Limit> }
 
-// `picks` has a list for each set of the plan. Those for these sets solve them, and share no song.
-pub spec fn solves(puzzles: [Puzzle], sets: [Int], picks: [List<Int>]) -> Bool {
+// `picks` has a list for each set of the plan. Those for these sets solve them, share no song, and
+// change key where one runs straight on from another.
+pub spec fn solves(puzzles: [Puzzle], runs_on: [Bool], sets: [Int], picks: [List<Int>]) -> Bool {
   picks.size == puzzles.size and every i in 0..sets.size {
     0 <= sets[i] < puzzles.size
       and puzzles[sets[i]].is_solved_by(picks[sets[i]])
-      and every j in 0..i {
+      and (every j in 0..i {
         0 <= sets[j] < puzzles.size
           and every song in picks[sets[i]] { not picks[sets[j]].has(song) }
+      })
+      and if i > 0 and sets[i - 1] == sets[i] - 1 and runs_on.get(sets[i]) == true {
+        sets[i] > 0 and change_key(puzzles[0], picks[sets[i] - 1], picks[sets[i]])
+      } else {
+        true
       }
   }
 }
 
-// The set at `i` in `sets` runs straight on from the one before it there.
-fn is_in_a_row(runs_on: [Bool], sets: [Int], i: Int) -> Bool {
-  i > 0 and runs_on[sets[i]] and sets[i - 1] == sets[i] - 1
+// There are picks on both sides, and the two that meet are in different keys.
+pub spec fn change_key(puzzle: Puzzle, picks: [Int], next: [Int]) -> Bool {
+  (some(last), some(first)) = (picks.last(), next.first()) else return false
+  puzzle.key_of(last) != puzzle.key_of(first)
 }
 
 // The picks of these sets, end to end.
@@ -31,7 +38,7 @@ pub spec fn joined(sets: [Int], picks: [List<Int>]) -> [Int] {
   if 0 <= last < picks.size { before + picks[last] } else { before }
 }
 
-// The puzzles are of one catalog, and each begins afresh, whatever was played before it.
+// The puzzles are of one catalog, and none has a rule about what was played before it.
 pub spec fn can_be_joined(puzzles: [Puzzle]) -> Bool {
   every own in puzzles {
     own.keys == puzzles[0].keys
@@ -47,7 +54,7 @@ pub fn NightPuzzle.of(puzzles: [Puzzle], runs_on: [Bool], sets: [Int]) -> NightP
   proved require can_be_joined(puzzles)
   claim result.puzzle.durations == puzzles[0].durations
   claim every picks: List<List<Int>> {
-    if solves(puzzles, sets, picks) {
+    if solves(puzzles, runs_on, sets, picks) {
       result.puzzle.allows(joined(sets, picks))
         and every window in result.windows { window.is_kept_by(result.puzzle, joined(sets, picks)) }
     }
@@ -58,7 +65,7 @@ pub fn NightPuzzle.of(puzzles: [Puzzle], runs_on: [Bool], sets: [Int]) -> NightP
   for i, set in sets {
     // The picks of the sets so far, end to end, keep the rules and the windows so far.
     invariant every picks: List<List<Int>> {
-      if solves(puzzles, sets, picks) {
+      if solves(puzzles, runs_on, sets, picks) {
         puzzle.allows(joined(sets[..i], picks))
           and every window in windows { fits(window, puzzles[0], joined(sets[..i], picks)) }
       }
@@ -69,10 +76,13 @@ pub fn NightPuzzle.of(puzzles: [Puzzle], runs_on: [Bool], sets: [Int]) -> NightP
     from = puzzle.candidates.size
     windows.append(limit.window(from, from + own.candidates.size, own.least, own.most))
     puzzle.candidates.extend(own.candidates)
-    puzzle.follows.extend(own.follows)
-    puzzle.follows[from] = is_in_a_row(runs_on, sets, i)
+
+    // Leaving a set out doesn't put the ones on either side of it in a row.
+    is_in_a_row = runs_on[set] and i > 0 and sets[i - 1] == set - 1
+    puzzle.follows.push(is_in_a_row)
+    puzzle.follows.extend(own.follows[1..])
     prove every picks: List<List<Int>> {
-      if solves(puzzles, sets, picks) {
+      if solves(puzzles, runs_on, sets, picks) {
         puzzle.allows(joined(sets[..i + 1], picks))
           and every window in windows { fits(window, puzzles[0], joined(sets[..i + 1], picks)) }
       }
@@ -83,12 +93,16 @@ pub fn NightPuzzle.of(puzzles: [Puzzle], runs_on: [Bool], sets: [Int]) -> NightP
         a_song_of_no_set_is_not_joined(sets[..i], picks, song)
       }
 
-      allowed_picks_can_be_joined(before, own, puzzle, first, picks[set])
+      prove if is_in_a_row { change_key(own, first, picks[set]) } by {
+        prove first == joined(sets[..i - 1], picks) + picks[set - 1]
+      }
+
+      allowed_picks_can_be_joined(before, own, puzzle, is_in_a_row, first, picks[set])
     }
   }
 
   prove every picks: List<List<Int>> {
-    if solves(puzzles, sets, picks) {
+    if solves(puzzles, runs_on, sets, picks) {
       every window in windows { window.is_kept_by(puzzle, joined(sets, picks)) }
     }
   } by {

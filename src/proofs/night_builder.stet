@@ -113,10 +113,35 @@ proof fn played_sets_share_no_song(
   claim every song in chosen[earlier] { booking.songs.has(song) }
 }
 
-proof fn songs_that_are_played_solve_the_puzzles(job: Job, sets: [Int], chosen: [List<Song>]) {
-  require job.is_sound(), job.booking.has_sets(sets), job.booking.plays(sets, chosen)
+proof fn played_sets_change_key(job: Job, sets: [Int], chosen: [List<Song>], set: Int) {
+  require job.is_sound(), job.booking.plays(sets, chosen), sets.has(set), sets.has(set - 1)
+  require 0 < set < job.puzzles.size, job.booking.plan.sets[set - 1].break_after == 0
 
-  claim night_puzzle.solves(job.puzzles, sets, positions(job.booking, chosen))
+  claim night_puzzle.change_key(
+    job.puzzles[0],
+    positions(job.booking, chosen)[set - 1],
+    positions(job.booking, chosen)[set],
+  )
+
+  played_sets_share_no_song(job.booking, sets, chosen, set, set - 1)
+  a_set_that_is_played_solves_its_puzzle(job, sets, chosen, set)
+  a_set_that_is_played_solves_its_puzzle(job, sets, chosen, set - 1)
+  prove night.change_key(chosen[set - 1], chosen[set])
+}
+
+proof fn songs_that_are_played_solve_the_puzzles(
+  job: Job,
+  runs_on: [Bool],
+  sets: [Int],
+  chosen: [List<Song>],
+) {
+  require job.is_sound(), job.booking.has_sets(sets), job.booking.plays(sets, chosen)
+  require runs_on.size == job.puzzles.size
+  require every set in 1..runs_on.size {
+    if runs_on[set] { job.booking.plan.sets[set - 1].break_after == 0 }
+  }
+
+  claim night_puzzle.solves(job.puzzles, runs_on, sets, positions(job.booking, chosen))
 
   spec picks = positions(job.booking, chosen)
   prove every i in 0..sets.size { job.puzzles[sets[i]].is_solved_by(picks[sets[i]]) } by {
@@ -130,6 +155,14 @@ proof fn songs_that_are_played_solve_the_puzzles(job: Job, sets: [Int], chosen: 
   } by {
     played_sets_share_no_song(job.booking, sets, chosen, sets[i], sets[j])
     other_songs_have_other_positions(job.booking.songs, chosen[sets[i]], chosen[sets[j]])
+  }
+
+  prove every i in 1..sets.size {
+    if sets[i - 1] == sets[i] - 1 and runs_on[sets[i]] {
+      night_puzzle.change_key(job.puzzles[0], picks[sets[i] - 1], picks[sets[i]])
+    }
+  } by {
+    played_sets_change_key(job, sets, chosen, sets[i])
   }
 }
 
@@ -161,5 +194,24 @@ proof fn a_needed_set_stays_needed(booking: Booking, sets: [Int], fewer: [Int], 
   spec after = fewer.filter(other => other != needed)
   prove every chosen: List<List<Song>> {
     if booking.plays(before, chosen) { booking.plays(after, chosen) }
+  }
+}
+
+proof fn breaks_only_help_sets_that_run_on(booking: Booking, apart: Booking, sets: [Int]) {
+  require booking.has_sets(sets),
+    apart.songs == booking.songs,
+    apart.plan.sets.size == booking.plan.sets.size
+  require every i in 0..booking.plan.sets.size {
+    identical(apart.plan.sets[i].plan, booking.plan.sets[i].plan)
+  }
+
+  require every set in sets {
+    if sets.has(set - 1) { booking.plan.sets[set - 1].break_after != 0 }
+  }
+
+  claim if apart.can_play(sets) { booking.can_play(sets) }
+
+  prove every chosen: List<List<Song>> {
+    if apart.plays(sets, chosen) { booking.plays(sets, chosen) }
   }
 }

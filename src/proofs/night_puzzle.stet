@@ -32,11 +32,13 @@ proof fn allowed_picks_can_be_joined(
   before: Puzzle,
   own: Puzzle,
   after: Puzzle,
+  is_in_a_row: Bool,
   first: [Int],
   second: [Int],
 ) {
   require after.candidates == before.candidates + own.candidates
-  require after.follows == before.follows + own.follows, own.follows.get(0) != true
+  require own.follows.size > 0, after.follows == before.follows + [is_in_a_row] + own.follows[1..]
+  require if is_in_a_row { change_key(own, first, second) }
   require before.follows.size == before.candidates.size, after.required.size == 0
   require after.keys == before.keys, after.keys == own.keys
   require before.allows(first), own.allows(second), every song in second { not first.has(song) }
