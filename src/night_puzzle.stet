@@ -93,9 +93,7 @@ pub fn NightPuzzle.of(puzzles: [Puzzle], runs_on: [Bool], sets: [Int]) -> NightP
         a_song_of_no_set_is_not_joined(sets[..i], picks, song)
       }
 
-      prove if is_in_a_row { change_key(own, first, picks[set]) } by {
-        prove first == joined(sets[..i - 1], picks) + picks[set - 1]
-      }
+      prove if is_in_a_row { change_key(own, first, picks[set]) }
 
       allowed_picks_can_be_joined(before, own, puzzle, is_in_a_row, first, picks[set])
     }

@@ -70,6 +70,7 @@ proof fn a_rule_is_kept(puzzle: Puzzle, limit: Limit, picks: [Int]) {
 
   match limit.tally.measure {
     :song(song) => a_song_counts_once(puzzle, limit.tally, song, picks, picks.size)
+    // The prover can do without this step, but it's why the rule for keys holds.
     :key(key) => a_key_counts_once(puzzle, limit.tally, key, picks, picks.size)
     else => {}
   }

@@ -123,7 +123,6 @@ proof fn played_sets_change_key(job: Job, sets: [Int], chosen: [List<Song>], set
     positions(job.booking, chosen)[set],
   )
 
-  played_sets_share_no_song(job.booking, sets, chosen, set, set - 1)
   a_set_that_is_played_solves_its_puzzle(job, sets, chosen, set)
   a_set_that_is_played_solves_its_puzzle(job, sets, chosen, set - 1)
   prove night.change_key(chosen[set - 1], chosen[set])
@@ -210,8 +209,4 @@ proof fn breaks_only_help_sets_that_run_on(booking: Booking, apart: Booking, set
   }
 
   claim if apart.can_play(sets) { booking.can_play(sets) }
-
-  prove every chosen: List<List<Song>> {
-    if apart.plays(sets, chosen) { booking.plays(sets, chosen) }
-  }
 }
