@@ -108,7 +108,8 @@ Only these settings may come above the first set:
 | `gap` | For each set that gives none | For that set |
 | `break` | After each set that gives none, but the last | After that set, with no gap beside it. The last set can't have one |
 
-There has to be a break between two sets, and it can't be 0:00. `--seed` shuffles the whole night.
+A `break` has to be given between two sets, even if it's [0:00](#running-straight-on). `--seed`
+shuffles the whole night.
 
     out/setlist example/songs.csv example/saturday.plan
 
@@ -133,6 +134,47 @@ Total 12:35, with 2 gaps of 0:10. The window is 11:00 to 13:00.
 The night runs 46:05, with 20:00 of breaks. The window is 45:00 to 50:00.
 ```
 
+### Running straight on
+```
+# A wedding, with no stop after the first dance
+gap: 0:20
+
+[First dance]
+window: 2:30 to 3:30
+song: title = "At Last"
+break: 0:00
+
+[Party]
+window: 7:00 to 8:00
+opener: tempo >= 140
+closer: tag = "singalong"
+```
+`break: 0:00` means that there's no break: the next set's first song starts the second that this
+set's last song ends, with no gap. Those two songs are in a row, so **they can't be in the same key.**
+
+Like any break, it may go in a set or above the first one, and a set's own wins. Several sets may
+run on, one after another, and each keeps its own window, gap and table. A set that runs on says so
+in its first line. If the night's breaks come to 0:00, the last line leaves them out.
+
+    out/setlist example/songs.csv example/wedding.plan
+
+```
+First dance (0:00 to 3:00)
+#  Slot  Song     Key  Tempo  Energy  Singer  Length  Starts  Ends
+1  song  At Last  F       87  low     Dana      3:00    0:00  3:00
+
+Total 3:00. The window is 2:30 to 3:30.
+
+Party (3:00 to 10:15, straight on)
+#  Slot    Song                  Key  Tempo  Energy  Singer  Length  Starts  Ends
+1  opener  Johnny B. Goode       Bb     168  high    Marcus    2:45    0:00  2:45
+2  closer  Don't Stop Believin'  E      119  high    Dana      4:10    3:05  7:15
+
+Total 7:15, with 1 gap of 0:20. The window is 7:00 to 8:00.
+
+The night runs 10:15.
+```
+
 ## When there's no setlist
 It names the slot that no song fits, the slots that have too few songs between them, the slots that
 can't change key, or the window. With the opener above changed to a fast ballad:
@@ -148,7 +190,8 @@ The catalog has 20 songs.
 For a night, it gives the first of these reasons that applies:
 1. A set is impossible by itself. The first such set gets its refusal, as in `No setlist for Late:`.
 2. Slots of several sets have too few songs between them.
-3. Some sets can't all be played without repeating a song, though they could without any one of them.
+3. Some sets can't all be played, though they could without any one of them. If breaks between them
+   would cure it, they'd have two songs in a row in the same key. Otherwise they'd repeat a song.
 4. The night is too long or too short for its window, or the window is too narrow.
 
 The exit code is 0 for a setlist, 1 if there's none, 2 for a mistake in the files or arguments, and
@@ -166,6 +209,10 @@ impossible, or if its sets' windows are a few seconds wide. In a hunt for such n
 took over a second, and six of those were stopped after 20. Thirty sets that compete for the short
 songs have taken 46 seconds, and 400 sets of one slot were stopped after 90 seconds and 3 GB.
 
+Sets that run straight on are about as quick. Of 24,000 such nights that were generated, half of them
+from catalogs with few keys, none took a second. Those that are only just possible or impossible can
+be slow too, about as often as with breaks.
+
 ## What's proved and what's tested
 The proofs start from the songs and the plan as they were read, and stop before the text is printed.
 They take the program's word for whether a song meets a condition. They cover the runs that give an
@@ -180,7 +227,8 @@ answer: a check that fails stops the program with exit code 101, and no answer i
   songs that it or the search picks are checked too, before a refusal says that they're possible.
 - The "leaves" counts have to reach 0.
 - A night has to keep these rules, and the check accepts exactly the ones that do: each set is a
-  setlist, no title is in two sets, and the total with breaks is within the night's window.
+  setlist, no title is in two sets, a set that runs straight on doesn't begin in the key that the one
+  before ended in, and the total with breaks is within the night's window.
 - The method that finds that sets can't share out the songs isn't proved either. Its evidence is
   checked before anything is ruled out, and so are the songs that show some sets to be possible.
 
@@ -202,6 +250,9 @@ answer: a check that fails stops the program with exit code 101, and no answer i
 
 - A night's songs come from the catalog. Each set lasts as long as its songs and gaps, and starts
   one break after the last one ends. The last ends within the night's window.
+- A set starts the second that the one before ends just when the break between them is 0:00. That
+  break is only 0:00 if the earlier set's `break` was read as 0:00, or it has none and the one above
+  the first set was.
 - "No setlist" is only said of a night when no choice of the catalog's songs keeps its rules.
 - Each of a night's reasons is true:
 
@@ -209,7 +260,7 @@ answer: a check that fails stops the program with exit code 101, and no answer i
 |-|-|
 | A set is impossible by itself | All that the table above says of its refusal |
 | Slots of several sets have too few songs | The songs that are listed are exactly the ones that those slots can have, each once, and they're fewer than the slots |
-| Sets can't all be played | They're in the plan's order. They can't, even ignoring the night's window, and without any one of them the others can |
+| Sets can't all be played | They're in the plan's order. They can't, even ignoring the night's window, and without any one of them the others can. Keys are blamed if they could be played with breaks between them, and a repeated song if they couldn't |
 | The night is too long, or too short | Some night keeps every other rule, and every such night is past that end of the window |
 | The night's window is too narrow | No night that keeps every other rule is within it, though one is shorter and one is longer |
 
@@ -220,12 +271,13 @@ answer: a check that fails stops the program with exit code 101, and no answer i
 - The printed text, which reason comes first, and that each of the slots with too few songs is
   needed for the trouble. These are compared with a model that tries every set of songs, on 3,000
   plans of up to 12 songs, 8 slots and 24 keys. The last is also tested on hundreds of songs.
-- The same for a night, with which set is the first that's impossible, and the total of the breaks.
-  These are compared with a model that tries every night, on 2,000 plans of up to 4 sets and 10 songs.
+- The same for a night, with which set is the first that's impossible, the words "straight on", and
+  the total of the breaks. These are compared with a model that tries every night, on 4,000 plans of
+  up to 4 sets and 10 songs. In half of those, sets may run straight on.
 - That the program gives an answer at all: the search ends, and no check fails. Besides the small
   plans, it has to find a setlist of an exact length in each of 300 plans that are made to have one,
   and to refuse 50 that are made to miss it. These have up to 400 songs and 50 slots, with lengths
-  that are exact, rounded or a mix. It also has to answer 295 nights whose answers are known, with up
+  that are exact, rounded or a mix. It also has to answer 490 nights whose answers are known, with up
   to 500 songs and four sets of 15 slots.
 - Reading the files, with the gap and break that each set gets, and which spellings are the same key
   or title. Generated catalogs and plans check that a song has just the tags in its cell, under
