@@ -215,52 +215,52 @@ be slow too, about as often as with breaks.
 
 ## What's proved and what's tested
 The proofs start from the songs and the plan as they were read, and stop before the text is printed.
-They take the program's word for whether a song meets a condition. They cover the runs that give an
-answer: a check that fails stops the program with exit code 101, and no answer is printed.
+They take the program's word for whether a song meets a condition, and for which titles and keys are
+the same. So a file or a condition that's misread can still give a wrong answer. Nor do they promise
+an answer: the search may run for a very long time, and a check that fails stops the program with
+exit code 101.
 
 **Checked on every run,** by checks that are proved:
-- A setlist has to keep these rules, and the check accepts exactly the ones that do: each song meets
-  its slot's condition, no title is repeated, no two neighbors have the same key, and the total with
-  gaps is within the window.
-- The method that matches songs to slots isn't proved. When it finds that slots have too few songs,
-  or that no set can be shorter or longer, its evidence is checked before anything is ruled out. The
-  songs that it or the search picks are checked too, before a refusal says that they're possible.
-- The "leaves" counts have to reach 0.
-- A night has to keep these rules, and the check accepts exactly the ones that do: each set is a
-  setlist, no title is in two sets, a set that runs straight on doesn't begin in the key that the one
-  before ended in, and the total with breaks is within the night's window.
-- The method that finds that sets can't share out the songs isn't proved either. Its evidence is
-  checked before anything is ruled out, and so are the songs that show some sets to be possible.
+- In a setlist, each song meets its slot's condition, no title is repeated, no two neighbors have
+  the same key, and the total with gaps is within the window.
+- In a night, each set keeps those rules, no title is in two sets, a set that runs straight on
+  doesn't begin in the key that the one before ended in, and the total with breaks is within the
+  night's window.
+- Those two checks pass every setlist and night that keeps the rules.
+- Parts of the search aren't proved, so what they find is checked before a refusal relies on it:
+  that slots have too few songs, that no set can be shorter or longer, that sets can't share out the
+  songs, or that some choice of songs is possible.
+- When no song meets a slot, the last "leaves" count is 0.
 
-**Proved,** with the help of those checks:
-- A setlist's songs come from the catalog. Each one starts one gap after the last one ends, and the
-  last ends within the window.
+**Proved of a set,** with the help of those checks:
+- Its songs come from the catalog. Each one starts one gap after the one before ends, and the last
+  ends within the window.
 - A catalog that's accepted has no title twice.
 - "No setlist" is only said when no choice of the catalog's songs keeps the rules.
-- Each of the seven reasons is true, and so are the figures and songs that go with it:
+- The reason that's given is true, and so are the figures and songs that go with it:
 
 | The reason | What's proved |
 |-|-|
 | No song meets a slot | None does. Each "leaves" count is of the songs that meet that part of the condition and the parts before it |
 | Slots have too few songs | The songs that are listed are exactly the ones that those slots can have, each once, and they're fewer than the slots |
 | Too long, or too short | Keys aside, the total that's given is exactly the shortest or longest that fills the slots, and it's past that end of the window |
-| Slots can't change key | The plan's slots can be filled, but those ones can't without a clash, and they could without any one of them. Each song that they can have is in the one group for its key, and no other song is in a group |
+| Slots can't change key | Keys and window aside, every slot can be filled. But the slots that are named always have two songs in a row in one key, and wouldn't if any one of them were left out. The songs that are grouped by key are exactly the ones that they can have |
 | The window is too narrow | Keys aside, no set is within it, though one is shorter and one is longer |
 | The keys and the window together | Some set fits the window and some set keeps the keys apart, but none does both |
 
-- A night's songs come from the catalog. Each set lasts as long as its songs and gaps, and starts
-  one break after the last one ends. The last ends within the night's window.
-- A set starts the second that the one before ends just when the break between them is 0:00. That
-  break is only 0:00 if the earlier set's `break` was read as 0:00, or it has none and the one above
-  the first set was.
-- "No setlist" is only said of a night when no choice of the catalog's songs keeps its rules.
-- Each of a night's reasons is true:
+**Proved of a night,** in the same way:
+- Its songs come from the catalog. Each set lasts as long as its songs and gaps, and starts one
+  break after the one before ends. The last ends within the night's window.
+- A set runs straight on just when the break before it is 0:00. That each set gets the break that
+  the plan gives it is only tested.
+- "No setlist" is only said when no choice of the catalog's songs keeps the night's rules.
+- The reason that's given is true:
 
 | The reason | What's proved |
 |-|-|
 | A set is impossible by itself | All that the table above says of its refusal |
 | Slots of several sets have too few songs | The songs that are listed are exactly the ones that those slots can have, each once, and they're fewer than the slots |
-| Sets can't all be played | They're in the plan's order. They can't, even ignoring the night's window, and without any one of them the others can. Keys are blamed if they could be played with breaks between them, and a repeated song if they couldn't |
+| Sets can't all be played | The night's window aside, the sets that are named can't all be played, and could if any one of them were left out. Keys are blamed if breaks would let those sets be played, and otherwise a repeated song. They're listed in the plan's order |
 | The night is too long, or too short | Some night keeps every other rule, and every such night is past that end of the window |
 | The night's window is too narrow | No night that keeps every other rule is within it, though one is shorter and one is longer |
 
@@ -270,7 +270,8 @@ answer: a check that fails stops the program with exit code 101, and no answer i
   that shares no code with the program.
 - The printed text, which reason comes first, and that each of the slots with too few songs is
   needed for the trouble. These are compared with a model that tries every set of songs, on 3,000
-  plans of up to 12 songs, 8 slots and 24 keys. The last is also tested on hundreds of songs.
+  plans of up to 12 songs, 8 slots and 24 keys. Which slots have too few songs is also tested on
+  hundreds of songs.
 - The same for a night, with which set is the first that's impossible, the words "straight on", and
   the total of the breaks. These are compared with a model that tries every night, on 4,000 plans of
   up to 4 sets and 10 songs. In half of those, sets may run straight on.
