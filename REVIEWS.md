@@ -77,3 +77,77 @@ Each of these was seen, and may be as intended.
 - About 24,700 runs that moved one window towards the edge of what's possible. None panicked. Apart
   from the nights above, only a lone set with a window of one exact time took over 10 s (20 s).
 - README.md's three examples print what it shows.
+
+## 2027-01-07, second review, of commit a624da4
+
+The code is the same as in the review above, so its two bugs are still open.
+
+### Bugs, worst first
+
+**1. A night that's possible isn't found in seven minutes, when most lengths are rounded.** This
+makes 150 songs, of which 15 aren't a whole number of quarter minutes. The plan is four sets of 11
+slots, and every window is five minutes wide:
+
+```sh
+python3 -c 'print("title,key,tempo,duration,energy,singer")
+for i in range(150):
+  s = 150 + (i*7%13*15 if i%8 else i*101%181)
+  print("S%d,%s,120,%d:%02d,low,Dana" % (i, "GADEC"[i%5], *divmod(s, 60)))' > songs.csv
+{
+  printf 'window: 3:40:00 to 3:45:00\ngap: 0:20\nbreak: 15:00\n'
+  for set in 1 2 3 4; do
+    printf '[Set %s]\nwindow: 45:00 to 50:00\n' $set
+    for i in 1 2 3 4 5 6 7 8 9 10 11; do echo 'song: any'; done
+  done
+} > night.plan
+tmp/main songs.csv night.plan
+```
+
+- **Right answer:** a night of 3:45:00, with each set exactly 45:00, in about a second, which the
+  owner asked of up to four sets of 15 slots with windows a few minutes wide. There is one: the
+  program finds it at once if slots 1, 3, 5 and 7 name these titles, as far as they go, and the rest
+  stay `any`. Set 1: S16, S48. Set 2: S88, S104. Set 3: S8, S24, S32. Set 4: S64, S80, S120, S136.
+- **What it did:** printed nothing, and was stopped after 420 s. Seeds 2 to 9 were each stopped
+  after 10 s. If the night's window ends at 3:46:00 it finds a night at once, and at 3:44:59 it
+  refuses at once.
+- **A refusal can be as slow.** With `range(100)`, "too long" came after 112 s. With three sets as
+  well, and a night of 2:40:00 to 2:45:00, it came after 48 s.
+- **How often:** take random catalogs of 60 to 200 songs, rounded to 15 s but for 6 to 15 songs.
+  This plan was stopped after 8 s on 8 of 100, and its three-set form on none of 100. Three other
+  nights of this shape were stopped after 420 s, and one had only three sets and 50 songs.
+- **It's akin to bug 1 above, so try a cure on both.** Here the night's window ends at the sum of
+  the sets' lower ends and the breaks, as in "four 45s, and done in 3:45". But no set is short, each
+  can be exactly 45:00 by itself, and the answer is yes. README.md's warning of nights that are only
+  just possible gives its figures in seconds.
+
+### For the owner to decide
+Each of these was seen, and may be as intended.
+- **A key in lower case is major.** Some musicians write `a` for A minor. A song in `a` was put next
+  to one in `Am` with no warning, and was refused next to one in `A`. Should it be refused, as `AM`
+  is?
+- **A catalog whose rows end with a lone CR is refused,** with "a CR isn't followed by an LF". A
+  plan's lines may end that way, and so may a line in a cell.
+- **A minus sign (−) or a horizontal bar (―) doesn't count as a hyphen,** though en and em dashes
+  do. So `title = "Ob−La−Di"` misses Ob-La-Di, with a warning.
+- **A long list of titles is slow.** With 500 songs and 60 slots, 40 `title != …` joined by `and` in
+  every slot took 3 s, and 300 `title = …` joined by `or` took 17 s.
+- **Two gaps that README.md names are as it says.** A lone set of 80 slots from 300 songs, 264 of
+  them in D, was refused after 38 s. A tight night of three sets from 50 songs, half of them in D,
+  took about 6 s to refuse, though it had no window of its own.
+
+### What was tried, with nothing else found
+- **"The same answer as now for every seed."** 4,000 lone sets were compared with a build from
+  before nights were added, and 4,000 nights with one from before `break: 0:00`. Output, messages
+  and exit codes were all the same. Where those nights blamed several sets, the blamed sets were
+  refused by themselves too, and could be played without any one of them.
+- **Catalogs with structure:** medleys of 8 to 15 minutes, keys and lengths that go with the singer
+  or the genre, rounded lengths, and plans with runs of one condition. Of 61,000 lone sets and 41,000
+  nights, none panicked or took over 3 s. Their setlists weren't checked again.
+- **Changing a plan step by step to make it slower,** in about 150,000 runs, with windows in whole
+  minutes. None panicked. No lone set took over 2 s, and five of the six nights that reached 8 s had
+  the shape of bug 1. Also 2,000 lone sets of 40 to 80 slots, half of them mostly in one key.
+- **6,000 catalogs written by Python's csv module,** with each separator, LF or CR LF, shuffled and
+  extra columns, and quotes, separators and backslashes in names. Each song was found by its title,
+  singer, tag and tempo, and the "leaves" counts weren't misled by an `and` in quotes.
+- **About 80 more conditions:** `like` on accented and Cyrillic names, escapes, `true` and `false`,
+  empty lists, huge numbers, `not like`, and habits from other languages such as `==` and `=>`.
