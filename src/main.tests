@@ -835,3 +835,35 @@ test "a night's window can't be met by running on in one key" with scenarios {
   expect run_with("window: 8:30 to 8:30\n{after_candle("0:00", "singer = 'Ann'")}")
     == refused(["the night is too short for the window of 8:30 to 8:30."])
 }
+
+test "a catalog with Don't Stop twice is refused, whichever mark is its apostrophe" with scenarios {
+  songs = header + "Don't Stop,E,119,3:10,high,Dana,\nDon`t Stop,G,119,3:10,high,Jo,\n"
+  expect run_with("window: 0:00 to 20:00\none: any\ntwo: any\n", songs) == CommandResult {
+    exit_code: 2,
+    stderr: "setlist: songs.csv, line 3: \"Don`t Stop\" is already on line 2\n",
+  }
+}
+
+test "accents match apostrophes, a minus or a bar a hyphen, and all print as typed" with scenarios {
+  songs = header
+    + "Don´t Stop,E,119,3:10,high,Dana,\n"
+    + "\"Ob−La−Di, Ob―La―Da\",Bb,113,3:05,medium,Jo,\n"
+    + "Ain`t No Sunshine,Am,78,2:10,low,Marcus,\n"
+    + "Dont Stop,G,100,4:00,medium,Dana,\n"
+  gig = """
+    window: 0:00 to 20:00
+    one: title = "Don't Stop"
+    two: title = "Ob-La-Di, Ob-La-Da"
+    three: title contains "ain´t"
+    """
+  expected = """
+    #  Slot   Song                Key  Tempo  Energy  Singer  Length  Starts  Ends
+    1  one    Don´t Stop          E      119  high    Dana      3:10    0:00  3:10
+    2  two    Ob−La−Di, Ob―La―Da  Bb     113  medium  Jo        3:05    3:10  6:15
+    3  three  Ain`t No Sunshine   Am      78  low     Marcus    2:10    6:15  8:25
+
+    Total 8:25. The window is 0:00 to 20:00.
+
+    """
+  expect run_with(gig, songs) == CommandResult { stdout: expected }
+}
