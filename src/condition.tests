@@ -146,9 +146,9 @@ test "a condition whose top is an `or` stays whole" (seed: u32) {
 
 // Each row is one thing to a reader, as it may be typed, pasted or autocorrected.
 const typings: List<List<Text>> = [
-  ["'", "’", "‘", "ʼ"],
+  ["'", "’", "‘", "ʼ", "´", "`"],
   ["\"", "“", "”", "„"],
-  ["-", "‐", "‑", "–", "—"],
+  ["-", "‐", "‑", "‒", "–", "—", "―", "−"],
   ["...", "…"],
   [" ", "  ", "\u{a0}", " \u{202f}", "\t", " \u{200b} "],
   ["e", "E", "e\u{ad}", "\u{200b}e", "e\u{200e}"],
@@ -173,6 +173,11 @@ fn row_named(name: Str, edit rng: random.Rng) -> Text {
   "{cell},A,120,3:00,low,{cell},{cell}\n"
 }
 
+fn comparison(field: Str, operator: Str, name: Str) -> Condition {
+  value = "'{name.replace("'", "\\'")}'"
+  parse("{field} {operator} {if operator.ends_with("in") { "({value})" } else { value }}")
+}
+
 test "names are the same exactly when they read the same, in a catalog and a plan" (seed: u32) {
   var rng = random.new(seed)
   first = draw_name(edit rng)
@@ -183,8 +188,8 @@ test "names are the same exactly when they read the same, in a catalog and a pla
 
   song = catalog.parse(one_song)[0]
   for field in ["title", "singer", "tag"] {
-    for operator in ["=", "contains", "starts_with", "like"] {
-      condition = parse("{field} {operator} '{name.replace("'", "\\'")}'")
+    for operator in ["=", "in", "contains", "starts_with", "like"] {
+      condition = comparison(field, operator, name)
       expect condition.accepts(song) == (first == second)
     }
   }
@@ -194,6 +199,23 @@ test "names are the same exactly when they read the same, in a catalog and a pla
     expect catalog.parse(two_songs) fails input.Mistake { line: some(3), .. }
   } else {
     expect catalog.parse(two_songs).size == 2
+  }
+}
+
+test "a title is listed twice just when its two marks read the same" {
+  marks = typings.flat_map(row => row.map(mark => (row[0], mark)))
+  var rng = random.new(0)
+  for (plain, mark) in marks {
+    for (other_plain, other) in marks {
+      text = "title,key,tempo,duration,energy,singer,tags\n"
+        + row_named("A{mark}z", edit rng)
+        + row_named("A{other}z", edit rng)
+      if plain == other_plain {
+        expect catalog.parse(text) fails input.Mistake { line: some(3), .. }
+      } else {
+        expect catalog.parse(text).size == 2
+      }
+    }
   }
 }
 
