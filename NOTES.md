@@ -5,7 +5,7 @@
 
 ## Rules that must always hold
 1. Every slot gets one song from my catalog, and that song meets the slot's condition.
-2. We never play a song twice in a night, in whichever sets.
+2. We never play a song twice in a night, in whichever sets, and whichever of the marks in README.md I typed.
 3. We never play two songs in a row in the same key. Songs on either side of a break aren't in a row, but where a set runs straight on, its first song and the one before it are.
 4. Every set, with the gaps between its songs, is within its window, and the night, with its breaks, is within its own.
 5. The running times that are printed add up.
@@ -31,7 +31,7 @@
 - In a condition, `^tempo` is read as `tempo`.
 - A title, singer or tag that the plan names with `=`, `!=`, `in` or `not in`, and that no song has, gets a warning, and the search goes on. A piece or a pattern gets none.
 - Case is ignored by Unicode's rules, so `ß` is `ss`, and takes two `_` in a `like` pattern.
-- In a title, singer or tag, curly quotes count as straight ones, a dash as a hyphen, `…` as three dots, and any run of spaces as one. Invisible characters are ignored.
+- In a title, singer or tag, any run of spaces counts as one. Invisible characters are ignored.
 - A line break in a cell is LF, CR LF or CR.
 - The key `AM` is refused, since it could be major or minor.
 - The catalog is UTF-8, separated by commas, semicolons, tabs or bars. Rows of blank cells are skipped, even above the header. Two columns may share a name only if it's one that's ignored.

@@ -30,7 +30,7 @@ any order, their headings in any case, and other columns are ignored.
 | Column | Holds |
 |-|-|
 | title | The song's name, which no other row may have |
-| key | Such as `G`, `F#`, `Bb`, `C#m` or `A minor`. C# and Db are the same key, and A and Am aren't |
+| key | Such as `G`, `F#`, `Bb`, `C#m` or `A minor`. C# and Db are the same key, and A and Am aren't. A key written `a` is A major |
 | tempo | Whole beats a minute |
 | duration | `m:ss` or `h:mm:ss`, as every time is written. None may be over 24 hours |
 | energy | `low`, `medium` or `high` |
@@ -39,6 +39,17 @@ any order, their headings in any case, and other columns are ignored.
 
 In a title, a key or a singer, a run of line breaks, with any spaces beside it, is read and printed
 as one space.
+
+In a title, a singer or a tag, the marks in each row below count as the same, in the catalog and in
+every comparison. So a catalog with both `Don´t Stop` and `Don't Stop` is refused. Names are printed
+as they were typed.
+
+| Read as | Marks |
+|-|-|
+| an apostrophe | `'` `‘` `’` `ʼ` `´` and the backtick |
+| a double quote | `"` `“` `”` `„` |
+| a hyphen | `-` `‐` `‑` `‒` `–` `—` `―` (U+2010 to U+2015) and the minus sign `−` (U+2212) |
+| three dots | `...` `…` |
 
 ## The plan
 ```

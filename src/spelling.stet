@@ -15,9 +15,9 @@ pub fn fold(text: Str) -> Text {
 
 fn plain_form(c: Char) -> Text {
   match c {
-    '‘' | '’' | 'ʼ' => "'"
+    '‘' | '’' | 'ʼ' | '´' | '`' => "'"
     '“' | '”' | '„' => "\""
-    '\u{2010}'..='\u{2014}' => "-"  // hyphens and dashes
+    '\u{2010}'..='\u{2015}' | '\u{2212}' => "-"  // hyphens, dashes and the minus sign
     '…' => "..."
     else => "{c}"
   }
