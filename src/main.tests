@@ -867,3 +867,34 @@ test "accents match apostrophes, a minus or a bar a hyphen, and all print as typ
     """
   expect run_with(gig, songs) == CommandResult { stdout: expected }
 }
+
+test "a space at the end of a whole name is ignored, and one in a piece isn't" with scenarios {
+  songs = """
+    title,key,tempo,duration,energy,singer,tags
+    At Last,F,87,3:00,low,Dana,ballad
+    Valerie,Eb,106,3:40,medium,Dana,soul
+    Proud Mary,D,171,4:55,high,Jo,soul
+    Wonderful Tonight,G,95,3:45,low,Jo,ballad
+    Lovely Day,E,98,4:15,medium,Marcus,pop
+    Love Shack,C,133,5:20,high,Marcus,pop
+    """
+  gig = """
+    window: 0:00 to 20:00
+    one: title = "At Last "
+    two: singer in (" Jo", "Lee ") and tag != "ballad "
+    three: title starts_with "love "
+    """
+  expected = """
+    #  Slot   Song        Key  Tempo  Energy  Singer  Length  Starts   Ends
+    1  one    At Last     F       87  low     Dana      3:00    0:00   3:00
+    2  two    Proud Mary  D      171  high    Jo        4:55    3:00   7:55
+    3  three  Love Shack  C      133  high    Marcus    5:20    7:55  13:15
+
+    Total 13:15. The window is 0:00 to 20:00.
+
+    """
+  expect run_with(gig, songs) == CommandResult {
+    stdout: expected,
+    stderr: "setlist: warning: the plan names the singer \"lee\", which no song has\n",
+  }
+}
