@@ -219,6 +219,32 @@ test "a title is listed twice just when its two marks read the same" {
   }
 }
 
+const edges: List<Text> = ["", " ", "  ", "\t", "\u{a0}", "\u{3000}", "\u{200b} ", " \u{200b}"]
+
+test "outer spaces count in a piece of a name, and not in a whole one or its warning" (seed: u32) {
+  var rng = random.new(seed)
+  name = if rng.chance(0.2) { "" } else { typed(draw_name(edit rng), edit rng) }
+  padded = model.pick(edges, edit rng) + name + model.pick(edges, edit rng)
+  cell = "\"{name.replace("\"", "\"\"")}\""
+  songs = catalog.parse(
+    "title,key,tempo,duration,energy,singer,tags\n"
+      + if name == "" { "A,A,120,3:00,low,,\n" } else { "{cell},A,120,3:00,low,{cell},{cell}\n" }
+  )
+
+  // Only a singer can be blank.
+  for field in ["title", "singer", "tag"].filter(field => name != "" or field == "singer") {
+    for operator in ["=", "in", "!=", "not in"] {
+      condition = comparison(field, operator, padded)
+      expect condition.accepts(songs[0]) == (operator is "=" | "in")
+      expect condition.unknown_names(songs).is_empty()
+    }
+
+    for operator in ["contains", "starts_with", "like"] {
+      expect comparison(field, operator, padded).accepts(songs[0]) == (padded == name)
+    }
+  }
+}
+
 const some_tags: List<Text> = ["rock", "xmas", "slow", "dance", "slow dance", "r&b/soul", "80's"]
 
 test "a song has just the tags in its cell, and gets no slot that rules one out" (seed: u32) {
