@@ -29,7 +29,7 @@
 - `[Set 1]` and `[Set  1]` are two names, since only case and outer spaces are ignored in a set's name.
 - A comparison has its field on the left and a value on the right. A value that the field can't have, such as `energy = "hgih"`, is a mistake in the plan.
 - In a condition, `^tempo` is read as `tempo`.
-- A title, singer or tag that the plan names with `=`, `!=`, `in` or `not in`, and that no song has, gets a warning, and the search goes on. A piece or a pattern gets none.
+- A title, singer or tag that the plan names with `=`, `!=`, `in` or `not in`, and that no song has, spaces at its ends aside, gets a warning, and the search goes on. A piece or a pattern gets none.
 - Case is ignored by Unicode's rules, so `ß` is `ss`, and takes two `_` in a `like` pattern.
 - In a title, singer or tag, any run of spaces counts as one. Invisible characters are ignored.
 - A line break in a cell is LF, CR LF or CR.

@@ -86,6 +86,10 @@ Every value but a tempo goes in quotes, and case doesn't matter.
 
 `tag = "x"` means that the song has that tag, and `tag != "x"` that it doesn't.
 
+With `=`, `!=`, `in` and `not in`, spaces of any kind at either end of a title, singer or tag are
+ignored, so `singer = " "` is `singer = ""`. With `contains`, `starts_with` and `like` they count, so
+`starts_with "love "` leaves out Lovely Day.
+
 ## A night of sets
 ```
 # Saturday, two sets

@@ -125,12 +125,12 @@ fn resolve(written: Filter) -> Filter fails Invalid {
       }
 
       :value(value) = right else fail wrong_value(field)
-      test_of(field, filters.compare(field.name, comparison, read_value(field, value)))
+      test_of(field, filters.compare(field.name, comparison, read_value(field, comparison, value)))
     }
     :one_of(left, values) => {
       field = read_field(left)
       name = filters.Name { text: field.name }
-      test_of(field, :one_of(:field(name), values.map(value => read_value(field, value))))
+      test_of(field, :one_of(:field(name), values.map(value => read_value(field, :equal, value))))
     }
     :is_null(left) => fail wrong_value(read_field(left))
     :exists(name, _) => fail unknown_field("{name.text}.…")
@@ -147,14 +147,15 @@ fn read_field(operand: Operand) -> Field {
   Field.from_name(name.text.lower_ascii()) else fail unknown_field(name.text)
 }
 
-fn read_value(field: Field, written: Value) -> Value {
-  converted(field, written) else fail wrong_value(field)
+fn read_value(field: Field, comparison: Comparison, written: Value) -> Value {
+  converted(field, comparison, written) else fail wrong_value(field)
 }
 
-fn converted(field: Field, written: Value) -> Value? {
+fn converted(field: Field, comparison: Comparison, written: Value) -> Value? {
   match (field, written) {
     (:tempo, :int(_) | :decimal(_)) => written
-    (:title | :singer | :tag, :text(text)) => :text(spelling.fold(text))
+    (:title | :singer | :tag, :text(name)) if comparison is :equal => name_value(name)
+    (:title | :singer | :tag, :text(piece)) => :text(spelling.fold(piece))
     (:key, :text(text)) => :int((try tonality.parse(text)).index())
     (:duration, :text(text)) => :int(try times.parse(text))
     (:energy, :text(text)) => :int(Int(try catalog.parse_energy(text)))
