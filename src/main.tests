@@ -898,3 +898,36 @@ test "a space at the end of a whole name is ignored, and one in a piece isn't" w
     stderr: "setlist: warning: the plan names the singer \"lee\", which no song has\n",
   }
 }
+
+test "ditto marks are refused, since they'd hide the song between them" with scenarios {
+  songs = """
+    title,key,tempo,duration,energy,singer,tags
+    Last Christmas,D,107,4:20,medium,Jo,xmas
+    Jingle Bell Rock,C,120,2:10,high,",xmas
+    Proud Mary,D,171,4:55,high,",rock
+    """
+  gig = "window: 0:00 to 20:00\nopener: energy = \"high\" and tag != \"xmas\"\n"
+  expect run_with(gig, songs) == CommandResult {
+    exit_code: 2,
+    stderr: "setlist: songs.csv, line 3: a \" in this row starts a cell that runs into a later row. "
+      + "Is it a ditto mark? If so, write out what it stands for\n",
+  }
+}
+
+test "other cells with line breaks, separators or quotes are read" with scenarios {
+  songs = header
+    + "At Last,F,87,3:00,low,Dana,\"\nballad\n\"\n"
+    + "Valerie,Eb,106,3:40,medium,\"\"\"\",\"soul,\npop,\"\n"
+    + "Proud Mary,D,171,4:55,high,Jo,\",rock,\"\n"
+  gig = "window: 0:00 to 20:00\none: tag = 'ballad'\ntwo: tag = 'pop'\nthree: tag = 'rock'\n"
+  expected = """
+    #  Slot   Song        Key  Tempo  Energy  Singer  Length  Starts   Ends
+    1  one    At Last     F       87  low     Dana      3:00    0:00   3:00
+    2  two    Valerie     Eb     106  medium  "         3:40    3:00   6:40
+    3  three  Proud Mary  D      171  high    Jo        4:55    6:40  11:35
+
+    Total 11:35. The window is 0:00 to 20:00.
+
+    """
+  expect run_with(gig, songs) == CommandResult { stdout: expected }
+}
