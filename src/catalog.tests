@@ -176,3 +176,62 @@ test "and so do a key's, even in one that's refused" (seed: u32) {
     message: `key must be a key such as G, F#, Bb or C#m, but is "H minor"`,
   }
 }
+
+fn is_ditto_mistake(text: Str, line: Int) -> Bool {
+  _ = parse(text) catch e {
+    return e.line == line and e.message.contains("Is it a ditto mark?")
+  }
+
+  false
+}
+
+// The header is a row too, and the column may be one that's ignored.
+test "two ditto marks in any column are refused at the first one's row" (seed: u32) {
+  var rng = random.new(seed)
+  separator = model.pick([",", ";", "\t", "|"], edit rng)
+  var rows = [Text("title key tempo duration energy singer tags notes")].map(words_of)
+  for i in 0..rng.between(2, 5) { rows.push(words_of("S{i} A 120 3:00 low Ann soul capo")) }
+  for edit row in rows[1..] {
+    for edit cell in row[5..] {
+      if rng.chance(0.5) { cell = "" }
+    }
+  }
+
+  var order: List<Int> = List.filled_by(rows[0].size, column => column)
+  rng.shuffle(edit order)
+  column = rng.below(order.size)
+  first = rng.below(rows.size - 1)
+  rows[first][column] = "\"" + model.pick(["", " ", "\u{a0} "], edit rng)
+  rows[rng.between(first + 1, rows.size - 1)][column] = model.pick(["", "  "], edit rng) + "\""
+
+  lines = rows.map(row => order.map(at => row[at]).join(separator))
+  expect is_ditto_mistake(lines.join(model.pick(["\n", "\r\n"], edit rng)), first + 1)
+}
+
+fn words_of(text: Str) -> List<Text> { text.words().map(word => Text(word)) }
+
+test "a cell is taken for ditto marks just when it has a line break and their two ends" {
+  separator = each(",", ";", "\t", "|")
+  ends: List<Text> = [",", ";", "\t", "|", "\n", "\r\n", "\r", "x"]
+  header_row = header.replace(",", separator)
+  cells = "A,A,120,3:00,low,Ann,".replace(",", separator)
+  for start in ends {
+    for end in ends {
+      for middle in ["a b", "a\nb", "a\rb"] {
+        for spaces in ["", " \u{a0}"] {
+          cell = "{spaces}{start}{middle}{end}{spaces}"
+          text = "{header_row}{cells}\"{cell}\"\n"
+          is_ditto = (cell.contains("\n") or cell.contains("\r"))
+            and (start == separator or end == separator)
+            and [start, end].all(mark => mark == separator or mark is "\n" | "\r\n" | "\r")
+          expect if is_ditto { is_ditto_mistake(text, 2) } else { parse(text).size == 1 }
+        }
+      }
+    }
+  }
+}
+
+test "and so it is in a row that would be blank, or has too few cells" {
+  expect is_ditto_mistake("{header.replace(",", "\t")}\"\t\n\t\"\n", 2)
+  expect is_ditto_mistake("{header}A,\",120,3:00,low,Ann,\nB,A,120,3:00,low,\",\n", 2)
+}
