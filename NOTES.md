@@ -14,6 +14,7 @@
 8. A song has every tag that I wrote in its tags cell, so it never gets a slot that rules one of them out.
 9. A line like `#2: …` is never dropped from my plan without a word.
 10. A set runs straight on only where my plan says so, with `break: 0:00`.
+11. Two ditto marks in a column never lose a song without a word.
 
 ## Other rules
 - Keys that sound alike are the same, so C# and Db can't be neighbors. A and Am are different keys, and so are C and Am.
@@ -33,6 +34,7 @@
 - Case is ignored by Unicode's rules, so `ß` is `ss`, and takes two `_` in a `like` pattern.
 - In a title, singer or tag, any run of spaces counts as one. Invisible characters are ignored.
 - A line break in a cell is LF, CR LF or CR.
+- Ditto marks are looked for in the header and in blank rows too, and are reported at the line where the first one's row starts. A tab isn't a space there if it's the separator.
 - The key `AM` is refused, since it could be major or minor.
 - The catalog is UTF-8, separated by commas, semicolons, tabs or bars. Rows of blank cells are skipped, even above the header. Two columns may share a name only if it's one that's ignored.
 - Only the first reason for a refusal is given, in this order: a slot with no song, slots with too few, too long or too short, keys, a window that no total falls in, and keys and window together.

@@ -40,6 +40,11 @@ any order, their headings in any case, and other columns are ignored.
 In a title, a key or a singer, a run of line breaks, with any spaces beside it, is read and printed
 as one space.
 
+Ditto marks aren't read, since to CSV a `"` on two rows makes one cell of all that's between them.
+So a cell in any column is a mistake if it holds a line break and, spaces aside, has the catalog's
+separator at one end, and the separator or a line break at the other. That goes for a cell that was
+meant too, such as tags on several lines that both start and end with a comma.
+
 In a title, a singer or a tag, the marks in each row below count as the same, in the catalog and in
 every comparison. So a catalog with both `Don´t Stop` and `Don't Stop` is refused. Names are printed
 as they were typed.

@@ -39,17 +39,28 @@ pub fn parse(text: Str) -> List<Song> {
   // The search and the refusals count rows, so no two rows may be the same song.
   claim if succeeds { lists_no_song_twice(result) }
 
-  read_rows(text) catch csv.ParseError(e) {
-    fail Mistake { line: e.line, message: "{e.kind.message()}" }
+  read_rows(text) catch failure {
+    fail match failure {
+      Mistake(mistake) => mistake
+      csv.ParseError(e) => Mistake { line: e.line, message: "{e.kind.message()}" }
+      DittoMarks(marks) => Mistake {
+        line: marks.line,
+        message: "a \" in this row starts a cell that runs into a later row. "
+          + "Is it a ditto mark? If so, write out what it stands for",
+      }
+    }
   }
 }
+
+type DittoMarks { line: Int }
 
 // `columns` has the header's name for each of the cells.
 type Row { columns: [Text], cells: [Text], line: Int }
 
 fn read_rows(text: Str) -> List<Song> {
-  var reader = csv.reader(text, find_separator(text))
-  columns = read_header(edit reader)
+  separator = find_separator(text)
+  var reader = csv.reader(text, separator)
+  columns = read_header(edit reader, separator)
 
   // This isn't in read_header, where find_separator would take it for a wrong separator.
   if columns.count(column => column == "tags") > 1 {
@@ -57,7 +68,7 @@ fn read_rows(text: Str) -> List<Song> {
   }
 
   var songs = List<Song>(), first_lines = Map<Text, Int>()
-  while next_filled_row(edit reader) {
+  while next_filled_row(edit reader, separator) {
     invariant every song in songs { first_lines.has(song.identity()) }
 
     if reader.row.size != columns.size {
@@ -82,7 +93,11 @@ const separators: List<csv.Separator> = [',', ';', '\t', '|']
 fn find_separator(text: Str) -> csv.Separator {
   for separator in separators {
     var reader = csv.reader(text, separator)
-    _ = read_header(edit reader) catch _wrong { continue }
+    _ = read_header(edit reader, separator) catch failure {
+      if failure is DittoMarks(_) { return separator }
+      continue
+    }
+
     return separator
   }
 
@@ -90,17 +105,32 @@ fn find_separator(text: Str) -> csv.Separator {
 }
 
 // A spreadsheet saves an empty row as a row of commas.
-fn next_filled_row(edit reader: csv.Reader) -> Bool {
+fn next_filled_row(edit reader: csv.Reader, separator: csv.Separator) -> Bool {
   while reader.next() {
+    if reader.row.any(cell => lies_between_ditto_marks(cell, Char(separator))) {
+      fail DittoMarks { line: reader.line }
+    }
+
     if reader.row.any(cell => not unicode.trim(cell).is_empty()) { return true }
   }
 
   false
 }
 
+// To CSV, a lone " in one column of two rows makes a cell of all that's between them. That starts
+// where a cell ended and ends where one starts, so only the first or last column puts a line break
+// at an end.
+fn lies_between_ditto_marks(cell: Str, separator: Char) -> Bool {
+  if cell.find_in(line_breaks) is none { return false }
+
+  marks = cell.chars.filter(c => c == separator or c is '\n' | '\r' or not c.is_space())
+  ends = [marks[0], marks[marks.size - 1]]
+  ends.has(separator) and ends.all(c => c == separator or c is '\n' | '\r')
+}
+
 // Only the columns that are read need names of their own, so this isn't left to csv.named_reader.
-fn read_header(edit reader: csv.Reader) -> List<Text> {
-  columns = if next_filled_row(edit reader) { reader.row.map(column_name) } else { [] }
+fn read_header(edit reader: csv.Reader, separator: csv.Separator) -> List<Text> {
+  columns = if next_filled_row(edit reader, separator) { reader.row.map(column_name) } else { [] }
   missing = required_columns.filter(name => not columns.has(name))
   if not missing.is_empty() {
     fail Mistake { line: none, message: "the header row lacks {missing.join(", ")}" }

@@ -3,6 +3,9 @@ import ./model
 
 const header = "title,key,tempo,duration,energy,singer,tags\n"
 
+const ditto_message = "a \" in this row starts a cell that runs into a later row. "
+  + "Is it a ditto mark? If so, write out what it stands for"
+
 test "reads every field of a song" {
   expect parse(header + "\"Hey, Jude\", Bb ,74,7:11,Medium,Ann,\"ballad; sing along,60s;\"\n") == [
     Song {
@@ -96,7 +99,12 @@ test "the separator, the columns' order, other columns and blank rows change no 
     lines.insert(rng.below(lines.size + 1), cells.join(separator))
   }
 
-  expect parse(lines.join("\n")) == parse(plain)
+  // With another separator, a cell of tags may look like ditto marks.
+  if rows.any(row => row.any(cell => model.looks_like_ditto_marks(cell, separator))) {
+    expect parse(lines.join("\n")) fails Mistake { message: ditto_message, .. }
+  } else {
+    expect parse(lines.join("\n")) == parse(plain)
+  }
 }
 
 test "refuses two columns of a name that it reads, since either could be meant" {
@@ -178,9 +186,7 @@ test "and so do a key's, even in one that's refused" (seed: u32) {
 }
 
 fn is_ditto_mistake(text: Str, line: Int) -> Bool {
-  _ = parse(text) catch e {
-    return e.line == line and e.message.contains("Is it a ditto mark?")
-  }
+  _ = parse(text) catch e { return e == Mistake { line, message: ditto_message } }
 
   false
 }
@@ -189,7 +195,7 @@ fn is_ditto_mistake(text: Str, line: Int) -> Bool {
 test "two ditto marks in any column are refused at the first one's row" (seed: u32) {
   var rng = random.new(seed)
   separator = model.pick([",", ";", "\t", "|"], edit rng)
-  var rows = [Text("title key tempo duration energy singer tags notes")].map(words_of)
+  var rows: List<List<Text>> = [words_of("title key tempo duration energy singer tags notes")]
   for i in 0..rng.between(2, 5) { rows.push(words_of("S{i} A 120 3:00 low Ann soul capo")) }
   for edit row in rows[1..] {
     for edit cell in row[5..] {

@@ -91,7 +91,8 @@ fn name_cell(name: Str, edit rng: Rng) -> Text {
   if rng.chance(0.7) { name } else { "\"{name.replace(" ", line_break(edit rng))}\"" }
 }
 
-// Any mix of separators may come between the tags, and before and after them.
+// Any mix of separators may come between the tags, and before and after them. But a cell that
+// looks like the text between two ditto marks is a mistake, so it's drawn again.
 pub fn tags_cell(tags: [Text], edit rng: Rng) -> Text {
   separators = line_breaks + [";", ","]
   var cell = ""
@@ -101,7 +102,15 @@ pub fn tags_cell(tags: [Text], edit rng: Rng) -> Text {
   }
 
   if rng.chance(0.2) { cell.add(spaced_run(separators, edit rng)) }
-  "\"{cell}\""
+  if looks_like_ditto_marks(cell, ",") { tags_cell(tags, edit rng) } else { "\"{cell}\"" }
+}
+
+pub fn looks_like_ditto_marks(cell: Str, separator: Str) -> Bool {
+  var bare = cell.replace("\r", "\n").replace(separator, "<cut>")
+  for space in [" ", "\t", "\u{a0}"] { bare = bare.replace(space, "") }
+  ends = [("<cut>", "<cut>"), ("<cut>", "\n"), ("\n", "<cut>")]
+  bare.contains("\n")
+    and ends.any(((start, end)) => bare.starts_with(start) and bare.ends_with(end))
 }
 
 // One or more of the marks, perhaps with spaces on either side of each.
