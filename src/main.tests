@@ -1,5 +1,6 @@
 // These tests run the real main on a simulated machine.
 import server/scenarios { CommandResult, run_command }
+import ./model
 
 const songs_csv = """
   title,key,tempo,duration,energy,singer,tags
@@ -930,4 +931,27 @@ test "other cells with line breaks, separators or quotes are read" with scenario
 
     """
   expect run_with(gig, songs) == CommandResult { stdout: expected }
+}
+
+// The songs go round five keys.
+fn catalog_of_lengths(lengths: [Int]) -> Text {
+  rows = List.filled_by(lengths.size, i => {
+    "S{i},{["G", "A", "D", "E", "C"][i % 5]},120,{model.clock(lengths[i])},low,Dana,\n"
+  })
+
+  header + rows.join("")
+}
+
+fn set_of_any(name: Str, window: Str, slots: Size) -> Text {
+  "[{name}]\nwindow: {window}\n" + "song: any\n".repeat(slots)
+}
+
+test "a night is too short if no song fills the encore to the end of its window" with scenarios {
+  songs = catalog_of_lengths(List.filled_by(40, i => 150 + i * 71 % 181))
+  gig = "window: 2:05:00 to 2:10:00\ngap: 0:20\nbreak: 15:00\n"
+    + set_of_any("Early", "40:00 to 45:00", 10)
+    + set_of_any("Late", "40:00 to 45:00", 10)
+    + set_of_any("Encore", "3:00 to 5:00", 1)
+  expect run_with(gig, songs, " --seed {each(1..4)}")
+    == refused(["the night is too short for the window of 2:05:00 to 2:10:00."])
 }
