@@ -4,6 +4,7 @@
 Each is made to have a known answer. The proofs show that a refusal is true, but not that the search
 ends or that its checks pass.
 """
+import itertools
 import os
 import random
 import re
@@ -50,7 +51,7 @@ def run(songs, sets, window, pause):
             for low, high in tempos:
                 print(f"slot: tempo >= {low} and tempo <= {high}", file=file)
     command = [os.environ["PROGRAM"], "songs.csv", "gig"]
-    return subprocess.run(command, capture_output=True, text=True, timeout=60)
+    return subprocess.run(command, capture_output=True, text=True, timeout=time_limit)
 
 
 def total_of(played):
@@ -190,15 +191,56 @@ def sees_that_rounded_lengths_miss_the_window(rng):
     expect_refusal(songs, sets, (total + 1, total + 29), "is too narrow")
 
 
-for check, times in [
-    (finds_a_hidden_night, 150),
-    (finds_a_hidden_night_with_no_breaks, 150),
-    (knows_the_shortest_and_longest_night_to_the_second, 10),
-    (sees_that_there_are_too_few_short_songs, 15),
-    (shares_out_the_songs_in_other_keys, 15),
-    (needs_more_songs_in_other_keys_to_run_on, 15),
-    (shares_out_the_medleys, 15),
-    (sees_that_rounded_lengths_miss_the_window, 15),
+def expect_edge(songs, sets, side, shortfall):
+    """The sets can together come this near to one end of their windows, 0 or 1, and no nearer."""
+    edge = sum(window[side] for window, _ in sets) + BREAK * (len(sets) - 1)
+    if side == 0:
+        expect_night(songs, sets, (edge - 300, edge + shortfall))
+        expect_refusal(songs, sets, (edge - 300, edge + shortfall - 1), "the night is too long")
+    else:
+        expect_night(songs, sets, (edge - shortfall, edge + 300))
+        expect_refusal(songs, sets, (edge - shortfall + 1, edge + 300), "the night is too short")
+
+
+def setlists_of(songs, window, tempos):
+    candidates = [[i for i, s in enumerate(songs) if low <= s["tempo"] <= high] for low, high in tempos]
+    for picks in itertools.product(*candidates):
+        played = [songs[pick] for pick in picks]
+        changes_key = all(a["key"] != b["key"] for a, b in zip(played, played[1:]))
+        if len(set(picks)) == len(picks) and changes_key and window[0] <= total_of(played) <= window[1]:
+            yield set(picks), total_of(played)
+
+
+def knows_how_near_short_sets_come_to_their_ends(rng):
+    """The long sets can reach any second, and every choice for the one or two short ones is tried."""
+    shortfalls = []
+    while not shortfalls:
+        songs, side, size = draw_songs(rng, 80), rng.randrange(2), rng.choice([1, 1, 2, 2, 3, 4])
+        for song in songs:
+            song["key"] = rng.choice(KEYS[:6])
+        spread = {1: 120, 2: 20, 3: 8, 4: 5}[size] * 80 // len(songs)
+        lows = [rng.randint(60, 180 - spread) for _ in range(size)]
+        short = ((180 * size, 60 * (4 * size + 1)), [(low, low + spread) for low in lows])
+        ways = [(picks, abs(short[0][side] - total)) for picks, total in setlists_of(songs, *short)]
+        count = rng.randint(1, 2)
+        for chosen in itertools.combinations(ways, count):
+            if len(set().union(*(picks for picks, _ in chosen))) == count * size:
+                shortfalls.append(sum(shortfall for _, shortfall in chosen))
+    long = ((2400, 2700), [ANY] * 10)
+    expect_edge(songs, [short] * (count - 1) + [long] * rng.randint(2, 4) + [short], side, min(shortfalls))
+
+
+# A night at the edge of its sets' windows should take about a second, even on a slower machine.
+for check, times, time_limit in [
+    (finds_a_hidden_night, 150, 60),
+    (finds_a_hidden_night_with_no_breaks, 150, 60),
+    (knows_the_shortest_and_longest_night_to_the_second, 10, 60),
+    (sees_that_there_are_too_few_short_songs, 15, 60),
+    (shares_out_the_songs_in_other_keys, 15, 60),
+    (needs_more_songs_in_other_keys_to_run_on, 15, 60),
+    (shares_out_the_medleys, 15, 60),
+    (sees_that_rounded_lengths_miss_the_window, 15, 60),
+    (knows_how_near_short_sets_come_to_their_ends, 100, 5),
 ]:
     for seed in range(times):
         try:
