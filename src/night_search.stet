@@ -4,12 +4,14 @@ import random { Rng }
 import ./assignment
 import ./charges
 import ./filling
+import ./layout { Layout }
 import ./limit { Limit, Tally, rules_out }
 import ./pinning
 import ./puzzle { Puzzle }
 import ./relaxation { Relaxation, Share }
 import ./repair
 import ./splitting { Splitter }
+import ./tightness
 
 const first_moves_per_slot = 1000
 const later_moves_per_slot = 100
@@ -46,17 +48,27 @@ fn is_solution(puzzle: Puzzle, limits: [Limit], picks: [Int]) -> Bool {
 fn branch_and_bound(puzzle: Puzzle, limits: [Limit], moves: Int, edit rng: Rng) -> List<Int>? {
   claim if result is none { rules_out(puzzle, limits) }
 
-  var search = Search { puzzle, limits, splitter: Splitter.new(puzzle, limits), moves }
+  // Splitting for a tight layout is usually far quicker, but not always, so the two take turns.
+  plain = Search { puzzle, limits, splitter: Splitter.new(puzzle, limits), moves }
+  var searches: List<Search> = [plain]
+  if Layout.if_tight(puzzle, limits) is some(layout) {
+    searches.insert(0, Search { ..plain, layout })
+  }
+
   var branches = first_branches
   loop {
-    invariant identical(search.puzzle, puzzle)
+    invariant every search in searches { identical(search.puzzle, puzzle) }
 
-    search.branches_left = branches
-    match search.explore(limits, Relaxation.new(puzzle, edit rng), edit rng) {
-      :solved(picks) => return picks
-      :impossible(_) => return none
-      :unsettled => branches *= 2
+    for edit search in searches {
+      search.branches_left = branches
+      match search.explore(limits, Relaxation.new(puzzle, edit rng), edit rng) {
+        :solved(picks) => return picks
+        :impossible(_) => return none
+        :unsettled => {}
+      }
     }
+
+    branches *= 2
   }
 }
 
@@ -65,6 +77,7 @@ type Search {
   limits: List<Limit>,
   splitter: Splitter,
   moves: Int,
+  layout: Layout? = none,  // if it's given, the splits for it come before the splitter's
   branches_left: Int = 0,
 }
 
@@ -128,6 +141,13 @@ fn Search.examine(self, limits: [Limit], edit relaxation: Relaxation, edit rng: 
     :shared(shares) => shares
     :impossible(prices) => return :impossible(try charges.conflict(@puzzle, limits, prices))
     :lost => return none
+  }
+
+  if @layout is some(layout) {
+    splits = tightness.splits(@puzzle, layout, shares)
+    if splits.min_by(split => -@splitter.blame_for(split.tally)) is some(split) {
+      return :split(split.tally, 0, split.is_zero_first)
+    }
   }
 
   start = rounded(@puzzle, shares)

@@ -33,6 +33,27 @@ test "finds a solution exactly when trying everything does" {
   expect 300 < solved < 1500  // Both answers are well tried.
 }
 
+// The night's window is near the sum of the sets' ends, on one side or the other.
+test "and so it does when the layout is tight" {
+  set_time_limit(120s)
+  var solved = 0
+  for seed in 0..2000 {
+    var rng = random.new(seed)
+    puzzle = with_open_window(small_puzzles.draw(seed))
+    limits = small_puzzles.tight_limits(puzzle, edit rng)
+    solutions = small_puzzles.all_orders(puzzle)
+      .filter(picks => limits.all(limit => limit.excess(puzzle, picks) <= 0))
+    if branch_and_bound(puzzle, limits, 0, edit rng) is some(picks) {
+      expect solutions.has(picks)
+      solved += 1
+    } else {
+      expect solutions.is_empty()
+    }
+  }
+
+  expect 300 < solved < 1500
+}
+
 // Four sets of ten slots, each of which may have any song.
 fn four_sets(take durations: List<times.Seconds>) -> Puzzle {
   songs: List<Int> = List.filled_by(durations.size, song => song)

@@ -106,6 +106,8 @@ pub fn Splitter.learn(edit self, splits: [Limit]) {
   }
 }
 
+pub fn Splitter.blame_for(self, tally: Tally) -> F64 { @blame.get(tally) else 0.0 }
+
 // Returns a tally that the shares make fractional, and its value, or none if there's none left.
 pub fn Splitter.choose(self, puzzle: Puzzle, limits: [Limit], shares: [Share]) -> (Tally, F64)? {
   blamed = @blame.entry_list().sorted_by(entry => -entry.value).map(entry => entry.key)

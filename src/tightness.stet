@@ -1,0 +1,43 @@
+// Where to split a night whose windows have little play. Fractions of songs can add up to any
+// total, so they don't see that a short set may have no songs that do. This only guides the search,
+// and no choice here can lose a night.
+import ./layout { Layout, Span }
+import ./limit { Tally }
+import ./puzzle { Puzzle }
+import ./relaxation { Share }
+
+// A tally that's either 0 or 1, and which of those to try first.
+pub data Split { tally: Tally, is_zero_first: Bool }
+
+// A set with more slots than this has so many totals that it seldom lacks one.
+const short_set = 4
+
+// Less of a song than this is only rounding.
+const least_share = 0.001
+
+// The splits that are worth making, most urgent first.
+pub fn splits(puzzle: Puzzle, layout: Layout, shares: [Share]) -> List<Split> {
+  layout.sets
+    .filter(set => set.size() <= short_set)
+    .flat_map(set => on_lengths(puzzle, set, shares))
+}
+
+// Each slot that's shared by songs of different lengths is split at their mean.
+fn on_lengths(puzzle: Puzzle, set: Span, shares: [Share]) -> List<Split> {
+  var found = List<Split>()
+  for slot in set.from..set.to {
+    own = shares.filter(share => share.slot == slot and share.amount > least_share)
+    lengths = own.map(share => Int(puzzle.durations[share.song])).sorted()
+    (shortest, longest) = (lengths[0], lengths[lengths.size - 1])
+    if shortest == longest { continue }
+
+    mean = own
+      .sum(share => share.amount * F64(puzzle.durations[share.song]))
+      .to_int_clamped(shortest, longest - 1)
+    longer = own.filter(share => puzzle.durations[share.song] > mean).sum(share => share.amount)
+    tally = Tally { from: slot, to: slot + 1, measure: :longer_than(mean) }
+    found.push(Split { tally, is_zero_first: longer < 0.5 })
+  }
+
+  found
+}

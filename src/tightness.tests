@@ -1,0 +1,20 @@
+const one_slot = Puzzle {
+  keys: [0, 1, 2],
+  durations: [296, 303, 303],
+  candidates: [[0, 1, 2]],
+  follows: [false],
+  least: 0,
+  most: 86_400,
+}
+
+const encore = Layout { sets: [Span { from: 0, to: 1, least: 300, most: 300 }], night: none }
+
+fn shared_by(first: Int, second: Int) -> List<Share> {
+  [Share { slot: 0, song: first, amount: 0.4 }, Share { slot: 0, song: second, amount: 0.6 }]
+}
+
+test "a short set's slot is split between the lengths that share it" {
+  tally = Tally { from: 0, to: 1, measure: :longer_than(300) }
+  expect splits(one_slot, encore, shared_by(0, 1)) == [Split { tally, is_zero_first: false }]
+  expect splits(one_slot, encore, shared_by(1, 2)).is_empty()
+}
