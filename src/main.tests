@@ -955,3 +955,27 @@ test "a night is too short if no song fills the encore to the end of its window"
   expect run_with(gig, songs, " --seed {each(1..4)}")
     == refused(["the night is too short for the window of 2:05:00 to 2:10:00."])
 }
+
+// All but one in eight are rounded to 15 seconds.
+fn mostly_rounded(count: Size) -> Text {
+  catalog_of_lengths(
+    List.filled_by(count, i => 150 + if i % 8 > 0 { i * 7 % 13 * 15 } else { i * 101 % 181 })
+  )
+}
+
+fn four_45s(window: Str) -> Text {
+  sets = [1, 2, 3, 4].map(number => set_of_any("Set {number}", "45:00 to 50:00", 11))
+  "window: {window}\ngap: 0:20\nbreak: 15:00\n{sets.join("")}"
+}
+
+test "four 45s are done in 3:45 if there are enough odd lengths to go round" with scenarios {
+  outcome = run_with(four_45s("3:40:00 to 3:45:00"), mostly_rounded(150), " --seed {each(1..4)}")
+  expect outcome.exit_code == 0 and outcome.stdout.count("Total 45:00,") == 4
+  expect outcome.stdout.contains("The night runs 3:45:00,")
+}
+
+test "and they're too long if there aren't, or with a second less" with scenarios {
+  (count, window) = each((100, "3:40:00 to 3:45:00"), (150, "3:40:00 to 3:44:59"))
+  expect run_with(four_45s(window), mostly_rounded(count), " --seed {each(1..4)}")
+    == refused(["the night is too long for the window of {window}."])
+}
