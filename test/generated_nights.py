@@ -230,6 +230,22 @@ def knows_how_near_short_sets_come_to_their_ends(rng):
     expect_edge(songs, [short] * (count - 1) + [long] * rng.randint(2, 4) + [short], side, min(shortfalls))
 
 
+def knows_how_near_mostly_rounded_sets_come_to_their_ends(rng):
+    """Rounded songs can make up any number of steps, so only the odd ones' leftover seconds matter."""
+    step, count = rng.choice([(10, 4), (15, 3), (15, 4), (15, 4), (20, 4), (30, 3), (60, 2)])
+    songs, side, slots = draw_songs(rng, 150, step), rng.randrange(2), rng.choice([11, 12])
+    leftovers = {(GAP * (slots - 1) % step,) * count}
+    for song in rng.sample(songs, rng.randint(4, 15)):
+        song["seconds"] += rng.randrange(1, step)
+        leftovers |= {
+            tuple(sorted((*own[:i], (own[i] + song["seconds"]) % step, *own[i + 1 :])))
+            for own in leftovers
+            for i in range(count)
+        }
+    shortfall = min(sum((-left if side else left) % step for left in own) for own in leftovers)
+    expect_edge(songs, [((2700, 3000), [ANY] * slots)] * count, side, shortfall)
+
+
 # A night at the edge of its sets' windows should take about a second, even on a slower machine.
 for check, times, time_limit in [
     (finds_a_hidden_night, 150, 60),
@@ -241,6 +257,7 @@ for check, times, time_limit in [
     (shares_out_the_medleys, 15, 60),
     (sees_that_rounded_lengths_miss_the_window, 15, 60),
     (knows_how_near_short_sets_come_to_their_ends, 100, 5),
+    (knows_how_near_mostly_rounded_sets_come_to_their_ends, 100, 5),
 ]:
     for seed in range(times):
         try:
