@@ -53,7 +53,7 @@ pub fn certain_songs(puzzle: Puzzle) -> Set<Int> {
 }
 
 // Exactly `count` of the lengths have this sum.
-spec fn adds_up(lengths: [Seconds], count: Int, total: Int) -> Bool {
+pub spec fn adds_up(lengths: [Seconds], count: Int, total: Int) -> Bool {
   claim if result { count >= 0 and total >= 0 }
 
   last = lengths.last() else return count == 0 and total == 0
@@ -69,7 +69,23 @@ fn can_add_up(lengths: [Seconds], count: Int, least: Int, most: Int) -> Bool {
 
   if count < 0 or most < 0 { return false }
 
-  // Bit t of sums[n] is set if n of the lengths so far add up to t.
+  totals = Totals.of(lengths, count, most)
+  for total in max(least, 0)..=most {
+    if totals.has(count, total) { return true }
+  }
+
+  false
+}
+
+// What some of a list of lengths can add up to. Bit t of sums[n] is set if n of them add up to t.
+pub type Totals { pub readonly lengths: List<Seconds>, sums: List<List<u64>> }
+  claim every n in 0..@sums.size { records(@sums[n], @lengths, n) }
+
+// It can be asked about up to `count` of the lengths, and totals of up to `most`.
+pub fn Totals.of(lengths: [Seconds], count: Int, most: Int) -> Totals {
+  require count >= 0, most >= 0
+  claim result.lengths == lengths
+
   var sums = List.filled(count + 1, List.filled(most / 64 + 1, u64(0)))
   sums[0][0] = 1
   for i, length in lengths {
@@ -82,11 +98,13 @@ fn can_add_up(lengths: [Seconds], count: Int, least: Int, most: Int) -> Bool {
     }
   }
 
-  for total in max(least, 0)..=most {
-    if ((sums[count][total / 64] >> (total % 64)) & 1) == 1 { return true }
-  }
+  Totals { lengths, sums }
+}
 
-  false
+pub fn Totals.has(self, count: Int, total: Int) -> Bool {
+  claim if adds_up(@lengths, count, total) { result }
+
+  total >= 0 and ((@sums[count][total / 64] >> (total % 64)) & 1) == 1
 }
 
 // The row has a bit set for every total of `count` lengths that it has room for.
