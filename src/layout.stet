@@ -47,6 +47,12 @@ fn strictest(limits: [Limit], from: Int, to: Int, side: Side) -> Limit? {
   limits.filter(limit => limit.tally == tally and limit.side == side).min_by(limit => limit.room())
 }
 
+// The limits that it was made from.
+pub fn Layout.limits(self) -> List<Limit> {
+  windows = @sets.flat_map(set => limit.window(set.from, set.to, set.least, set.most))
+  if @night is some(night) { windows + [night] } else { windows }
+}
+
 pub fn Layout.side(self) -> Side { @night?.side else :at_most }
 
 // How many seconds the sets may, between them, be from their ends.

@@ -10,12 +10,14 @@ import ./pinning
 import ./puzzle { Puzzle }
 import ./relaxation { Relaxation, Share }
 import ./repair
+import ./scarcity
 import ./splitting { Splitter }
 import ./tightness
 
 const first_moves_per_slot = 1000
 const later_moves_per_slot = 100
 const first_branches = 100
+const sharing_steps_per_branch = 100_000
 
 // A filling that's rounded from shares is nearly right, and a hotter repair would undo it.
 const later_temperature = 2.0
@@ -52,7 +54,7 @@ fn branch_and_bound(puzzle: Puzzle, limits: [Limit], moves: Int, edit rng: Rng) 
   plain = Search { puzzle, limits, splitter: Splitter.new(puzzle, limits), moves }
   var searches: List<Search> = [plain]
   if Layout.if_tight(puzzle, limits) is some(layout) {
-    searches.insert(0, Search { ..plain, layout })
+    searches.insert(0, Search { ..plain, layout, odd_songs: scarcity.odd_songs(puzzle) })
   }
 
   var branches = first_branches
@@ -61,6 +63,7 @@ fn branch_and_bound(puzzle: Puzzle, limits: [Limit], moves: Int, edit rng: Rng) 
 
     for edit search in searches {
       search.branches_left = branches
+      search.steps_left = sharing_steps_per_branch * branches
       match search.explore(limits, Relaxation.new(puzzle, edit rng), edit rng) {
         :solved(picks) => return picks
         :impossible(_) => return none
@@ -78,7 +81,9 @@ type Search {
   splitter: Splitter,
   moves: Int,
   layout: Layout? = none,  // if it's given, the splits for it come before the splitter's
+  odd_songs: List<List<Int>> = [],
   branches_left: Int = 0,
+  steps_left: Int = 0,
 }
 
 // It's unsettled if the branches ran out.
@@ -134,7 +139,12 @@ type Finding =
   | split(tally: Tally, below: Int, is_nearer_below: Bool)
 
 // Returns none if rounding has hidden the answer.
-fn Search.examine(self, limits: [Limit], edit relaxation: Relaxation, edit rng: Rng) -> Finding? {
+fn Search.examine(
+  edit self,
+  limits: [Limit],
+  edit relaxation: Relaxation,
+  edit rng: Rng,
+) -> Finding? {
   claim if result is some(:impossible(conflict)) { is_conflict(@puzzle, limits, conflict) }
 
   shares = match relaxation.solve(@puzzle, limits) {
@@ -143,12 +153,7 @@ fn Search.examine(self, limits: [Limit], edit relaxation: Relaxation, edit rng: 
     :lost => return none
   }
 
-  if @layout is some(layout) {
-    splits = tightness.splits(@puzzle, layout, shares)
-    if splits.min_by(split => -@splitter.blame_for(split.tally)) is some(split) {
-      return :split(split.tally, 0, split.is_zero_first)
-    }
-  }
+  if @examine_layout(limits, shares) is some(finding) { return finding }
 
   start = rounded(@puzzle, shares)
   picks = repair.improve(@puzzle, start, @moves, edit rng, @limits, later_temperature)
@@ -156,6 +161,25 @@ fn Search.examine(self, limits: [Limit], edit relaxation: Relaxation, edit rng: 
 
   (tally, value) = try @splitter.choose(@puzzle, limits, shares)
   :split(tally, try value.floor().to_int(), value - value.floor() < 0.5)
+}
+
+// Returns none if there's no tight layout, or it has nothing to add.
+fn Search.examine_layout(edit self, limits: [Limit], shares: [Share]) -> Finding? {
+  layout = try @layout
+  var splits = tightness.splits(@puzzle, layout, shares, [])
+  for odd in @odd_songs {
+    placings = match scarcity.share(@puzzle, limits, layout, odd, edit @steps_left) {
+      :shared(placings) => placings
+      :impossible(conflict) => return :impossible(conflict)
+      :unsettled => break
+    }
+
+    splits = tightness.splits(@puzzle, layout, shares, placings)
+    if splits.any(split => split.tally.measure is :song(_)) { break }
+  }
+
+  split = try splits.min_by(split => -@splitter.blame_for(split.tally))
+  :split(split.tally, 0, split.is_zero_first)
 }
 
 fn examine_exactly(puzzle: Puzzle, limits: [Limit]) -> Finding {

@@ -22,3 +22,23 @@ pub fn odd_songs(puzzle: Puzzle) -> List<Int> {
 
   []
 }
+
+// Most lengths are `usual` seconds past a whole number of steps of this size.
+pub data Step { size: Int, usual: Int, odd: List<Int> }
+
+const longest_step = 120
+
+// The steps that leave fewer than `too_many` of these songs odd, longest first. A finer step is
+// only listed if more songs are rounded to it.
+pub fn usual_steps(puzzle: Puzzle, songs: [Int], too_many: Int) -> List<Step> {
+  var found = List<Step>()
+  for size in reverse 2..longest_step + 1 {
+    var counts = List.filled(size, 0)
+    for song in songs { counts[puzzle.durations[song] % size] += 1 }
+    usual = counts.find_max_by(count => count) else panic("there are at least two")
+    odd = songs.filter(song => puzzle.durations[song] % size != usual)
+    if odd.size < (found.last()?.odd.size else too_many) { found.push(Step { size, usual, odd }) }
+  }
+
+  found
+}

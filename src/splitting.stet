@@ -4,6 +4,7 @@
 import ./limit { Limit, Measure, Tally }
 import ./puzzle { Puzzle }
 import ./relaxation { Share }
+import ./rounding { Step }
 
 // A measure, and about how many seconds turn on rounding its tally up or down.
 type Option { measure: Measure, stake: Int }
@@ -29,8 +30,6 @@ const trimming_stake = 1000
 // Of the gaps between songs' lengths, this many are tried in each set or slot. The whole night
 // tries them all, since its length only turns on which songs are played, and not on where.
 const gaps_per_run = 8
-
-const longest_step = 120
 
 // With no such limit, a branch can creep through a wide window one step at a time.
 const splits_per_tally = 4
@@ -69,18 +68,12 @@ pub fn Splitter.new(puzzle: Puzzle, limits: [Limit]) -> Splitter {
 }
 
 // Where most lengths are rounded, a set lasts a whole number of steps, and whatever its odd songs
-// add. A finer step is only tried if more songs are rounded to it.
+// add.
 fn roundings(puzzle: Puzzle, songs: [Int]) -> List<Option> {
-  var options = List<Option>(), fewest_odd = songs.size.ceil_div(3)
-  for size in reverse 2..longest_step + 1 {
-    var counts = List.filled(size, 0)
-    for song in songs { counts[puzzle.durations[song] % size] += 1 }
-    usual = counts.find_max_by(count => count) else panic("there are at least two")
-    odd = songs.filter(song => puzzle.durations[song] % size != usual)
-    if odd.size >= fewest_odd { continue }
-
-    fewest_odd = odd.size
-    stake = if odd.is_empty() { trimming_stake } else { 2 * size * counts[usual] / songs.size }
+  var options = List<Option>()
+  for Step { size, usual, odd } in rounding.usual_steps(puzzle, songs, songs.size.ceil_div(3)) {
+    rounded = songs.size - odd.size
+    stake = if odd.is_empty() { trimming_stake } else { 2 * size * rounded / songs.size }
     options.push(Option { measure: :steps(size, (size + size / 2 - usual) % size), stake })
     options.append(odd.map(song => Option { measure: :song(song), stake: stake / 2 }))
   }

@@ -15,6 +15,18 @@ fn shared_by(first: Int, second: Int) -> List<Share> {
 
 test "a short set's slot is split between the lengths that share it" {
   tally = Tally { from: 0, to: 1, measure: :longer_than(300) }
-  expect splits(one_slot, encore, shared_by(0, 1)) == [Split { tally, is_zero_first: false }]
-  expect splits(one_slot, encore, shared_by(1, 2)).is_empty()
+  expect splits(one_slot, encore, shared_by(0, 1), []) == [Split { tally, is_zero_first: false }]
+  expect splits(one_slot, encore, shared_by(1, 2), []).is_empty()
+}
+
+test "a song is split on until the shares put it where it's placed" {
+  placings = [
+    Placing { song: 0, home: 1 },
+    Placing { song: 1, home: 1 },
+    Placing { song: 2, home: 0 },
+  ]
+  found = splits(one_slot, encore, shared_by(1, 2), placings)
+  expect found[..2].map(split => (split.tally.measure, split.is_zero_first))
+    == [(:song(2), false), (:song(1), true)]
+  expect splits(one_slot, encore, [Share { slot: 0, song: 2, amount: 1.0 }], placings).is_empty()
 }

@@ -1,0 +1,61 @@
+import random
+import ./small_puzzles
+import ./times { Seconds }
+
+fn with_lengths(take durations: List<Seconds>) -> Puzzle {
+  songs: List<Int> = List.filled_by(durations.size, song => song)
+  Puzzle {
+    keys: songs.map(_ => 0),
+    durations,
+    candidates: [songs],
+    follows: [false],
+    least: 0,
+    most: 86_400,
+  }
+}
+
+// After two exact songs, this many are in quarter minutes, and then 60 are in whole ones.
+fn with_quarters(count: Int) -> Puzzle {
+  with_lengths(List.filled_by(count + 62, song => match song {
+    0 | 1 => 181 + song
+    else => if song < count + 2 { 195 + 30 * (song % 4) } else { 60 * (2 + song % 4) }
+  }))
+}
+
+test "the few exact songs are shared out before many that are less odd" {
+  expect odd_songs(with_quarters(10)).map(songs => songs.size) == [12]
+  expect odd_songs(with_quarters(20)).map(songs => songs.size) == [2, 22]
+  expect odd_songs(with_quarters(40)) == [[0, 1]]
+}
+
+test "no song is odd if the catalog doesn't round" {
+  expect odd_songs(with_lengths(List.filled_by(10, song => 200 + song))) == [[]]
+}
+
+test "no picks keep the limits of a conflict, whichever songs are odd, pinned or ruled out" {
+  set_time_limit(120s)
+  var conflicts = 0
+  for seed in 0..2000 {
+    var rng = random.new(seed)
+    puzzle = small_puzzles.draw(seed)
+    var limits = small_puzzles.tight_limits(puzzle, edit rng)
+    layout = Layout.if_tight(puzzle, limits) else continue
+    for _ in 0..rng.below(3) {
+      from = rng.below(puzzle.candidates.size)
+      to = rng.between(from + 1, puzzle.candidates.size)
+      tally = limit.Tally { from, to, measure: :song(rng.below(puzzle.keys.size)) }
+      bound = rng.below(2)
+      limits.push(Limit { tally, side: if bound == 0 { :at_most } else { :at_least }, bound })
+    }
+
+    odd = List.filled_by(puzzle.keys.size, song => song).filter(_ => rng.chance(0.5))
+    var steps = 1_000_000
+    :impossible(conflict) = share(puzzle, limits, layout, odd, edit steps) else continue
+    expect conflict.all(limit => limits.has(limit))
+    expect small_puzzles.all_orders(puzzle)
+      .all(picks => conflict.any(limit => limit.excess(puzzle, picks) > 0))
+    conflicts += 1
+  }
+
+  expect 300 < conflicts < 1700
+}
