@@ -61,3 +61,12 @@ pub fn Layout.play(self) -> Int {
   night = @night else return widths
   min(widths, night.room() - night.side.sign * @sets.sum(set => set.end(night.side)))
 }
+
+// Each set's window, less the part that's farther from its end than there's play for.
+pub fn Layout.narrowed_windows(self) -> List<Limit> {
+  play = @play()
+  @sets.flat_map(set => match @side() {
+    :at_most => limit.window(set.from, set.to, set.least, min(set.most, set.least + play))
+    :at_least => limit.window(set.from, set.to, max(set.least, set.most - play), set.most)
+  })
+}

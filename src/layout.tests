@@ -35,3 +35,11 @@ test "a set's own narrow window is tight, with no window for the night" {
 test "there's no layout if some slots have no window of their own" {
   expect Layout.if_tight(five_slots, limit.window(0, 5, 9, 9) + limit.window(0, 4, 9, 9)) is none
 }
+
+test "a set's window is narrowed to the night's play" {
+  long = with_night(1490, 1800) else panic("it's tight")
+  expect long.narrowed_windows() == limit.window(4, 5, 290, 300) + limit.window(0, 4, 1190, 1200)
+
+  short = with_night(800, 1085) else panic("it's tight")
+  expect short.narrowed_windows() == limit.window(4, 5, 180, 185) + limit.window(0, 4, 900, 905)
+}

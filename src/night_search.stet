@@ -22,6 +22,14 @@ const sharing_steps_per_branch = 100_000
 // A filling that's rounded from shares is nearly right, and a hotter repair would undo it.
 const later_temperature = 2.0
 
+// When sets have to be met to the second, missing one narrowly is little better than missing it
+// widely, and one that's met shouldn't be given up lightly. So any miss costs this many seconds
+// more.
+const tight_miss_penalty = 40
+
+// A set that misses has to keep changing songs until it happens on the right total.
+const least_tight_temperature = 4.0
+
 // The random numbers decide which solution is found, and never whether one is.
 pub fn solve(puzzle: Puzzle, limits: [Limit], edit rng: Rng) -> List<Int>? {
   claim if result is none { rules_out(puzzle, limits) }
@@ -36,14 +44,34 @@ pub fn solve(puzzle: Puzzle, limits: [Limit], edit rng: Rng) -> List<Int>? {
     return none
   }
 
-  picks = repair.improve(puzzle, start, first_moves_per_slot * start.size, edit rng, limits)
-  if is_solution(puzzle, limits, picks) { return picks }
+  moves = first_moves_per_slot * start.size
+  if repaired(puzzle, limits, start, moves, repair.usual_temperature, edit rng) is some(picks) {
+    return picks
+  }
 
   branch_and_bound(puzzle, limits, later_moves_per_slot * start.size, edit rng)
 }
 
-fn is_solution(puzzle: Puzzle, limits: [Limit], picks: [Int]) -> Bool {
-  puzzle.is_solution(picks) and limits.all(limit => limit.excess(puzzle, picks) <= 0)
+// Returns a solution, if a repair of these picks comes across one.
+fn repaired(
+  puzzle: Puzzle,
+  limits: [Limit],
+  start: [Int],
+  moves: Int,
+  temperature: F64,
+  edit rng: Rng,
+) -> List<Int>? {
+  picks = if Layout.if_tight(puzzle, limits) is some(layout) {
+    on_night = limits.filter(limit => limit.tally.to - limit.tally.from == start.size)
+    aims = layout.narrowed_windows() + on_night
+    hotter = temperature.max_ignoring_nan(least_tight_temperature)
+    repair.improve(puzzle, start, moves, edit rng, aims, hotter, tight_miss_penalty)
+  } else {
+    repair.improve(puzzle, start, moves, edit rng, limits, temperature)
+  }
+
+  is_solution = puzzle.is_solution(picks) and limits.all(limit => limit.excess(puzzle, picks) <= 0)
+  if is_solution { picks } else { none }
 }
 
 // A bad early split can hold a search up, so it starts again with twice as many branches to spend.
@@ -156,8 +184,9 @@ fn Search.examine(
   if @examine_layout(limits, shares) is some(finding) { return finding }
 
   start = rounded(@puzzle, shares)
-  picks = repair.improve(@puzzle, start, @moves, edit rng, @limits, later_temperature)
-  if is_solution(@puzzle, @limits, picks) { return :solved(picks) }
+  if repaired(@puzzle, @limits, start, @moves, later_temperature, edit rng) is some(picks) {
+    return :solved(picks)
+  }
 
   (tally, value) = try @splitter.choose(@puzzle, limits, shares)
   :split(tally, try value.floor().to_int(), value - value.floor() < 0.5)

@@ -120,3 +120,16 @@ test "the search ends when some songs are hours longer than others" {
     expect if found is some(picks) { solutions.has(picks) } else { solutions.is_empty() }
   }
 }
+
+test "a repair meets the ends of eight short sets to the second" {
+  var rng = random.new(each(0..5))
+  puzzle = Puzzle {
+    ..four_sets(List.filled_by(120, _ => rng.between(150, 330))),
+    follows: List.filled_by(40, slot => slot % 5 > 0),
+  }
+
+  windows = List.filled_by(8, set => limit.window(5 * set, 5 * set + 5, 1150, 1450))
+  limits = windows.flat_map(own => own) + limit.window(0, 40, 0, 8 * 1150)
+  start = puzzle.slots()
+  expect repaired(puzzle, limits, start, 40_000, repair.usual_temperature, edit rng) is not none
+}

@@ -9,14 +9,14 @@ import ./puzzle { Puzzle }
 const clash_penalty = 30
 
 // In seconds: roughly how much worse a move may make things at first. It falls to nothing.
-const usual_temperature = 8.0
+pub const usual_temperature = 8.0
 
 // Every slot has one of its candidates and no song is repeated, but other rules may be broken.
 type Draft { picks: List<Int>, holders: List<Int?>, total: Int, clashes: Int, gauges: List<Gauge> }
 
 type Gauge { limit: Limit, excess: Int }
 type Change { slot: Int, song: Int }
-type Leeway { penalty: F64, may_leave_window: Bool }
+type Leeway { penalty: F64, may_leave_window: Bool, limit_penalty: Int = 0 }
 
 // How far picks are from a setlist: the seconds outside the window, and then the clashes of keys.
 pub fn flaws(puzzle: Puzzle, picks: [Int]) -> (Int, Int) {
@@ -24,7 +24,7 @@ pub fn flaws(puzzle: Puzzle, picks: [Int]) -> (Int, Int) {
 }
 
 // Returns the picks with the least flaws that it comes across. It never drops a required song.
-// Going past one of the limits counts as missing the window.
+// Going past one of the limits counts as missing the window, and costs `limit_penalty` besides.
 pub fn improve(
   puzzle: Puzzle,
   start: [Int],
@@ -32,6 +32,7 @@ pub fn improve(
   edit rng: Rng,
   limits: [Limit] = [],
   first_temperature: F64 = usual_temperature,
+  limit_penalty: Int = 0,
 ) -> List<Int> {
   allowed = puzzle.candidates.map(songs => BitSet.of(songs.map(song => Size(song))))
   var draft = Draft.new(puzzle, start, limits)
@@ -45,6 +46,7 @@ pub fn improve(
       penalty: -temperature * (1.0 - rng.float()).ln(),
       // A window near the shortest or longest total is hard to get back into, so that comes last.
       may_leave_window: move >= moves / 2,
+      limit_penalty,
     }
 
     draft.try_changes(puzzle, changes, leeway)
@@ -72,7 +74,10 @@ fn Draft.miss(self, puzzle: Puzzle) -> Int {
 
 fn Draft.flaws(self, puzzle: Puzzle) -> (Int, Int) { (@miss(puzzle), @clashes) }
 
-fn Draft.penalty(self, puzzle: Puzzle) -> Int { @miss(puzzle) + clash_penalty * @clashes }
+fn Draft.penalty(self, puzzle: Puzzle, limit_penalty: Int) -> Int {
+  broken = @gauges.count(gauge => gauge.excess > 0)
+  @miss(puzzle) + clash_penalty * @clashes + limit_penalty * broken
+}
 
 // Draws another song for a slot. Returns none if the draw is of no use.
 fn Draft.propose(self, puzzle: Puzzle, allowed: [BitSet], edit rng: Rng) -> List<Change>? {
@@ -98,10 +103,10 @@ fn Draft.propose(self, puzzle: Puzzle, allowed: [BitSet], edit rng: Rng) -> List
 // Makes the changes, and takes them back if they make things worse by more than the leeway.
 fn Draft.try_changes(edit self, puzzle: Puzzle, changes: [Change], leeway: Leeway) {
   must_stay_inside = @miss(puzzle) == 0 and not leeway.may_leave_window
-  before = @penalty(puzzle)
+  before = @penalty(puzzle, leeway.limit_penalty)
   undo = changes.map(change => Change { slot: change.slot, song: @picks[change.slot] })
   @apply(puzzle, changes)
-  is_too_costly = F64(@penalty(puzzle) - before) > leeway.penalty
+  is_too_costly = F64(@penalty(puzzle, leeway.limit_penalty) - before) > leeway.penalty
   if is_too_costly or (must_stay_inside and @miss(puzzle) > 0) { @apply(puzzle, undo) }
 }
 
