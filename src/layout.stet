@@ -55,8 +55,60 @@ pub fn Layout.limits(self) -> List<Limit> {
 
 pub fn Layout.side(self) -> Side { @night?.side else :at_most }
 
+// Sets of these lengths keep their own windows and the night's.
+pub spec fn Layout.allows(self, lengths: [Int]) -> Bool {
+  lengths.size == @sets.size
+    and (every set, span in @sets { span.least <= lengths[set] <= span.most })
+    and if @night is some(night) {
+      if night.side is :at_most {
+        lengths.sum() <= night.bound
+      } else {
+        lengths.sum() >= night.bound
+      }
+    } else {
+      true
+    }
+}
+
+// How far a set of this length is from its end.
+pub spec fn Layout.distance(self, set: Int, length: Int) -> Int {
+  span = @sets.get(set) else return 0
+  if @night?.side == :at_least { span.most - length } else { length - span.least }
+}
+
+// The same for all the sets from this one on.
+pub spec fn Layout.distances(self, first: Int, lengths: [Int]) -> Int {
+  decreases lengths.size - first
+
+  length = lengths.get(first) else return 0
+  @distance(first, length) + @distances(first + 1, lengths)
+}
+
+pub proof fn distances_add_up(layout: Layout, first: Int, lengths: [Int]) {
+  require layout.allows(lengths), 0 <= first <= lengths.size
+  decreases lengths.size - first
+
+  claim 0
+    <= layout.distances(first, lengths)
+    <= layout.sets[first..].sum(set => set.most - set.least)
+  claim layout.distances(first, lengths)
+    == if layout.night?.side == :at_least {
+      layout.sets[first..].sum(set => set.most) - lengths[first..].sum()
+    } else {
+      lengths[first..].sum() - layout.sets[first..].sum(set => set.least)
+    }
+
+  if first < lengths.size { distances_add_up(layout, first + 1, lengths) }
+}
+
 // How many seconds the sets may, between them, be from their ends.
 pub fn Layout.play(self) -> Int {
+  claim every lengths: List<Int> {
+    if @allows(lengths) { @distances(0, lengths) <= result }
+  } by {
+    distances_add_up(self, 0, lengths)
+  }
+
   widths = @sets.sum(set => set.most - set.least)
   night = @night else return widths
   min(widths, night.room() - night.side.sign * @sets.sum(set => set.end(night.side)))

@@ -4,6 +4,8 @@
 //
 // This ignores keys and the order of a set, and lets every set use all the songs that aren't
 // scarce. So only a "no" is certain.
+part proofs/sharing
+
 import ./layout { Layout }
 import ./times { Seconds }
 import ./totals { Totals }
@@ -23,30 +25,97 @@ const steps_per_lookup = 10
 // This only keeps a long search from filling the memory. What's forgotten is worked out again.
 const most_remembered = 200_000
 
+// With these homes, by song, each set has its number of songs and every window is kept.
+pub spec fn is_way(layout: Layout, offers: [Offer], homes: [Int]) -> Bool {
+  homes.size == offers.size
+    and (every song in 0..homes.size { homes[song] >= 0 and offers[song].homes.has(homes[song]) })
+    and (every set, span in layout.sets { songs_of(homes, set).size == span.to - span.from })
+    and layout.allows(set_lengths(layout, offers, homes))
+}
+
+pub spec fn songs_of(homes: [Int], set: Int) -> List<Int> {
+  range_list(0, homes.size).filter(song => homes.get(song) == set)
+}
+
+pub spec fn length_of(offers: [Offer], songs: [Int]) -> Int {
+  songs.sum(song => offers.get(song)?.length else 0)
+}
+
+pub spec fn set_lengths(layout: Layout, offers: [Offer], homes: [Int]) -> List<Int> {
+  range_list(0, layout.sets.size).map(set => length_of(offers, songs_of(homes, set)))
+}
+
 // `offers` are by song.
 pub fn share(layout: Layout, offers: [Offer], edit steps: Int) -> Sharing {
-  songs: List<Int> = List.filled_by(offers.size, song => song)
-  plenty = List.filled_by(layout.sets.size, set => {
-    own = songs.filter(song => not offers[song].is_scarce and offers[song].homes.has(set))
-    span = layout.sets[set]
-    Totals.of(own.map(song => offers[song].length), span.size(), max(span.most, 0))
-  })
+  claim if result is :impossible {
+    every homes: List<Int> { not is_way(layout, offers, homes) }
+  }
 
-  // A song with no choice goes first, so that it isn't gone through again for each of the others'.
-  scarce =
-    songs.filter(song => offers[song].is_scarce).sorted_by(song => offers[song].homes.size > 1)
-  var sharer = Sharer { layout, offers, plenty, steps, homes: songs.map(_ => layout.sets.size) }
-  may_share = sharer.fill(0, scarce, layout.play())
-  steps = sharer.steps
+  sharer = Sharer.new(layout, offers)
+  var progress = Progress { steps, homes: offers.map(_ => layout.sets.size) }
+  may_share = sharer.fill(0, sharer.scarce, layout.play(), edit progress)
+  steps = progress.steps
   if not may_share { return :impossible }
   if steps <= 0 { return :unsettled }
-  :shared(scarce.map(song => Placing { song, home: sharer.homes[song] }))
+  :shared(sharer.scarce.map(song => Placing { song, home: progress.homes[song] }))
 }
 
 type Sharer {
   layout: Layout,
   offers: List<Offer>,
+  scarce: List<Int>,
   plenty: List<Totals>,  // by set, of the songs that aren't scarce
+}
+
+fn Sharer.new(layout: Layout, offers: [Offer]) -> Sharer {
+  claim result.layout == layout and result.offers == offers and result.is_sound()
+
+  // A song with no choice goes first, so that it isn't gone through again for each of the others'.
+  songs: List<Int> = List.filled_by(offers.size, song => song)
+  scarce =
+    songs.filter(song => offers[song].is_scarce).sorted_by(song => offers[song].homes.size > 1)
+  var plenty = List<Totals>()
+  for set in 0..layout.sets.size {
+    invariant plenty.size == set
+    invariant every done in 0..set { has_the_rest(plenty[done], layout, offers, scarce, done) }
+
+    plenty.push(plain_totals(layout, offers, scarce, set))
+  }
+
+  Sharer { layout, offers, scarce, plenty }
+}
+
+fn plain_totals(layout: Layout, offers: [Offer], scarce: [Int], set: Int) -> Totals {
+  proved require scarce.all_distinct(song => song), every song in scarce { 0 <= song < offers.size }
+  claim has_the_rest(result, layout, offers, scarce, set)
+
+  songs: List<Int> = List.filled_by(offers.size, song => song)
+  plain = songs.filter(song => not scarce.has(song) and offers[song].homes.has(set))
+  lengths = plain.map(song => offers[song].length)
+  span = layout.sets[set]
+  prove every homes: List<Int> {
+    if is_way(layout, offers, homes) {
+      totals.adds_up(
+        lengths,
+        songs_of(homes, set).size - in_set(scarce, homes, set).size,
+        length_of(offers, songs_of(homes, set)) - length_of(offers, in_set(scarce, homes, set)),
+      )
+    }
+  } by {
+    prove every song in songs_of(homes, set) { plain.has(song) == not scarce.has(song) } by {
+      prove 0 <= song < offers.size and homes[song] == set
+      prove songs[song] == song
+    }
+
+    prove plain.all_distinct(song => song)
+    prove every i in 0..plain.size { lengths[i] == (offers.get(plain[i])?.length else 0) }
+    the_rest_are_plain(offers, homes, set, scarce, plain, lengths)
+  }
+
+  Totals.of(lengths, span.size(), max(span.most, 0))
+}
+
+type Progress {
   steps: Int,
   homes: List<Int>,  // by song, once a way is found
   // By set and the songs that were left for it, the most play that has been too little.
@@ -54,15 +123,26 @@ type Sharer {
 }
 
 // Whether the sets from this one on may be filled, if these are the scarce songs that are left.
-fn Sharer.fill(edit self, set: Int, songs: [Int], play: Int) -> Bool {
+fn Sharer.fill(self, set: Int, songs: [Int], play: Int, edit progress: Progress) -> Bool {
+  proved require @is_sound(), @bears_out(progress.failed), 0 <= set <= @layout.sets.size
+  claim @bears_out(progress.failed)
+  claim if not result { @is_hopeless(set, songs, play) }
+
   if set == @layout.sets.size { return true }
 
   key: (Int, List<Int>) = (set, copy songs)
-  @steps -= steps_per_lookup
-  if @failed.get(key) is some(known) and known >= play { return false }
+  progress.steps -= steps_per_lookup
+  if progress.failed.get(key) is some(known) and known >= play { return false }
+
+  prove every homes: List<Int> {
+    if after_set(@scarce, homes, set - 1) == songs { @agrees(Hand { set, play }, songs, [], homes) }
+  } by {
+    the_earlier_sets_take_nothing_more(@scarce, homes, set)
+  }
+
   var passed = List<Int>()
-  if @choose(Hand { set, play }, songs, edit passed) { return true }
-  if @failed.size < most_remembered { @failed[key] = play }
+  if @choose(Hand { set, play }, songs, edit passed, edit progress) { return true }
+  if progress.failed.size < most_remembered { progress.failed[key] = play }
   false
 }
 
@@ -70,18 +150,28 @@ fn Sharer.fill(edit self, set: Int, songs: [Int], play: Int) -> Bool {
 data Hand { set: Int, play: Int, count: Int = 0, length: Int = 0 }
 
 // Tries passing each song on, and then taking it, so the first way that's found takes few.
-fn Sharer.choose(edit self, hand: Hand, songs: [Int], edit passed: List<Int>) -> Bool {
-  @steps -= 1
-  if @steps <= 0 { return true }
+fn Sharer.choose(
+  self,
+  hand: Hand,
+  songs: [Int],
+  edit passed: List<Int>,
+  edit progress: Progress,
+) -> Bool {
+  proved require @is_sound(), @bears_out(progress.failed), 0 <= hand.set < @layout.sets.size
+  claim @bears_out(progress.failed)
+  claim if not result { passed == old passed and @leads_nowhere(hand, songs, passed) }
+
+  progress.steps -= 1
+  if progress.steps <= 0 { return true }
 
   song = songs.first() else {
     distance = @distance_from_end(hand) else return false
-    return @fill(hand.set + 1, passed, hand.play - distance)
+    return @fill(hand.set + 1, passed, hand.play - distance, edit progress)
   }
 
   if @offers[song].homes.any(home => home > hand.set) {
     passed.push(song)
-    if @choose(hand, songs[1..], edit passed) { return true }
+    if @choose(hand, songs[1..], edit passed, edit progress) { return true }
     _ = passed.pop()
   }
 
@@ -89,16 +179,29 @@ fn Sharer.choose(edit self, hand: Hand, songs: [Int], edit passed: List<Int>) ->
   if is_full or not @offers[song].homes.has(hand.set) { return false }
 
   fuller = Hand { ..hand, count: hand.count + 1, length: hand.length + @offers[song].length }
-  if not @choose(fuller, songs[1..], edit passed) { return false }
-  @homes[song] = hand.set
+  if not @choose(fuller, songs[1..], edit passed, edit progress) { return false }
+  progress.homes[song] = hand.set
   true
 }
 
 // How near the other songs can bring the set to its end, or none if that isn't near enough.
 fn Sharer.distance_from_end(self, hand: Hand) -> Int? {
+  proved require @is_sound(), 0 <= hand.set < @layout.sets.size
+  claim every homes: List<Int> {
+    if is_way(@layout, @offers, homes) and @is_whole(hand, homes) {
+      @distance(homes, hand.set) >= (result else hand.play + 1)
+    }
+  }
+
   span = @layout.sets[hand.set]
   side = @layout.side()
   for distance in 0..min(hand.play, span.most - span.least) + 1 {
+    invariant every homes: List<Int> {
+      if is_way(@layout, @offers, homes) and @is_whole(hand, homes) {
+        @distance(homes, hand.set) >= distance
+      }
+    }
+
     rest = span.end(side) + side.sign * distance - hand.length
     if @plenty[hand.set].has(span.size() - hand.count, rest) { return distance }
   }

@@ -1,7 +1,7 @@
 // Why the songs of a solution are among those whose lengths are added up.
 part of totals
 
-proof fn the_rest_add_up(
+pub proof fn the_rest_add_up(
   picks: [Int],
   certain: [Int],
   optional: [Int],
