@@ -8,6 +8,8 @@ pub data Span { from: Int, to: Int, least: Int, most: Int }
 
 pub fn Span.size(self) -> Int { @to - @from }
 
+pub spec fn Span.tally(self) -> Tally { Tally { from: @from, to: @to, measure: :seconds } }
+
 // The end of the window that a limit on the whole night pushes this set towards.
 pub fn Span.end(self, side: Side) -> Int {
   if side is :at_most { @least } else { @most }
@@ -47,8 +49,42 @@ fn strictest(limits: [Limit], from: Int, to: Int, side: Side) -> Limit? {
   limits.filter(limit => limit.tally == tally and limit.side == side).min_by(limit => limit.room())
 }
 
+// Each of this many slots is in one set, and the night's limit is on the length of them all.
+pub fn Layout.divides(self, slots: Int) -> Bool {
+  claim if result { @is_division_of(slots) }
+
+  @sets.all(set => 0 <= set.from <= set.to <= slots)
+    and List
+      .filled_by(slots, slot => slot)
+      .all(slot => @sets.count(set => set.from <= slot < set.to) == 1)
+    and (@night is none or @night?.tally == Tally { from: 0, to: slots, measure: :seconds })
+}
+
+pub spec fn Layout.is_division_of(self, slots: Int) -> Bool {
+  (every set in @sets { 0 <= set.from <= set.to <= slots })
+    and (every slot in 0..slots { @sets.count(set => set.from <= slot < set.to) == 1 })
+    and if @night is some(night) {
+      night.tally.from == 0 and night.tally.to == slots and night.tally.measure is :seconds
+    } else {
+      true
+    }
+}
+
+pub spec fn Layout.is_kept_by(self, puzzle: Puzzle, picks: [Int]) -> Bool {
+  (every set in @sets {
+    set.least <= set.tally().value(puzzle, picks, picks.size) <= set.most
+  }) and if @night is some(night) { night.is_kept_by(puzzle, picks) } else { true }
+}
+
 // The limits that it was made from.
 pub fn Layout.limits(self) -> List<Limit> {
+  claim every set in @sets {
+    result.has(Limit { tally: set.tally(), side: :at_least, bound: set.least })
+      and result.has(Limit { tally: set.tally(), side: :at_most, bound: set.most })
+  }
+
+  claim if @night is some(night) { result.has(night) }
+
   windows = @sets.flat_map(set => limit.window(set.from, set.to, set.least, set.most))
   if @night is some(night) { windows + [night] } else { windows }
 }

@@ -194,6 +194,8 @@ fn Search.examine(
 
 // Returns none if there's no tight layout, or it has nothing to add.
 fn Search.examine_layout(edit self, limits: [Limit], shares: [Share]) -> Finding? {
+  claim if result is some(:impossible(conflict)) { is_conflict(@puzzle, limits, conflict) }
+
   layout = try @layout
   var splits = tightness.splits(@puzzle, layout, shares, [])
   for odd in @odd_songs {

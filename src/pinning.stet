@@ -31,7 +31,7 @@ pub fn next_step(puzzle: Puzzle, limits: [Limit]) -> Step {
   :impossible(pins + [Charge { limit: broken, price: 1 }])
 }
 
-fn pin(slot: Int, song: Int) -> Limit {
+pub fn pin(slot: Int, song: Int) -> Limit {
   Limit {
     tally: Tally { from: slot, to: slot + 1, measure: :song(song) },
     side: :at_least,

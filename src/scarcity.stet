@@ -1,9 +1,13 @@
 // Asks whether a night's odd songs can be shared out among its sets, in a branch of the search.
+part proofs/scarcity
+
 import ./layout { Layout }
-import ./limit { Limit }
+import ./limit { Limit, rules_out }
+import ./pinning
 import ./puzzle { Puzzle }
 import ./rounding
 import ./sharing { Offer, Placing }
+import ./sums
 
 // More odd songs than this aren't scarce, and there are too many ways to share them out.
 const most_odd = 30
@@ -40,53 +44,94 @@ pub fn share(
   odd: [Int],
   edit steps: Int,
 ) -> Verdict {
+  require layout.divides(puzzle.candidates.size),
+    every limit in layout.limits() { limits.has(limit) }
+  claim if result is :impossible(conflict) {
+    rules_out(puzzle, conflict) and every limit in conflict { limits.has(limit) }
+  }
+
   on_songs = limits.filter(limit => limit.tally.measure is :song(_))
-  offers = offers_of(puzzle, on_songs, layout, odd)
+  known = on_songs + only_choices(puzzle)
+  offers = offers_of(puzzle, known, layout, odd)
   if layout.sets.size * (1 + offers.count(offer => offer.is_scarce)) > most_calls {
     return :unsettled
   }
 
   match sharing.share(layout, offers, edit steps) {
     :shared(placings) => :shared(placings)
-    :impossible => :impossible(layout.limits() + on_songs)
+    :impossible => {
+      conflict = layout.limits() + on_songs
+      prove every picks: List<Int> {
+        if puzzle.allows(picks) and keeps_all(puzzle, conflict, picks) {
+          sharing.is_way(layout, offers, homes_of(puzzle, layout, picks))
+        }
+      } by {
+        prove layout.is_kept_by(puzzle, picks) and keeps_all(puzzle, known, picks)
+        picks_are_a_way(puzzle, known, layout, offers, picks)
+      }
+
+      :impossible(conflict)
+    }
     :unsettled => :unsettled
   }
 }
 
-// By song. Besides the odd ones, a song is scarce if it has to be played.
-fn offers_of(puzzle: Puzzle, on_songs: [Limit], layout: Layout, odd: [Int]) -> List<Offer> {
-  left_out = layout.sets.size
-  var homes = List.filled(puzzle.keys.size, List<Int>())
-  for song in 0..homes.size {
-    if keeps_limits(puzzle, on_songs, song, none) { homes[song].push(left_out) }
+// A slot that has one song is as good as pinned to it.
+fn only_choices(puzzle: Puzzle) -> List<Limit> {
+  claim every picks: List<Int> {
+    if puzzle.allows(picks) { keeps_all(puzzle, result, picks) }
   }
+
+  var pins = List<Limit>()
+  for slot, songs in puzzle.candidates {
+    invariant every picks: List<Int> {
+      if puzzle.allows(picks) { keeps_all(puzzle, pins, picks) }
+    }
+
+    [only] = songs else continue
+    pin = pinning.pin(slot, only)
+    prove every picks: List<Int> {
+      if puzzle.allows(picks) { pin.is_kept_by(puzzle, picks) }
+    } by {
+      a_song_counts_where_it_is(puzzle, pin.tally, only, picks, picks.size)
+    }
+
+    pins.push(pin)
+  }
+
+  pins
+}
+
+// By song. Besides the odd ones, a song is scarce if it has to be played.
+fn offers_of(puzzle: Puzzle, limits: [Limit], layout: Layout, odd: [Int]) -> List<Offer> {
+  claim offers_every_home(result, puzzle, limits, layout)
+
+  songs: List<Int> = List.filled_by(puzzle.durations.size, song => song)
+  left_out = layout.sets.size
+  var offers = songs.map(song => Offer {
+    length: puzzle.durations[song],
+    homes: if may_have(puzzle, limits, none, song) { [left_out] } else { [] },
+    is_scarce: odd.has(song) or not may_have(puzzle, limits, none, song),
+  })
 
   for set, span in layout.sets {
     for slot in span.from..span.to {
       for song in puzzle.candidates[slot] {
-        if not homes[song].has(set) and keeps_limits(puzzle, on_songs, song, slot) {
-          homes[song].push(set)
+        if not offers[song].homes.has(set) and may_have(puzzle, limits, slot, song) {
+          offers[song].homes.push(set)
         }
       }
     }
   }
 
-  for set, span in layout.sets {
-    for songs in puzzle.candidates[span.from..span.to] {
-      if songs is [only] { homes[only].retain(home => home == set) }
-    }
-  }
-
-  List.filled_by(homes.size, song => Offer {
-    length: puzzle.durations[song],
-    homes: homes[song],
-    is_scarce: odd.has(song) or not homes[song].has(left_out),
-  })
+  offers
 }
 
 // Whether the limits on this song let it be in this slot, or in none.
-fn keeps_limits(puzzle: Puzzle, on_songs: [Limit], song: Int, slot: Int?) -> Bool {
-  on_songs.all(limit => {
+fn may_have(puzzle: Puzzle, limits: [Limit], slot: Int?, song: Int) -> Bool {
+  claim result == lets(puzzle, limits, slot, song)
+
+  limits.all(limit => {
     if limit.tally.measure != :song(song) { return true }
     weight = if slot is some(at) { limit.weight(puzzle, at, song) } else { 0 }
     weight <= limit.room()
