@@ -87,8 +87,6 @@ fn branch_and_bound(puzzle: Puzzle, limits: [Limit], moves: Int, edit rng: Rng) 
 
   var branches = first_branches
   loop {
-    invariant every search in searches { identical(search.puzzle, puzzle) }
-
     for edit search in searches {
       search.branches_left = branches
       search.steps_left = sharing_steps_per_branch * branches

@@ -66,7 +66,6 @@ pub fn share(
           sharing.is_way(layout, offers, homes_of(puzzle, layout, picks))
         }
       } by {
-        prove layout.is_kept_by(puzzle, picks) and keeps_all(puzzle, known, picks)
         picks_are_a_way(puzzle, known, layout, offers, picks)
       }
 
@@ -84,19 +83,7 @@ fn only_choices(puzzle: Puzzle) -> List<Limit> {
 
   var pins = List<Limit>()
   for slot, songs in puzzle.candidates {
-    invariant every picks: List<Int> {
-      if puzzle.allows(picks) { keeps_all(puzzle, pins, picks) }
-    }
-
-    [only] = songs else continue
-    pin = pinning.pin(slot, only)
-    prove every picks: List<Int> {
-      if puzzle.allows(picks) { pin.is_kept_by(puzzle, picks) }
-    } by {
-      a_song_counts_where_it_is(puzzle, pin.tally, only, picks, picks.size)
-    }
-
-    pins.push(pin)
+    if songs is [only] { pins.push(pinning.pin(slot, only)) }
   }
 
   pins

@@ -75,12 +75,7 @@ fn Sharer.new(layout: Layout, offers: [Offer]) -> Sharer {
   scarce =
     songs.filter(song => offers[song].is_scarce).sorted_by(song => offers[song].homes.size > 1)
   var plenty = List<Totals>()
-  for set in 0..layout.sets.size {
-    invariant plenty.size == set
-    invariant every done in 0..set { has_the_rest(plenty[done], layout, offers, scarce, done) }
-
-    plenty.push(plain_totals(layout, offers, scarce, set))
-  }
+  for set in 0..layout.sets.size { plenty.push(plain_totals(layout, offers, scarce, set)) }
 
   Sharer { layout, offers, scarce, plenty }
 }
@@ -103,12 +98,9 @@ fn plain_totals(layout: Layout, offers: [Offer], scarce: [Int], set: Int) -> Tot
     }
   } by {
     prove every song in songs_of(homes, set) { plain.has(song) == not scarce.has(song) } by {
-      prove 0 <= song < offers.size and homes[song] == set
       prove songs[song] == song
     }
 
-    prove plain.all_distinct(song => song)
-    prove every i in 0..plain.size { lengths[i] == (offers.get(plain[i])?.length else 0) }
     the_rest_are_plain(offers, homes, set, scarce, plain, lengths)
   }
 

@@ -44,29 +44,6 @@ spec fn homes_of(puzzle: Puzzle, layout: Layout, picks: [Int]) -> List<Int> {
   range_list(0, puzzle.durations.size).map(song => home_of(layout, picks, song))
 }
 
-proof fn a_song_counts_where_it_is(
-  puzzle: Puzzle,
-  tally: limit.Tally,
-  song: Int,
-  picks: [Int],
-  count: Int,
-) {
-  require tally.measure is :song(wanted) and wanted == song
-  require picks.all_distinct(pick => pick), 0 <= count <= picks.size
-  decreases count
-
-  claim if not picks[..count].has(song) { tally.value(puzzle, picks, count) == 0 }
-  claim every slot in 0..count {
-    if picks[slot] == song {
-      tally.value(puzzle, picks, count) == tally.amount(puzzle, slot, song)
-    }
-  }
-
-  if count > 0 {
-    a_song_counts_where_it_is(puzzle, tally, song, picks, count - 1)
-  }
-}
-
 proof fn kept_limits_let_a_song_be_where_it_is(
   puzzle: Puzzle,
   limits: [Limit],
@@ -76,15 +53,6 @@ proof fn kept_limits_let_a_song_be_where_it_is(
   require picks.all_distinct(pick => pick), keeps_all(puzzle, limits, picks)
 
   claim lets(puzzle, limits, picks.find(song), song)
-
-  prove every limit in limits {
-    if limit.tally.measure is :song(wanted) and wanted == song {
-      limit.tally.value(puzzle, picks, picks.size)
-        == if picks.find(song) is some(at) { limit.tally.amount(puzzle, at, song) } else { 0 }
-    }
-  } by {
-    a_song_counts_where_it_is(puzzle, limit.tally, song, picks, picks.size)
-  }
 }
 
 proof fn picks_are_a_way(

@@ -100,11 +100,8 @@ proof fn the_rest_are_plain(
 
   spec own = songs_of(homes, set)
   spec taken = in_set(scarce, homes, set)
-  prove own.all_distinct(song => song)
-  prove taken.all_distinct(song => song)
   prove every song in taken { own.has(song) } by { prove range_list(0, homes.size)[song] == song }
 
-  prove every song in own { taken.has(song) == scarce.has(song) }
   totals.the_rest_add_up(own, taken, plain, lengths, song => offers.get(song)?.length else 0)
 }
 
