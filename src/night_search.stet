@@ -207,6 +207,8 @@ fn Search.examine_layout(edit self, limits: [Limit], shares: [Share]) -> Finding
     if splits.any(split => split.tally.measure is :song(_)) { break }
   }
 
+  // Rounding could otherwise have a split made again and again.
+  splits.retain(split => not limits.any(limit => limit.tally == split.tally))
   split = try splits.min_by(split => -@splitter.blame_for(split.tally))
   :split(split.tally, 0, split.is_zero_first)
 }

@@ -121,6 +121,19 @@ test "the search ends when some songs are hours longer than others" {
   }
 }
 
+test "and so it does when their layout is tight" {
+  set_time_limit(120s)
+  for seed in 0..1000 {
+    var rng = random.new(seed), puzzle = with_open_window(small_puzzles.draw(seed))
+    for edit duration in puzzle.durations { duration = 14_000 * rng.below(3) + rng.between(1, 4) }
+    limits = small_puzzles.tight_limits(puzzle, edit rng)
+    solutions = small_puzzles.all_orders(puzzle)
+      .filter(picks => limits.all(limit => limit.excess(puzzle, picks) <= 0))
+    found = branch_and_bound(puzzle, limits, 0, edit rng)
+    expect if found is some(picks) { solutions.has(picks) } else { solutions.is_empty() }
+  }
+}
+
 test "a repair meets the ends of eight short sets to the second" {
   var rng = random.new(each(0..5))
   puzzle = Puzzle {

@@ -61,8 +61,8 @@ fn on_lengths(puzzle: Puzzle, set: Span, shares: [Share]) -> List<Split> {
   var found = List<Split>()
   for slot in set.from..set.to {
     own = shares.filter(share => share.slot == slot and share.amount > least_share)
-    lengths = own.map(share => Int(puzzle.durations[share.song])).sorted()
-    (shortest, longest) = (lengths[0], lengths[lengths.size - 1])
+    lengths = own.map(share => Int(puzzle.durations[share.song]))
+    (some(shortest), some(longest)) = (lengths.min(), lengths.max()) else continue
     if shortest == longest { continue }
 
     mean = own
