@@ -11,6 +11,7 @@ import ./puzzle { Puzzle }
 import ./relaxation { Relaxation, Share }
 import ./repair
 import ./scarcity
+import ./sharing { Placing }
 import ./splitting { Splitter }
 import ./tightness
 
@@ -89,7 +90,7 @@ fn branch_and_bound(puzzle: Puzzle, limits: [Limit], moves: Int, edit rng: Rng) 
   loop {
     for edit search in searches {
       search.branches_left = branches
-      search.steps_left = sharing_steps_per_branch * branches
+      search.steps_left = search.odd_songs.map(_ => sharing_steps_per_branch * branches)
       match search.explore(limits, Relaxation.new(puzzle, edit rng), edit rng) {
         :solved(picks) => return picks
         :impossible(_) => return none
@@ -109,7 +110,7 @@ type Search {
   layout: Layout? = none,  // if it's given, the splits for it come before the splitter's
   odd_songs: List<List<Int>> = [],
   branches_left: Int = 0,
-  steps_left: Int = 0,
+  steps_left: List<Int> = [],  // for each list of odd songs
 }
 
 // It's unsettled if the branches ran out.
@@ -195,17 +196,19 @@ fn Search.examine_layout(edit self, limits: [Limit], shares: [Share]) -> Finding
   claim if result is some(:impossible(conflict)) { is_conflict(@puzzle, limits, conflict) }
 
   layout = try @layout
-  var splits = tightness.splits(@puzzle, layout, shares, [])
-  for odd in @odd_songs {
-    placings = match scarcity.share(@puzzle, limits, layout, odd, edit @steps_left) {
-      :shared(placings) => placings
+
+  // The longest list that's settled says most about where the songs go.
+  var placings = List<Placing>()
+  for list, odd in @odd_songs {
+    // allow(slow-guard): checking the layout takes far less time than sharing the songs out
+    match scarcity.share(@puzzle, limits, layout, odd, edit @steps_left[list]) {
+      :shared(found) => placings = found
       :impossible(conflict) => return :impossible(conflict)
       :unsettled => break
     }
-
-    splits = tightness.splits(@puzzle, layout, shares, placings)
-    if splits.any(split => split.tally.measure is :song(_)) { break }
   }
+
+  var splits = tightness.splits(@puzzle, layout, shares, placings)
 
   // Rounding could otherwise have a split made again and again.
   splits.retain(split => not limits.any(limit => limit.tally == split.tally))

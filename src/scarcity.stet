@@ -10,28 +10,18 @@ import ./sharing { Offer, Placing }
 import ./sums
 
 // More odd songs than this aren't scarce, and there are too many ways to share them out.
-const most_odd = 30
-
-// This many are quickly shared out, even if only a few of them are what's lacking.
-const few_odd = 16
+const most_odd = 40
 
 // The sharing goes one call deeper for each scarce song in each set.
 const most_calls = 2000
 
-// Lists of songs to share out in turn. A catalog that's mostly in whole minutes may have many songs
-// in quarter minutes and a few that are exact, and then the few come first, by themselves.
+// Lists of songs to share out, shortest first. A catalog that's mostly in whole minutes may have
+// many songs in quarter minutes and a few that are exact, and it's quicker to see that the few
+// can't go round.
 pub fn odd_songs(puzzle: Puzzle) -> List<List<Int>> {
   songs = Set.of(puzzle.candidates.flat_map(songs => songs)).keys()
-  var lists = List<List<Int>>()
-  for step in rounding.usual_steps(puzzle, songs, min(songs.size.ceil_div(2), most_odd + 1)) {
-    if lists.last() is some(more) and (more.size <= few_odd or more.size < 2 * step.odd.size) {
-      continue
-    }
-
-    lists.push(step.odd)
-  }
-
-  if lists.is_empty() { [[]] } else { lists.reversed() }
+  steps = rounding.usual_steps(puzzle, songs, min(songs.size.ceil_div(2), most_odd + 1))
+  if steps.is_empty() { [[]] } else { steps.map(step => step.odd).reversed() }
 }
 
 // A conflict is some of the limits, which can't all be kept.

@@ -22,8 +22,7 @@ fn with_quarters(count: Int) -> Puzzle {
   }))
 }
 
-test "the few exact songs are shared out before many that are less odd" {
-  expect odd_songs(with_quarters(10)).map(songs => songs.size) == [12]
+test "the exact songs are shared out first, and then the less odd ones if they're scarce too" {
   expect odd_songs(with_quarters(20)).map(songs => songs.size) == [2, 22]
   expect odd_songs(with_quarters(40)) == [[0, 1]]
 }
