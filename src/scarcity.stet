@@ -12,6 +12,9 @@ import ./sums
 // More odd songs than this aren't scarce, and there are too many ways to share them out.
 const most_odd = 40
 
+// Nobody rounds more finely than this, but by chance over half of any catalog may be even.
+const finest_step = 5
+
 // The sharing goes one call deeper for each scarce song in each set.
 const most_calls = 2000
 
@@ -21,7 +24,8 @@ const most_calls = 2000
 pub fn odd_songs(puzzle: Puzzle) -> List<List<Int>> {
   songs = Set.of(puzzle.candidates.flat_map(songs => songs)).keys()
   steps = rounding.usual_steps(puzzle, songs, min(songs.size.ceil_div(2), most_odd + 1))
-  if steps.is_empty() { [[]] } else { steps.map(step => step.odd).reversed() }
+  lists = steps.filter(step => step.size >= finest_step).map(step => step.odd)
+  if lists.is_empty() { [[]] } else { lists.reversed() }
 }
 
 // A conflict is some of the limits, which can't all be kept.

@@ -28,7 +28,7 @@ test "the exact songs are shared out first, and then the less odd ones if they'r
 }
 
 test "no song is odd if the catalog doesn't round" {
-  expect odd_songs(with_lengths(List.filled_by(10, song => 200 + song))) == [[]]
+  expect odd_songs(with_lengths(List.filled_by(each(10, 11), song => 200 + song))) == [[]]
 }
 
 test "no picks keep the limits of a conflict, whichever songs are odd, pinned or ruled out" {
