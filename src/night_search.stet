@@ -20,6 +20,9 @@ const later_moves_per_slot = 100
 const first_branches = 100
 const sharing_steps_per_branch = 100_000
 
+// With this many seconds of play, the plain splits usually settle even a tight layout at once.
+const least_plain_play = 30
+
 // A filling that's rounded from shares is nearly right, and a hotter repair would undo it.
 const later_temperature = 2.0
 
@@ -83,7 +86,8 @@ fn branch_and_bound(puzzle: Puzzle, limits: [Limit], moves: Int, edit rng: Rng) 
   plain = Search { puzzle, limits, splitter: Splitter.new(puzzle, limits), moves }
   var searches: List<Search> = [plain]
   if Layout.if_tight(puzzle, limits) is some(layout) {
-    searches.insert(0, Search { ..plain, layout, odd_songs: scarcity.odd_songs(puzzle) })
+    tight = Search { ..plain, layout, odd_songs: scarcity.odd_songs(puzzle) }
+    searches.insert(if layout.play() < least_plain_play { 0 } else { 1 }, tight)
   }
 
   var branches = first_branches
