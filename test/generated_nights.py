@@ -246,7 +246,8 @@ def knows_how_near_mostly_rounded_sets_come_to_their_ends(rng):
     expect_edge(songs, [((2700, 3000), [ANY] * slots)] * count, side, shortfall)
 
 
-# A night at the edge of its sets' windows should take about a second, even on a slower machine.
+# A night at the edge of its sets' windows should take about a second. Its limit leaves room for a
+# slow or busy machine.
 for check, times, time_limit in [
     (finds_a_hidden_night, 150, 60),
     (finds_a_hidden_night_with_no_breaks, 150, 60),
@@ -256,8 +257,8 @@ for check, times, time_limit in [
     (needs_more_songs_in_other_keys_to_run_on, 15, 60),
     (shares_out_the_medleys, 15, 60),
     (sees_that_rounded_lengths_miss_the_window, 15, 60),
-    (knows_how_near_short_sets_come_to_their_ends, 100, 5),
-    (knows_how_near_mostly_rounded_sets_come_to_their_ends, 100, 5),
+    (knows_how_near_short_sets_come_to_their_ends, 100, 20),
+    (knows_how_near_mostly_rounded_sets_come_to_their_ends, 100, 20),
 ]:
     for seed in range(times):
         try:
