@@ -1,7 +1,7 @@
 # Notes
 
 ## Open questions about the spec
-- **May a set that runs straight on begin in the key that the one before ended in?** It may not. The ticket doesn't mention keys, but with no break those two songs are in a row, so rule 3 applies. A night can be refused for that alone.
+None.
 
 ## Rules that must always hold
 1. Every slot gets one song from my catalog, and that song meets the slot's condition.

@@ -224,10 +224,21 @@ some other plan could take far longer.
 
 A night of up to four sets of 15 slots, from up to 500 songs and with windows a few minutes wide,
 usually takes well under a second, whatever the answer. Of 6,000 that were generated, three took
-longer, and none took two seconds. A night can be much slower if it's only just possible or
-impossible, or if its sets' windows are a few seconds wide. In a hunt for such nights, 33 of 12,000
-took over a second, and six of those were stopped after 20. Thirty sets that compete for the short
-songs have taken 46 seconds, and 400 sets of one slot were stopped after 90 seconds and 3 GB.
+longer, and none took two seconds.
+
+That includes a night whose window is at or near the sum of its sets' ends and the breaks, such as
+four sets of at least 45:00 that have to be done in 3:45:00. Of 20,000 such nights, with encores,
+conditions and lengths that were exact, rounded or a mix, eight took over a second, and the slowest
+took 16. In a hunt for worse ones, a few were stopped after a minute. These can still be slow:
+- A night at that edge that also needs nearly all of the catalog's longest or shortest songs, or
+  that has a condition on nearly every slot and few songs to spare.
+- One with five or more sets, or with sets of only five or six songs.
+- One from a catalog that's rounded to 30 or 60 seconds, but for 15 or more songs.
+- A night whose own window, or whose sets' windows, are only a few seconds wide.
+- A night of very many sets. Thirty that compete for the short songs have taken 46 seconds, and 400
+  sets of one slot were stopped after 90 seconds and 3 GB.
+
+If there is a night, another `--seed` may find it much sooner.
 
 Sets that run straight on are about as quick. Of 24,000 such nights that were generated, half of them
 from catalogs with few keys, none took a second. Those that are only just possible or impossible can
@@ -298,9 +309,13 @@ exit code 101.
 - That the program gives an answer at all: the search ends, and no check fails. Besides the small
   plans, it has to find a setlist of an exact length in each of 300 plans that are made to have one,
   and to refuse 50 that are made to miss it. These have up to 400 songs and 50 slots, with lengths
-  that are exact, rounded or a mix. It also has to answer 490 nights whose answers are known, with up
-  to 500 songs and four sets of 15 slots.
+  that are exact, rounded or a mix. It also has to answer 890 nights whose answers are known, with up
+  to 500 songs and four sets of 15 slots. In 400 of those, the night's window just reaches the
+  longest or shortest night there is, or misses it by a second, with short sets or mostly rounded
+  lengths.
 - Reading the files, with the gap and break that each set gets, and which spellings are the same key
   or title. Generated catalogs and plans check that a song has just the tags in its cell, under
   either heading, that names are put on one line, and that a line like `#2: any` is refused while
-  other comments aren't.
+  other comments aren't. They also check that two ditto marks are refused in any column and with any
+  separator, and that spaces at the ends of a name count only in a piece of one. Every pair of the
+  marks that are listed under [The catalog](#the-catalog) is tried in a title.
