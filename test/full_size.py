@@ -1,9 +1,9 @@
 #!/usr/bin/env python3
 """Runs the built program on 500 songs and 60 slots, and checks what it prints against the spec."""
-import os
 import random
 import re
-import subprocess
+
+from harness import clock, run, seconds_of, window_line
 
 GAP = 25
 SPELLINGS = [["E"], ["A"], ["G"], ["Am"], ["C#", "Db"], ["F#m", "Gbm"], ["Bb", "A#"]]
@@ -17,50 +17,30 @@ CONDITIONS = [
 SLOTS = CONDITIONS * 12
 
 
-def clock(seconds):
-    return f"{seconds // 60}:{seconds % 60:02}"
+def draw_song(rng):
+    song = {
+        "spellings": rng.choices(SPELLINGS, [8, 4, 2, 1, 1, 1, 1])[0],
+        "tempo": rng.randint(60, 180),
+        "seconds": 2 * rng.randint(60, 200),
+        "energy": rng.choice(["low", "medium", "high"]),
+        "singer": rng.choice(["Ann", "Bo", "Cy"]),
+        "tag": rng.choice(["ballad", "rock", "soul", ""]),
+    }
+    return {**song, "key": rng.choice(song["spellings"])}
 
 
-def seconds_of(text):
-    return sum(int(part) * 60**place for place, part in enumerate(reversed(text.split(":"))))
-
-
-def write_catalog():
-    rng = random.Random(1)
-    songs = {}
-    with open("songs.csv", "w") as file:
-        print("title,key,tempo,duration,energy,singer,tags", file=file)
-        for number in range(500):
-            s = songs[f"Song{number}"] = {
-                "key": rng.choices(SPELLINGS, [8, 4, 2, 1, 1, 1, 1])[0],
-                "tempo": rng.randint(60, 180),
-                "seconds": 2 * rng.randint(60, 200),
-                "energy": rng.choice(["low", "medium", "high"]),
-                "singer": rng.choice(["Ann", "Bo", "Cy"]),
-                "tag": rng.choice(["ballad", "rock", "soul", ""]),
-            }
-            cells = [f"Song{number}", rng.choice(s["key"]), s["tempo"], clock(s["seconds"])]
-            print(*cells, s["energy"], s["singer"], s["tag"], sep=",", file=file)
-    return songs
-
-
-def run(shortest, longest):
-    with open("gig", "w") as file:
-        print(f"window: {clock(shortest)} to {clock(longest)}\ngap: {clock(GAP)}", file=file)
-        for text, _ in SLOTS:
-            print(f"slot: {text}", file=file)
-    command = [os.environ["PROGRAM"], "songs.csv", "gig"]
-    return subprocess.run(command, capture_output=True, text=True, timeout=60)
+def plan(shortest, longest):
+    return [window_line(shortest, longest), f"gap: {clock(GAP)}"] + [f"slot: {text}" for text, _ in SLOTS]
 
 
 def expect_setlist(songs, shortest, longest):
-    result = run(shortest, longest)
+    result = run(songs, plan(shortest, longest))
     assert result.returncode == 0, result.stderr
     rows = [line.split() for line in result.stdout.splitlines()[1:-2]]
-    played = [songs[row[2]] for row in rows]
+    played = [songs[int(row[2].removeprefix("Song"))] for row in rows]
     assert len({row[2] for row in rows}) == len(rows) == len(SLOTS)
     assert all(accepts(song) for (_, accepts), song in zip(SLOTS, played))
-    assert all(a["key"] != b["key"] for a, b in zip(played, played[1:]))
+    assert all(a["spellings"] != b["spellings"] for a, b in zip(played, played[1:]))
     end = -GAP
     for row, song in zip(rows, played):
         start, end = end + GAP, end + GAP + song["seconds"]
@@ -69,19 +49,20 @@ def expect_setlist(songs, shortest, longest):
     assert seconds_of(re.search(r"Total ([\d:]+)", result.stdout)[1]) == end
 
 
-def expect_refusal(shortest, longest, words):
-    result = run(shortest, longest)
+def expect_refusal(songs, shortest, longest, words):
+    result = run(songs, plan(shortest, longest))
     assert (result.returncode, result.stdout) == (1, "") and words in result.stderr, result
     return result.stderr
 
 
-songs = write_catalog()
-least = seconds_of(re.search(r"run ([\d:]+)", expect_refusal(0, 60, "too long"))[1])
-most = seconds_of(re.search(r"run ([\d:]+)", expect_refusal(86000, 86400, "too short"))[1])
+rng = random.Random(1)
+songs = [draw_song(rng) for _ in range(500)]
+least = seconds_of(re.search(r"run ([\d:]+)", expect_refusal(songs, 0, 60, "too long"))[1])
+most = seconds_of(re.search(r"run ([\d:]+)", expect_refusal(songs, 86000, 86400, "too short"))[1])
 expect_setlist(songs, 4 * 3600, 4 * 3600 + 300)
 expect_setlist(songs, 0, least + 120)
 expect_setlist(songs, most - 120, 86400)
 
 # Every song is an even number of seconds, and the 59 gaps make the total odd.
 expect_setlist(songs, 15001, 15001)
-expect_refusal(15000, 15000, "too narrow")
+expect_refusal(songs, 15000, 15000, "too narrow")

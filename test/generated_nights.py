@@ -5,23 +5,16 @@ Each is made to have a known answer. The proofs show that a refusal is true, but
 ends or that its checks pass.
 """
 import itertools
-import os
-import random
 import re
-import subprocess
 
-TONICS = ["C", "C#", "D", "Eb", "E", "F", "F#", "G", "Ab", "A", "Bb", "B"]
-KEYS = TONICS + [tonic + "m" for tonic in TONICS]
+from harness import KEYS, USUAL_TIME_LIMIT, check_seeds, clock, run, seconds_of, tempo_slots, total_of, window_line
+
 GAP, BREAK = 20, 900
 ANY = (60, 180)
 
-
-def clock(seconds):
-    return f"{seconds // 60}:{seconds % 60:02}"
-
-
-def seconds_of(text):
-    return sum(int(part) * 60**place for place, part in enumerate(reversed(text.split(":"))))
+# A night at the edge of its sets' windows should take about a second. This leaves room for a slow or
+# busy machine.
+EDGE_TIME_LIMIT = 20
 
 
 def draw_songs(rng, at_least, step=1):
@@ -36,30 +29,18 @@ def draw_songs(rng, at_least, step=1):
     ]
 
 
-def run(songs, sets, window, pause):
+def plan(sets, window, pause):
     """Each set is a window, and a range of tempos for each slot."""
-    with open("songs.csv", "w") as file:
-        print("title,key,tempo,duration,energy,singer", file=file)
-        for number, s in enumerate(songs):
-            print(f"Song{number}", s["key"], s["tempo"], clock(s["seconds"]), "low,", sep=",", file=file)
-    with open("gig", "w") as file:
-        print(f"gap: {clock(GAP)}\nbreak: {clock(pause)}", file=file)
-        if window:
-            print(f"window: {clock(window[0])} to {clock(window[1])}", file=file)
-        for number, ((shortest, longest), tempos) in enumerate(sets):
-            print(f"[Set{number}]\nwindow: {clock(shortest)} to {clock(longest)}", file=file)
-            for low, high in tempos:
-                print(f"slot: tempo >= {low} and tempo <= {high}", file=file)
-    command = [os.environ["PROGRAM"], "songs.csv", "gig"]
-    return subprocess.run(command, capture_output=True, text=True, timeout=time_limit)
+    lines = [f"gap: {clock(GAP)}", f"break: {clock(pause)}"]
+    if window:
+        lines.append(window_line(*window))
+    for number, (own_window, tempos) in enumerate(sets):
+        lines += [f"[Set{number}]", window_line(*own_window), *tempo_slots(tempos)]
+    return lines
 
 
-def total_of(played):
-    return sum(song["seconds"] + GAP for song in played) - GAP
-
-
-def expect_night(songs, sets, window=None, pause=BREAK):
-    result = run(songs, sets, window, pause)
+def expect_night(songs, sets, window=None, pause=BREAK, time_limit=USUAL_TIME_LIMIT):
+    result = run(songs, plan(sets, window, pause), time_limit)
     assert result.returncode == 0, result.stderr
     picks = [int(number) for number in re.findall(r"Song(\d+)", result.stdout)]
     assert len(set(picks)) == len(picks) == sum(len(tempos) for _, tempos in sets)
@@ -70,18 +51,18 @@ def expect_night(songs, sets, window=None, pause=BREAK):
         played = [songs[picks.pop(0)] for _ in tempos]
         assert all(low <= song["tempo"] <= high for (low, high), song in zip(tempos, played))
         assert all(a["key"] != b["key"] for a, b in zip(played, played[1:]))
-        assert shortest <= total_of(played) <= longest
+        assert shortest <= total_of(played, GAP) <= longest
         assert cue == (", straight on" if last_key and not pause else "")
         assert pause or played[0]["key"] != last_key
         last_key = played[-1]["key"]
-        start, end = end + pause, end + pause + total_of(played)
+        start, end = end + pause, end + pause + total_of(played, GAP)
         assert [seconds_of(time) for time in heading] == [start, end]
     assert seconds_of(re.search(r"The night runs ([\d:]+)", result.stdout)[1]) == end
     assert not window or window[0] <= end <= window[1]
 
 
-def expect_refusal(songs, sets, window, words, pause=BREAK):
-    result = run(songs, sets, window, pause)
+def expect_refusal(songs, sets, window, words, pause=BREAK, time_limit=USUAL_TIME_LIMIT):
+    result = run(songs, plan(sets, window, pause), time_limit)
     assert (result.returncode, result.stdout) == (1, "") and words in result.stderr, result
 
 
@@ -111,10 +92,10 @@ def finds_a_hidden_night(rng, pause=BREAK):
                 hidden.append(song)
                 last_key = song["key"]
         unplayed = [song for song in unplayed if not any(song is other for other in hidden)]
-        shortest = max(total_of(hidden) - rng.choice([10, 90, 170]), 0)
+        shortest = max(total_of(hidden, GAP) - rng.choice([10, 90, 170]), 0)
         tempos = [(s["tempo"] - rng.randint(0, spread), s["tempo"] + rng.randint(0, spread)) for s in hidden]
         sets.append(((shortest, shortest + 180), tempos))
-        night += pause + total_of(hidden)
+        night += pause + total_of(hidden, GAP)
     earliest = night - rng.choice([10, 120, 230])
     expect_night(songs, sets, (earliest, earliest + 240), pause)
 
@@ -195,11 +176,12 @@ def expect_edge(songs, sets, side, shortfall):
     """The sets can together come this near to one end of their windows, 0 or 1, and no nearer."""
     edge = sum(window[side] for window, _ in sets) + BREAK * (len(sets) - 1)
     if side == 0:
-        expect_night(songs, sets, (edge - 300, edge + shortfall))
-        expect_refusal(songs, sets, (edge - 300, edge + shortfall - 1), "the night is too long")
+        reached, missed = (edge - 300, edge + shortfall), (edge - 300, edge + shortfall - 1)
     else:
-        expect_night(songs, sets, (edge - shortfall, edge + 300))
-        expect_refusal(songs, sets, (edge - shortfall + 1, edge + 300), "the night is too short")
+        reached, missed = (edge - shortfall, edge + 300), (edge - shortfall + 1, edge + 300)
+    words = "the night is too long" if side == 0 else "the night is too short"
+    expect_night(songs, sets, reached, time_limit=EDGE_TIME_LIMIT)
+    expect_refusal(songs, sets, missed, words, time_limit=EDGE_TIME_LIMIT)
 
 
 def setlists_of(songs, window, tempos):
@@ -207,8 +189,8 @@ def setlists_of(songs, window, tempos):
     for picks in itertools.product(*candidates):
         played = [songs[pick] for pick in picks]
         changes_key = all(a["key"] != b["key"] for a, b in zip(played, played[1:]))
-        if len(set(picks)) == len(picks) and changes_key and window[0] <= total_of(played) <= window[1]:
-            yield set(picks), total_of(played)
+        if len(set(picks)) == len(picks) and changes_key and window[0] <= total_of(played, GAP) <= window[1]:
+            yield set(picks), total_of(played, GAP)
 
 
 def knows_how_near_short_sets_come_to_their_ends(rng):
@@ -246,23 +228,13 @@ def knows_how_near_mostly_rounded_sets_come_to_their_ends(rng):
     expect_edge(songs, [((2700, 3000), [ANY] * slots)] * count, side, shortfall)
 
 
-# A night at the edge of its sets' windows should take about a second. Its limit leaves room for a
-# slow or busy machine.
-for check, times, time_limit in [
-    (finds_a_hidden_night, 150, 60),
-    (finds_a_hidden_night_with_no_breaks, 150, 60),
-    (knows_the_shortest_and_longest_night_to_the_second, 10, 60),
-    (sees_that_there_are_too_few_short_songs, 15, 60),
-    (shares_out_the_songs_in_other_keys, 15, 60),
-    (needs_more_songs_in_other_keys_to_run_on, 15, 60),
-    (shares_out_the_medleys, 15, 60),
-    (sees_that_rounded_lengths_miss_the_window, 15, 60),
-    (knows_how_near_short_sets_come_to_their_ends, 100, 20),
-    (knows_how_near_mostly_rounded_sets_come_to_their_ends, 100, 20),
-]:
-    for seed in range(times):
-        try:
-            check(random.Random(seed))
-        except Exception:
-            print(f"{check.__name__} failed with seed {seed}")
-            raise
+check_seeds(finds_a_hidden_night, 150)
+check_seeds(finds_a_hidden_night_with_no_breaks, 150)
+check_seeds(knows_the_shortest_and_longest_night_to_the_second, 10)
+check_seeds(sees_that_there_are_too_few_short_songs, 15)
+check_seeds(shares_out_the_songs_in_other_keys, 15)
+check_seeds(needs_more_songs_in_other_keys_to_run_on, 15)
+check_seeds(shares_out_the_medleys, 15)
+check_seeds(sees_that_rounded_lengths_miss_the_window, 15)
+check_seeds(knows_how_near_short_sets_come_to_their_ends, 100)
+check_seeds(knows_how_near_mostly_rounded_sets_come_to_their_ends, 100)

@@ -3,18 +3,11 @@
 
 The proofs show that a refusal is true, but not that the search ends or that its checks pass.
 """
-import os
-import random
 import re
-import subprocess
 
-TONICS = ["C", "C#", "D", "Eb", "E", "F", "F#", "G", "Ab", "A", "Bb", "B"]
-KEYS = TONICS + [tonic + "m" for tonic in TONICS]
+from harness import KEYS, check_seeds, clock, run, tempo_slots, total_of, window_line
+
 GAP = 15
-
-
-def clock(seconds):
-    return f"{seconds // 60}:{seconds % 60:02}"
 
 
 def draw_songs(rng):
@@ -31,37 +24,24 @@ def draw_songs(rng):
     ]
 
 
-def run(songs, tempos, shortest, longest):
+def plan(tempos, shortest, longest):
     """Each slot asks for a range of tempos."""
-    with open("songs.csv", "w") as file:
-        print("title,key,tempo,duration,energy,singer", file=file)
-        for number, s in enumerate(songs):
-            print(f"Song{number}", s["key"], s["tempo"], clock(s["seconds"]), "low,", sep=",", file=file)
-    with open("gig", "w") as file:
-        print(f"window: {clock(shortest)} to {clock(longest)}\ngap: {clock(GAP)}", file=file)
-        for low, high in tempos:
-            print(f"slot: tempo >= {low} and tempo <= {high}", file=file)
-    command = [os.environ["PROGRAM"], "songs.csv", "gig"]
-    return subprocess.run(command, capture_output=True, text=True, timeout=60)
+    return [window_line(shortest, longest), f"gap: {clock(GAP)}"] + tempo_slots(tempos)
 
 
 def titles_in(text):
     return [int(number) for number in re.findall(r"Song(\d+)", text)]
 
 
-def total_of(played):
-    return sum(song["seconds"] + GAP for song in played) - GAP
-
-
 def expect_setlist(songs, tempos, total):
-    result = run(songs, tempos, total, total)
+    result = run(songs, plan(tempos, total, total))
     assert result.returncode == 0, result.stderr
     picks = titles_in(result.stdout)
     played = [songs[pick] for pick in picks]
     assert len(set(picks)) == len(picks) == len(tempos)
     assert all(low <= song["tempo"] <= high for (low, high), song in zip(tempos, played))
     assert all(a["key"] != b["key"] for a, b in zip(played, played[1:]))
-    assert total_of(played) == total
+    assert total_of(played, GAP) == total
 
 
 def finds_a_hidden_setlist(rng):
@@ -73,7 +53,7 @@ def finds_a_hidden_setlist(rng):
     spread = rng.choice([0, 1, 3, 30])
     tempos = [(s["tempo"] - rng.randint(0, spread), s["tempo"] + rng.randint(0, spread)) for s in hidden]
 
-    expect_setlist(songs, tempos, total_of(hidden))
+    expect_setlist(songs, tempos, total_of(hidden, GAP))
 
 
 def can_fill(candidates):
@@ -99,7 +79,7 @@ def blames_only_the_crowded_slots(rng):
     tempos += [(80, 180)] * 10
     rng.shuffle(tempos)
 
-    result = run(songs, tempos, 0, 86400)
+    result = run(songs, plan(tempos, 0, 86400))
     assert result.returncode == 1, result
     blamed = [tempos[int(number) - 1] for number in re.findall(r"  slot (\d+)", result.stderr)]
     candidates = [[i for i, s in enumerate(songs) if low <= s["tempo"] <= high] for low, high in blamed]
@@ -118,7 +98,7 @@ def blames_only_the_run_that_is_short_of_keys(rng):
     before = rng.randint(0, 10)
     tempos = [(60, 180)] * before + [(200, 200)] * 2 * half + [(60, 180)] * rng.randint(0, 10)
 
-    result = run(songs, tempos, 0, 86400)
+    result = run(songs, plan(tempos, 0, 86400))
     assert result.returncode == 1 and "same key" in result.stderr, result
     blamed = [int(number) - 1 for number in re.findall(r"  slot (\d+)", result.stderr)]
     assert blamed == list(range(before, before + 2 * half)), result.stderr
@@ -155,7 +135,7 @@ def finds_a_setlist_that_needs_exact_lengths(rng):
             continue
         hidden.append(song)
         unplayed = [s for s in unplayed if s is not song]
-    expect_setlist(songs, tempos, total_of(hidden))
+    expect_setlist(songs, tempos, total_of(hidden, GAP))
 
 
 def sees_that_exact_lengths_miss_the_window(rng):
@@ -176,20 +156,12 @@ def sees_that_exact_lengths_miss_the_window(rng):
     # Keys would come first as a reason, so they're spread out.
     for number, song in enumerate(songs):
         song["key"] = KEYS[number % len(KEYS)]
-    result = run(songs, tempos, total, total)
+    result = run(songs, plan(tempos, total, total))
     assert result.returncode == 1 and "too narrow" in result.stderr, result
 
 
-for check, count in [
-    (finds_a_hidden_setlist, 200),
-    (blames_only_the_crowded_slots, 50),
-    (blames_only_the_run_that_is_short_of_keys, 30),
-    (finds_a_setlist_that_needs_exact_lengths, 100),
-    (sees_that_exact_lengths_miss_the_window, 50),
-]:
-    for seed in range(count):
-        try:
-            check(random.Random(seed))
-        except Exception:
-            print(f"{check.__name__} failed with seed {seed}")
-            raise
+check_seeds(finds_a_hidden_setlist, 200)
+check_seeds(blames_only_the_crowded_slots, 50)
+check_seeds(blames_only_the_run_that_is_short_of_keys, 30)
+check_seeds(finds_a_setlist_that_needs_exact_lengths, 100)
+check_seeds(sees_that_exact_lengths_miss_the_window, 50)
