@@ -3,26 +3,23 @@ import server/scenarios
 import ../main { header, refused, run_with }
 import ../model
 
-// The songs have these keys, tempos and lengths.
+// Each word is a song's key, tempo and length.
 fn catalog_of(rows: Str) -> Text {
   lines = rows.words().list()
   header + List.filled_by(lines.size, i => "S{i},{lines[i]},low,,\n").join("")
 }
 
-// The songs go round five keys.
-fn catalog_of_lengths(lengths: [Int]) -> Text {
-  rows = List.filled_by(lengths.size, i => {
-    "S{i},{["G", "A", "D", "E", "C"][i % 5]},120,{model.clock(lengths[i])},low,Dana,\n"
-  })
-
-  header + rows.join("")
+// The words for songs of these lengths, which go round five keys.
+fn in_five_keys(lengths: [Int]) -> Text {
+  keys = ["G", "A", "D", "E", "C"]
+  List.filled_by(lengths.size, i => "{keys[i % 5]},120,{model.clock(lengths[i])}").join(" ")
 }
 
 // All but one in eight are rounded to 15 seconds.
 fn mostly_rounded(count: Size) -> Text {
-  catalog_of_lengths(
+  lengths =
     List.filled_by(count, i => 150 + if i % 8 > 0 { i * 7 % 13 * 15 } else { i * 101 % 181 })
-  )
+  catalog_of(in_five_keys(lengths))
 }
 
 fn set_of_any(name: Str, window: Str, slots: Size) -> Text {
@@ -62,7 +59,7 @@ test "a night is answered even if its songs are hours long" with scenarios {
 }
 
 test "a night is too short if no song fills the encore to the end of its window" with scenarios {
-  songs = catalog_of_lengths(List.filled_by(40, i => 150 + i * 71 % 181))
+  songs = catalog_of(in_five_keys(List.filled_by(40, i => 150 + i * 71 % 181)))
   gig = "window: 2:05:00 to 2:10:00\ngap: 0:20\nbreak: 15:00\n"
     + set_of_any("Early", "40:00 to 45:00", 10)
     + set_of_any("Late", "40:00 to 45:00", 10)
