@@ -174,7 +174,7 @@ test "a name's line breaks become one space, and its other spaces are kept" (see
   expect song.title == shown and song.singer == shown
 }
 
-test "and so do a key's, even in one that's refused" (seed: u32) {
+test "a key's line breaks become one space, even in a key that's refused" (seed: u32) {
   var rng = random.new(seed)
   line_break = model.line_break(edit rng)
   song = parse("{header}A,\"A{line_break}minor\",120,3:00,low,Ann,\n")[0]
@@ -237,7 +237,7 @@ test "a cell is taken for ditto marks just when it has a line break and their tw
   }
 }
 
-test "and so it is in a row that would be blank, or has too few cells" {
+test "ditto marks are refused even in a row that would be blank, or has too few cells" {
   expect is_ditto_mistake("{header.replace(",", "\t")}\"\t\n\t\"\n", 2)
   expect is_ditto_mistake("{header}A,\",120,3:00,low,Ann,\nB,A,120,3:00,low,\",\n", 2)
 }

@@ -114,7 +114,7 @@ test "every kind of comparison means what the model says" (seed: u32) {
   }
 }
 
-test "and so does any mix of and, or, not and parentheses" (seed: u32) {
+test "any mix of and, or, not and parentheses means what the model says" (seed: u32) {
   var rng = random.new(seed)
   drawn = model.draw_songs(12, 4, edit rng)
   songs = catalog.parse(model.catalog_text(drawn, edit rng))

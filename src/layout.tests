@@ -22,7 +22,7 @@ test "a night's window near either sum of the sets' ends leaves them little play
   expect short.side() == :at_most and short.play() == 0
 }
 
-test "one that's far from both isn't tight, however narrow it is" {
+test "a night's window that's far from both sums of the sets' ends isn't tight, however narrow" {
   expect with_night(1300, 1300) is none
 }
 

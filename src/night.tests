@@ -34,7 +34,7 @@ test "songs on either side of a break may share a key" {
   expect check([[1, 0], [3], [2]]) is not none
 }
 
-test "but not where a set runs straight on" {
+test "a set that runs straight on can't begin in the key that the last one ended in" {
   expect check([[1, 0], [3], [2]], first_break: "0:00") is none
   expect check([[1, 0], [3], [2]], first_break: "0:01") is not none
 }

@@ -277,11 +277,13 @@ test "every line that's printed for a night is what the model expects" {
   expect seen.size == 7 and seen.values().all(count => count >= 30)  // Each answer is well tried.
 }
 
-test "and so it is when sets run straight on" {
+test "every line that's printed for sets that run straight on is what the model expects" {
   set_time_limit(120s)
   var seen = Map<Text, Int>()
   for seed in 2000..4000 { seen.increment(check_night(seed, may_run_on: true)) }
   expect seen.size == 8 and seen.values().all(count => count >= 30)
 }
 
-test "and so it is for other seeds" (seed: u32) { _ = check_night(seed, each(false, true)) }
+test "a night that's drawn from any seed is printed as the model expects" (seed: u32) {
+  _ = check_night(seed, each(false, true))
+}

@@ -6,7 +6,7 @@ fn with_open_window(puzzle: Puzzle) -> Puzzle {
 }
 
 // With no moves for repairs, the bounds and splits have to do it all.
-test "finds a solution exactly when trying everything does" {
+test "a night is solved exactly when trying everything solves it" {
   set_time_limit(120s)
   moves = each(0, 20)
   var solved = 0
@@ -34,7 +34,7 @@ test "finds a solution exactly when trying everything does" {
 }
 
 // The night's window is near the sum of the sets' ends, on one side or the other.
-test "and so it does when the layout is tight" {
+test "a tight night is solved exactly when trying everything solves it" {
   set_time_limit(120s)
   var solved = 0
   for seed in 0..2000 {
@@ -121,7 +121,7 @@ test "the search ends when some songs are hours longer than others" {
   }
 }
 
-test "and so it does when their layout is tight" {
+test "the search of a tight night ends when some songs are hours longer than others" {
   set_time_limit(120s)
   for seed in 0..1000 {
     var rng = random.new(seed), puzzle = with_open_window(small_puzzles.draw(seed))

@@ -19,7 +19,7 @@ fn keeps_all(puzzle: Puzzle, shares: [Share], limits: [Limit]) -> Bool {
     and (rules + limits).all(limit => keeps(puzzle, shares, limit))
 }
 
-test "as limits are added, it gives shares that keep them, or charges that pass the check" {
+test "as limits are added, the shares keep them, or the charges pass the check" {
   set_time_limit(120s)
   var answers = [0; 2]
   for seed in 0..1000 {
@@ -46,7 +46,7 @@ test "as limits are added, it gives shares that keep them, or charges that pass 
   expect answers.all(count => count > 300)  // Both answers are well tried.
 }
 
-test "it finds to the second how short sixty songs can be" {
+test "fractions show to the second how short sixty songs can be" {
   set_time_limit(120s)
   var rng = random.new(0)
   songs: List<Int> = List.filled_by(100, song => song)

@@ -3,7 +3,7 @@ import ./times { Seconds }
 import ./tonality { KeyIndex }
 
 // With no moves for repairs, the bounds and splits have to do it all.
-test "finds a solution exactly when trying everything does" {
+test "a set is solved exactly when trying everything solves it" {
   set_time_limit(120s)
   moves = each(0, 20)
   var solved = 0, rng = random.new(0)
@@ -22,7 +22,7 @@ test "finds a solution exactly when trying everything does" {
 }
 
 // A split that made no progress would keep this from ending.
-test "and so it does when most lengths are rounded, and the odd songs are settled first" {
+test "a set of mostly rounded lengths is solved exactly when trying everything solves it" {
   set_time_limit(120s)
   var solved = 0, with_odd_songs = 0, rng = random.new(0)
   for seed in 0..2000 {

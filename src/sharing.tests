@@ -28,7 +28,7 @@ test "sets that need the same odd song can't both have it" {
   expect sharing_of(two_sets(0), with_odd([190, 193, 177])) == shared_as([1, 0, 0])
 }
 
-test "the night's play is shared too" {
+test "sets can't be farther from their ends, between them, than the night's play" {
   expect sharing_of(two_sets(4), with_odd([192, 193])) == :impossible
   expect sharing_of(two_sets(5), with_odd([192, 193])) == shared_as([1, 0])
 }
@@ -59,7 +59,7 @@ fn keeps(layout: Layout, offers: [Offer], homes: [Int]) -> Bool {
   if end.side is :at_most { night <= end.bound } else { night >= end.bound }
 }
 
-test "it rules out no way that there is, and is exact if every song is scarce" {
+test "no way to place the songs is ruled out, and the answer is exact if all are scarce" {
   var answers = [0; 2]
   for seed in 0..1000 {
     var rng = random.new(seed)

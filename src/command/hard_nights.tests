@@ -74,7 +74,7 @@ test "four 45s are done in 3:45 if there are enough odd lengths to go round" wit
   expect outcome.stdout.contains("The night runs 3:45:00,")
 }
 
-test "and they're too long if there aren't, or with a second less" with scenarios {
+test "four 45s are too long with too few odd lengths, or with a second less" with scenarios {
   (count, window) = each((100, "3:40:00 to 3:45:00"), (150, "3:40:00 to 3:44:59"))
   expect run_with(four_45s(window), mostly_rounded(count), " --seed {each(1..4)}")
     == refused(["the night is too long for the window of {window}."])

@@ -101,7 +101,7 @@ test "a line break in a title or a singer is printed as a space" with scenarios 
   expect run_with(gig, songs) == CommandResult { stdout: expected }
 }
 
-test "and so it is when a title is refused for being listed twice" with scenarios {
+test "a title that's listed twice is refused with its line break as a space" with scenarios {
   songs = header + "All My Love,Am,92,5:50,low,Dana,\n\"All My\nLove\",Am,92,5:50,low,Dana,\n"
   expect run_with(any_length + "a: any", songs) == CommandResult {
     exit_code: 2,
