@@ -10,6 +10,16 @@ pub const songs_csv = """
   All Together,G,120,5:00,high,Bo,singalong
   """
 
+pub const six_songs = """
+  title,key,tempo,duration,energy,singer,tags
+  At Last,F,87,3:00,low,Dana,ballad
+  Hey Jude,F,74,4:30,medium,Marcus,singalong
+  Mr. Brightside,Db,148,3:45,high,Marcus,rock
+  Sweet Child O' Mine,C#,125,5:55,high,Dana,rock
+  Sweet Caroline,B,127,3:25,medium,Marcus,singalong
+  Valerie,Eb,106,3:40,medium,Dana,soul
+  """
+
 pub const header = "title,key,tempo,duration,energy,singer,tags\n"
 
 pub const any_length = "window: 0:00 to 60:00\n"

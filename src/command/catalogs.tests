@@ -1,6 +1,29 @@
-// How a catalog's columns and cells are read: its tags, and ditto marks.
+// How a catalog's columns and cells are read: its separator, its tags, and ditto marks.
 import server/scenarios { CommandResult }
 import ../main { header, refused, run_with }
+
+test "a spreadsheet's export is read, with semicolons, a blank row and other columns"
+    with scenarios {
+  songs = ";;;;;;\r\nSinger;Title;Notes;KEY;Tempo;Duration;Energy\r\n"
+    + ";Apache;capo 2, maybe;Am;136;2:56;medium\r\n"
+    + "Dana;September;capo 2, maybe;a;126;3:35;high\r\n"
+    + "Marcus;Seven Nation Army;capo 2, maybe;Em;124;3:50;low\r\n"
+  gig = """
+    window: 6:00 to 7:00
+    gap: 0:10
+    s1: singer = " "
+    s2: title like "se%" and energy >= "medium"
+    """
+  expected = """
+    #  Slot  Song       Key  Tempo  Energy  Singer  Length  Starts  Ends
+    1  s1    Apache     Am     136  medium            2:56    0:00  2:56
+    2  s2    September  a      126  high    Dana      3:35    3:06  6:41
+
+    Total 6:41, with 1 gap of 0:10. The window is 6:00 to 7:00.
+
+    """
+  expect run_with(gig, songs) == CommandResult { stdout: expected }
+}
 
 test "a column headed tag holds the tags" with scenarios {
   songs = """
@@ -87,6 +110,17 @@ test "ditto marks are refused, since they'd hide the song between them" with sce
   expect run_with(gig, songs) == CommandResult {
     exit_code: 2,
     stderr: "setlist: songs.csv, line 3: a \" in this row starts a cell that runs into a later row. "
+      + "Is it a ditto mark? If so, write out what it stands for\n",
+  }
+}
+
+test "ditto marks are refused when the first is in the header, below a blank row" with scenarios {
+  songs = " \ntitle|key|tempo|duration|energy|singer|\"|tags\n"
+    + "At Last|F|87|3:00|low|Dana|\"|ballad\n"
+    + "Valerie|Eb|106|3:40|medium|Dana||soul\n"
+  expect run_with("window: 0:00 to 20:00\none: any\n", songs) == CommandResult {
+    exit_code: 2,
+    stderr: "setlist: songs.csv, line 2: a \" in this row starts a cell that runs into a later row. "
       + "Is it a ditto mark? If so, write out what it stands for\n",
   }
 }

@@ -42,8 +42,8 @@ test "a night is answered even if its songs are hours long" with scenarios {
     + "[A]\nwindow: 0:00 to 22:13:25\na: any\n[B]\nwindow: 0:00 to 0:03\na: any\n"
     + "[C]\nwindow: 0:03 to 0:04\na: any\n"
     + "[D]\nwindow: 0:00 to 24:00:00\na: any\nb: tempo >= 2\nc: tempo >= 2"
-  six_songs = catalog_of("E,2,1333:20 Eb,3,0:51 D,1,0:03 Eb,4,0:01 F,2,0:01 E,1,0:02")
-  expect run_with(four_sets, six_songs)
+  few_songs = catalog_of("E,2,1333:20 Eb,3,0:51 D,1,0:03 Eb,4,0:01 F,2,0:01 E,1,0:02")
+  expect run_with(four_sets, few_songs)
     == refused(["the night is too short for the window of 22:14:22 to 22:14:23."])
 
   full_day = "window: 24:00:00 to 24:00:00\nbreak: 0:01\n"

@@ -1,7 +1,7 @@
 // A night of sets with breaks between them: what's printed for it, each reason that it can be
 // refused for, and a mistake in its plan.
 import server/scenarios { CommandResult }
-import ../main { any_length, refused, run_with }
+import ../main { any_length, refused, run_with, six_songs }
 
 const seven_songs = """
   title,key,tempo,duration,energy,singer,tags
@@ -194,6 +194,23 @@ test "says when every night is too short, or the window falls between them" with
     == refused(["the night is too short for the window of 17:31 to 20:00."])
   expect run_with("window: 17:01 to 17:29\n{two_sets}")
     == refused(["the night's window of 17:01 to 17:29 is too narrow."])
+}
+
+test "a night's window is too narrow if it misses a night by a second at each end" with scenarios {
+  gig = """
+    window: 16:26 to 17:29
+    break: 10:00
+
+    [Early]
+    window: 2:30 to 3:30
+    s1: tag = "ballad"
+
+    [Late]
+    window: 3:00 to 5:00
+    s1: tag = "singalong"
+    """
+  expect run_with(gig, six_songs)
+    == refused(["the night's window of 16:26 to 17:29 is too narrow."])
 }
 
 test "a slot above the first set is a mistake" with scenarios {

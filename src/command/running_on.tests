@@ -1,6 +1,6 @@
 // Sets that run straight on, after a break of 0:00.
 import server/scenarios { CommandResult }
-import ../main { any_length, refused, run_with }
+import ../main { any_length, refused, run_with, six_songs }
 
 const wedding_songs = """
   title,key,tempo,duration,energy,singer,tags
@@ -182,10 +182,64 @@ test "a set that runs straight on doesn't begin in the key that the last one end
   expect run_with(gig, options: " --seed {each(0..12)}").stdout.contains("Rocket")
 }
 
+test "a set that runs straight on is put in the order that changes key" with scenarios {
+  gig = """
+    window: 10:00 to 11:15
+    gap: 0:20
+    break: 0:00
+
+    [First dance]
+    window: 3:00 to 4:00
+    s1: tempo < 110
+
+    [Party]
+    window: 8:15 to 12:00
+    s1: any
+    s2: any
+    """
+  expected = """
+    First dance (0:00 to 3:00)
+    #  Slot  Song     Key  Tempo  Energy  Singer  Length  Starts  Ends
+    1  s1    At Last  F       87  low     Dana      3:00    0:00  3:00
+
+    Total 3:00. The window is 3:00 to 4:00.
+
+    Party (3:00 to 11:15, straight on)
+    #  Slot  Song            Key  Tempo  Energy  Singer  Length  Starts  Ends
+    1  s1    Sweet Caroline  B      127  medium  Marcus    3:25    0:00  3:25
+    2  s2    Hey Jude        F       74  medium  Marcus    4:30    3:45  8:15
+
+    Total 8:15, with 1 gap of 0:20. The window is 8:15 to 12:00.
+
+    The night runs 11:15. The window is 10:00 to 11:15.
+
+    """
+  expect run_with(gig, six_songs) == CommandResult { stdout: expected }
+}
+
 test "says when sets can only meet in one key" with scenarios {
   expect run_with(after_candle("0:01", "tag = 'ballad'")).stdout.contains("Embers")
   expect run_with(after_candle("0:00", "tag = 'ballad'")) == refused([
     "these sets can't all be played without two songs in a row in the same key: Dance; Party.",
+    "They could be played with breaks between them, instead of running straight on.",
+  ])
+}
+
+test "keys are blamed when a set's window leaves it only a song in the last key" with scenarios {
+  gig = """
+    gap: 0:20
+    break: 0:00
+
+    [First dance]
+    window: 2:30 to 3:30
+    s1: tag = "ballad"
+
+    [Party]
+    window: 4:00 to 5:00
+    s1: tag = "singalong"
+    """
+  expect run_with(gig, six_songs) == refused([
+    "these sets can't all be played without two songs in a row in the same key: First dance; Party.",
     "They could be played with breaks between them, instead of running straight on.",
   ])
 }

@@ -1,6 +1,6 @@
 // A lone set: what's printed for it, and each reason that it can be refused for.
 import server/scenarios { CommandResult }
-import ../main { any_length, refused, run_with }
+import ../main { any_length, refused, run_with, six_songs }
 
 test "prints the setlist with its running times" with scenarios {
   gig = """
@@ -30,6 +30,20 @@ test "names a slot that no song fits, and the part that rules the last songs out
       "The catalog has 4 songs.",
       "  singer = 'Bo' leaves 2",
       "  tempo > 140 leaves 0",
+    ])
+}
+
+test "counts the songs that each part leaves, when it takes every part to leave none"
+    with scenarios {
+  condition = `singer = "Dana" and tempo >= 100 and tag = "ballad"`
+  expect run_with("window: 5:00 to 12:00\ngap: 0:20\ns1: any\ns2: {condition}\n", six_songs)
+    == refused([
+      "no song meets this slot's condition.",
+      "  slot 2 (s2): {condition}",
+      "The catalog has 6 songs.",
+      `  singer = "Dana" leaves 3`,
+      "  tempo >= 100 leaves 2",
+      `  tag = "ballad" leaves 0`,
     ])
 }
 
@@ -75,6 +89,23 @@ test "names the slots that can't change key" with scenarios {
   ])
 }
 
+test "a key that can't be changed is listed as its first song spells it" with scenarios {
+  gig = """
+    window: 10:00 to 20:00
+    gap: 0:20
+    s1: tag = "soul"
+    s2: tag = "rock"
+    s3: energy = "high"
+    """
+  expect run_with(gig, six_songs) == refused([
+    "however these slots are filled, two in a row are in the same key.",
+    `  slot 2 (s2): tag = "rock"`,
+    `  slot 3 (s3): energy = "high"`,
+    "The songs that they can have, by key:",
+    "  Db: Mr. Brightside; Sweet Child O' Mine",
+  ])
+}
+
 test "says when the window falls between the totals" with scenarios {
   expect run_with("window: 3:01 to 3:59\na: any") == refused([
     "the window of 3:01 to 3:59 is too narrow.",
@@ -85,6 +116,19 @@ test "says when the window falls between the totals" with scenarios {
 test "says when the window can only be met by repeating a key" with scenarios {
   expect run_with("window: 8:15 to 8:45\na: any\nb: any") == refused([
     "every set that fits the window of 8:15 to 8:45 has two songs in a row in the same key.",
+    "The keys can be kept apart if the window is wider.",
+  ])
+}
+
+test "says when the only song that would change key is too short for the window" with scenarios {
+  gig = """
+    window: 7:30 to 8:00
+    gap: 0:20
+    s1: tag = "ballad"
+    s2: tag = "singalong"
+    """
+  expect run_with(gig, six_songs) == refused([
+    "every set that fits the window of 7:30 to 8:00 has two songs in a row in the same key.",
     "The keys can be kept apart if the window is wider.",
   ])
 }
