@@ -52,6 +52,12 @@ pub fn pick<T: Copy>(items: [T], edit rng: Rng) -> T { items[rng.below(items.siz
 
 pub fn clock(seconds: Int) -> Text { "{seconds / 60}:{(seconds % 60).zero_pad(2)}" }
 
+// A time as the program prints it. No model draws a set or a night that's as long as two hours.
+pub fn shown(seconds: Int) -> Text {
+  if seconds < 3600 { return clock(seconds) }
+  "1:{clock(seconds - 3600).pad_start(5, '0')}"
+}
+
 pub fn draw_songs(count: Int, key_count: Int, edit rng: Rng) -> List<ModelSong> {
   List.filled_by(count, i => ModelSong {
     title: if i < words.size { words[i] } else { "{pick(words, edit rng)} {i}" },

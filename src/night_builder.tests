@@ -1,6 +1,7 @@
 // Goes from the files' text to the printed text, and checks that against a model that tries every
-// night. The model is written from the ticket, and shares no code with the search.
-import ./model
+// night. The model follows "A night of sets" and "When there's no setlist" in README.md, and shares
+// no code with the night's search.
+import ./model { shown }
 import ./night_plan
 import ./report
 import ./setlist
@@ -144,12 +145,6 @@ fn ModelNight.can_fill(self, slots: [(Int, Int)]) -> Bool {
 
 fn ModelNight.all_sets(self) -> List<Int> { List.filled_by(@sets.size, set => set) }
 fn ModelNight.breaks(self) -> Int { @sets[..@sets.size - 1].sum(set => set.pause) }
-
-// No night is as long as two hours.
-fn shown(seconds: Int) -> Text {
-  if seconds < 3600 { return model.clock(seconds) }
-  "1:{model.clock(seconds - 3600).pad_start(5, '0')}"
-}
 
 // The first reason that applies, and its text. Several groups of slots or sets may be to blame, so
 // the model reads which were, and checks those.

@@ -1,10 +1,11 @@
-// Goes from the files' text to the printed text, and checks every line of that against a model.
+// Goes from the files' text to the printed text, and checks every line for a lone set against a
+// model. The model for a night is in night_builder.tests.
 import random { Rng }
 import ./builder
-import ./model { ModelSong, Rule }
+import ./model { ModelSong, Rule, shown }
 import ./night_plan
 
-data Night {
+data ModelSet {
   songs: List<ModelSong>,
   slots: List<List<Rule>>,
   gap: Int,
@@ -13,13 +14,19 @@ data Night {
 }
 
 // Slots often share a condition, so that they compete for songs.
-fn draw(edit rng: Rng) -> Night {
+fn draw(edit rng: Rng) -> ModelSet {
   songs = model.draw_songs(rng.between(8, 12), model.pick([2, 2, 3, 4, 24], edit rng), edit rng)
   conditions = List.filled_by(4, _ => draw_condition(songs, edit rng))
   slots = List.filled_by(rng.between(2, 8), _ => model.pick(conditions, edit rng))
   gap = 15 * rng.below(3)
   shortest = 15 * rng.between(14 * slots.size, 19 * slots.size)
-  Night { songs, slots, gap, shortest, longest: shortest + model.pick([0, 14, 30, 90], edit rng) }
+  ModelSet {
+    songs,
+    slots,
+    gap,
+    shortest,
+    longest: shortest + model.pick([0, 14, 30, 90], edit rng),
+  }
 }
 
 // Most conditions that leave few songs are drawn again, or nearly every plan would end there.
@@ -31,17 +38,17 @@ fn draw_condition(songs: [ModelSong], edit rng: Rng) -> List<Rule> {
   }
 }
 
-fn Night.plan_text(self) -> Text {
+fn ModelSet.plan_text(self) -> Text {
   slots = @all_slots().map(slot => "s{slot}: {@rule(slot).text}\n").join("")
   "window: {model.clock(@shortest)} to {model.clock(@longest)}\ngap: {model.clock(@gap)}\n{slots}"
 }
 
-fn Night.all_slots(self) -> List<Int> { List.filled_by(@slots.size, slot => slot) }
-fn Night.rule(self, slot: Int) -> Rule { model.joined_by_and(@slots[slot]) }
+fn ModelSet.all_slots(self) -> List<Int> { List.filled_by(@slots.size, slot => slot) }
+fn ModelSet.rule(self, slot: Int) -> Rule { model.joined_by_and(@slots[slot]) }
 
 // The total of every way to fill these slots. Ways are merged if they've used the same songs, as a
 // set of bits, and end in the same key.
-fn Night.totals(self, slots: [Int], must_change_key: Bool) -> List<Int> {
+fn ModelSet.totals(self, slots: [Int], must_change_key: Bool) -> List<Int> {
   var ways = Map<(Int, Int), Int>()
   ways[(0, -1)] = -@gap
   for slot in slots {
@@ -62,35 +69,26 @@ fn Night.totals(self, slots: [Int], must_change_key: Bool) -> List<Int> {
   ways.values()
 }
 
-fn Night.fits(self, total: Int) -> Bool { @shortest <= total <= @longest }
+fn ModelSet.fits(self, total: Int) -> Bool { @shortest <= total <= @longest }
 
 // The slots can't be filled, but can without any one of them.
-fn Night.are_to_blame(self, slots: [Int], must_change_key: Bool) -> Bool {
+fn ModelSet.are_to_blame(self, slots: [Int], must_change_key: Bool) -> Bool {
   @totals(slots, must_change_key).is_empty()
     and slots.all(
       slot => not @totals(slots.filter(other => other != slot), must_change_key).is_empty()
     )
 }
 
-fn Night.songs_for(self, slots: [Int]) -> List<Int> {
+fn ModelSet.songs_for(self, slots: [Int]) -> List<Int> {
   rules = slots.map(slot => @rule(slot))
   List.filled_by(@songs.size, song => song).filter(song => rules.any(rule => rule.meets[song]))
 }
 
-fn Night.slot_line(self, slot: Int) -> Text { "  slot {slot + 1} (s{slot}): {@rule(slot).text}" }
+fn ModelSet.slot_line(self, slot: Int) -> Text { "  slot {slot + 1} (s{slot}): {@rule(slot).text}" }
 
-// No night is as long as two hours.
-fn shown(seconds: Int) -> Text {
-  if seconds < 3600 {
-    model.clock(seconds)
-  } else {
-    "1:{model.clock(seconds - 3600).pad_start(5, '0')}"
-  }
-}
+fn ModelSet.window(self) -> Text { "{shown(@shortest)} to {shown(@longest)}" }
 
-fn Night.window(self) -> Text { "{shown(@shortest)} to {shown(@longest)}" }
-
-fn Night.gaps(self) -> Text {
+fn ModelSet.gaps(self) -> Text {
   if @gap == 0 {
     ""
   } else {
@@ -100,7 +98,7 @@ fn Night.gaps(self) -> Text {
 
 // The first reason that applies, in the order that NOTES.md gives, and the lines that it prints.
 // Several sets of slots may be to blame, so the model is told which were, and checks those.
-fn Night.refusal(self, blamed: [Int], spelled_keys: [Text]) -> (Text, List<Text>)? {
+fn ModelSet.refusal(self, blamed: [Int], spelled_keys: [Text]) -> (Text, List<Text>)? {
   all = @all_slots()
   if all.first_where(slot => @songs_for([slot]).is_empty()) is some(slot) {
     return ("no song", @no_song_lines(slot))
@@ -151,7 +149,7 @@ fn Night.refusal(self, blamed: [Int], spelled_keys: [Text]) -> (Text, List<Text>
   )
 }
 
-fn Night.no_song_lines(self, slot: Int) -> List<Text> {
+fn ModelSet.no_song_lines(self, slot: Int) -> List<Text> {
   var lines: List<Text> = [
     "no song meets this slot's condition.",
     @slot_line(slot),
@@ -166,7 +164,7 @@ fn Night.no_song_lines(self, slot: Int) -> List<Text> {
   lines
 }
 
-fn Night.crowded_lines(self, blamed: [Int]) -> List<Text> {
+fn ModelSet.crowded_lines(self, blamed: [Int]) -> List<Text> {
   if not @are_to_blame(blamed, false) { return ["other slots are to blame"] }
 
   supply = (blamed.size - 1).with_noun("song", "songs")
@@ -176,7 +174,7 @@ fn Night.crowded_lines(self, blamed: [Int]) -> List<Text> {
   lines + @songs_for(blamed).map(song => "  {@songs[song].title}")
 }
 
-fn Night.key_clash_lines(self, blamed: [Int], spelled_keys: [Text]) -> List<Text> {
+fn ModelSet.key_clash_lines(self, blamed: [Int], spelled_keys: [Text]) -> List<Text> {
   if not @are_to_blame(blamed, true) { return ["other slots are to blame"] }
 
   var lines: List<Text> = ["however these slots are filled, two in a row are in the same key."]
@@ -195,7 +193,7 @@ fn Night.key_clash_lines(self, blamed: [Int], spelled_keys: [Text]) -> List<Text
 }
 
 // Whether the printed songs keep every rule, and the printed times add up.
-fn Night.is_served_by(self, printed: Str) -> Bool {
+fn ModelSet.is_served_by(self, printed: Str) -> Bool {
   lines = printed.lines()
   var played = List<Int>(), end = -@gap
   for slot in @all_slots() {
@@ -215,25 +213,25 @@ fn Night.is_served_by(self, printed: Str) -> Bool {
     and lines[@slots.size + 1..] == ["", "Total {shown(end)}{@gaps()}. The window is {@window()}."]
 }
 
-test "every line that's printed is what the model expects" {
+test "every line that's printed for a lone set is what the model expects" {
   set_time_limit(120s)
   var seen = Map<Text, Int>()
   for seed in 0..3000 {
     var rng = random.new(seed)
-    night = draw(edit rng)
-    songs = catalog.parse(model.catalog_text(night.songs, edit rng))
-    gig = plan.parse(night.plan_text())
+    drawn = draw(edit rng)
+    songs = catalog.parse(model.catalog_text(drawn.songs, edit rng))
+    gig = plan.parse(drawn.plan_text())
     setlist = builder.build(gig, songs, seed) catch refusal {
       printed = refusal_text(refusal, gig, songs)
-      blamed = night.all_slots().filter(slot => printed.contains("\n  slot {slot + 1} ("))
-      (kind, lines) = night.refusal(blamed, songs.map(song => song.written_key))
+      blamed = drawn.all_slots().filter(slot => printed.contains("\n  slot {slot + 1} ("))
+      (kind, lines) = drawn.refusal(blamed, songs.map(song => song.written_key))
         else panic("seed {seed} has a setlist")
       expect printed == "No setlist: {lines.join("\n")}"
       seen.increment(kind)
       continue
     }
 
-    expect night.is_served_by(setlist_text(setlist))
+    expect drawn.is_served_by(setlist_text(setlist))
     seen.increment("setlist")
   }
 
