@@ -1,15 +1,9 @@
 import random
+import ./open_puzzles
 import ./small_puzzles
 
 // Two sets of one slot each both need the one short song.
-const rivals = Puzzle {
-  keys: [0, 0, 1],
-  durations: [100, 200, 200],
-  candidates: [[0, 1, 2], [0, 1, 2]],
-  follows: [false, false],
-  least: 0,
-  most: 86_400,
-}
+const rivals = open_puzzles.of([100, 200, 200], [1, 1], keys: [0, 0, 1])
 
 fn priced(prices: [(Limit, Size)]) -> List<Charge> {
   prices.map(((limit, price)) => Charge { limit, price })

@@ -1,11 +1,6 @@
-const five_slots = Puzzle {
-  keys: [0],
-  durations: [200],
-  candidates: [[0], [0], [0], [0], [0]],
-  follows: [false, true, true, true, false],
-  least: 0,
-  most: 86_400,
-}
+import ./open_puzzles
+
+const five_slots = open_puzzles.of([200], [4, 1])
 
 // A set of four slots, and an encore.
 fn with_night(least: Int, most: Int) -> Layout? {

@@ -1,9 +1,6 @@
+import ./open_puzzles { with_open_window }
 import ./small_puzzles
 import ./times
-
-fn with_open_window(puzzle: Puzzle) -> Puzzle {
-  Puzzle { ..puzzle, least: 0, most: Int.max_value() }
-}
 
 // With no moves for repairs, the bounds and splits have to do it all.
 test "a night is solved exactly when trying everything solves it" {
@@ -54,18 +51,7 @@ test "a tight night is solved exactly when trying everything solves it" {
   expect 300 < solved < 1500
 }
 
-// Four sets of ten slots, each of which may have any song.
-fn four_sets(take durations: List<times.Seconds>) -> Puzzle {
-  songs: List<Int> = List.filled_by(durations.size, song => song)
-  Puzzle {
-    keys: songs.map(song => song % 24),
-    durations,
-    candidates: List.filled(40, songs),
-    follows: List.filled_by(40, slot => slot % 10 > 0),
-    least: 0,
-    most: 86_400,
-  }
-}
+fn four_sets(take durations: List<times.Seconds>) -> Puzzle { open_puzzles.of(durations, [10; 4]) }
 
 fn four_windows(least: Int, most: Int) -> List<Limit> {
   [0, 10, 20, 30].flat_map(from => limit.window(from, from + 10, least, most))
@@ -136,11 +122,7 @@ test "the search of a tight night ends when some songs are hours longer than oth
 
 test "a repair meets the ends of eight short sets to the second" {
   var rng = random.new(each(0..5))
-  puzzle = Puzzle {
-    ..four_sets(List.filled_by(120, _ => rng.between(150, 330))),
-    follows: List.filled_by(40, slot => slot % 5 > 0),
-  }
-
+  puzzle = open_puzzles.of(List.filled_by(120, _ => rng.between(150, 330)), [5; 8])
   windows = List.filled_by(8, set => limit.window(5 * set, 5 * set + 5, 1150, 1450))
   limits = windows.flat_map(own => own) + limit.window(0, 40, 0, 8 * 1150)
   start = puzzle.slots()

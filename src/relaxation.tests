@@ -1,3 +1,4 @@
+import ./open_puzzles
 import ./small_puzzles
 
 fn keeps(puzzle: Puzzle, shares: [Share], limit: Limit) -> Bool {
@@ -50,15 +51,7 @@ test "fractions show to the second how short sixty songs can be" {
   set_time_limit(120s)
   var rng = random.new(0)
   songs: List<Int> = List.filled_by(100, song => song)
-  puzzle = Puzzle {
-    keys: songs.map(song => song % 24),
-    durations: songs.map(song => 150 + song),
-    candidates: List.filled(60, songs),
-    follows: List.filled_by(60, slot => slot % 15 > 0),
-    least: 0,
-    most: 86_400,
-  }
-
+  puzzle = open_puzzles.of(songs.map(song => 150 + song), [15, 15, 15, 15])
   spare = each(0, -1)
   limits = limit.window(0, 60, 0, puzzle.total(songs[..60]) + spare)
   var relaxation = Relaxation.new(puzzle, edit rng)

@@ -1,4 +1,5 @@
 import ./assignment
+import ./open_puzzles
 import ./small_puzzles
 
 test "moves keep the slots filled, the required songs and the running figures" (seed: u32) {
@@ -38,15 +39,11 @@ test "mends forty slots to an exact total" {
 test "mends three sets to three windows" {
   var rng = random.new(0)
   songs: List<Int> = List.filled_by(50, song => song)
-  puzzle = Puzzle {
+  puzzle = open_puzzles.of(
+    songs.map(_ => rng.between(150, 330)),
+    [15, 15, 15],
     keys: songs.map(song => song / 10),
-    durations: songs.map(_ => rng.between(150, 330)),
-    candidates: List.filled(45, songs),
-    follows: List.filled_by(45, slot => slot % 15 > 0),
-    least: 0,
-    most: 86_400,
-  }
-
+  )
   limits = limit.window(0, 15, 3000, 3010)
     + limit.window(15, 30, 4200, 4210)
     + limit.window(30, 45, 3600, 3610)

@@ -1,17 +1,10 @@
+import ./open_puzzles
 import ./times { Seconds }
 
 // Two slots may have any song. Songs 0, 1 and 2 run 3:01, 3:02 and 3:30, and the rest 4:00.
 fn with_window(least: Int, most: Int) -> Puzzle {
   durations: List<Seconds> = [181, 182, 210, 240, 240, 240, 240, 240, 240, 240]
-  songs: List<Int> = List.filled_by(durations.size, song => song)
-  Puzzle {
-    keys: songs.map(_ => 0),
-    durations,
-    candidates: [songs, songs],
-    follows: [false, false],
-    least,
-    most,
-  }
+  Puzzle { ..open_puzzles.of(durations, [1, 1]), least, most }
 }
 
 test "the least rounded songs come first, until they're settled" {

@@ -1,25 +1,16 @@
 import random
+import ./open_puzzles
 import ./small_puzzles
 import ./times { Seconds }
 
-fn with_lengths(take durations: List<Seconds>) -> Puzzle {
-  songs: List<Int> = List.filled_by(durations.size, song => song)
-  Puzzle {
-    keys: songs.map(_ => 0),
-    durations,
-    candidates: [songs],
-    follows: [false],
-    least: 0,
-    most: 86_400,
-  }
-}
-
 // After two exact songs, this many are in quarter minutes, and then 60 are in whole ones.
 fn with_quarters(count: Int) -> Puzzle {
-  with_lengths(List.filled_by(count + 62, song => match song {
+  durations: List<Seconds> = List.filled_by(count + 62, song => match song {
     0 | 1 => 181 + song
     else => if song < count + 2 { 195 + 30 * (song % 4) } else { 60 * (2 + song % 4) }
-  }))
+  })
+
+  open_puzzles.of(durations, [1])
 }
 
 test "the exact songs are shared out first, and then the less odd ones if they're scarce too" {
@@ -28,7 +19,8 @@ test "the exact songs are shared out first, and then the less odd ones if they'r
 }
 
 test "no song is odd if the catalog doesn't round" {
-  expect odd_songs(with_lengths(List.filled_by(each(10, 11), song => 200 + song))) == [[]]
+  puzzle = open_puzzles.of(List.filled_by(each(10, 11), song => 200 + song), [1])
+  expect odd_songs(puzzle) == [[]]
 }
 
 test "no picks keep the limits of a conflict, whichever songs are odd, pinned or ruled out" {

@@ -1,3 +1,4 @@
+import ./open_puzzles
 import ./small_puzzles
 import ./times { Seconds }
 import ./tonality { KeyIndex }
@@ -52,9 +53,7 @@ fn thirty_free_slots(
   least: Int,
   most: Int,
 ) -> Puzzle {
-  songs: List<Int> = List.filled_by(keys.size, song => song)
-  follows = List.filled_by(30, slot => slot > 0)
-  Puzzle { keys, durations, candidates: List.filled(30, songs), follows, least, most }
+  Puzzle { ..open_puzzles.of(durations, [30], keys), least, most }
 }
 
 test "rounded lengths can't make an odd total, and that's seen without trying them all" {

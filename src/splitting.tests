@@ -1,11 +1,7 @@
+import ./open_puzzles
 import ./times { Seconds }
-import ./tonality { KeyIndex }
 
-fn two_slots(take durations: List<Seconds>) -> Puzzle {
-  songs: List<Int> = List.filled_by(durations.size, song => song)
-  keys: List<KeyIndex> = songs.map(song => song % 24)
-  Puzzle { keys, durations, candidates: [songs, songs], follows: [false, true], least: 0, most: 0 }
-}
+fn two_slots(take durations: List<Seconds>) -> Puzzle { open_puzzles.of(durations, [2]) }
 
 // The first slot has song 0, and the second has a quarter of song 1 and the rest of song 2.
 const mixed: List<Share> = [

@@ -1,12 +1,6 @@
-const one_slot = Puzzle {
-  keys: [0, 1, 2],
-  durations: [296, 303, 303],
-  candidates: [[0, 1, 2]],
-  follows: [false],
-  least: 0,
-  most: 86_400,
-}
+import ./open_puzzles
 
+const one_slot = open_puzzles.of([296, 303, 303], [1])
 const encore = Layout { sets: [Span { from: 0, to: 1, least: 300, most: 300 }], night: none }
 
 fn shared_by(first: Int, second: Int) -> List<Share> {
