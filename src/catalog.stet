@@ -39,20 +39,10 @@ pub fn parse(text: Str) -> List<Song> {
   // The search and the refusals count rows, so no two rows may be the same song.
   claim if succeeds { lists_no_song_twice(result) }
 
-  read_rows(text) catch failure {
-    fail match failure {
-      Mistake(mistake) => mistake
-      csv.ParseError(e) => Mistake { line: e.line, message: "{e.kind.message()}" }
-      DittoMarks(marks) => Mistake {
-        line: marks.line,
-        message: "a \" in this row starts a cell that runs into a later row. "
-          + "Is it a ditto mark? If so, write out what it stands for",
-      }
-    }
+  read_rows(text) catch csv.ParseError(e) {
+    fail Mistake { line: e.line, message: "{e.kind.message()}" }
   }
 }
-
-type DittoMarks { line: Int }
 
 // `columns` has the header's name for each of the cells.
 type Row { columns: [Text], cells: [Text], line: Int }
@@ -61,14 +51,8 @@ fn read_rows(text: Str) -> List<Song> {
   separator = find_separator(text)
   var reader = csv.reader(text, separator)
   columns = read_header(edit reader, separator)
-
-  // This isn't in read_header, where find_separator would take it for a wrong separator.
-  if columns.count(column => column == "tags") > 1 {
-    fail Mistake { line: reader.line, message: `more than one column is headed "tag" or "tags"` }
-  }
-
   var songs = List<Song>(), first_lines = Map<Text, Int>()
-  while next_filled_row(edit reader, separator) {
+  while next_row(edit reader, separator) {
     invariant every song in songs { first_lines.has(song.identity()) }
 
     if reader.row.size != columns.size {
@@ -91,30 +75,48 @@ const separators: List<csv.Separator> = [',', ';', '\t', '|']
 
 // Blank rows can mislead the guess, so it's only used to report a header that's wrong.
 fn find_separator(text: Str) -> csv.Separator {
-  for separator in separators {
-    var reader = csv.reader(text, separator)
-    _ = read_header(edit reader, separator) catch failure {
-      if failure is DittoMarks(_) { return separator }
-      continue
-    }
-
-    return separator
-  }
-
-  csv.guess_separator(text)
+  separators.first_where(separator => suits_first_row(text, separator))
+    else csv.guess_separator(text)
 }
 
-// A spreadsheet saves an empty row as a row of commas.
+// Whether this separator shows each required column once, or ditto marks that hide the header.
+fn suits_first_row(text: Str, separator: csv.Separator) -> Bool {
+  var reader = csv.reader(text, separator)
+  has_row = next_filled_row(edit reader, separator) catch _not_csv { false }
+  if not has_row { return false }
+
+  columns = reader.row.map(column_name)
+  required_columns.all(name => count_of(columns, name) == 1)
+    or has_ditto_marks(reader.row, separator)
+}
+
+// Moves to the next row that isn't blank, and refuses it if it has ditto marks.
+fn next_row(edit reader: csv.Reader, separator: csv.Separator) -> Bool {
+  if not next_filled_row(edit reader, separator) { return false }
+  if has_ditto_marks(reader.row, separator) {
+    fail Mistake {
+      line: reader.line,
+      message: "a \" in this row starts a cell that runs into a later row. "
+        + "Is it a ditto mark? If so, write out what it stands for",
+    }
+  }
+
+  true
+}
+
+// A spreadsheet saves an empty row as a row of commas. Ditto marks count as filling a row, though
+// there may be only tabs and line breaks between them.
 fn next_filled_row(edit reader: csv.Reader, separator: csv.Separator) -> Bool {
   while reader.next() {
-    if reader.row.any(cell => lies_between_ditto_marks(cell, Char(separator))) {
-      fail DittoMarks { line: reader.line }
-    }
-
-    if reader.row.any(cell => not unicode.trim(cell).is_empty()) { return true }
+    has_text = reader.row.any(cell => not unicode.trim(cell).is_empty())
+    if has_text or has_ditto_marks(reader.row, separator) { return true }
   }
 
   false
+}
+
+fn has_ditto_marks(cells: [Text], separator: csv.Separator) -> Bool {
+  cells.any(cell => lies_between_ditto_marks(cell, Char(separator)))
 }
 
 // To CSV, a lone " in one column of two rows makes a cell of all that's between them. That starts
@@ -130,18 +132,24 @@ fn lies_between_ditto_marks(cell: Str, separator: Char) -> Bool {
 
 // Only the columns that are read need names of their own, so this isn't left to csv.named_reader.
 fn read_header(edit reader: csv.Reader, separator: csv.Separator) -> List<Text> {
-  columns = if next_filled_row(edit reader, separator) { reader.row.map(column_name) } else { [] }
+  columns = if next_row(edit reader, separator) { reader.row.map(column_name) } else { [] }
   missing = required_columns.filter(name => not columns.has(name))
   if not missing.is_empty() {
     fail Mistake { line: none, message: "the header row lacks {missing.join(", ")}" }
   }
 
-  if required_columns.any(name => columns.count(column => column == name) > 1) {
+  if required_columns.any(name => count_of(columns, name) > 1) {
     fail csv.ParseError { line: reader.line, kind: :duplicate_column }
+  }
+
+  if count_of(columns, "tags") > 1 {
+    fail Mistake { line: reader.line, message: `more than one column is headed "tag" or "tags"` }
   }
 
   columns
 }
+
+fn count_of(columns: [Text], name: Str) -> Int { columns.count(column => column == name) }
 
 // A plan says `tag`, so the tags may be headed that way too.
 fn column_name(heading: Str) -> Text {
