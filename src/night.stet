@@ -43,8 +43,7 @@ pub fn length(plan: NightPlan, chosen: [List<Song>]) -> Int {
 
   var total = 0
   for i, set in plan.sets {
-    total += chosen[i].sum(song => Int(song.duration)) + set.plan.gap * (chosen[i].size - 1)
-    total += set.break_after
+    total += setlist.length(chosen[i], set.plan.gap) + set.break_after
   }
 
   total
@@ -123,7 +122,7 @@ pub fn Night.timings(self) -> List<Timing> {
     invariant start == time_before(@plan, @chosen, i) and timings.size == i
     invariant if i > 0 { timings[i - 1].end + @plan.sets[i - 1].break_after == start }
 
-    end = start + @chosen[i].sum(song => Int(song.duration)) + set.plan.total_gaps()
+    end = start + setlist.length(@chosen[i], set.plan.gap)
     timings.push(Timing { start, end })
     start = end + set.break_after
   }

@@ -1,6 +1,7 @@
 // The rules of a setlist. Only songs that keep them can become a Setlist, whatever the search does.
 import ./catalog { Song }
 import ./plan { Plan }
+import ./times { Seconds }
 
 spec fn fills_every_slot(plan: Plan, songs: [Song]) -> Bool {
   songs.size == plan.slots.size
@@ -29,6 +30,13 @@ pub spec fn keeps_the_rules(plan: Plan, songs: [Song]) -> Bool {
     and plan.window.shortest <= running_time(songs, plan.gap) <= plan.window.longest
 }
 
+// The claims use `running_time`, which is written apart from this so that it can catch a slip here.
+pub fn length(songs: [Song], gap: Seconds) -> Int {
+  claim result == running_time(songs, gap)
+
+  songs.sum(song => Int(song.duration)) + gap * (songs.size - 1)
+}
+
 pub type Setlist { pub readonly plan: Plan, pub readonly songs: List<Song> }
   claim keeps_the_rules(@plan, @songs)
 
@@ -46,7 +54,7 @@ pub fn Setlist.checked(plan: Plan, songs: [Song]) -> Setlist? {
     }
   }
 
-  total = songs.sum(song => Int(song.duration)) + plan.total_gaps()
+  total = length(songs, plan.gap)
   if not plan.window.shortest <= total <= plan.window.longest { return none }
   Setlist { plan, songs }
 }
