@@ -3,6 +3,7 @@
 //
 // The method isn't proved. Each answer comes with evidence for a proved check, which is here for a
 // filling or a crowd, and in bound.least_cost for the least cost.
+import random { Rng }
 import ./filling { crowds, fills }
 
 // These slots, in order, have only these songs between them, which is one too few.
@@ -40,6 +41,20 @@ pub fn cheapest(candidates: [List<Int>], song_count: Int, cost: fn(Int, Int) -> 
 
   if not filling.is_filling(candidates, matching.picks) { panic("the slots aren't filled") }
   Assignment { picks: matching.picks, tolls: matching.tolls }
+}
+
+// Where both searches start. Most plans are easy, and starting at random keeps their sets from
+// being all the shortest songs.
+pub fn at_random(candidates: [List<Int>], song_count: Int, edit rng: Rng) -> List<Int>? {
+  claim if result is none {
+    every picks: List<Int> { not fills(candidates, picks) }
+  }
+
+  luck = candidates.map(_ => List.filled_by(song_count, _ => rng.below(1_000_000)))
+  cheapest(candidates, song_count, (slot, song) => luck[slot][song]).picks catch crowded {
+    proof filling.a_crowd_leaves_no_filling(candidates, crowded.slots, crowded.songs)
+    return none
+  }
 }
 
 // Finds the cheapest chain of slots that each take the next one's song and that ends at a free

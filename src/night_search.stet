@@ -3,7 +3,6 @@
 import random { Rng }
 import ./assignment
 import ./charges
-import ./filling
 import ./layout { Layout }
 import ./limit { Limit, Tally, rules_out }
 import ./pinning
@@ -38,16 +37,7 @@ const least_tight_temperature = 4.0
 pub fn solve(puzzle: Puzzle, limits: [Limit], edit rng: Rng) -> List<Int>? {
   claim if result is none { rules_out(puzzle, limits) }
 
-  luck = puzzle.candidates.map(_ => puzzle.keys.map(_ => rng.below(1_000_000)))
-  start = assignment.cheapest(
-    puzzle.candidates,
-    puzzle.keys.size,
-    (slot, song) => luck[slot][song],
-  ).picks catch crowded {
-    proof filling.a_crowd_leaves_no_filling(puzzle.candidates, crowded.slots, crowded.songs)
-    return none
-  }
-
+  start = try assignment.at_random(puzzle.candidates, puzzle.keys.size, edit rng)
   moves = first_moves_per_slot * start.size
   if repaired(puzzle, limits, start, moves, repair.usual_temperature, edit rng) is some(picks) {
     return picks

@@ -3,7 +3,6 @@
 import random { Rng }
 import ./assignment
 import ./bound { Extreme }
-import ./filling
 import ./puzzle { Puzzle }
 import ./repair
 import ./rounding
@@ -22,17 +21,7 @@ pub fn solve(puzzle: Puzzle, edit rng: Rng) -> List<Int>? {
   claim (result is not none) == puzzle.is_solvable()
   claim if result is some(picks) { puzzle.is_solved_by(picks) }
 
-  // Most plans are easy. Starting at random keeps their sets from being all the shortest songs.
-  luck = puzzle.candidates.map(_ => puzzle.keys.map(_ => rng.below(1_000_000)))
-  start = assignment.cheapest(
-    puzzle.candidates,
-    puzzle.keys.size,
-    (slot, song) => luck[slot][song],
-  ).picks catch crowded {
-    proof filling.a_crowd_leaves_no_filling(puzzle.candidates, crowded.slots, crowded.songs)
-    return none
-  }
-
+  start = try assignment.at_random(puzzle.candidates, puzzle.keys.size, edit rng)
   moves = moves_per_slot * start.size
   picks = repair.improve(puzzle, start, moves, edit rng)
   if puzzle.is_solution(picks) { return picks }
