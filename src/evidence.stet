@@ -1,4 +1,7 @@
 // The songs that a refusal counts or lists, as positions in the catalog.
+import ./catalog { Song }
+import ./condition { Condition }
+import ./night_refusal { Booking, Place }
 import ./refusal { Gig, Step }
 
 // Follows the catalog through the condition of a slot that has no song, as far as the part that
@@ -32,12 +35,7 @@ pub fn steps(gig: Gig, slot: Int) -> List<Step> {
 pub fn songs_for(gig: Gig, slots: [Int]) -> List<Int> {
   claim gig.lists_their_songs(slots, result)
 
-  var listed = List<Int>()
-  for at, song in gig.songs {
-    if slots.any(slot => gig.plan.slots[slot].condition.accepts(song)) { listed.push(at) }
-  }
-
-  listed
+  songs_that_meet_any(slots.map(slot => gig.plan.slots[slot].condition), gig.songs)
 }
 
 // The same songs, in one group for each key.
@@ -45,4 +43,22 @@ pub fn songs_by_key(gig: Gig, slots: [Int]) -> List<List<Int>> {
   claim gig.groups_their_songs(slots, result)
 
   songs_for(gig, slots).group_by(song => gig.songs[song].key).values()
+}
+
+// The songs that meet the condition of at least one of these slots of a night.
+pub fn songs_for_places(booking: Booking, places: [Place]) -> List<Int> {
+  proved require every place in places { booking.has_place(place) }
+  claim booking.lists_their_songs(places, result)
+
+  conditions = places.map(place => booking.plan.sets[place.set].plan.slots[place.slot].condition)
+  songs_that_meet_any(conditions, booking.songs)
+}
+
+fn songs_that_meet_any(conditions: [Condition], songs: [Song]) -> List<Int> {
+  var listed = List<Int>()
+  for at, song in songs {
+    if conditions.any(condition => condition.accepts(song)) { listed.push(at) }
+  }
+
+  listed
 }

@@ -6,6 +6,7 @@ import random { Rng }
 import ./assignment
 import ./builder
 import ./catalog { Song }
+import ./evidence
 import ./filling
 import ./limit { Limit, Tally }
 import ./night { Night }
@@ -121,27 +122,10 @@ fn Job.check_slots(self) fails NightRefusal {
   candidates = places.map(place => @puzzles[place.set].candidates[place.slot])
   _ = assignment.cheapest(candidates, @booking.songs.size, (_, _) => 0) catch crowded {
     blamed = crowded.slots.map(slot => places[slot])
-    listed = songs_for(@booking, blamed)
+    listed = evidence.songs_for_places(@booking, blamed)
     proof pigeonhole(listed, song => song, crowded.songs)
     fail NightRefusal.crowded(blamed, listed)
   }
-}
-
-// The songs that meet the condition of at least one of these slots.
-fn songs_for(booking: Booking, places: [Place]) -> List<Int> {
-  proved require every place in places { booking.has_place(place) }
-  claim booking.lists_their_songs(places, result)
-
-  var listed = List<Int>()
-  for at, song in booking.songs {
-    if places.any(
-      place => booking.plan.sets[place.set].plan.slots[place.slot].condition.accepts(song)
-    ) {
-      listed.push(at)
-    }
-  }
-
-  listed
 }
 
 // If breaks would let the sets be played, it's the keys where they meet that are in the way.
