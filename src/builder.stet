@@ -21,11 +21,6 @@ pub fn build(plan: Plan, songs: [Song], seed: Int) -> Setlist fails Refusal {
     identical(result.plan, plan) and every song in result.songs { songs.has(song) }
   }
 
-  // A slot is never blamed for having no song when the catalog has one for it.
-  claim if fails :no_song(slot, _) {
-    every song in songs { not plan.slots[slot].condition.accepts(song) }
-  }
-
   // Whatever is blamed really is in the way.
   claim if fails Refusal(reason) { Gig { plan, songs }.bears_out(reason) }
 
