@@ -54,7 +54,7 @@ fn find_picks(gig: Gig, seed: Int) -> List<Int> fails Refusal {
 }
 
 fn check_slots(puzzle: Puzzle, gig: Gig) fails Refusal {
-  proved require stands_for(puzzle, gig)
+  proved require puzzle.stands_for(gig.plan, gig.songs)
   claim if fails Refusal(reason) { gig.bears_out(reason) }
 
   if puzzle.candidates.find_where(songs => songs.is_empty()) is some(slot) {
@@ -76,7 +76,7 @@ fn check_slots(puzzle: Puzzle, gig: Gig) fails Refusal {
 }
 
 fn check_lengths(puzzle: Puzzle, gig: Gig) fails Refusal {
-  proved require stands_for(puzzle, gig)
+  proved require puzzle.stands_for(gig.plan, gig.songs)
   claim if fails Refusal(reason) { gig.bears_out(reason) }
   claim if succeeds { reaches_both_ends(gig) }
 
@@ -101,7 +101,7 @@ spec fn reaches_both_ends(gig: Gig) -> Bool {
 
 // Blames a set of slots that clash by themselves, and wouldn't without any one of them.
 fn check_keys(puzzle: Puzzle, gig: Gig, edit rng: Rng) fails Refusal {
-  proved require stands_for(puzzle, gig), gig.can_fill(gig.slots())
+  proved require puzzle.stands_for(gig.plan, gig.songs), gig.can_fill(gig.slots())
   claim if fails Refusal(reason) { gig.bears_out(reason) }
   claim if succeeds { gig.can_change_key(gig.slots()) }
 
@@ -132,7 +132,7 @@ fn check_keys(puzzle: Puzzle, gig: Gig, edit rng: Rng) fails Refusal {
 }
 
 fn can_keep_keys_apart(puzzle: Puzzle, gig: Gig, slots: [Int], edit rng: Rng) -> Bool {
-  proved require stands_for(puzzle, gig), gig.has_slots(slots), is_rising(slots)
+  proved require puzzle.stands_for(gig.plan, gig.songs), gig.has_slots(slots), is_rising(slots)
   claim result == gig.can_change_key(slots)
 
   untimed = puzzle.without_window().with_only(slots)
@@ -141,7 +141,7 @@ fn can_keep_keys_apart(puzzle: Puzzle, gig: Gig, slots: [Int], edit rng: Rng) ->
 }
 
 fn check_window(puzzle: Puzzle, gig: Gig, edit rng: Rng) fails Refusal {
-  proved require stands_for(puzzle, gig), reaches_both_ends(gig)
+  proved require puzzle.stands_for(gig.plan, gig.songs), reaches_both_ends(gig)
   claim if fails Refusal(reason) { gig.bears_out(reason) }
   claim if succeeds { gig.can_fit() }
 

@@ -74,21 +74,7 @@ type Job { booking: Booking, puzzles: List<Puzzle> }
 fn Job.new(booking: Booking) -> Job {
   claim result.is_sound() and identical(result.booking, booking)
 
-  var puzzles = List<Puzzle>()
-  for set, planned in booking.plan.sets {
-    invariant puzzles.size == set
-    invariant every done in 0..set { stands_for(puzzles[done], booking, done) }
-
-    puzzles.push(puzzle_of(planned.plan, booking.songs))
-  }
-
-  Job { booking, puzzles }
-}
-
-fn puzzle_of(plan: Plan, songs: [Song]) -> Puzzle {
-  claim has_the_numbers_of(result, plan, songs)
-
-  Puzzle.of(plan, songs)
+  Job { booking, puzzles: booking.plan.sets.map(set => Puzzle.of(set.plan, booking.songs)) }
 }
 
 fn Job.sets(self) -> List<Int> {

@@ -43,22 +43,36 @@ pub spec fn Puzzle.length(self, picks: [Int]) -> Int { picks.sum(song => @durati
 pub spec fn Puzzle.key_of(self, song: Int) -> Int { @keys.get(song) else 0 }
 pub spec fn Puzzle.duration_of(self, song: Int) -> Int { @durations.get(song) else 0 }
 
+// The puzzle has the catalog's keys and lengths, and the plan's slots and window.
+pub spec fn Puzzle.stands_for(self, plan: Plan, songs: [Song]) -> Bool {
+  gaps = plan.gap * (plan.slots.size - 1)
+  @keys.size == songs.size
+    and @durations.size == songs.size
+    and @candidates.size == plan.slots.size
+    and @follows.size == plan.slots.size
+    and @required.size == 0
+    and @least == plan.window.shortest - gaps
+    and @most == plan.window.longest - gaps
+    and (every song in 0..songs.size {
+      @keys[song] == songs[song].key.index() and @durations[song] == songs[song].duration
+    })
+    and (every slot in 0..plan.slots.size { @follows[slot] == (slot > 0) })
+    // The search is offered every song that a slot could have.
+    and (every slot in 0..plan.slots.size {
+      every song in 0..songs.size {
+        if plan.slots[slot].condition.accepts(songs[song]) { @candidates[slot].has(song) }
+      }
+    })
+    // And it's offered no others.
+    and every slot in 0..plan.slots.size {
+      every song in @candidates[slot] {
+        0 <= song < songs.size and plan.slots[slot].condition.accepts(songs[song])
+      }
+    }
+}
+
 pub fn Puzzle.of(plan: Plan, songs: [Song]) -> Puzzle {
-  claim result.candidates.size == plan.slots.size
-
-  // The search is offered every song that a slot could have.
-  claim every slot in 0..plan.slots.size {
-    every song in 0..songs.size {
-      if plan.slots[slot].condition.accepts(songs[song]) { result.candidates[slot].has(song) }
-    }
-  }
-
-  // And it's offered no others.
-  claim every slot in 0..plan.slots.size {
-    every song in result.candidates[slot] {
-      0 <= song < songs.size and plan.slots[slot].condition.accepts(songs[song])
-    }
-  }
+  claim result.stands_for(plan, songs)
 
   Puzzle {
     keys: songs.map(song => song.key.index()),
@@ -72,6 +86,12 @@ pub fn Puzzle.of(plan: Plan, songs: [Song]) -> Puzzle {
 
 // The positions of the items that pass a test.
 fn positions<T>(items: [T], passes: fn(T) -> Bool) -> List<Int> {
+  claim every i in 0..items.size {
+    if passes(items[i]) { result.has(i) }
+  }
+
+  claim every i in result { 0 <= i < items.size and passes(items[i]) }
+
   var found = List<Int>()
   for i, item in items {
     if passes(item) { found.push(i) }

@@ -25,16 +25,6 @@ spec fn is_rising(slots: [Int]) -> Bool {
   }
 }
 
-// It has all of the gig's slots, and its lengths and window too.
-spec fn stands_for(puzzle: Puzzle, gig: Gig) -> Bool {
-  gaps = gig.plan.gap * (gig.plan.slots.size - 1)
-  has_slots_of(puzzle, gig, gig.slots())
-    and puzzle.durations.size == gig.songs.size
-    and (every song in 0..gig.songs.size { puzzle.durations[song] == gig.songs[song].duration })
-    and puzzle.least == gig.plan.window.shortest - gaps
-    and puzzle.most == gig.plan.window.longest - gaps
-}
-
 proof fn the_same_picks_are_allowed(puzzle: Puzzle, gig: Gig, slots: [Int]) {
   require has_slots_of(puzzle, gig, slots)
 
@@ -43,7 +33,7 @@ proof fn the_same_picks_are_allowed(puzzle: Puzzle, gig: Gig, slots: [Int]) {
 }
 
 proof fn picks_take_the_same_time(puzzle: Puzzle, gig: Gig) {
-  require stands_for(puzzle, gig)
+  require puzzle.stands_for(gig.plan, gig.songs)
 
   claim every picks: List<Int> {
     gig.time(picks) == puzzle.length(picks) + gig.plan.gap * (gig.plan.slots.size - 1)

@@ -1,14 +1,10 @@
 // Why an answer about the joined puzzle is an answer about the plan and the catalog.
 part of night_builder
 
-spec fn stands_for(puzzle: Puzzle, booking: Booking, set: Int) -> Bool {
-  planned = booking.plan.sets.get(set) else return false
-  has_the_numbers_of(puzzle, planned.plan, booking.songs)
-}
-
 spec fn Job.is_sound(self) -> Bool {
-  @puzzles.size == @booking.plan.sets.size
-    and every set in 0..@puzzles.size { stands_for(@puzzles[set], @booking, set) }
+  @puzzles.size == @booking.plan.sets.size and every set in 0..@puzzles.size {
+    @puzzles[set].stands_for(@booking.plan.sets[set].plan, @booking.songs)
+  }
 }
 
 spec fn Length.allows(self, time: Int) -> Bool {
@@ -32,27 +28,6 @@ spec fn positions(booking: Booking, chosen: [List<Song>]) -> List<List<Int>> {
   chosen.map(own => positions_in(booking.songs, own))
 }
 
-// The puzzle has the set's keys, lengths and window, and offers each slot every song that suits it.
-spec fn has_the_numbers_of(puzzle: Puzzle, plan: Plan, songs: [Song]) -> Bool {
-  puzzle.keys.size == songs.size
-    and puzzle.durations.size == songs.size
-    and puzzle.candidates.size == plan.slots.size
-    and puzzle.follows.size == plan.slots.size
-    and puzzle.required.size == 0
-    and puzzle.least == plan.window.shortest - plan.gap * (plan.slots.size - 1)
-    and puzzle.most == plan.window.longest - plan.gap * (plan.slots.size - 1)
-    and puzzle.follows.get(0) != true
-    and (every song in 0..songs.size {
-      puzzle.keys[song] == songs[song].key.index()
-        and puzzle.durations[song] == songs[song].duration
-    })
-    and every slot in 0..plan.slots.size {
-      every song in 0..songs.size {
-        if plan.slots[slot].condition.accepts(songs[song]) { puzzle.candidates[slot].has(song) }
-      }
-    }
-}
-
 proof fn the_sets_can_be_joined(job: Job) {
   require job.is_sound()
 
@@ -60,7 +35,7 @@ proof fn the_sets_can_be_joined(job: Job) {
 }
 
 proof fn a_setlist_solves_its_puzzle(puzzle: Puzzle, plan: Plan, songs: [Song], own: [Song]) {
-  require has_the_numbers_of(puzzle, plan, songs)
+  require puzzle.stands_for(plan, songs)
   require setlist.keeps_the_rules(plan, own), every song in own { songs.has(song) }
 
   claim puzzle.is_solved_by(positions_in(songs, own))
