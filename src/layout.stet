@@ -1,19 +1,10 @@
-// The sets of a night's puzzle, as its limits give them, and how much play their windows have. A
-// night's window that's near the sum of its sets' ends holds each set to within seconds of its own.
+// A tight night is one whose windows leave its sets little play. A night's window that's near the
+// sum of its sets' ends holds each set to within seconds of its own. Its layout says which end.
 part proofs/layout
 
 import ./limit { Limit, Side, Tally }
 import ./puzzle { Puzzle }
-
-// The music in the slots `from..to` lasts from `least` to `most` seconds.
-pub data Span { from: Int, to: Int, least: Int, most: Int }
-
-pub fn Span.size(self) -> Int { @to - @from }
-
-// The end of the window that a limit on the whole night pushes this set towards.
-pub fn Span.end(self, side: Side) -> Int {
-  if side is :at_most { @least } else { @most }
-}
+import ./windows { Span, Windows }
 
 pub data Layout {
   sets: List<Span>,  // those with fewest slots come first
@@ -23,30 +14,27 @@ pub data Layout {
 // With less play than this for each set, it matters just which totals the songs can add up to.
 const tight_play = 60
 
-// Returns none unless every slot is in a set that has a window, and some windows have little play.
-pub fn Layout.if_tight(puzzle: Puzzle, limits: [Limit]) -> Layout? {
-  slots = puzzle.candidates.size
-  ends = limits.flat_map(limit => [limit.tally.from, limit.tally.to])
-  cuts = Set.of(ends + [0, slots]).keys().sorted()
-  var sets = List<Span>()
-  for i in 1..cuts.size {
-    (from, to) = (cuts[i - 1], cuts[i])
-    least = try strictest(limits, from, to, :at_least)
-    most = try strictest(limits, from, to, :at_most)
-    sets.push(Span { from, to, least: least.bound, most: most.bound })
+// Returns none unless some windows have little play.
+pub fn Layout.if_tight(windows: Windows) -> Layout? {
+  sets: List<Span> = if windows.sets is [only] {
+    // A night's only set is held by the night's window as much as by its own.
+    least = max(only.least, windows.night.least else only.least)
+    most = min(only.most, windows.night.most else only.most)
+    [Span { ..only, least, most }]
+  } else {
+    windows.sets.sorted_by(set => set.size())
   }
 
-  sets.sort_by(set => set.size())
-  layouts = Side.all.map(side => Layout { sets, night: strictest(limits, 0, slots, side) })
+  ends = windows.on_whole_night()
+  layouts = Side.all.map(side => Layout { sets, night: strictest(ends, side) })
   layout = try layouts.min_by(layout => layout.play())
   is_tight =
     layout.play() < tight_play * sets.size or sets.any(set => set.most - set.least < tight_play)
   if is_tight { layout } else { none }
 }
 
-fn strictest(limits: [Limit], from: Int, to: Int, side: Side) -> Limit? {
-  tally = Tally { from, to, measure: :seconds }
-  limits.filter(limit => limit.tally == tally and limit.side == side).min_by(limit => limit.room())
+fn strictest(limits: [Limit], side: Side) -> Limit? {
+  limits.filter(limit => limit.side == side).min_by(limit => limit.room())
 }
 
 // Each of this many slots is in one set, and the night's limit is on the length of them all.

@@ -1,11 +1,12 @@
-import ./open_puzzles
-
-const five_slots = open_puzzles.of([200], [4, 1])
+import ./windows { Length }
 
 // A set of four slots, and an encore.
 fn with_night(least: Int, most: Int) -> Layout? {
-  sets = limit.window(0, 4, 900, 1200) + limit.window(4, 5, 180, 300)
-  Layout.if_tight(five_slots, sets + limit.window(0, 5, least, most))
+  sets: List<Span> = [
+    Span { from: 0, to: 4, least: 900, most: 1200 },
+    Span { from: 4, to: 5, least: 180, most: 300 },
+  ]
+  Layout.if_tight(Windows { sets, night: Length { least, most } })
 }
 
 test "a night's window near either sum of the sets' ends leaves them little play" {
@@ -23,12 +24,18 @@ test "a night's window that's far from both sums of the sets' ends isn't tight, 
 
 test "a set's own narrow window is tight, with no window for the night" {
   most = each(959, 960)
-  layout = Layout.if_tight(five_slots, limit.window(0, 4, 900, most) + limit.window(4, 5, 0, 300))
+  sets: List<Span> = [
+    Span { from: 0, to: 4, least: 900, most },
+    Span { from: 4, to: 5, least: 0, most: 300 },
+  ]
+  layout = Layout.if_tight(Windows { sets })
   expect layout?.play() == if most == 959 { 359 } else { none }
 }
 
-test "there's no layout if some slots have no window of their own" {
-  expect Layout.if_tight(five_slots, limit.window(0, 5, 9, 9) + limit.window(0, 4, 9, 9)) is none
+test "a night's only set is held by the stricter of each pair of ends" {
+  only = Span { from: 0, to: 4, least: 900, most: 1200 }
+  layout = Layout.if_tight(Windows { sets: [only], night: Length { least: 1190, most: 1500 } })
+  expect layout?.sets == [Span { ..only, least: 1190 }] and layout?.play() == 10
 }
 
 test "a set's window is narrowed to the night's play" {

@@ -8,7 +8,6 @@ import ./builder
 import ./catalog { Song }
 import ./evidence
 import ./filling
-import ./limit { Limit, Tally }
 import ./night { Night }
 import ./night_plan { NightPlan }
 import ./night_puzzle { NightPuzzle, joined }
@@ -17,6 +16,7 @@ import ./night_search
 import ./plan { Plan, Window }
 import ./puzzle { Puzzle }
 import ./setlist { Setlist }
+import ./windows { Length }
 
 // The seed chooses among the nights that are possible.
 pub fn build(plan: NightPlan, songs: [Song], seed: Int) -> Night fails NightRefusal {
@@ -182,9 +182,6 @@ fn Job.fit(self, window: Window, take first: List<List<Song>>, edit rng: Rng) ->
   fail NightRefusal.too_narrow
 }
 
-// How long the night may run. It's only given when every set is to be played.
-data Length { least: Int? = none, most: Int? = none }
-
 fn Job.can_play(self, sets: [Int], length: Length, edit rng: Rng) -> Bool {
   proved require @is_sound(),
     @booking.has_sets(sets),
@@ -196,7 +193,8 @@ fn Job.can_play(self, sets: [Int], length: Length, edit rng: Rng) -> Bool {
   @find(sets, length, edit rng) is some(_chosen)
 }
 
-// Returns songs for these sets, and none for the others.
+// Returns songs for these sets, and none for the others. `length` is from the night's first note to
+// its last, and is only given when every set is to be played.
 fn Job.find(self, sets: [Int], length: Length, edit rng: Rng) -> List<List<Song>>? {
   proved require @is_sound(),
     @booking.has_sets(sets),
@@ -212,17 +210,13 @@ fn Job.find(self, sets: [Int], length: Length, edit rng: Rng) -> List<List<Song>
   }
 
   runs_on = List.filled_by(@puzzles.size, set => @booking.plan.runs_on(set))
-  NightPuzzle { puzzle, windows } = NightPuzzle.of(@puzzles, runs_on, sets)
-  spec set_windows = windows
-  limits = windows + @limits_for(length, puzzle)
-  picks = night_search.solve(puzzle, limits, edit rng) else {
+  music = length.less(time_paused(@booking))
+  NightPuzzle { puzzle, windows } = NightPuzzle.of(@puzzles, runs_on, sets, music)
+  picks = night_search.solve(puzzle, windows, edit rng) else {
     prove every chosen: List<List<Song>> {
       if @booking.plays(sets, chosen) { not length.allows(@booking.time(chosen)) }
     } by {
-      spec own = positions(@booking, chosen)
-      spec all = joined(sets, own)
       songs_that_are_played_solve_the_puzzles(self, runs_on, sets, chosen)
-      prove puzzle.allows(all) and every window in set_windows { window.is_kept_by(puzzle, all) }
       if sets == @booking.sets() {
         the_night_is_music_and_pauses(self, puzzle, chosen, sets.size)
       }
@@ -242,34 +236,18 @@ fn Job.find(self, sets: [Int], length: Length, edit rng: Rng) -> List<List<Song>
   }
 }
 
-// The limits are on the music alone, without the gaps and breaks.
-fn Job.limits_for(self, length: Length, puzzle: Puzzle) -> List<Limit> {
-  claim if length == Length {} { result.size == 0 }
-  claim every picks: List<Int> {
-    if picks.size == puzzle.candidates.size
-        and length.allows(puzzle.length(picks) + pauses(@booking, @booking.plan.sets.size)) {
-      every limit in result { limit.is_kept_by(puzzle, picks) }
-    }
-  }
+// The time that the whole night spends in gaps and breaks.
+fn time_paused(booking: Booking) -> Int {
+  claim result == pauses(booking, booking.plan.sets.size)
 
   var paused = 0
-  for i, set in @booking.plan.sets {
-    invariant paused == pauses(@booking, i)
+  for i, set in booking.plan.sets {
+    invariant paused == pauses(booking, i)
 
     paused += set.plan.total_gaps() + set.break_after
   }
 
-  tally = Tally { from: 0, to: puzzle.candidates.size, measure: :seconds }
-  var limits = List<Limit>()
-  if length.least is some(least) {
-    limits.push(Limit { tally, side: :at_least, bound: least - paused })
-  }
-
-  if length.most is some(most) {
-    limits.push(Limit { tally, side: :at_most, bound: most - paused })
-  }
-
-  limits
+  paused
 }
 
 // A refusal may say that these sets are possible, so what the search found for them is checked.

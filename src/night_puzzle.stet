@@ -1,11 +1,12 @@
-// Several sets as one puzzle. Their slots are joined end to end, and their windows become limits.
+// Several sets as one puzzle. Their slots are joined end to end, and its own window is left open,
+// since each set keeps its own.
 part proofs/night_puzzle
 
 import ./filling
-import ./limit { Limit }
 import ./puzzle { Puzzle }
+import ./windows { Length, Span, Windows }
 
-pub data NightPuzzle { puzzle: Puzzle, windows: List<Limit> }
+pub data NightPuzzle { puzzle: Puzzle, windows: Windows }
 
 // `picks` has a list for each set of the plan. Those for these sets solve them, share no song, and
 // change key where one runs straight on from another.
@@ -50,31 +51,39 @@ pub spec fn can_be_joined(puzzles: [Puzzle]) -> Bool {
 }
 
 // `puzzles` and `runs_on` have one for each set of the plan, and just these sets are joined.
-pub fn NightPuzzle.of(puzzles: [Puzzle], runs_on: [Bool], sets: [Int]) -> NightPuzzle {
+pub fn NightPuzzle.of(
+  puzzles: [Puzzle],
+  runs_on: [Bool],
+  sets: [Int],
+  night: Length,
+) -> NightPuzzle {
   proved require can_be_joined(puzzles)
   claim result.puzzle.durations == puzzles[0].durations
   claim every picks: List<List<Int>> {
-    if solves(puzzles, runs_on, sets, picks) {
+    if solves(puzzles, runs_on, sets, picks)
+        and night.allows(result.puzzle.length(joined(sets, picks))) {
       result.puzzle.allows(joined(sets, picks))
-        and every window in result.windows { window.is_kept_by(result.puzzle, joined(sets, picks)) }
+        and result.windows.are_kept_by(result.puzzle, joined(sets, picks))
     }
   }
 
   var puzzle = Puzzle { ..puzzles[0], candidates: [], follows: [], least: 0, most: Int.max_value() }
-  var windows = List<Limit>()
+  var spans = List<Span>()
   for i, set in sets {
+    invariant puzzle.candidates.size == (spans.last()?.to else 0)
+
     // The picks of the sets so far, end to end, keep the rules and the windows so far.
     invariant every picks: List<List<Int>> {
       if solves(puzzles, runs_on, sets, picks) {
         puzzle.allows(joined(sets[..i], picks))
-          and every window in windows { fits(window, puzzles[0], joined(sets[..i], picks)) }
+          and every span in spans { span.is_kept_by(puzzles[0], joined(sets[..i], picks)) }
       }
     }
 
     spec before = puzzle
     own = puzzles[set]
     from = puzzle.candidates.size
-    windows.append(limit.window(from, from + own.candidates.size, own.least, own.most))
+    spans.push(Span { from, to: from + own.candidates.size, least: own.least, most: own.most })
     puzzle.candidates.extend(own.candidates)
 
     // Leaving a set out doesn't put the ones on either side of it in a row.
@@ -84,7 +93,7 @@ pub fn NightPuzzle.of(puzzles: [Puzzle], runs_on: [Bool], sets: [Int]) -> NightP
     prove every picks: List<List<Int>> {
       if solves(puzzles, runs_on, sets, picks) {
         puzzle.allows(joined(sets[..i + 1], picks))
-          and every window in windows { fits(window, puzzles[0], joined(sets[..i + 1], picks)) }
+          and every span in spans { span.is_kept_by(puzzles[0], joined(sets[..i + 1], picks)) }
       }
     } by {
       spec first = joined(sets[..i], picks)
@@ -99,18 +108,7 @@ pub fn NightPuzzle.of(puzzles: [Puzzle], runs_on: [Bool], sets: [Int]) -> NightP
     }
   }
 
-  prove every picks: List<List<Int>> {
-    if solves(puzzles, runs_on, sets, picks) {
-      every window in windows { window.is_kept_by(puzzle, joined(sets, picks)) }
-    }
-  } by {
-    spec all = joined(sets, picks)
-    prove every window in windows { window.is_kept_by(puzzle, all) } by {
-      a_window_that_fits_is_kept(window, puzzles[0], puzzle, all)
-    }
-  }
-
-  NightPuzzle { puzzle, windows }
+  NightPuzzle { puzzle, windows: Windows { sets: spans, night } }
 }
 
 // The picks for each set of the plan. Those that weren't joined have none.

@@ -1,5 +1,5 @@
-// Finds picks that keep a puzzle's rules and a list of limits, or shows that there are none, by
-// branch and bound. The limits stand in for the puzzle's window, which should be wide open.
+// Finds picks that keep a puzzle's rules and a night's windows, or shows that there are none, by
+// branch and bound. The windows stand in for the puzzle's window, which should be wide open.
 import random { Rng }
 import ./assignment
 import ./charges
@@ -13,6 +13,7 @@ import ./scarcity
 import ./sharing { Placing }
 import ./splitting { Splitter }
 import ./tightness
+import ./windows { Windows }
 
 const first_moves_per_slot = 1000
 const later_moves_per_slot = 100
@@ -34,30 +35,30 @@ const tight_miss_penalty = 40
 const least_tight_temperature = 4.0
 
 // The random numbers decide which solution is found, and never whether one is.
-pub fn solve(puzzle: Puzzle, limits: [Limit], edit rng: Rng) -> List<Int>? {
-  claim if result is none { rules_out(puzzle, limits) }
+pub fn solve(puzzle: Puzzle, windows: Windows, edit rng: Rng) -> List<Int>? {
+  claim if result is none { windows.rule_out(puzzle) }
 
   start = try assignment.at_random(puzzle.candidates, puzzle.keys.size, edit rng)
   moves = first_moves_per_slot * start.size
-  if repaired(puzzle, limits, start, moves, repair.usual_temperature, edit rng) is some(picks) {
+  if repaired(puzzle, windows, start, moves, repair.usual_temperature, edit rng) is some(picks) {
     return picks
   }
 
-  branch_and_bound(puzzle, limits, later_moves_per_slot * start.size, edit rng)
+  branch_and_bound(puzzle, windows, later_moves_per_slot * start.size, edit rng)
 }
 
 // Returns a solution, if a repair of these picks comes across one.
 fn repaired(
   puzzle: Puzzle,
-  limits: [Limit],
+  windows: Windows,
   start: [Int],
   moves: Int,
   temperature: F64,
   edit rng: Rng,
 ) -> List<Int>? {
-  picks = if Layout.if_tight(puzzle, limits) is some(layout) {
-    on_night = limits.filter(limit => limit.tally.to - limit.tally.from == start.size)
-    aims = layout.narrowed_windows() + on_night
+  limits = windows.limits()
+  picks = if Layout.if_tight(windows) is some(layout) {
+    aims = layout.narrowed_windows() + windows.on_whole_night()
     hotter = temperature.max_ignoring_nan(least_tight_temperature)
     repair.improve(puzzle, start, moves, edit rng, aims, hotter, tight_miss_penalty)
   } else {
@@ -69,13 +70,15 @@ fn repaired(
 }
 
 // A bad early split can hold a search up, so it starts again with twice as many branches to spend.
-fn branch_and_bound(puzzle: Puzzle, limits: [Limit], moves: Int, edit rng: Rng) -> List<Int>? {
-  claim if result is none { rules_out(puzzle, limits) }
+fn branch_and_bound(puzzle: Puzzle, windows: Windows, moves: Int, edit rng: Rng) -> List<Int>? {
+  claim if result is none { windows.rule_out(puzzle) }
+
+  limits = windows.limits()
 
   // Splitting for a tight layout is usually far quicker, but not always, so the two take turns.
-  plain = Search { puzzle, limits, splitter: Splitter.new(puzzle, limits), moves }
+  plain = Search { puzzle, windows, limits, splitter: Splitter.new(puzzle, windows.sets), moves }
   var searches: List<Search> = [plain]
-  if Layout.if_tight(puzzle, limits) is some(layout) {
+  if Layout.if_tight(windows) is some(layout) {
     tight = Search { ..plain, layout, odd_songs: scarcity.odd_songs(puzzle) }
     searches.insert(if layout.play() < least_plain_play { 0 } else { 1 }, tight)
   }
@@ -98,6 +101,7 @@ fn branch_and_bound(puzzle: Puzzle, limits: [Limit], moves: Int, edit rng: Rng) 
 
 type Search {
   puzzle: Puzzle,
+  windows: Windows,
   limits: List<Limit>,
   splitter: Splitter,
   moves: Int,
@@ -177,7 +181,7 @@ fn Search.examine(
   if @examine_layout(limits, shares) is some(finding) { return finding }
 
   start = rounded(@puzzle, shares)
-  if repaired(@puzzle, @limits, start, @moves, later_temperature, edit rng) is some(picks) {
+  if repaired(@puzzle, @windows, start, @moves, later_temperature, edit rng) is some(picks) {
     return :solved(picks)
   }
 

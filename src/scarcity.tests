@@ -29,8 +29,9 @@ test "no picks keep the limits of a conflict, whichever songs are odd, pinned or
   for seed in 0..2000 {
     var rng = random.new(seed)
     puzzle = small_puzzles.draw(seed)
-    var limits = small_puzzles.tight_limits(puzzle, edit rng)
-    layout = Layout.if_tight(puzzle, limits) else continue
+    windows = small_puzzles.tight_windows(puzzle, edit rng)
+    layout = Layout.if_tight(windows) else continue
+    var limits = windows.limits()
     for _ in 0..rng.below(3) {
       from = rng.below(puzzle.candidates.size)
       to = rng.between(from + 1, puzzle.candidates.size)

@@ -1,6 +1,6 @@
 import random
-import ./layout { Span }
 import ./limit
+import ./windows { Span }
 
 // Two sets of two songs, each of which has to run 6:10, and a night that can spare `play` seconds.
 fn two_sets(play: Int) -> Layout {

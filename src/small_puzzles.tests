@@ -1,7 +1,7 @@
 // Puzzles that are small enough to solve by trying everything, and a model that does.
 import random
-import ./limit { Limit }
 import ./puzzle { Puzzle }
+import ./windows { Length, Span, Windows }
 
 // It has few keys and few lengths, so that the rules often get in each other's way.
 pub fn draw(seed: Int) -> Puzzle {
@@ -44,23 +44,31 @@ pub fn all_solutions(puzzle: Puzzle) -> List<List<Int>> {
     .filter(order => puzzle.least <= order.sum(song => puzzle.durations[song]) <= puzzle.most)
 }
 
+pub fn all_within(puzzle: Puzzle, windows: Windows) -> List<List<Int>> {
+  all_orders(puzzle).filter(order => {
+    total = puzzle.total(order)
+    (windows.night.least else total) <= total <= (windows.night.most else total)
+      and windows.sets.all(set => set.least <= puzzle.total(order[set.from..set.to]) <= set.most)
+  })
+}
+
 // Cuts the slots into sets, whose windows have an end near what some songs add up to, and gives the
 // night a window that only reaches a little way past the sum of those ends.
-pub fn tight_limits(puzzle: Puzzle, edit rng: random.Rng) -> List<Limit> {
+pub fn tight_windows(puzzle: Puzzle, edit rng: random.Rng) -> Windows {
   slots = puzzle.candidates.size
   near = puzzle.candidates.map(songs => songs[rng.below(songs.size)])
   is_short = rng.chance(0.5)
-  var limits = List<Limit>(), from = 0, ends = 0
+  var sets = List<Span>(), from = 0, ends = 0
   while from < slots {
     to = rng.between(from + 1, min(from + 3, slots))
     end = puzzle.total(near[from..to]) + rng.below(2) * rng.between(-9, 9)
     width = rng.below(100)
     least = if is_short { end } else { end - width }
-    limits.append(limit.window(from, to, least, least + width))
+    sets.push(Span { from, to, least, most: least + width })
     (from, ends) = (to, ends + end)
   }
 
   play = rng.below(2) * rng.below(30)
   least = if is_short { ends + play - 100 } else { ends - play }
-  limits + limit.window(0, slots, least, least + 100)
+  Windows { sets, night: Length { least, most: least + 100 } }
 }

@@ -5,6 +5,7 @@ import ./limit { Limit, Measure, Tally }
 import ./puzzle { Puzzle }
 import ./relaxation { Share }
 import ./rounding { Step }
+import ./windows { Span }
 
 // A measure, and about how many seconds turn on rounding its tally up or down.
 type Option { measure: Measure, stake: Int }
@@ -34,9 +35,9 @@ const gaps_per_run = 8
 // With no such limit, a branch can creep through a wide window one step at a time.
 const splits_per_tally = 4
 
-pub fn Splitter.new(puzzle: Puzzle, limits: [Limit]) -> Splitter {
+pub fn Splitter.new(puzzle: Puzzle, sets: [Span]) -> Splitter {
   var runs = Set.of([(0, puzzle.candidates.size)])
-  for limit in limits { runs.add((limit.tally.from, limit.tally.to)) }
+  for set in sets { runs.add((set.from, set.to)) }
 
   main_keys = Set.of(puzzle.keys)
     .filter(key => 3 * puzzle.keys.count(other => other == key) > puzzle.keys.size)

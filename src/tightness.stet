@@ -1,11 +1,12 @@
 // Where to split a night whose windows have little play. Fractions of songs can add up to any
 // total, so they don't see that a short set may have no songs that do, or that a long one may need
 // certain odd ones. This only guides the search, and no choice here can lose a night.
-import ./layout { Layout, Span }
+import ./layout { Layout }
 import ./limit { Tally }
 import ./puzzle { Puzzle }
 import ./relaxation { Share }
 import ./sharing { Placing }
+import ./windows { Span }
 
 // A tally that's either 0 or 1, and which of those to try first.
 pub data Split { tally: Tally, is_zero_first: Bool }

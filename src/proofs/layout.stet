@@ -1,8 +1,6 @@
 // What it is to keep a layout's windows, and why the sets then need no more than its play.
 part of layout
 
-pub spec fn Span.tally(self) -> Tally { Tally { from: @from, to: @to, measure: :seconds } }
-
 pub spec fn Layout.is_division_of(self, slots: Int) -> Bool {
   (every set in @sets { 0 <= set.from <= set.to <= slots })
     and (every slot in 0..slots { @sets.count(set => set.from <= slot < set.to) == 1 })

@@ -7,11 +7,6 @@ spec fn Job.is_sound(self) -> Bool {
   }
 }
 
-spec fn Length.allows(self, time: Int) -> Bool {
-  (if @least is some(least) { least <= time } else { true })
-    and if @most is some(most) { time <= most } else { true }
-}
-
 // The time that the first `count` sets spend in gaps, and in the break after each.
 spec fn pauses(booking: Booking, count: Int) -> Int {
   decreases count

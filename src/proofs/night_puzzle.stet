@@ -1,22 +1,6 @@
 // Why picks that solve each set by itself, and share no song, solve the sets when they're joined.
 part of night_puzzle
 
-// The limit is on the length of some of these picks, and they keep it.
-spec fn fits(window: Limit, puzzle: Puzzle, picks: [Int]) -> Bool {
-  tally = window.tally
-  if tally.measure is not :seconds or not 0 <= tally.from <= tally.to <= picks.size { return false }
-  length = puzzle.length(picks[tally.from..tally.to])
-  if window.side is :at_most { length <= window.bound } else { length >= window.bound }
-}
-
-proof fn a_window_that_fits_is_kept(window: Limit, own: Puzzle, whole: Puzzle, picks: [Int]) {
-  require fits(window, own, picks), whole.durations == own.durations
-
-  claim window.is_kept_by(whole, picks)
-
-  limit.seconds_add_up(window.tally, whole, picks, picks.size)
-}
-
 proof fn a_song_of_no_set_is_not_joined(sets: [Int], picks: [List<Int>], song: Int) {
   require every i in 0..sets.size { 0 <= sets[i] < picks.size and not picks[sets[i]].has(song) }
   decreases sets.size
