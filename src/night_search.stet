@@ -8,7 +8,7 @@ import ./limit { Limit, Tally, rules_out }
 import ./pinning
 import ./puzzle { Puzzle }
 import ./relaxation { Relaxation, Share }
-import ./repair
+import ./repair { Aim }
 import ./scarcity
 import ./sharing { Placing }
 import ./splitting { Splitter }
@@ -32,53 +32,66 @@ const later_temperature = 2.0
 const tight_miss_penalty = 40
 
 // A set that misses has to keep changing songs until it happens on the right total.
-const least_tight_temperature = 4.0
+const tight_temperature = 4.0
 
 // The random numbers decide which solution is found, and never whether one is.
 pub fn solve(puzzle: Puzzle, windows: Windows, edit rng: Rng) -> List<Int>? {
   claim if result is none { windows.rule_out(puzzle) }
 
   start = try assignment.at_random(puzzle.candidates, puzzle.keys.size, edit rng)
+  layout = Layout.if_tight(windows)
+  aim = aim_for(windows, layout)
+
+  // A random filling is far from right, so its repair starts hotter than the later ones.
+  first_aim = Aim { ..aim, temperature: repair.usual_temperature }
   moves = first_moves_per_slot * start.size
-  if repaired(puzzle, windows, start, moves, repair.usual_temperature, edit rng) is some(picks) {
+  if repaired(puzzle, windows.limits(), start, moves, first_aim, edit rng) is some(picks) {
     return picks
   }
 
-  branch_and_bound(puzzle, windows, later_moves_per_slot * start.size, edit rng)
+  branch_and_bound(puzzle, windows, layout, aim, later_moves_per_slot * start.size, edit rng)
 }
 
-// Returns a solution, if a repair of these picks comes across one.
+fn aim_for(windows: Windows, layout: Layout?) -> Aim {
+  tight = layout else return Aim { limits: windows.limits(), temperature: later_temperature }
+  Aim {
+    limits: tight.narrowed_windows() + windows.on_whole_night(),
+    temperature: tight_temperature,
+    limit_penalty: tight_miss_penalty,
+  }
+}
+
+// Returns picks that keep the rules and the limits, if a repair of these comes across some.
 fn repaired(
   puzzle: Puzzle,
-  windows: Windows,
+  limits: [Limit],
   start: [Int],
   moves: Int,
-  temperature: F64,
+  aim: Aim,
   edit rng: Rng,
 ) -> List<Int>? {
-  limits = windows.limits()
-  picks = if Layout.if_tight(windows) is some(layout) {
-    aims = layout.narrowed_windows() + windows.on_whole_night()
-    hotter = temperature.max_ignoring_nan(least_tight_temperature)
-    repair.improve(puzzle, start, moves, edit rng, aims, hotter, tight_miss_penalty)
-  } else {
-    repair.improve(puzzle, start, moves, edit rng, limits, temperature)
-  }
-
+  picks = repair.improve(puzzle, start, moves, edit rng, aim)
   is_solution = puzzle.is_solution(picks) and limits.all(limit => limit.excess(puzzle, picks) <= 0)
   if is_solution { picks } else { none }
 }
 
 // A bad early split can hold a search up, so it starts again with twice as many branches to spend.
-fn branch_and_bound(puzzle: Puzzle, windows: Windows, moves: Int, edit rng: Rng) -> List<Int>? {
+fn branch_and_bound(
+  puzzle: Puzzle,
+  windows: Windows,
+  if_tight: Layout?,
+  aim: Aim,
+  moves: Int,
+  edit rng: Rng,
+) -> List<Int>? {
   claim if result is none { windows.rule_out(puzzle) }
 
   limits = windows.limits()
 
   // Splitting for a tight layout is usually far quicker, but not always, so the two take turns.
-  plain = Search { puzzle, windows, limits, splitter: Splitter.new(puzzle, windows.sets), moves }
+  plain = Search { puzzle, limits, splitter: Splitter.new(puzzle, windows.sets), aim, moves }
   var searches: List<Search> = [plain]
-  if Layout.if_tight(windows) is some(layout) {
+  if if_tight is some(layout) {
     tight = Search { ..plain, layout, odd_songs: scarcity.odd_songs(puzzle) }
     searches.insert(if layout.play() < least_plain_play { 0 } else { 1 }, tight)
   }
@@ -101,9 +114,9 @@ fn branch_and_bound(puzzle: Puzzle, windows: Windows, moves: Int, edit rng: Rng)
 
 type Search {
   puzzle: Puzzle,
-  windows: Windows,
   limits: List<Limit>,
   splitter: Splitter,
+  aim: Aim,
   moves: Int,
   layout: Layout? = none,  // if it's given, the splits for it come before the splitter's
   odd_songs: List<List<Int>> = [],
@@ -181,7 +194,7 @@ fn Search.examine(
   if @examine_layout(limits, shares) is some(finding) { return finding }
 
   start = rounded(@puzzle, shares)
-  if repaired(@puzzle, @windows, start, @moves, later_temperature, edit rng) is some(picks) {
+  if repaired(@puzzle, @limits, start, @moves, @aim, edit rng) is some(picks) {
     return :solved(picks)
   }
 

@@ -20,12 +20,19 @@ fn with_the_rest(puzzle: Puzzle, first: Span, night: Length) -> Windows {
   Windows { sets: [first, rest].filter(set => set.size() > 0), night }
 }
 
-// Checks the search against trying everything, and returns whether there's a solution.
+// Checks the search against trying everything, and returns whether there's a solution. A tight
+// night is searched as a plain one too.
 fn check_search(puzzle: Puzzle, windows: Windows, moves: Int, edit rng: Rng) -> Bool {
   solutions = small_puzzles.all_within(puzzle, windows)
-  found = branch_and_bound(with_open_window(puzzle), windows, moves, edit rng)
-  expect if found is some(picks) { solutions.has(picks) } else { solutions.is_empty() }
-  found is not none
+  var layouts: List<Layout?> = [Layout.if_tight(windows), none]
+  layouts.dedup()
+  for layout in layouts {
+    aim = aim_for(windows, layout)
+    found = branch_and_bound(with_open_window(puzzle), windows, layout, aim, moves, edit rng)
+    expect if found is some(picks) { solutions.has(picks) } else { solutions.is_empty() }
+  }
+
+  not solutions.is_empty()
 }
 
 // With no moves for repairs, the bounds and splits have to do it all.
@@ -129,6 +136,6 @@ test "a repair meets the ends of eight short sets to the second" {
     night: Length { least: 0, most: 8 * 1150 },
   }
 
-  start = puzzle.slots()
-  expect repaired(puzzle, windows, start, 40_000, repair.usual_temperature, edit rng) is not none
+  aim = Aim { ..aim_for(windows, Layout.if_tight(windows)), temperature: repair.usual_temperature }
+  expect repaired(puzzle, windows.limits(), puzzle.slots(), 40_000, aim, edit rng) is not none
 }

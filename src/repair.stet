@@ -8,8 +8,15 @@ import ./puzzle { Puzzle }
 // A clash of keys counts as much as missing the window by this many seconds.
 const clash_penalty = 30
 
-// In seconds: roughly how much worse a move may make things at first. It falls to nothing.
 pub const usual_temperature = 8.0
+
+// Going past one of the limits counts as missing the window, and costs `limit_penalty` besides.
+pub data Aim {
+  limits: List<Limit> = [],
+  // In seconds: roughly how much worse a move may make things at first. It falls to nothing.
+  temperature: F64 = usual_temperature,
+  limit_penalty: Int = 0,
+}
 
 // Every slot has one of its candidates and no song is repeated, but other rules may be broken.
 type Draft { picks: List<Int>, holders: List<Int?>, total: Int, clashes: Int, gauges: List<Gauge> }
@@ -24,29 +31,26 @@ pub fn flaws(puzzle: Puzzle, picks: [Int]) -> (Int, Int) {
 }
 
 // Returns the picks with the least flaws that it comes across. It never drops a required song.
-// Going past one of the limits counts as missing the window, and costs `limit_penalty` besides.
 pub fn improve(
   puzzle: Puzzle,
   start: [Int],
   moves: Int,
   edit rng: Rng,
-  limits: [Limit] = [],
-  first_temperature: F64 = usual_temperature,
-  limit_penalty: Int = 0,
+  aim: Aim = Aim {},
 ) -> List<Int> {
   allowed = puzzle.candidates.map(songs => BitSet.of(songs.map(song => Size(song))))
-  var draft = Draft.new(puzzle, start, limits)
+  var draft = Draft.new(puzzle, start, aim.limits)
   var best = draft.picks, best_flaws = draft.flaws(puzzle)
   for move in 0..moves {
     if best_flaws == (0, 0) { break }
 
     changes = draft.propose(puzzle, allowed, edit rng) else continue
-    temperature = first_temperature * F64(moves - move) / F64(moves)
+    temperature = aim.temperature * F64(moves - move) / F64(moves)
     leeway = Leeway {
       penalty: -temperature * (1.0 - rng.float()).ln(),
       // A window near the shortest or longest total is hard to get back into, so that comes last.
       may_leave_window: move >= moves / 2,
-      limit_penalty,
+      limit_penalty: aim.limit_penalty,
     }
 
     draft.try_changes(puzzle, changes, leeway)

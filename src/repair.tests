@@ -47,7 +47,7 @@ test "mends three sets to three windows" {
   limits = limit.window(0, 15, 3000, 3010)
     + limit.window(15, 30, 4200, 4210)
     + limit.window(30, 45, 3600, 3610)
-  picks = improve(puzzle, songs[..45], 45_000, edit rng, limits)
+  picks = improve(puzzle, songs[..45], 45_000, edit rng, Aim { limits })
   expect puzzle.is_solution(picks)
   expect picks.chunks(15).map(set => puzzle.total(set) / 20) == [150, 210, 180]
 }
