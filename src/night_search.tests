@@ -27,8 +27,8 @@ fn check_search(puzzle: Puzzle, windows: Windows, moves: Int, edit rng: Rng) -> 
   var layouts: List<Layout?> = [Layout.if_tight(windows), none]
   layouts.dedup()
   for layout in layouts {
-    aim = aim_for(windows, layout)
-    found = branch_and_bound(with_open_window(puzzle), windows, layout, aim, moves, edit rng)
+    search = Search.new(with_open_window(puzzle), windows, aim_for(windows, layout), moves)
+    found = branch_and_bound(search, layout, edit rng)
     expect if found is some(picks) { solutions.has(picks) } else { solutions.is_empty() }
   }
 
@@ -137,5 +137,6 @@ test "a repair meets the ends of eight short sets to the second" {
   }
 
   aim = Aim { ..aim_for(windows, Layout.if_tight(windows)), temperature: repair.usual_temperature }
-  expect repaired(puzzle, windows.limits(), puzzle.slots(), 40_000, aim, edit rng) is not none
+  expect branching.repaired(puzzle, windows.limits(), puzzle.slots(), 40_000, aim, edit rng)
+    is not none
 }
