@@ -170,7 +170,7 @@ fn Search.examine(
 fn examine_exactly(puzzle: Puzzle, limits: [Limit]) -> Finding {
   claim if result is :impossible(conflict) { is_conflict(puzzle, limits, conflict) }
 
-  match pinning.next_step(puzzle, limits) {
+  match pinning.examine(puzzle, limits) {
     :open(tally) => :split(tally, 0, false)
     :solved(picks) => :solved(picks)
     :impossible(prices) => :impossible(

@@ -58,7 +58,7 @@ fn check_slots(puzzle: Puzzle, gig: Gig) fails Refusal {
   claim if fails Refusal(reason) { gig.bears_out(reason) }
 
   if puzzle.candidates.find_where(songs => songs.is_empty()) is some(slot) {
-    fail Refusal.no_song(slot, evidence.steps(gig, slot))
+    fail Refusal.no_song(slot, evidence.narrowings(gig, slot))
   }
 
   _ = assignment.cheapest(puzzle.candidates, puzzle.keys.size, (_, _) => 0) catch crowded {

@@ -2,26 +2,26 @@
 import ./catalog { Song }
 import ./condition { Condition }
 import ./night_refusal { Booking, Place }
-import ./refusal { Gig, Step }
+import ./refusal { Gig, Narrowing }
 
 // Follows the catalog through the condition of a slot that has no song, as far as the part that
 // rules the last songs out.
-pub fn steps(gig: Gig, slot: Int) -> List<Step> {
+pub fn narrowings(gig: Gig, slot: Int) -> List<Narrowing> {
   claim gig.runs_out_of_songs(result)
   claim refusal.follows_parts(result, gig.plan.slots[slot].condition)
 
-  var found = List<Step>()
+  var found = List<Narrowing>()
   var left: List<Int> = List.filled_by(gig.songs.size, song => song)
   for at, part in gig.plan.slots[slot].condition.parts() {
     invariant left.all_distinct(song => song)
     invariant left == if at == 0 { range_list(0, gig.songs.size) } else { found[at - 1].left }
-    invariant every i, step in found {
-      gig.narrows(if i == 0 { range_list(0, gig.songs.size) } else { found[i - 1].left }, step)
+    invariant every i, narrowing in found {
+      gig.narrows(if i == 0 { range_list(0, gig.songs.size) } else { found[i - 1].left }, narrowing)
     }
 
     if left.is_empty() { break }
     left.retain(song => part.accepts(gig.songs[song]))
-    found.push(Step { part, left })
+    found.push(Narrowing { part, left })
   }
 
   if not left.is_empty() {

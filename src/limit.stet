@@ -3,15 +3,15 @@
 import ./puzzle { Puzzle }
 import ./times { Seconds }
 
-type Step = Int where it > 0
+type StepSize = Int where it > 0
 
 // What a song counts for.
 pub type Measure =
-  | seconds                             // its length
-  | steps(size: Step, offset: Seconds)  // its length and the offset, in whole steps
-  | longer_than(Int)                    // 1 if it's longer than this
-  | key(Int)                            // 1 if it's in this key
-  | song(Int)                           // 1 if it's this song
+  | seconds                                 // its length
+  | steps(size: StepSize, offset: Seconds)  // its length and the offset, in whole steps
+  | longer_than(Int)                        // 1 if it's longer than this
+  | key(Int)                                // 1 if it's in this key
+  | song(Int)                               // 1 if it's this song
 
 pub fn Measure.of(self, song: Int, key: Int, duration: Seconds) -> Int {
   match self {

@@ -5,12 +5,12 @@ import ./limit { Limit, Tally }
 import ./puzzle { Puzzle }
 
 // The tally of an open slot is 1 if it has a certain song, and otherwise 0.
-pub type Step = open(Tally) | solved(List<Int>) | impossible(List<Charge>)
+pub type Pinning = open(Tally) | solved(List<Int>) | impossible(List<Charge>)
 
 // No change of song is worth this much to a limit.
 const pin_price = 24 * 60 * 60 + 1
 
-pub fn next_step(puzzle: Puzzle, limits: [Limit]) -> Step {
+pub fn examine(puzzle: Puzzle, limits: [Limit]) -> Pinning {
   var picks = List<Int>()
   for slot, songs in puzzle.candidates {
     if songs.first_where(song => limits.has(pin(slot, song))) is some(song) {

@@ -2,7 +2,7 @@ import ./small_puzzles
 
 // Splits on every open slot, and expects each dead end's charges to pass the check.
 fn all_solutions(puzzle: Puzzle, limits: [Limit]) -> List<List<Int>> {
-  match next_step(puzzle, limits) {
+  match examine(puzzle, limits) {
     :solved(picks) => [picks]
     :impossible(prices) => {
       expect charges.conflict(puzzle, limits, prices) is not none

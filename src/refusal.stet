@@ -8,8 +8,8 @@ import ./setlist
 // Slots are positions in the plan, and songs are positions in the catalog. Totals include the gaps.
 // A refusal holds every figure and list that's printed with it, so that `bears_out` covers those.
 pub type Refusal =
-  | no_song(slot: Int, steps: List<Step>)        // nothing in the catalog meets its condition
-  | crowded(slots: List<Int>, songs: List<Int>)  // fewer songs fit them than there are slots
+  | no_song(slot: Int, narrowings: List<Narrowing>)  // nothing in the catalog meets its condition
+  | crowded(slots: List<Int>, songs: List<Int>)      // fewer songs fit them than there are slots
   | too_long(at_least: Int)
   | too_short(at_most: Int)
   // in every filling, two neighbors share a key
@@ -18,7 +18,7 @@ pub type Refusal =
   | keys_or_window  // each can be kept, but not both
 
 // A part of a condition, and the songs that meet both it and the parts before it.
-pub data Step { part: Condition, left: List<Int> }
+pub data Narrowing { part: Condition, left: List<Int> }
 
 // What the band leader gave the program.
 pub data Gig { plan: Plan, songs: List<Song> }
@@ -28,10 +28,10 @@ pub spec fn Gig.bears_out(self, refusal: Refusal) -> Bool {
   all = @slots()
   window = @plan.window
   match refusal {
-    :no_song(slot, steps) => @has_slots([slot])
+    :no_song(slot, narrowings) => @has_slots([slot])
       and (every song in 0..@songs.size { not @suits(slot, song) })
-      and follows_parts(steps, @plan.slots[slot].condition)
-      and @runs_out_of_songs(steps)
+      and follows_parts(narrowings, @plan.slots[slot].condition)
+      and @runs_out_of_songs(narrowings)
     :crowded(slots, songs) => @has_slots(slots)
       and not @can_fill(slots)
       and @lists_their_songs(slots, songs)
@@ -144,29 +144,34 @@ pub spec fn Gig.groups_their_songs(self, slots: [Int], groups: [List<Int>]) -> B
     }
 }
 
-// The steps take the condition's parts in order, from the first.
-pub spec fn follows_parts(steps: [Step], condition: Condition) -> Bool {
+// The narrowings take the condition's parts in order, from the first.
+pub spec fn follows_parts(narrowings: [Narrowing], condition: Condition) -> Bool {
   parts = condition.parts()
-  steps.size <= parts.size and every i, step in steps { identical(step.part, parts[i]) }
+  narrowings.size <= parts.size
+    and every i, narrowing in narrowings { identical(narrowing.part, parts[i]) }
 }
 
-// Each step leaves the right songs, and they stop at the first that leaves none.
-pub spec fn Gig.runs_out_of_songs(self, steps: [Step]) -> Bool {
-  (steps.size == 0) == (@songs.size == 0)
-    and (every i, step in steps { (step.left.size == 0) == (i == steps.size - 1) })
-    and every i, step in steps {
-      @narrows(if i == 0 { range_list(0, @songs.size) } else { steps[i - 1].left }, step)
+// Each narrowing leaves the right songs, and they stop at the first that leaves none.
+pub spec fn Gig.runs_out_of_songs(self, narrowings: [Narrowing]) -> Bool {
+  (narrowings.size == 0) == (@songs.size == 0)
+    and (every i, narrowing in narrowings {
+      (narrowing.left.size == 0) == (i == narrowings.size - 1)
+    })
+    and every i, narrowing in narrowings {
+      @narrows(if i == 0 { range_list(0, @songs.size) } else { narrowings[i - 1].left }, narrowing)
     }
 }
 
-// The step leaves just those of the songs before it that meet its part, each listed once.
-pub spec fn Gig.narrows(self, before: [Int], step: Step) -> Bool {
-  step.left.all_distinct(song => song)
-    and (every song in step.left {
-      0 <= song < @songs.size and before.has(song) and step.part.accepts(@songs[song])
+// The narrowing leaves just those of the songs before it that meet its part, each listed once.
+pub spec fn Gig.narrows(self, before: [Int], narrowing: Narrowing) -> Bool {
+  narrowing.left.all_distinct(song => song)
+    and (every song in narrowing.left {
+      0 <= song < @songs.size and before.has(song) and narrowing.part.accepts(@songs[song])
     })
     and every song in before {
-      if 0 <= song < @songs.size and step.part.accepts(@songs[song]) { step.left.has(song) }
+      if 0 <= song < @songs.size and narrowing.part.accepts(@songs[song]) {
+        narrowing.left.has(song)
+      }
     }
 }
 

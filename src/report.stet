@@ -6,7 +6,7 @@ import ./night
 import ./night_plan { NightPlan }
 import ./night_refusal { Booking, NightRefusal }
 import ./plan { Plan, Slot, Window }
-import ./refusal { Gig, Refusal, Step }
+import ./refusal { Gig, Refusal, Narrowing }
 import ./setlist { Setlist }
 import ./times
 
@@ -120,7 +120,7 @@ fn safe_text(lines: [Text]) -> Text {
 fn refusal_lines(refusal: Refusal, plan: Plan, songs: [Song]) -> List<Text> {
   window = "the window of {window_text(plan.window)}"
   match refusal {
-    :no_song(slot, steps) => no_song_lines(slot, steps, plan, songs)
+    :no_song(slot, narrowings) => no_song_lines(slot, narrowings, plan, songs)
     :crowded(slots, listed) => {
       crowded_lines(slots.map(slot => slot_line(plan, slot)), listed.map(song => songs[song]))
     }
@@ -144,13 +144,13 @@ fn refusal_lines(refusal: Refusal, plan: Plan, songs: [Song]) -> List<Text> {
   }
 }
 
-fn no_song_lines(slot: Int, steps: [Step], plan: Plan, songs: [Song]) -> List<Text> {
+fn no_song_lines(slot: Int, narrowings: [Narrowing], plan: Plan, songs: [Song]) -> List<Text> {
   lines: List<Text> = [
     "no song meets this slot's condition.",
     slot_line(plan, slot),
     "The catalog has {songs.size.with_noun("song", "songs")}.",
   ]
-  lines + steps.map(step => "  {step.part.text} leaves {step.left.size}")
+  lines + narrowings.map(narrowing => "  {narrowing.part.text} leaves {narrowing.left.size}")
 }
 
 fn crowded_lines(slot_lines: [Text], fitting: [Song]) -> List<Text> {

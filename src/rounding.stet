@@ -23,21 +23,23 @@ pub fn odd_songs(puzzle: Puzzle) -> List<Int> {
   []
 }
 
-// Most lengths are `usual` seconds past a whole number of steps of this size.
-pub data Step { size: Int, usual: Int, odd: List<Int> }
+// Most lengths are `usual` seconds past a whole number of steps, each of `step` seconds.
+pub data Rounding { step: Int, usual: Int, odd: List<Int> }
 
 const longest_step = 120
 
-// The steps that leave fewer than `too_many` of these songs odd, longest first. A finer step is
-// only listed if more songs are rounded to it.
-pub fn usual_steps(puzzle: Puzzle, songs: [Int], too_many: Int) -> List<Step> {
-  var found = List<Step>()
-  for size in reverse 2..longest_step + 1 {
-    var counts = List.filled(size, 0)
-    for song in songs { counts[puzzle.durations[song] % size] += 1 }
+// The roundings that leave fewer than `too_many` of these songs odd, longest step first. A finer
+// one is only listed if more songs are rounded to it.
+pub fn usual_roundings(puzzle: Puzzle, songs: [Int], too_many: Int) -> List<Rounding> {
+  var found = List<Rounding>()
+  for step in reverse 2..longest_step + 1 {
+    var counts = List.filled(step, 0)
+    for song in songs { counts[puzzle.durations[song] % step] += 1 }
     usual = counts.find_max_by(count => count) else panic("there are at least two")
-    odd = songs.filter(song => puzzle.durations[song] % size != usual)
-    if odd.size < (found.last()?.odd.size else too_many) { found.push(Step { size, usual, odd }) }
+    odd = songs.filter(song => puzzle.durations[song] % step != usual)
+    if odd.size < (found.last()?.odd.size else too_many) {
+      found.push(Rounding { step, usual, odd })
+    }
   }
 
   found

@@ -23,8 +23,8 @@ const most_calls = 2000
 // can't go round.
 pub fn odd_songs(puzzle: Puzzle) -> List<List<Int>> {
   songs = Set.of(puzzle.candidates.flat_map(songs => songs)).keys()
-  steps = rounding.usual_steps(puzzle, songs, min(songs.size.ceil_div(2), most_odd + 1))
-  lists = steps.filter(step => step.size >= finest_step).map(step => step.odd)
+  usual = rounding.usual_roundings(puzzle, songs, min(songs.size.ceil_div(2), most_odd + 1))
+  lists = usual.filter(own => own.step >= finest_step).map(own => own.odd)
   if lists.is_empty() { [[]] } else { lists.reversed() }
 }
 
@@ -36,7 +36,7 @@ pub fn share(
   limits: [Limit],
   layout: Layout,
   odd: [Int],
-  edit steps: Int,
+  edit budget: Int,
 ) -> Verdict {
   require layout.divides(puzzle.candidates.size),
     every limit in layout.limits() { limits.has(limit) }
@@ -51,7 +51,7 @@ pub fn share(
     return :unsettled
   }
 
-  match sharing.share(layout, offers, edit steps) {
+  match sharing.share(layout, offers, edit budget) {
     :shared(placings) => :shared(placings)
     :impossible => {
       conflict = layout.limits() + on_songs

@@ -41,8 +41,8 @@ test "no picks keep the limits of a conflict, whichever songs are odd, pinned or
     }
 
     odd = List.filled_by(puzzle.keys.size, song => song).filter(_ => rng.chance(0.5))
-    var steps = 1_000_000
-    :impossible(conflict) = share(puzzle, limits, layout, odd, edit steps) else continue
+    var budget = 1_000_000
+    :impossible(conflict) = share(puzzle, limits, layout, odd, edit budget) else continue
     expect conflict.all(limit => limits.has(limit))
     expect small_puzzles.all_orders(puzzle)
       .all(picks => conflict.any(limit => limit.excess(puzzle, picks) > 0))

@@ -14,13 +14,13 @@ import ./totals { Totals }
 // last is for songs that aren't played.
 pub data Offer { length: Seconds, homes: List<Int>, is_scarce: Bool }
 
-// What's shared is a home for each scarce song. It's unsettled if the steps ran out.
+// What's shared is a home for each scarce song. It's unsettled if the budget ran out.
 pub type Sharing = shared(List<Placing>) | impossible | unsettled
 
 pub data Placing { song: Int, home: Int }
 
-// A step is about the time that it takes to try one song in one set.
-const steps_per_lookup = 10
+// Trying one song in one set costs 1 of the budget.
+const lookup_cost = 10
 
 // This only keeps a long search from filling the memory. What's forgotten is worked out again.
 const most_remembered = 200_000
@@ -46,17 +46,17 @@ pub spec fn set_lengths(layout: Layout, offers: [Offer], homes: [Int]) -> List<I
 }
 
 // `offers` are by song.
-pub fn share(layout: Layout, offers: [Offer], edit steps: Int) -> Sharing {
+pub fn share(layout: Layout, offers: [Offer], edit budget: Int) -> Sharing {
   claim if result is :impossible {
     every homes: List<Int> { not is_way(layout, offers, homes) }
   }
 
   sharer = Sharer.new(layout, offers)
-  var progress = Progress { steps, homes: offers.map(_ => layout.sets.size) }
+  var progress = Progress { budget, homes: offers.map(_ => layout.sets.size) }
   may_share = sharer.fill(0, sharer.scarce, layout.play(), edit progress)
-  steps = progress.steps
+  budget = progress.budget
   if not may_share { return :impossible }
-  if steps <= 0 { return :unsettled }
+  if budget <= 0 { return :unsettled }
   :shared(sharer.scarce.map(song => Placing { song, home: progress.homes[song] }))
 }
 
@@ -108,7 +108,7 @@ fn plain_totals(layout: Layout, offers: [Offer], scarce: [Int], set: Int) -> Tot
 }
 
 type Progress {
-  steps: Int,
+  budget: Int,
   homes: List<Int>,  // by song, once a way is found
   // By set and the songs that were left for it, the most play that has been too little.
   failed: Map<(Int, List<Int>), Int> = Map(),
@@ -123,7 +123,7 @@ fn Sharer.fill(self, set: Int, songs: [Int], play: Int, edit progress: Progress)
   if set == @layout.sets.size { return true }
 
   key: (Int, List<Int>) = (set, copy songs)
-  progress.steps -= steps_per_lookup
+  progress.budget -= lookup_cost
   if progress.failed.get(key) is some(known) and known >= play { return false }
 
   prove every homes: List<Int> {
@@ -153,8 +153,8 @@ fn Sharer.choose(
   claim @bears_out(progress.failed)
   claim if not result { passed == old passed and @leads_nowhere(hand, songs, passed) }
 
-  progress.steps -= 1
-  if progress.steps <= 0 { return true }
+  progress.budget -= 1
+  if progress.budget <= 0 { return true }
 
   song = songs.first() else {
     distance = @distance_from_end(hand) else return false

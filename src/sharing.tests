@@ -15,8 +15,8 @@ fn with_odd(lengths: [Seconds]) -> List<Offer> {
 }
 
 fn sharing_of(layout: Layout, offers: [Offer]) -> Sharing {
-  var steps = 1_000_000
-  share(layout, offers, edit steps)
+  var budget = 1_000_000
+  share(layout, offers, edit budget)
 }
 
 fn shared_as(homes: [Int]) -> Sharing {
@@ -40,9 +40,9 @@ test "a song that has to be played is given a set" {
   expect sharing_of(two_sets(0), offers) == :impossible
 }
 
-test "nothing is ruled out when the steps run out" {
-  var steps = 3
-  expect share(two_sets(0), with_odd([190, 193]), edit steps) == :unsettled
+test "nothing is ruled out when the budget runs out" {
+  var budget = 3
+  expect share(two_sets(0), with_odd([190, 193]), edit budget) == :unsettled
 }
 
 // Whether these homes, by song, give each set its number of songs and keep the windows.
@@ -89,7 +89,7 @@ test "no way to place the songs is ruled out, and the answer is exact if all are
       :shared(placings) => if placings.size == offers.size {
         expect ways.has(placings.sorted_by(placing => placing.song).map(placing => placing.home))
       }
-      :unsettled => panic("there were steps enough")
+      :unsettled => panic("the budget was enough")
     }
 
     answers[Int(ways.is_empty())] += 1

@@ -4,7 +4,7 @@
 import ./limit { Limit, Measure, Tally }
 import ./puzzle { Puzzle }
 import ./relaxation { Share }
-import ./rounding { Step }
+import ./rounding { Rounding }
 import ./windows { Span }
 
 // A measure, and about how many seconds turn on rounding its tally up or down.
@@ -72,10 +72,14 @@ pub fn Splitter.new(puzzle: Puzzle, sets: [Span]) -> Splitter {
 // add.
 fn roundings(puzzle: Puzzle, songs: [Int]) -> List<Option> {
   var options = List<Option>()
-  for Step { size, usual, odd } in rounding.usual_steps(puzzle, songs, songs.size.ceil_div(3)) {
+  for Rounding { step, usual, odd } in rounding.usual_roundings(
+    puzzle,
+    songs,
+    songs.size.ceil_div(3),
+  ) {
     rounded = songs.size - odd.size
-    stake = if odd.is_empty() { trimming_stake } else { 2 * size * rounded / songs.size }
-    options.push(Option { measure: :steps(size, (size + size / 2 - usual) % size), stake })
+    stake = if odd.is_empty() { trimming_stake } else { 2 * step * rounded / songs.size }
+    options.push(Option { measure: :steps(step, (step + step / 2 - usual) % step), stake })
     options.append(odd.map(song => Option { measure: :song(song), stake: stake / 2 }))
   }
 

@@ -24,7 +24,7 @@ const temperature = 4.0
 // With this many seconds of play, the plain splits usually settle even a tight layout at once.
 const least_plain_play = 30
 
-const sharing_steps_per_branch = 100_000
+const budget_per_branch = 100_000
 
 pub fn aim(windows: Windows, layout: Layout) -> Aim {
   limits = layout.narrowed_windows() + windows.on_whole_night()
@@ -59,10 +59,10 @@ pub fn TightSearch.take_turns(
 }
 
 fn TightSearch.run(edit self, branches: Int, edit rng: Rng) -> Outcome {
-  steps = sharing_steps_per_branch * branches
+  budget = budget_per_branch * branches
   var guide = LayoutGuide {
     layout: copy @layout,
-    lists: @odd_songs.map(songs => OddSongs { songs, steps }),
+    lists: @odd_songs.map(songs => OddSongs { songs, budget }),
   }
 
   @guided.run_with(edit guide, branches, edit rng)
@@ -70,8 +70,8 @@ fn TightSearch.run(edit self, branches: Int, edit rng: Rng) -> Outcome {
 
 type LayoutGuide { layout: Layout, lists: List<OddSongs> }
 
-// A list to share out, and the steps that are left for that in this run.
-type OddSongs { songs: List<Int>, steps: Int }
+// A list to share out, and what's left of its budget for this run.
+type OddSongs { songs: List<Int>, budget: Int }
 
 LayoutGuide is Guide {
   fn examine(
@@ -85,7 +85,7 @@ LayoutGuide is Guide {
     var placings = List<Placing>()
     for edit odd in @lists {
       // allow(slow-guard): checking the layout takes far less time than sharing the songs out
-      match scarcity.share(puzzle, limits, @layout, odd.songs, edit odd.steps) {
+      match scarcity.share(puzzle, limits, @layout, odd.songs, edit odd.budget) {
         :shared(found) => placings = found
         :impossible(conflict) => return :impossible(conflict)
         :unsettled => break
