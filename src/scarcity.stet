@@ -1,4 +1,4 @@
-// Asks whether a night's odd songs can be shared out among its sets, in a branch of the search.
+// Asks whether a night's odd songs can be dealt out among its sets, in a branch of the search.
 part proofs/scarcity
 
 import ./layout { Layout }
@@ -6,19 +6,19 @@ import ./limit { Limit, rules_out }
 import ./pinning
 import ./puzzle { Puzzle }
 import ./rounding
-import ./sharing { Offer, Placing }
+import ./dealing { Offer, Placing }
 import ./sums
 
-// More odd songs than this aren't scarce, and there are too many ways to share them out.
+// More odd songs than this aren't scarce, and there are too many ways to deal them out.
 const most_odd = 40
 
 // Nobody rounds more finely than this, but by chance over half of any catalog may be even.
 const finest_step = 5
 
-// The sharing goes one call deeper for each scarce song in each set.
+// The dealing goes one call deeper for each scarce song in each set.
 const most_calls = 2000
 
-// Lists of songs to share out, shortest first. A catalog that's mostly in whole minutes may have
+// Lists of songs to deal out, shortest first. A catalog that's mostly in whole minutes may have
 // many songs in quarter minutes and a few that are exact, and it's quicker to see that the few
 // can't go round.
 pub fn odd_songs(puzzle: Puzzle) -> List<List<Int>> {
@@ -29,9 +29,9 @@ pub fn odd_songs(puzzle: Puzzle) -> List<List<Int>> {
 }
 
 // A conflict is some of the limits, which can't all be kept.
-pub type Verdict = shared(List<Placing>) | impossible(List<Limit>) | unsettled
+pub type Verdict = dealt(List<Placing>) | impossible(List<Limit>) | unsettled
 
-pub fn share(
+pub fn deal(
   puzzle: Puzzle,
   limits: [Limit],
   layout: Layout,
@@ -51,13 +51,13 @@ pub fn share(
     return :unsettled
   }
 
-  match sharing.share(layout, offers, edit budget) {
-    :shared(placings) => :shared(placings)
+  match dealing.deal(layout, offers, edit budget) {
+    :dealt(placings) => :dealt(placings)
     :impossible => {
       conflict = layout.limits() + on_songs
       prove every picks: List<Int> {
         if puzzle.allows(picks) and keeps_all(puzzle, conflict, picks) {
-          sharing.is_way(layout, offers, homes_of(puzzle, layout, picks))
+          dealing.is_way(layout, offers, homes_of(puzzle, layout, picks))
         }
       } by {
         picks_are_a_way(puzzle, known, layout, offers, picks)

@@ -13,7 +13,7 @@ fn with_quarters(count: Int) -> Puzzle {
   open_puzzles.of(durations, [1])
 }
 
-test "the exact songs are shared out first, and then the less odd ones if they're scarce too" {
+test "the exact songs are dealt out first, and then the less odd ones if they're scarce too" {
   expect odd_songs(with_quarters(20)).map(songs => songs.size) == [2, 22]
   expect odd_songs(with_quarters(40)) == [[0, 1]]
 }
@@ -42,7 +42,7 @@ test "no picks keep the limits of a conflict, whichever songs are odd, pinned or
 
     odd = List.filled_by(puzzle.keys.size, song => song).filter(_ => rng.chance(0.5))
     var budget = 1_000_000
-    :impossible(conflict) = share(puzzle, limits, layout, odd, edit budget) else continue
+    :impossible(conflict) = deal(puzzle, limits, layout, odd, edit budget) else continue
     expect conflict.all(limit => limits.has(limit))
     expect small_puzzles.all_orders(puzzle)
       .all(picks => conflict.any(limit => limit.excess(puzzle, picks) > 0))

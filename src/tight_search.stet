@@ -8,7 +8,7 @@ import ./puzzle { Puzzle }
 import ./relaxation { Share }
 import ./repair { Aim }
 import ./scarcity
-import ./sharing { Placing }
+import ./dealing { Placing }
 import ./splitting { Splitter }
 import ./tightness
 import ./windows { Windows }
@@ -70,7 +70,7 @@ fn TightSearch.run(edit self, branches: Int, edit rng: Rng) -> Outcome {
 
 type LayoutGuide { layout: Layout, lists: List<OddSongs> }
 
-// A list to share out, and what's left of its budget for this run.
+// A list to deal out, and what's left of its budget for this run.
 type OddSongs { songs: List<Int>, budget: Int }
 
 LayoutGuide is Guide {
@@ -84,9 +84,9 @@ LayoutGuide is Guide {
     // The longest list that's settled says most about where the songs go.
     var placings = List<Placing>()
     for edit odd in @lists {
-      // allow(slow-guard): checking the layout takes far less time than sharing the songs out
-      match scarcity.share(puzzle, limits, @layout, odd.songs, edit odd.budget) {
-        :shared(found) => placings = found
+      // allow(slow-guard): checking the layout takes far less time than dealing the songs out
+      match scarcity.deal(puzzle, limits, @layout, odd.songs, edit odd.budget) {
+        :dealt(found) => placings = found
         :impossible(conflict) => return :impossible(conflict)
         :unsettled => break
       }

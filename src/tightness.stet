@@ -5,7 +5,7 @@ import ./layout { Layout }
 import ./limit { Tally }
 import ./puzzle { Puzzle }
 import ./relaxation { Share }
-import ./sharing { Placing }
+import ./dealing { Placing }
 import ./windows { Span }
 
 // A tally that's either 0 or 1, and which of those to try first.

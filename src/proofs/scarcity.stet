@@ -1,4 +1,4 @@
-// Why picks that keep the limits are one of the ways to share the songs out.
+// Why picks that keep the limits are one of the ways to deal the songs out.
 part of scarcity
 
 spec fn keeps_all(puzzle: Puzzle, limits: [Limit], picks: [Int]) -> Bool {
@@ -65,7 +65,7 @@ proof fn picks_are_a_way(
   require layout.is_division_of(picks.size), offers_every_home(offers, puzzle, limits, layout)
   require puzzle.allows(picks), keeps_all(puzzle, limits, picks), layout.is_kept_by(puzzle, picks)
 
-  claim sharing.is_way(layout, offers, homes_of(puzzle, layout, picks))
+  claim dealing.is_way(layout, offers, homes_of(puzzle, layout, picks))
 
   spec homes = homes_of(puzzle, layout, picks)
   prove every slot in 0..picks.size { 0 <= picks[slot] < offers.size } by {
@@ -80,8 +80,8 @@ proof fn picks_are_a_way(
   }
 
   prove every set, span in layout.sets {
-    sharing.songs_of(homes, set).size == span.to - span.from
-      and sharing.length_of(offers, sharing.songs_of(homes, set))
+    dealing.songs_of(homes, set).size == span.to - span.from
+      and dealing.length_of(offers, dealing.songs_of(homes, set))
         == puzzle.length(picks[span.from..span.to])
   } by {
     a_set_has_its_picks(puzzle, layout, offers, picks, set)
@@ -117,9 +117,9 @@ proof fn a_set_has_its_picks(
     0 <= set < layout.sets.size
 
   spec span = layout.sets[set]
-  spec own = sharing.songs_of(homes_of(puzzle, layout, picks), set)
+  spec own = dealing.songs_of(homes_of(puzzle, layout, picks), set)
   claim own.size == span.to - span.from
-  claim sharing.length_of(offers, own) == puzzle.length(picks[span.from..span.to])
+  claim dealing.length_of(offers, own) == puzzle.length(picks[span.from..span.to])
 
   prove every slot in span.from..span.to { own.has(picks[slot]) } by {
     prove home_of(layout, picks, picks[slot]) == set
@@ -138,7 +138,7 @@ proof fn the_sets_make_up_the_night(puzzle: Puzzle, layout: Layout, offers: [Off
   require layout.is_division_of(picks.size), has_the_lengths(offers, puzzle, picks)
 
   spec homes = homes_of(puzzle, layout, picks)
-  claim sharing.set_lengths(layout, offers, homes).sum() == puzzle.length(picks)
+  claim dealing.set_lengths(layout, offers, homes).sum() == puzzle.length(picks)
 
   spec played = before_set(homes, layout.sets.size)
   the_first_sets_add_up(layout, offers, homes, layout.sets.size)
@@ -159,13 +159,13 @@ proof fn the_first_sets_add_up(layout: Layout, offers: [Offer], homes: [Int], co
   require 0 <= count <= layout.sets.size
   decreases count
 
-  claim sharing.set_lengths(layout, offers, homes)[..count].sum()
-    == sharing.length_of(offers, before_set(homes, count))
+  claim dealing.set_lengths(layout, offers, homes)[..count].sum()
+    == dealing.length_of(offers, before_set(homes, count))
 
   if count > 0 {
     the_first_sets_add_up(layout, offers, homes, count - 1)
-    prove sharing.length_of(offers, before_set(homes, count))
-      == sharing.length_of(offers, before_set(homes, count - 1))
-        + sharing.length_of(offers, sharing.songs_of(homes, count - 1))
+    prove dealing.length_of(offers, before_set(homes, count))
+      == dealing.length_of(offers, before_set(homes, count - 1))
+        + dealing.length_of(offers, dealing.songs_of(homes, count - 1))
   }
 }

@@ -1,10 +1,10 @@
-// Shares a few scarce songs out among a night's sets, so that each can come near enough to its end.
+// Deals a few scarce songs out among a night's sets, so that each can come near enough to its end.
 // Where most lengths are rounded, it's the odd ones that are scarce: a set may need two or three of
 // them to run exactly 45:00, and then the other sets can't have those.
 //
 // This ignores keys and the order of a set, and lets every set use all the songs that aren't
 // scarce. So only a "no" is certain.
-part proofs/sharing
+part proofs/dealing
 
 import ./layout { Layout }
 import ./times { Seconds }
@@ -14,8 +14,8 @@ import ./totals { Totals }
 // last is for songs that aren't played.
 pub data Offer { length: Seconds, homes: List<Int>, is_scarce: Bool }
 
-// What's shared is a home for each scarce song. It's unsettled if the budget ran out.
-pub type Sharing = shared(List<Placing>) | impossible | unsettled
+// What's dealt is a home for each scarce song. It's unsettled if the budget ran out.
+pub type Deal = dealt(List<Placing>) | impossible | unsettled
 
 pub data Placing { song: Int, home: Int }
 
@@ -46,28 +46,28 @@ pub spec fn set_lengths(layout: Layout, offers: [Offer], homes: [Int]) -> List<I
 }
 
 // `offers` are by song.
-pub fn share(layout: Layout, offers: [Offer], edit budget: Int) -> Sharing {
+pub fn deal(layout: Layout, offers: [Offer], edit budget: Int) -> Deal {
   claim if result is :impossible {
     every homes: List<Int> { not is_way(layout, offers, homes) }
   }
 
-  sharer = Sharer.new(layout, offers)
+  dealer = Dealer.new(layout, offers)
   var progress = Progress { budget, homes: offers.map(_ => layout.sets.size) }
-  may_share = sharer.fill(0, sharer.scarce, layout.play(), edit progress)
+  may_deal = dealer.fill(0, dealer.scarce, layout.play(), edit progress)
   budget = progress.budget
-  if not may_share { return :impossible }
+  if not may_deal { return :impossible }
   if budget <= 0 { return :unsettled }
-  :shared(sharer.scarce.map(song => Placing { song, home: progress.homes[song] }))
+  :dealt(dealer.scarce.map(song => Placing { song, home: progress.homes[song] }))
 }
 
-type Sharer {
+type Dealer {
   layout: Layout,
   offers: List<Offer>,
   scarce: List<Int>,
   plenty: List<Totals>,  // by set, of the songs that aren't scarce
 }
 
-fn Sharer.new(layout: Layout, offers: [Offer]) -> Sharer {
+fn Dealer.new(layout: Layout, offers: [Offer]) -> Dealer {
   claim result.layout == layout and result.offers == offers and result.is_sound()
 
   // A song with no choice goes first, so that it isn't gone through again for each of the others'.
@@ -77,7 +77,7 @@ fn Sharer.new(layout: Layout, offers: [Offer]) -> Sharer {
   var plenty = List<Totals>()
   for set in 0..layout.sets.size { plenty.push(plain_totals(layout, offers, scarce, set)) }
 
-  Sharer { layout, offers, scarce, plenty }
+  Dealer { layout, offers, scarce, plenty }
 }
 
 fn plain_totals(layout: Layout, offers: [Offer], scarce: [Int], set: Int) -> Totals {
@@ -115,7 +115,7 @@ type Progress {
 }
 
 // Whether the sets from this one on may be filled, if these are the scarce songs that are left.
-fn Sharer.fill(self, set: Int, songs: [Int], play: Int, edit progress: Progress) -> Bool {
+fn Dealer.fill(self, set: Int, songs: [Int], play: Int, edit progress: Progress) -> Bool {
   proved require @is_sound(), @bears_out(progress.failed), 0 <= set <= @layout.sets.size
   claim @bears_out(progress.failed)
   claim if not result { @is_hopeless(set, songs, play) }
@@ -142,7 +142,7 @@ fn Sharer.fill(self, set: Int, songs: [Int], play: Int, edit progress: Progress)
 data Hand { set: Int, play: Int, count: Int = 0, length: Int = 0 }
 
 // Tries passing each song on, and then taking it, so the first way that's found takes few.
-fn Sharer.choose(
+fn Dealer.choose(
   self,
   hand: Hand,
   songs: [Int],
@@ -177,7 +177,7 @@ fn Sharer.choose(
 }
 
 // How near the other songs can bring the set to its end, or none if that isn't near enough.
-fn Sharer.distance_from_end(self, hand: Hand) -> Int? {
+fn Dealer.distance_from_end(self, hand: Hand) -> Int? {
   proved require @is_sound(), 0 <= hand.set < @layout.sets.size
   claim every homes: List<Int> {
     if is_way(@layout, @offers, homes) and @is_whole(hand, homes) {

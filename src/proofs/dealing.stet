@@ -1,5 +1,5 @@
-// Why the sharing passes over no way to give the songs homes.
-part of sharing
+// Why the dealing passes over no way to give the songs homes.
+part of dealing
 
 // Those of the songs that are in this set, and those that aren't in it or an earlier one.
 spec fn in_set(songs: [Int], homes: [Int], set: Int) -> List<Int> {
@@ -29,22 +29,22 @@ spec fn has_the_rest(
   }
 }
 
-spec fn Sharer.is_sound(self) -> Bool {
+spec fn Dealer.is_sound(self) -> Bool {
   @plenty.size == @layout.sets.size
     and (every song in @scarce { 0 <= song < @offers.size })
     and every set, plain in @plenty { has_the_rest(plain, @layout, @offers, @scarce, set) }
 }
 
-spec fn Sharer.distance(self, homes: [Int], set: Int) -> Int {
+spec fn Dealer.distance(self, homes: [Int], set: Int) -> Int {
   @layout.distance(set, length_of(@offers, songs_of(homes, set)))
 }
 
-spec fn Sharer.distances(self, homes: [Int], first: Int) -> Int {
+spec fn Dealer.distances(self, homes: [Int], first: Int) -> Int {
   @layout.distances(first, set_lengths(@layout, @offers, homes))
 }
 
 // Every way that leaves these songs for this set and the later ones needs more play.
-spec fn Sharer.is_hopeless(self, set: Int, songs: [Int], play: Int) -> Bool {
+spec fn Dealer.is_hopeless(self, set: Int, songs: [Int], play: Int) -> Bool {
   every homes: List<Int> {
     if is_way(@layout, @offers, homes) and after_set(@scarce, homes, set - 1) == songs {
       @distances(homes, set) > play
@@ -52,18 +52,18 @@ spec fn Sharer.is_hopeless(self, set: Int, songs: [Int], play: Int) -> Bool {
   }
 }
 
-spec fn Sharer.bears_out(self, failed: Map<(Int, List<Int>), Int>) -> Bool {
+spec fn Dealer.bears_out(self, failed: Map<(Int, List<Int>), Int>) -> Bool {
   every key, play in failed { @is_hopeless(key.0, key.1, play) }
 }
 
 // The hand has all of its set's scarce songs.
-spec fn Sharer.is_whole(self, hand: Hand, homes: [Int]) -> Bool {
+spec fn Dealer.is_whole(self, hand: Hand, homes: [Int]) -> Bool {
   hand.count == in_set(@scarce, homes, hand.set).size
     and hand.length == length_of(@offers, in_set(@scarce, homes, hand.set))
 }
 
 // These homes make the choices that have been made so far, with `songs` still to go.
-spec fn Sharer.agrees(self, hand: Hand, songs: [Int], passed: [Int], homes: [Int]) -> Bool {
+spec fn Dealer.agrees(self, hand: Hand, songs: [Int], passed: [Int], homes: [Int]) -> Bool {
   (every song in songs { (homes.get(song) else -1) >= hand.set })
     and passed + after_set(songs, homes, hand.set) == after_set(@scarce, homes, hand.set)
     and hand.count + in_set(songs, homes, hand.set).size == in_set(@scarce, homes, hand.set).size
@@ -71,7 +71,7 @@ spec fn Sharer.agrees(self, hand: Hand, songs: [Int], passed: [Int], homes: [Int
       == length_of(@offers, in_set(@scarce, homes, hand.set))
 }
 
-spec fn Sharer.leads_nowhere(self, hand: Hand, songs: [Int], passed: [Int]) -> Bool {
+spec fn Dealer.leads_nowhere(self, hand: Hand, songs: [Int], passed: [Int]) -> Bool {
   every homes: List<Int> {
     if is_way(@layout, @offers, homes) and @agrees(hand, songs, passed, homes) {
       @distances(homes, hand.set) > hand.play

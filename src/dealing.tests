@@ -14,35 +14,35 @@ fn with_odd(lengths: [Seconds]) -> List<Offer> {
   lengths.map(length => Offer { ..plain, length, is_scarce: true }) + [plain, plain]
 }
 
-fn sharing_of(layout: Layout, offers: [Offer]) -> Sharing {
+fn deal_of(layout: Layout, offers: [Offer]) -> Deal {
   var budget = 1_000_000
-  share(layout, offers, edit budget)
+  deal(layout, offers, edit budget)
 }
 
-fn shared_as(homes: [Int]) -> Sharing {
-  :shared(List.filled_by(homes.size, song => Placing { song, home: homes[song] }))
+fn dealt_as(homes: [Int]) -> Deal {
+  :dealt(List.filled_by(homes.size, song => Placing { song, home: homes[song] }))
 }
 
 test "sets that need the same odd song can't both have it" {
-  expect sharing_of(two_sets(0), with_odd([190, 193])) == :impossible
-  expect sharing_of(two_sets(0), with_odd([190, 193, 177])) == shared_as([1, 0, 0])
+  expect deal_of(two_sets(0), with_odd([190, 193])) == :impossible
+  expect deal_of(two_sets(0), with_odd([190, 193, 177])) == dealt_as([1, 0, 0])
 }
 
 test "sets can't be farther from their ends, between them, than the night's play" {
-  expect sharing_of(two_sets(4), with_odd([192, 193])) == :impossible
-  expect sharing_of(two_sets(5), with_odd([192, 193])) == shared_as([1, 0])
+  expect deal_of(two_sets(4), with_odd([192, 193])) == :impossible
+  expect deal_of(two_sets(5), with_odd([192, 193])) == dealt_as([1, 0])
 }
 
 test "a song that has to be played is given a set" {
   var offers = with_odd([190, 190, 191])
-  expect sharing_of(two_sets(0), offers) == shared_as([1, 0, 2])
+  expect deal_of(two_sets(0), offers) == dealt_as([1, 0, 2])
   offers[2].homes = [0, 1]
-  expect sharing_of(two_sets(0), offers) == :impossible
+  expect deal_of(two_sets(0), offers) == :impossible
 }
 
 test "nothing is ruled out when the budget runs out" {
   var budget = 3
-  expect share(two_sets(0), with_odd([190, 193]), edit budget) == :unsettled
+  expect deal(two_sets(0), with_odd([190, 193]), edit budget) == :unsettled
 }
 
 // Whether these homes, by song, give each set its number of songs and keep the windows.
@@ -84,9 +84,9 @@ test "no way to place the songs is ruled out, and the answer is exact if all are
     }
 
     ways.retain(way => keeps(layout, offers, way))
-    match sharing_of(layout, offers) {
+    match deal_of(layout, offers) {
       :impossible => expect ways.is_empty()
-      :shared(placings) => if placings.size == offers.size {
+      :dealt(placings) => if placings.size == offers.size {
         expect ways.has(placings.sorted_by(placing => placing.song).map(placing => placing.home))
       }
       :unsettled => panic("the budget was enough")
