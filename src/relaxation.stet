@@ -34,11 +34,11 @@ const top_price = 1 << 32
 pub type Relaxation {
   shares: List<Share>,
   inverse: List<List<F64>>,  // by share and equation, how fast the share grows with its right side
-  tight: List<Limit>,  // the limits that have an equation
+  binding: List<Limit>,  // the limits that have an equation
   // The reduced costs: how much it would add to the cost to bring in a share, or to ease off a
   // limit.
   share_costs: List<List<F64>>,  // by slot and song, and infinite if it can't be brought in
-  slack_costs: List<F64>,  // by tight limit
+  slack_costs: List<F64>,  // by binding limit
 }
 
 // A share that's below 0, or a limit with less than no room left. `row` is as in `inverse`.
@@ -62,7 +62,7 @@ pub fn Relaxation.new(puzzle: Puzzle, edit rng: Rng) -> Relaxation {
   }
 
   inverse = puzzle.slots().map(slot => puzzle.slots().map(other => F64(Int(other == slot))))
-  Relaxation { shares, inverse, tight: [], share_costs, slack_costs: [] }
+  Relaxation { shares, inverse, binding: [], share_costs, slack_costs: [] }
 }
 
 // It goes on from its last answer, so the limits have to include those of the last call.
@@ -108,7 +108,7 @@ fn Relaxation.flaw_of(self, puzzle: Puzzle, limit: Limit) -> Flaw? {
     amount -= F64(limit.weight(puzzle, share.slot, share.song)) * share.amount
   }
 
-  if amount >= -tolerance or @tight.has(limit) { return none }
+  if amount >= -tolerance or @binding.has(limit) { return none }
 
   var row = List.filled(@shares.size, 0.0)
   for at, share in @shares {
@@ -154,7 +154,7 @@ fn Relaxation.take_out(edit self, culprit: Culprit) {
       @share_costs[share.slot][share.song] = 0.0
     }
     :limit(limit) => {
-      @tight.push(limit)
+      @binding.push(limit)
       @slack_costs.push(0.0)
       for edit row in @inverse { row.push(0.0) }
     }
@@ -165,7 +165,7 @@ fn Relaxation.take_out(edit self, culprit: Culprit) {
 fn Relaxation.find_rates(self, puzzle: Puzzle, row: [F64], edit rates: [List<F64>]) {
   var by_song = List.filled(puzzle.keys.size, 0.0)
   for slot, edit own in rates {
-    for at, limit in @tight {
+    for at, limit in @binding {
       change = Int(slot == limit.tally.from) - Int(slot == limit.tally.to)
       factor = F64(change) * row[rates.size + at]
       if factor == 0.0 { continue }
@@ -226,7 +226,7 @@ fn Relaxation.bring_in(edit self, puzzle: Puzzle, flaw: Flaw, mend: Mend) {
       @share_costs[slot][song] = F64.infinity()
     }
     :slack(at) => {
-      _ = @tight.swap_remove(at)
+      _ = @binding.swap_remove(at)
       _ = @slack_costs.swap_remove(at)
       for edit row in @inverse { _ = row.swap_remove(puzzle.candidates.size + at) }
     }
@@ -240,7 +240,7 @@ fn Relaxation.column(self, puzzle: Puzzle, entering: Entering) -> List<(Int, F64
     :slack(at) => [(first + at, 1.0)]
     :share(slot, song) => {
       var column: List<(Int, F64)> = [(slot, 1.0)]
-      for at, limit in @tight {
+      for at, limit in @binding {
         weight = limit.weight(puzzle, slot, song)
         if weight != 0 { column.push((first + at, F64(weight))) }
       }
@@ -255,7 +255,7 @@ fn Relaxation.charges(self, row: [F64]) -> List<Charge> {
   prices = row[@share_costs.size..]
   highest = prices.max_by(price => price) else return []
   var found = List<Charge>()
-  for at, limit in @tight {
+  for at, limit in @binding {
     price = (prices[at] / highest * F64(top_price)).round().to_int_clamped(0, top_price)
     if price > 0 { found.push(Charge { limit, price }) }
   }

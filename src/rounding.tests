@@ -9,17 +9,17 @@ fn with_window(least: Int, most: Int) -> Puzzle {
 
 test "the least rounded songs come first, until they're settled" {
   puzzle = with_window(421, 421)
-  expect odd_songs(puzzle) == [0, 1]
-  expect odd_songs(Puzzle { ..puzzle, required: [0] }) == [1]
-  expect odd_songs(Puzzle { ..puzzle, required: [0, 1] }) == [2]
+  expect unrounded_songs(puzzle) == [0, 1]
+  expect unrounded_songs(Puzzle { ..puzzle, required: [0] }) == [1]
+  expect unrounded_songs(Puzzle { ..puzzle, required: [0, 1] }) == [2]
 }
 
-test "no song is odd if the window is as wide as the rounding" {
-  expect odd_songs(with_window(421, 479)) == [0, 1, 2]
-  expect odd_songs(with_window(421, 480)) == []
+test "no song is settled first if the window is as wide as the rounding" {
+  expect unrounded_songs(with_window(421, 479)) == [0, 1, 2]
+  expect unrounded_songs(with_window(421, 480)) == []
 }
 
-test "no song is odd if the catalog doesn't round" {
+test "no song is settled first if the catalog doesn't round" {
   durations: List<Seconds> = List.filled_by(10, song => 200 + song)
-  expect odd_songs(Puzzle { ..with_window(421, 421), durations }) == []
+  expect unrounded_songs(Puzzle { ..with_window(421, 421), durations }) == []
 }

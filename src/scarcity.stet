@@ -18,13 +18,16 @@ const finest_step = 5
 // The dealing goes one call deeper for each scarce song in each set.
 const most_calls = 2000
 
-// Lists of songs to deal out, shortest first. A catalog that's mostly in whole minutes may have
-// many songs in quarter minutes and a few that are exact, and it's quicker to see that the few
+// The odd songs of each rounding, shortest list first. A catalog that's mostly in whole minutes may
+// have many songs in quarter minutes and a few that are exact, and it's quicker to see that the few
 // can't go round.
-pub fn odd_songs(puzzle: Puzzle) -> List<List<Int>> {
+pub fn lists_to_deal(puzzle: Puzzle) -> List<List<Int>> {
   songs = Set.of(puzzle.candidates.flat_map(songs => songs)).keys()
   usual = rounding.usual_roundings(puzzle, songs, min(songs.size.ceil_div(2), most_odd + 1))
   lists = usual.filter(own => own.step >= finest_step).map(own => own.odd)
+
+  // A deal of no odd songs is still of use. It finds a set that can't come near enough to its end,
+  // and places the songs that have to be played.
   if lists.is_empty() { [[]] } else { lists.reversed() }
 }
 

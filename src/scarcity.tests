@@ -14,13 +14,13 @@ fn with_quarters(count: Int) -> Puzzle {
 }
 
 test "the exact songs are dealt out first, and then the less odd ones if they're scarce too" {
-  expect odd_songs(with_quarters(20)).map(songs => songs.size) == [2, 22]
-  expect odd_songs(with_quarters(40)) == [[0, 1]]
+  expect lists_to_deal(with_quarters(20)).map(songs => songs.size) == [2, 22]
+  expect lists_to_deal(with_quarters(40)) == [[0, 1]]
 }
 
 test "no song is odd if the catalog doesn't round" {
   puzzle = open_puzzles.of(List.filled_by(each(10, 11), song => 200 + song), [1])
-  expect odd_songs(puzzle) == [[]]
+  expect lists_to_deal(puzzle) == [[]]
 }
 
 test "no picks keep the limits of a conflict, whichever songs are odd, pinned or ruled out" {

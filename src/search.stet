@@ -11,7 +11,7 @@ import ./totals
 const moves_per_slot = 1000
 const pricing_rounds = 300
 
-// In up to this many slots, trying each odd song in each slot beats trying each set of odd songs.
+// In up to this many slots, trying each unrounded song in each slot beats trying each set of them.
 const few_slots = 3
 
 type Outcome = solved(List<Int>) | impossible | narrowed(Puzzle) | split(Puzzle, Puzzle)
@@ -66,14 +66,14 @@ fn examine(puzzle: Puzzle, moves: Int, edit rng: Rng) -> Outcome {
   if is_ruled_out(puzzle) { return :impossible }
 
   // An attempt is slow, and isn't needed to leave out a song that plainly can't be played.
-  odd_split = split_on_odd_song(puzzle)
-  if odd_split is some(:split(left_out, played)) and is_ruled_out(played) {
+  unrounded_split = split_on_unrounded_song(puzzle)
+  if unrounded_split is some(:split(left_out, played)) and is_ruled_out(played) {
     return :narrowed(left_out)
   }
 
   picks = best_attempt(puzzle, moves, edit rng) else return :impossible
   if puzzle.miss(puzzle.total(picks)) > 0 {
-    if odd_split is some(split) { return split }
+    if unrounded_split is some(split) { return split }
 
     // `totals` is blind to the slots' conditions, so settle the strictest slots first.
     undecided = puzzle.slots().filter(slot => not puzzle.required.has(picks[slot]))
@@ -114,15 +114,15 @@ fn best_attempt(puzzle: Puzzle, moves: Int, edit rng: Rng) -> List<Int>? {
 }
 
 // Splitting on rounded songs would try one after another of the same length, and learn nothing.
-fn split_on_odd_song(puzzle: Puzzle) -> Outcome? {
+fn split_on_unrounded_song(puzzle: Puzzle) -> Outcome? {
   claim if result is some(outcome) { loses_nothing(outcome, puzzle) }
 
-  odd = rounding.odd_songs(puzzle)
-  song = try odd.first()
-  slots = puzzle.slots().filter(slot => puzzle.candidates[slot].any(other => odd.has(other)))
-  if slots.size > few_slots or slots.size >= odd.size { return split_on_song(puzzle, song) }
+  unrounded = rounding.unrounded_songs(puzzle)
+  song = try unrounded.first()
+  slots = puzzle.slots().filter(slot => puzzle.candidates[slot].any(other => unrounded.has(other)))
+  if slots.size > few_slots or slots.size >= unrounded.size { return split_on_song(puzzle, song) }
 
-  // Once these few slots are settled, `totals` no longer counts on the other odd songs.
+  // Once these few slots are settled, `totals` no longer counts on the other unrounded songs.
   slot = puzzle.candidates.find_where(songs => songs.has(song)) else panic("a slot offered it")
   split_on_slot(puzzle, slot, song)
 }

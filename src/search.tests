@@ -25,7 +25,7 @@ test "a set is solved exactly when trying everything solves it" {
 // A split that made no progress would keep this from ending.
 test "a set of mostly rounded lengths is solved exactly when trying everything solves it" {
   set_time_limit(120s)
-  var solved = 0, with_odd_songs = 0, rng = random.new(0)
+  var solved = 0, with_unrounded_songs = 0, rng = random.new(0)
   for seed in 0..2000 {
     var puzzle = small_puzzles.draw(seed)
     for edit duration in puzzle.durations {
@@ -34,7 +34,7 @@ test "a set of mostly rounded lengths is solved exactly when trying everything s
 
     puzzle.least = 60 * puzzle.candidates.size + rng.below(3)
     puzzle.most = puzzle.least
-    with_odd_songs += Int(not rounding.odd_songs(puzzle).is_empty())
+    with_unrounded_songs += Int(not rounding.unrounded_songs(puzzle).is_empty())
     solutions = small_puzzles.all_solutions(puzzle)
     if branch_and_bound(puzzle, 0, edit rng) is some(picks) {
       expect solutions.has(picks)
@@ -44,7 +44,7 @@ test "a set of mostly rounded lengths is solved exactly when trying everything s
     }
   }
 
-  expect solved > 200 and with_odd_songs > 500
+  expect solved > 200 and with_unrounded_songs > 500
 }
 
 fn thirty_free_slots(

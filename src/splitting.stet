@@ -28,9 +28,9 @@ const set_factor = 10
 // Rounding that every song shares only trims the ends of the windows, so it goes first.
 const trimming_stake = 1000
 
-// Of the gaps between songs' lengths, this many are tried in each set or slot. The whole night
-// tries them all, since its length only turns on which songs are played, and not on where.
-const gaps_per_run = 8
+// Of the jumps from one song's length to the next longest, this many are tried in each set or slot.
+// The whole night tries them all, since its length only turns on which songs are played.
+const jumps_per_run = 8
 
 // With no such limit, a branch can creep through a wide window one step at a time.
 const splits_per_tally = 4
@@ -44,10 +44,10 @@ pub fn Splitter.new(puzzle: Puzzle, sets: [Span]) -> Splitter {
   var staked = List<(Int, Tally)>()
   for (from, to) in runs {
     songs = Set.of(puzzle.candidates[from..to].flat_map(songs => songs)).keys()
-    gap_count = if to - from == puzzle.candidates.size { songs.size } else { gaps_per_run }
+    jump_count = if to - from == puzzle.candidates.size { songs.size } else { jumps_per_run }
     options = main_keys.map(key => Option { measure: :key(key), stake: main_key_count_stake })
       + roundings(puzzle, songs)
-      + gaps(puzzle, songs, gap_count)
+      + length_jumps(puzzle, songs, jump_count)
     for Option { measure, stake } in options {
       staked.push((set_factor * stake, Tally { from, to, measure }))
     }
@@ -60,7 +60,7 @@ pub fn Splitter.new(puzzle: Puzzle, sets: [Span]) -> Splitter {
       stake: if main_keys.has(key) { main_key_stake } else { key_stake },
     })
 
-    for Option { measure, stake } in options + gaps(puzzle, songs, gaps_per_run) {
+    for Option { measure, stake } in options + length_jumps(puzzle, songs, jumps_per_run) {
       staked.push((stake, Tally { from: slot, to: slot + 1, measure }))
     }
   }
@@ -87,7 +87,7 @@ fn roundings(puzzle: Puzzle, songs: [Int]) -> List<Option> {
 }
 
 // Where some songs are far longer than the rest, it matters how many of them are played.
-fn gaps(puzzle: Puzzle, songs: [Int], count: Size) -> List<Option> {
+fn length_jumps(puzzle: Puzzle, songs: [Int], count: Size) -> List<Option> {
   lengths = Set.of(songs.map(song => Int(puzzle.durations[song]))).keys().sorted()
   options: List<Option> = List.filled_by(lengths.size - 1, i => Option {
     measure: :longer_than(lengths[i]),

@@ -31,11 +31,11 @@ pub fn aim(windows: Windows, layout: Layout) -> Aim {
   Aim { limits, temperature, limit_penalty: miss_penalty }
 }
 
-pub type TightSearch { pub readonly guided: Search, layout: Layout, odd_songs: List<List<Int>> }
+pub type TightSearch { pub readonly guided: Search, layout: Layout, odd_lists: List<List<Int>> }
 
 // It starts as a copy of the plain search, and then learns by itself.
 pub fn TightSearch.new(plain: Search, layout: Layout) -> TightSearch {
-  TightSearch { guided: plain, layout, odd_songs: scarcity.odd_songs(plain.puzzle) }
+  TightSearch { guided: plain, layout, odd_lists: scarcity.lists_to_deal(plain.puzzle) }
 }
 
 // The guided search is usually far quicker, but not always, so each gets this many branches.
@@ -62,7 +62,7 @@ fn TightSearch.run(edit self, branches: Int, edit rng: Rng) -> Outcome {
   budget = budget_per_branch * branches
   var guide = LayoutGuide {
     layout: copy @layout,
-    lists: @odd_songs.map(songs => OddSongs { songs, budget }),
+    lists: @odd_lists.map(songs => OddSongs { songs, budget }),
   }
 
   @guided.run_with(edit guide, branches, edit rng)
