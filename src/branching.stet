@@ -140,7 +140,7 @@ fn Search.explore(
   :impossible(limits.filter(limit => one_conflict.has(limit) or other_conflict.has(limit)))
 }
 
-// Returns none if rounding has hidden the answer.
+// Returns none if rounding errors have hidden the answer.
 fn Search.examine(
   self,
   limits: [Limit],

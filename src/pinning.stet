@@ -1,5 +1,5 @@
-// What the night's search falls back on when rounding hides the answer, as it can when one song is
-// hours longer than another. Slots are pinned to songs one by one, which is slow but always ends.
+// What the night's search falls back on when rounding errors hide the answer, as they can when one
+// song is hours longer than another. Slots are pinned to songs one by one, which is slow but ends.
 import ./charges { Charge }
 import ./limit { Limit, Tally }
 import ./puzzle { Puzzle }

@@ -11,7 +11,7 @@ import ./tonality
 // How much of a slot a song has, from 0 to 1.
 pub data Share { slot: Int, song: Int, amount: F64 }
 
-// It's `lost` if rounding has made it go in circles.
+// It's `lost` if rounding errors have made it go in circles.
 pub type Answer = shared(List<Share>) | impossible(List<Charge>) | lost
 
 // An amount that's nearer than this to a bound is taken to be at it.

@@ -1,12 +1,12 @@
 // Asks whether a night's odd songs can be dealt out among its sets, in a branch of the search.
 part proofs/scarcity
 
+import ./dealing { Offer, Placing }
 import ./layout { Layout }
 import ./limit { Limit, rules_out }
 import ./pinning
 import ./puzzle { Puzzle }
 import ./rounding
-import ./dealing { Offer, Placing }
 import ./sums
 
 // More odd songs than this aren't scarce, and there are too many ways to deal them out.

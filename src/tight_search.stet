@@ -2,13 +2,13 @@
 // set's exact end, and a second search whose branches are guided by the layout.
 import random { Rng }
 import ./branching { Finding, Guide, Outcome, Search }
+import ./dealing { Placing }
 import ./layout { Layout }
 import ./limit { Limit }
 import ./puzzle { Puzzle }
 import ./relaxation { Share }
 import ./repair { Aim }
 import ./scarcity
-import ./dealing { Placing }
 import ./splitting { Splitter }
 import ./tightness
 import ./windows { Windows }
@@ -94,7 +94,7 @@ LayoutGuide is Guide {
 
     var splits = tightness.splits(puzzle, @layout, shares, placings)
 
-    // Rounding could otherwise have a split made again and again.
+    // Rounding errors could otherwise have a split made again and again.
     splits.retain(split => not limits.any(limit => limit.tally == split.tally))
     split = try splits.min_by(split => -splitter.blame_for(split.tally))
     :split(split.tally, 0, split.is_zero_first)

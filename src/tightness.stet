@@ -1,11 +1,11 @@
 // Where to split a night whose windows have little play. Fractions of songs can add up to any
 // total, so they don't see that a short set may have no songs that do, or that a long one may need
 // certain odd ones. This only guides the search, and no choice here can lose a night.
+import ./dealing { Placing }
 import ./layout { Layout }
 import ./limit { Tally }
 import ./puzzle { Puzzle }
 import ./relaxation { Share }
-import ./dealing { Placing }
 import ./windows { Span }
 
 // A tally that's either 0 or 1, and which of those to try first.
@@ -14,7 +14,7 @@ pub data Split { tally: Tally, is_zero_first: Bool }
 // A set with more slots than this has so many totals that it seldom lacks one.
 const short_set = 4
 
-// Less of a song than this is only rounding.
+// Less of a song than this is only a rounding error.
 const least_share = 0.001
 
 // The splits that are worth making, most urgent first. They lead towards these placings.
