@@ -1,11 +1,18 @@
 # setlist
 
-Finds a song in a band's catalog for each slot of a plan. No song is played twice, no two in a row
-are in the same key, and the total with gaps is within the booking's window. A plan may
-be for one set, or for [a whole night](#a-night-of-sets).
+setlist is a command for the leader of a cover band. You keep your songs in a spreadsheet, and
+before a gig you write a plan of slots, such as a fast opener, a ballad and a singalong to close. It
+finds a song for each slot, so that no song is played twice, no two in a row are in the same key,
+and the running time is within the booking's window. If that can't be done, it tells you what's in
+the way. A plan may be for one set, or for [a whole night](#a-night-of-sets).
+
+To try it, you need Stet's `stet` command. In this folder, build the program, and then give it
+[a catalog](#the-catalog) and [a plan](#the-plan):
 
     stet release -o out/setlist
     out/setlist example/songs.csv example/friday.plan
+
+It prints the setlist with its running times:
 
 ```
 #  Slot      Song                  Key  Tempo  Energy  Singer  Length  Starts   Ends
@@ -24,8 +31,8 @@ Total 29:20, with 7 gaps of 0:20. The window is 28:00 to 30:00.
 The same files always give the same setlist. Add `--seed 2`, or any other number, to shuffle again.
 
 ## The catalog
-A CSV file with a header row, such as [example/songs.csv](example/songs.csv). The columns may be in
-any order, their headings in any case, and other columns are ignored.
+The catalog is a CSV file with a header row, such as [example/songs.csv](example/songs.csv). The
+columns may be in any order and their headings in any case. Other columns are ignored.
 
 | Column | Holds |
 |-|-|
@@ -57,6 +64,8 @@ as they were typed.
 | three dots | `...` `…` |
 
 ## The plan
+The plan is a text file. This is [example/friday.plan](example/friday.plan):
+
 ```
 # Friday, first set
 window: 28:00 to 30:00
@@ -92,10 +101,12 @@ Every value but a tempo goes in quotes, and case doesn't matter.
 `tag = "x"` means that the song has that tag, and `tag != "x"` that it doesn't.
 
 With `=`, `!=`, `in` and `not in`, spaces of any kind at either end of a title, singer or tag are
-ignored, so `singer = " "` is `singer = ""`. With `contains`, `starts_with` and `like` they count, so
-`starts_with "love "` leaves out Lovely Day.
+ignored, so `singer = " "` is `singer = ""`. With `contains`, `starts_with` and `like` they count,
+so `starts_with "love "` leaves out Lovely Day.
 
 ## A night of sets
+One plan can cover several sets, as [example/saturday.plan](example/saturday.plan) does:
+
 ```
 # Saturday, two sets
 window: 45:00 to 50:00
@@ -155,6 +166,8 @@ The night runs 46:05, with 20:00 of breaks. The window is 45:00 to 50:00.
 ```
 
 ### Running straight on
+One set can follow another with no stop, as in [example/wedding.plan](example/wedding.plan):
+
 ```
 # A wedding, with no stop after the first dance
 gap: 0:20
@@ -170,7 +183,8 @@ opener: tempo >= 140
 closer: tag = "singalong"
 ```
 `break: 0:00` means that there's no break: the next set's first song starts the second that this
-set's last song ends, with no gap. Those two songs are in a row, so **they can't be in the same key.**
+set's last song ends, with no gap. Those two songs are in a row, so **they can't be in the same
+key.**
 
 Like any break, it may go in a set or above the first one, and a set's own wins. Several sets may
 run on, one after another, and each keeps its own window, gap and table. A set that runs on says so
@@ -196,8 +210,9 @@ The night runs 10:15.
 ```
 
 ## When there's no setlist
-It names the slot that no song fits, the slots that have too few songs between them, the slots that
-can't change key, or the window. With the opener above changed to a fast ballad:
+The program names the slot that no song fits, the slots that have too few songs between them, the
+slots that can't change key, or the window. If you change the first slot of example/friday.plan to
+`opener: tempo >= 140 and tag = "ballad"`, it prints this:
 
 ```
 No setlist: no song meets this slot's condition.
@@ -217,41 +232,40 @@ For a night, it gives the first of these reasons that applies:
 The exit code is 0 for a setlist, 1 if there's none, 2 for a mistake in the files or arguments, and
 3 if the output couldn't be written.
 
-The search never gives up, so "no setlist" means that there is none. Hundreds of songs and 60 slots
-usually take under a second. A window of a few seconds has taken up to a quarter of a minute, and 45
-slots from a catalog that's nearly all in one key have taken 40 seconds. There's no time limit, so
-some other plan could take far longer.
+## How long it takes
+The search has no time limit and never gives up, so "no setlist" means that there is none. It
+usually answers in under a second, whether the answer is yes or no. That goes for a set of 60 slots,
+and for a night of up to four sets of 15 slots, from up to 500 songs and with windows a few minutes
+wide. It holds with or without breaks, and even if the night's window leaves the sets no time to
+spare, as when four sets of at least 45:00 have to be done in 3:45:00.
 
-A night of up to four sets of 15 slots, from up to 500 songs and with windows a few minutes wide,
-usually takes well under a second, whatever the answer. Of 6,000 that were generated, three took
-longer, and none took two seconds.
+These can still take many seconds, or minutes, or longer:
+- A window, for a set or the night, that's only a few seconds wide.
+- A long set from a catalog that's nearly all in one key.
+- A plan whose slots each list hundreds of titles.
+- A night of dozens of sets. Hundreds can also take gigabytes of memory.
+- A night that's only just possible or impossible, above all if:
+  - it needs nearly all of the catalog's longest or shortest songs
+  - it has a condition on nearly every slot, and few songs to spare
+  - it has five or more sets, or sets of only five or six songs
+  - the catalog's lengths are rounded to 30 or 60 seconds, but for 15 or more songs.
 
-That includes a night whose window is at or near the sum of its sets' ends and the breaks, such as
-four sets of at least 45:00 that have to be done in 3:45:00. Of 20,000 such nights, with encores,
-conditions and lengths that were exact, rounded or a mix, eight took over a second, and the slowest
-took 16. In a hunt for worse ones, a few were stopped after a minute. These can still be slow:
-- A night at that edge that also needs nearly all of the catalog's longest or shortest songs, or
-  that has a condition on nearly every slot and few songs to spare.
-- One with five or more sets, or with sets of only five or six songs.
-- One from a catalog that's rounded to 30 or 60 seconds, but for 15 or more songs.
-- A night whose own window, or whose sets' windows, are only a few seconds wide.
-- A night of very many sets. Thirty that compete for the short songs have taken 46 seconds, and 400
-  sets of one slot were stopped after 90 seconds and 3 GB.
-
-If there is a night, another `--seed` may find it much sooner.
-
-Sets that run straight on are about as quick. Of 24,000 such nights that were generated, half of them
-from catalogs with few keys, none took a second. Those that are only just possible or impossible can
-be slow too, about as often as with breaks.
+If you're kept waiting, stop it with Ctrl-C and try another `--seed`, which may find a setlist much
+sooner if there is one. Otherwise widen the narrowest window by a minute or two, or loosen a
+condition.
 
 ## What's proved and what's tested
+In short, it's proved that a setlist keeps the rules, that "no setlist" is only said when there is
+none, and that the reason is true. Reading the files, the meaning of a condition, the printed text
+and the speed are only tested.
+
 The proofs start from the songs and the plan as they were read, and stop before the text is printed.
 They take the program's word for whether a song meets a condition, and for which titles and keys are
 the same. So a file or a condition that's misread can still give a wrong answer. Nor do they promise
 an answer: the search may run for a very long time, and a check that fails stops the program with
 exit code 101.
 
-**Checked on every run,** by checks that are proved:
+**These are checked on every run,** by checks that are proved:
 - In a setlist, each song meets its slot's condition, no title is repeated, no two neighbors have
   the same key, and the total with gaps is within the window.
 - In a night, each set keeps those rules, no title is in two sets, a set that runs straight on
@@ -263,7 +277,7 @@ exit code 101.
   songs, or that some choice of songs is possible.
 - When no song meets a slot, the last "leaves" count is 0.
 
-**Proved of a set,** with the help of those checks:
+**These are proved of a set,** with the help of those checks:
 - Its songs come from the catalog. Each one starts one gap after the one before ends, and the last
   ends within the window.
 - A catalog that's accepted has no title twice.
@@ -279,7 +293,7 @@ exit code 101.
 | The window is too narrow | Keys aside, no set is within it, though one is shorter and one is longer |
 | The keys and the window together | Some set fits the window and some set keeps the keys apart, but none does both |
 
-**Proved of a night,** in the same way:
+**These are proved of a night,** in the same way:
 - Its songs come from the catalog. Each set lasts as long as its songs and gaps, and starts one
   break after the one before ends. The last ends within the night's window.
 - A set runs straight on just when the break before it is 0:00. That each set gets the break that
@@ -295,27 +309,22 @@ exit code 101.
 | The night is too long, or too short | Some night keeps every other rule, and every such night is past that end of the window |
 | The night's window is too narrow | No night that keeps every other rule is within it, though one is shorter and one is longer |
 
-**Only tested:**
-- What a condition means, and where it's cut into parts. Thousands of generated conditions, with
-  every field and comparison and with `and`, `or`, `not` and parentheses, are compared with a model
-  that shares no code with the program.
+**These are only tested:**
+- What a condition means, and where it's cut into parts, is compared with a model that shares no
+  code with the program. The tests draw thousands of conditions, with every field and comparison.
 - The printed text, which reason comes first, and that each of the slots with too few songs is
-  needed for the trouble. These are compared with a model that tries every set of songs, on 3,000
-  plans of up to 12 songs, 8 slots and 24 keys. Which slots have too few songs is also tested on
-  hundreds of songs.
-- The same for a night, with which set is the first that's impossible, the words "straight on", and
-  the total of the breaks. These are compared with a model that tries every night, on 4,000 plans of
-  up to 4 sets and 10 songs. In half of those, sets may run straight on.
-- That the program gives an answer at all: the search ends, and no check fails. Besides the small
-  plans, it has to find a setlist of an exact length in each of 300 plans that are made to have one,
-  and to refuse 50 that are made to miss it. These have up to 400 songs and 50 slots, with lengths
-  that are exact, rounded or a mix. It also has to answer 890 nights whose answers are known, with up
-  to 500 songs and four sets of 15 slots. In 400 of those, the night's window just reaches the
-  longest or shortest night there is, or misses it by a second, with short sets or mostly rounded
-  lengths.
-- Reading the files, with the gap and break that each set gets, and which spellings are the same key
-  or title. Generated catalogs and plans check that a song has just the tags in its cell, under
-  either heading, that names are put on one line, and that a line like `#2: any` is refused while
-  other comments aren't. They also check that two ditto marks are refused in any column and with any
-  separator, and that spaces at the ends of a name count only in a piece of one. Every pair of the
-  marks that are listed under [The catalog](#the-catalog) is tried in a title.
+  needed for the trouble, are compared with a model that tries every choice of songs. The tests draw
+  thousands of plans of up to 12 songs and 8 slots, and also try crowded slots on hundreds of songs.
+- The same is done for nights of up to 4 sets and 10 songs, with and without breaks. That also
+  covers which set is the first that's impossible, the words "straight on", and the total of the
+  breaks.
+- That the search ends, and that no check fails, is tested on those plans and on over a thousand
+  large ones whose answers are known. These have up to 500 songs and 60 slots, with lengths that are
+  exact, rounded or a mix. Many are only just possible, or miss by a second.
+- Reading the files is tested on examples and on generated catalogs and plans. That covers each
+  set's gap and break, which spellings are the same key or name, a song's tags, line breaks and
+  spaces in names, ditto marks, and lines like `#2: any`.
+
+## Changing the program
+[src/README.md](src/README.md) maps the code and its tests, and says where to start reading.
+[NOTES.md](NOTES.md) has the rules that must always hold, and the finer ones that aren't given here.
