@@ -241,11 +241,7 @@ fn time_paused(booking: Booking) -> Int {
   claim result == pauses(booking, booking.plan.sets.size)
 
   var paused = 0
-  for i, set in booking.plan.sets {
-    invariant paused == pauses(booking, i)
-
-    paused += set.plan.total_gaps() + set.break_after
-  }
+  for set in booking.plan.sets { paused += set.plan.total_gaps() + set.break_after }
 
   paused
 }

@@ -102,8 +102,6 @@ pub fn NightPuzzle.of(
         a_song_of_no_set_is_not_joined(sets[..i], picks, song)
       }
 
-      prove if is_in_a_row { change_key(own, first, picks[set]) }
-
       allowed_picks_can_be_joined(before, own, puzzle, is_in_a_row, first, picks[set])
     }
   }

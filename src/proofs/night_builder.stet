@@ -93,8 +93,6 @@ proof fn played_sets_change_key(job: Job, sets: [Int], chosen: [List<Song>], set
     positions(job.booking, chosen)[set],
   )
 
-  a_set_that_is_played_solves_its_puzzle(job, sets, chosen, set)
-  a_set_that_is_played_solves_its_puzzle(job, sets, chosen, set - 1)
   prove night.change_key(chosen[set - 1], chosen[set])
 }
 
