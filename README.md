@@ -255,9 +255,9 @@ sooner if there is one. Otherwise widen the narrowest window by a minute or two,
 condition.
 
 ## What's proved and what's tested
-In short, it's proved that a setlist keeps the rules, that "no setlist" is only said when there is
-none, and that the reason is true. Reading the files, the meaning of a condition, the printed text
-and the speed are only tested.
+In short, every setlist is checked against the rules before it's printed, and that check is proved.
+It's also proved that "no setlist" is only said when there is none, and that the reason is true.
+Reading the files, the meaning of a condition, the printed text and the speed are only tested.
 
 The proofs start from the songs and the plan as they were read, and stop before the text is printed.
 They take the program's word for whether a song meets a condition, and for which titles and keys are
